@@ -2,3 +2,10 @@
 // map between the simplified network and the original.
 
 pub module
+
+import ./src/network
+
+pub type Network<Data: Owned> = network.Network<Data>
+pub type Edge<Data: Owned> = network.Edge<Data>
+pub type Direction = network.Direction
+pub type NetworkError = network.NetworkError

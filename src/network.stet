@@ -1,0 +1,66 @@
+// Networks as callers give them and get them back, and what makes one acceptable.
+
+// Lengths are whole numbers, in any unit, so that adding them up never changes a distance.
+pub type Length = Int where it >= 0
+
+// A one-way edge can only be followed from `from` to `to`.
+pub type Direction = two_way | one_way
+
+pub data Edge<Data: Owned> {
+  from: Int,
+  to: Int,
+  length: Int,
+  data: Data,
+  direction: Direction = :two_way,
+}
+
+// The nodes are numbered from 0, and an edge's number is its index in `edges`.
+pub data Network<Data: Owned> { node_count: Size, edges: List<Edge<Data>> }
+
+pub type NetworkError =
+  | unknown_endpoint(Int)
+  | negative_length(Int)
+  | too_long
+  | unknown_protected_node(Int)
+
+NetworkError is Shown {
+  fn text(self) -> Text {
+    match self {
+      :unknown_endpoint(edge) => "edge {edge} ends at a node that isn't in the network"
+      :negative_length(edge) => "edge {edge} has a negative length"
+      :too_long => "the edges' lengths add up to more than an Int can hold"
+      :unknown_protected_node(node) => "protected node {node} isn't in the network"
+    }
+  }
+}
+
+// An edge without the caller's data.
+pub data Link { from: Size, to: Size, length: Length, direction: Direction }
+
+// Checks a network, and returns a link for each of its edges. Their total length fits in an Int, so
+// the length of any chain of them does too.
+pub fn links_of<Data: Owned>(network: Network<Data>) -> List<Link> fails NetworkError {
+  var links = List<Link>(), total = 0
+  for number, edge in network.edges {
+    if not (0 <= edge.from < network.node_count and 0 <= edge.to < network.node_count) {
+      fail :unknown_endpoint(number)
+    }
+
+    length = Length.of(edge.length) else fail :negative_length(number)
+    total = total.checked_add(length) else fail :too_long
+    links.push(Link { from: edge.from, to: edge.to, length, direction: edge.direction })
+  }
+
+  links
+}
+
+// Returns a flag for each node, which is set if the node is listed as protected.
+pub fn protection_flags(node_count: Size, protected: [Int]) -> List<Bool> fails NetworkError {
+  var is_protected = List.filled(node_count, false)
+  for node in protected {
+    if not 0 <= node < node_count { fail :unknown_protected_node(node) }
+    is_protected[node] = true
+  }
+
+  is_protected
+}
