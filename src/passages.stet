@@ -1,0 +1,85 @@
+// Decides which nodes only pass traffic through, from one edge to the next.
+
+import ./network { Link }
+
+// An edge, and which way it's followed. A reversed step goes from the edge's `to` to its `from`.
+pub data Step { edge: Size, is_reversed: Bool }
+
+pub fn Step.flipped(self) -> Step { Step { edge: @edge, is_reversed: not @is_reversed } }
+
+pub fn Step.from(self, links: [Link]) -> Size {
+  if @is_reversed { links[@edge].to } else { links[@edge].from }
+}
+
+pub fn Step.to(self, links: [Link]) -> Size {
+  if @is_reversed { links[@edge].from } else { links[@edge].to }
+}
+
+// The edges that meet at a node, each as a step away from it. A loop meets its node twice.
+pub type Meeting = isolated | dead_end(Step) | pair(Step, Step) | junction
+
+// Returns what meets at each node, leaving out the edges that have been trimmed.
+pub fn meetings(node_count: Size, links: [Link], is_trimmed: [Bool]) -> List<Meeting> {
+  var meetings = List.filled(node_count, Meeting.isolated)
+  for edge, link in links {
+    if is_trimmed[edge] { continue }
+    meetings[link.from] = meetings[link.from].plus(Step { edge, is_reversed: false })
+    meetings[link.to] = meetings[link.to].plus(Step { edge, is_reversed: true })
+  }
+
+  meetings
+}
+
+fn Meeting.plus(self, step: Step) -> Meeting {
+  match self {
+    :isolated => :dead_end(step)
+    :dead_end(first) => :pair(first, step)
+    :pair(_, _) | :junction => :junction
+  }
+}
+
+// The two steps away from a pass-through node.
+pub data Passage { first: Step, second: Step }
+
+// The way out, for someone who came in by `arriving`.
+pub fn Passage.after(self, arriving: Step) -> Step {
+  if arriving.edge == @first.edge { @second } else { @first }
+}
+
+// Returns each node's passage, or none if the node has to stay. `can_fuse` is given a step into a
+// node and the step out of it.
+pub fn passages<E>(
+  links: [Link],
+  meetings: [Meeting],
+  is_protected: [Bool],
+  can_fuse: fn(Step, Step) -> Bool fails E,
+) -> List<Passage?> fails E {
+  var passages = List<Passage?>()
+  for node, meeting in meetings {
+    passages.push(if is_protected[node] { none } else { passage(links, meeting, can_fuse) })
+  }
+
+  passages
+}
+
+fn passage<E>(links: [Link], meeting: Meeting, can_fuse: fn(Step, Step) -> Bool fails E) -> Passage?
+    fails E {
+  :pair(first, second) = meeting else return none
+
+  // A lone loop is a ring that can't get any smaller.
+  if first.edge == second.edge { return none }
+
+  // The caller is asked about each way that the node can be passed. Asking about only one way
+  // would make the result depend on the order of the edges.
+  passes = match (links[first.edge].direction, links[second.edge].direction) {
+    (:two_way, :two_way) => can_fuse(first.flipped(), second) and can_fuse(second.flipped(), first)
+    (:one_way, :one_way) => match (first.is_reversed, second.is_reversed) {
+      (true, false) => can_fuse(first.flipped(), second)
+      (false, true) => can_fuse(second.flipped(), first)
+      (true, true) | (false, false) => false
+    }
+    (:two_way, :one_way) | (:one_way, :two_way) => false
+  }
+
+  if passes { Passage { first, second } } else { none }
+}
