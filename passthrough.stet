@@ -3,9 +3,69 @@
 
 pub module
 
-import ./src/network
+import ./src/chains { Chain, trace_chains }
+import ./src/mapping { mapping_of, simplified_network }
+import ./src/network { links_of, protection_flags }
+import ./src/passages { meetings, passages }
 
 pub type Network<Data: Owned> = network.Network<Data>
 pub type Edge<Data: Owned> = network.Edge<Data>
 pub type Direction = network.Direction
 pub type NetworkError = network.NetworkError
+pub type Step = passages.Step
+pub type Mapping = mapping.Mapping
+pub type TranslationError = mapping.TranslationError
+
+pub data Options {
+  // Nodes that have to stay.
+  protected: List<Int> = [],
+}
+
+pub data Simplified<Data: Owned> { network: Network<Data>, mapping: Mapping }
+
+// Fuses each chain of pass-through nodes into one edge. The three functions deal with the edges'
+// data, and if one of them fails, so does this call.
+// - `can_fuse(before, after)` says whether two neighboring edges are of the same kind.
+// - `combine(edit fused, next)` adds an edge's data to that of the edges before it in its chain.
+// - `reverse(data)` returns the data of a two-way edge as it's seen from the other end. The other
+//   two functions are always given data that faces the way of travel.
+pub fn simplify<Data: Owned + Copy, E>(
+  original: Network<Data>,
+  can_fuse: fn(Data, Data) -> Bool fails E,
+  combine: fn(edit Data, Data) fails E,
+  reverse: fn(Data) -> Data fails E,
+  options: Options = Options {},
+) -> Simplified<Data> fails NetworkError | E {
+  links = links_of(original)
+  is_protected = protection_flags(original.node_count, options.protected)
+  is_trimmed = List.filled(links.size, false)
+  at_nodes = meetings(original.node_count, links, is_trimmed)
+  ways_through = passages(links, at_nodes, is_protected, (before, after) => {
+    can_fuse(facing(original, before, reverse), facing(original, after, reverse))
+  })
+
+  map = mapping_of(original.node_count, links, trace_chains(links, ways_through, is_trimmed))
+  fused = simplified_network(map, chain => combined(original, chain, combine, reverse))
+  Simplified { network: fused, mapping: map }
+}
+
+// An edge's data, as it's seen by someone who takes this step.
+fn facing<Data: Owned + Copy, E>(
+  original: Network<Data>,
+  step: Step,
+  reverse: fn(Data) -> Data fails E,
+) -> Data fails E {
+  data = original.edges[step.edge].data
+  if step.is_reversed { reverse(data) } else { data }
+}
+
+fn combined<Data: Owned + Copy, E>(
+  original: Network<Data>,
+  chain: Chain,
+  combine: fn(edit Data, Data) fails E,
+  reverse: fn(Data) -> Data fails E,
+) -> Data fails E {
+  var data = facing(original, chain.pieces[0].step, reverse)
+  for piece in chain.pieces[1..] { combine(edit data, facing(original, piece.step, reverse)) }
+  data
+}

@@ -1,7 +1,7 @@
 // Divides a network's edges into chains, each of which runs between nodes that stay.
 
 import ./network { Direction, Length, Link }
-import ./passages { Passage, Step }
+import ./passages { Passage, Step, source, target }
 
 // An original edge's place in a chain. It leaves the node `from`, and covers the offsets from
 // `start` to `end`, which are measured from the start of the chain.
@@ -31,7 +31,7 @@ pub fn trace_chains(links: [Link], passages: [Passage?], is_trimmed: [Bool]) -> 
 // Takes the steps that follow `start`, as far as a node that stays or an edge that's been taken.
 fn walk(links: [Link], passages: [Passage?], start: Step, edit is_taken: [Bool]) -> List<Step> {
   var steps = List<Step>(), step = start
-  while passages[step.to(links)] is some(passage) {
+  while passages[target(links, step)] is some(passage) {
     decreases is_taken.count(taken => not taken)
 
     step = passage.after(step)
@@ -49,13 +49,13 @@ fn chain_of(links: [Link], steps: [Step]) -> Chain {
   var pieces = List<Piece>(), length: Length = 0
   for step in steps {
     end = length + links[step.edge].length
-    pieces.push(Piece { step, from: step.from(links), start: length, end })
+    pieces.push(Piece { step, from: source(links, step), start: length, end })
     length = end
   }
 
   Chain {
-    from: steps[0].from(links),
-    to: steps[steps.size - 1].to(links),
+    from: source(links, steps[0]),
+    to: target(links, steps[steps.size - 1]),
     length,
     direction: links[steps[0].edge].direction,
     pieces,

@@ -7,12 +7,12 @@ pub data Step { edge: Size, is_reversed: Bool }
 
 pub fn Step.flipped(self) -> Step { Step { edge: @edge, is_reversed: not @is_reversed } }
 
-pub fn Step.from(self, links: [Link]) -> Size {
-  if @is_reversed { links[@edge].to } else { links[@edge].from }
+pub fn source(links: [Link], step: Step) -> Size {
+  if step.is_reversed { links[step.edge].to } else { links[step.edge].from }
 }
 
-pub fn Step.to(self, links: [Link]) -> Size {
-  if @is_reversed { links[@edge].from } else { links[@edge].to }
+pub fn target(links: [Link], step: Step) -> Size {
+  if step.is_reversed { links[step.edge].from } else { links[step.edge].to }
 }
 
 // The edges that meet at a node, each as a step away from it. A loop meets its node twice.
