@@ -3,28 +3,28 @@
 
 pub module
 
-import ./src/chains { Chain, trace_chains }
+import ./src/chains { Chain }
+import ./src/division { divide }
 import ./src/mapping { mapping_of, simplified_network }
-import ./src/network { links_of, protection_flags }
-import ./src/passages { meetings, passages }
+import ./src/network { links_of }
+import ./src/passages
+import ./src/spurs
 
 pub type Network<Data: Owned> = network.Network<Data>
 pub type Edge<Data: Owned> = network.Edge<Data>
 pub type Direction = network.Direction
 pub type NetworkError = network.NetworkError
+pub type Options = division.Options
+pub type Spur = spurs.Spur
+pub type EdgeFate = mapping.EdgeFate
 pub type Step = passages.Step
 pub type Mapping = mapping.Mapping
 pub type TranslationError = mapping.TranslationError
 
-pub data Options {
-  // Nodes that have to stay.
-  protected: List<Int> = [],
-}
-
 pub data Simplified<Data: Owned> { network: Network<Data>, mapping: Mapping }
 
-// Fuses each chain of pass-through nodes into one edge. The three functions deal with the edges'
-// data, and if one of them fails, so does this call.
+// Fuses each chain of pass-through nodes into one edge, and trims spurs if the options say to. The
+// three functions deal with the edges' data, and if one of them fails, so does this call.
 // - `can_fuse(before, after)` says whether two neighboring edges are of the same kind.
 // - `combine(edit fused, next)` adds an edge's data to that of the edges before it in its chain.
 // - `reverse(data)` returns the data of a two-way edge as it's seen from the other end. The other
@@ -37,14 +37,11 @@ pub fn simplify<Data: Owned + Copy, E>(
   options: Options = Options {},
 ) -> Simplified<Data> fails NetworkError | E {
   links = links_of(original)
-  is_protected = protection_flags(original.node_count, options.protected)
-  is_trimmed = List.filled(links.size, false)
-  at_nodes = meetings(original.node_count, links, is_trimmed)
-  ways_through = passages(links, at_nodes, is_protected, (before, after) => {
+  divided = divide(original.node_count, links, options, (before, after) => {
     can_fuse(facing(original, before, reverse), facing(original, after, reverse))
   })
 
-  map = mapping_of(original.node_count, links, trace_chains(links, ways_through, is_trimmed))
+  map = mapping_of(original.node_count, links, divided)
   fused = simplified_network(map, chain => combined(original, chain, combine, reverse))
   Simplified { network: fused, mapping: map }
 }

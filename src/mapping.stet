@@ -1,21 +1,26 @@
 // The map between an original network and its simplified one.
 
 import ./chains { Chain }
+import ./division { Division }
 import ./network { Edge, Link, Network }
 import ./passages { Step }
+import ./spurs { Spur, SpurChain }
 
 // What became of an original node: its new number, or if it's gone, a step away from it.
 type NodeHome = kept(Size) | removed(Step)
 
-// An original edge is the piece at `index` of a chain.
-data EdgeHome { chain: Size, index: Size }
+// An original edge is part of the simplified edge, or of the spur, that has this number.
+pub type EdgeFate = fused(Int) | trimmed(Int)
+
+// `index` says which piece of its chain an original edge is.
+data EdgeHome { fate: EdgeFate, index: Size }
 
 pub type Mapping {
   node_homes: List<NodeHome>,
   edge_homes: List<EdgeHome>,
-  // These are indexed by the simplified network's numbers.
-  original_nodes: List<Size>,
-  chains: List<Chain>,
+  original_nodes: List<Size>,  // By simplified node.
+  chains: List<Chain>,         // By simplified edge.
+  spur_chains: List<SpurChain>,
 }
 
 pub type TranslationError = unknown_node(Int) | unknown_edge(Int)
@@ -29,31 +34,45 @@ TranslationError is Shown {
   }
 }
 
-// Each chain becomes the simplified edge of the same number. The nodes that aren't inside a chain
-// survive, and keep their order.
-pub fn mapping_of(node_count: Size, links: [Link], take chains: List<Chain>) -> Mapping {
-  var node_homes = List.filled(node_count, NodeHome.kept(0))
-  var edge_homes = List<EdgeHome?>.filled(links.size, none)
-  for number, chain in chains {
-    for index, piece in chain.pieces {
-      edge_homes[piece.step.edge] = EdgeHome { chain: number, index }
-      if index > 0 { node_homes[piece.from] = :removed(piece.step) }
-    }
-  }
-
-  var original_nodes = List<Size>()
+// Each chain becomes the simplified edge of the same number.
+pub fn mapping_of(node_count: Size, links: [Link], take division: Division) -> Mapping {
+  var node_homes = removed_nodes(node_count, division), original_nodes = List<Size>()
   for node in 0..node_count {
     if node_homes[node] is :removed(_) { continue }
     node_homes[node] = :kept(original_nodes.size)
     original_nodes.push(node)
   }
 
-  Mapping {
-    node_homes,
-    edge_homes: edge_homes.map(home => home else panic("every edge is in a chain")),
-    original_nodes,
-    chains,
+  edge_homes = homes_of_edges(links.size, division)
+  Division { chains, spurs } = take division
+  Mapping { node_homes, edge_homes, original_nodes, chains, spur_chains: spurs }
+}
+
+// Marks the nodes that are inside a chain or at the tip of a spur. The rest aren't numbered yet.
+fn removed_nodes(node_count: Size, division: Division) -> List<NodeHome> {
+  var homes = List.filled(node_count, NodeHome.kept(0))
+  for chain in division.chains { remove_inner_nodes(edit homes, chain) }
+  for spur in division.spurs {
+    remove_inner_nodes(edit homes, spur.chain)
+    homes[spur.tip()] = :removed(spur.step_from_tip())
   }
+
+  homes
+}
+
+fn remove_inner_nodes(edit homes: [NodeHome], chain: Chain) {
+  for piece in chain.pieces[1..] { homes[piece.from] = :removed(piece.step) }
+}
+
+fn homes_of_edges(edge_count: Size, division: Division) -> List<EdgeHome> {
+  var homes = List<EdgeHome?>.filled(edge_count, none)
+  for number, chain in division.chains { house_edges(edit homes, chain, :fused(number)) }
+  for number, spur in division.spurs { house_edges(edit homes, spur.chain, :trimmed(number)) }
+  homes.map(home => home else panic("every edge is in a chain or a spur"))
+}
+
+fn house_edges(edit homes: [EdgeHome?], chain: Chain, fate: EdgeFate) {
+  for index, piece in chain.pieces { homes[piece.step.edge] = EdgeHome { fate, index } }
 }
 
 pub fn simplified_network<Data: Owned, E>(
@@ -87,10 +106,10 @@ pub fn Mapping.original_node(self, node: Int) -> Int fails TranslationError {
   @original_nodes.get(node) else fail :unknown_node(node)
 }
 
-// The simplified edge that an original edge is part of.
-pub fn Mapping.simplified_edge(self, edge: Int) -> Int fails TranslationError {
+// The simplified edge or the spur that an original edge is part of.
+pub fn Mapping.edge_fate(self, edge: Int) -> EdgeFate fails TranslationError {
   home = @edge_homes.get(edge) else fail :unknown_edge(edge)
-  home.chain
+  home.fate
 }
 
 // The original edges that make up a simplified edge, in order from its `from` to its `to`.
@@ -98,3 +117,6 @@ pub fn Mapping.original_edges(self, edge: Int) -> List<Step> fails TranslationEr
   chain = @chains.get(edge) else fail :unknown_edge(edge)
   chain.pieces.map(piece => piece.step)
 }
+
+// Lists the spurs that were trimmed. A spur's number is its index in this list.
+pub fn Mapping.spurs(self) -> List<Spur> { @spur_chains.map(spur => spur.spur()) }

@@ -11,7 +11,7 @@ test "the mapping links the nodes and edges of the two networks" {
   mapping = simplified(5, [road(1, 2, 5), road(3, 2, 7), road(1, 0, 1)]).mapping
   expect [0, 1, 2, 3, 4].map(node => mapping.simplified_node(node)) == [0, none, none, 1, 2]
   expect [0, 1, 2].map(node => mapping.original_node(node)) == [0, 3, 4]
-  expect mapping.simplified_edge(2) == 0
+  expect mapping.edge_fate(2) == :fused(0)
   expect mapping.original_edges(0) == [
     Step { edge: 2, is_reversed: true },
     Step { edge: 0, is_reversed: false },
@@ -20,7 +20,7 @@ test "the mapping links the nodes and edges of the two networks" {
 
   expect mapping.simplified_node(5) fails :unknown_node(5)
   expect mapping.original_node(3) fails :unknown_node(3)
-  expect mapping.simplified_edge(-1) fails :unknown_edge(-1)
+  expect mapping.edge_fate(-1) fails :unknown_edge(-1)
   expect mapping.original_edges(1) fails :unknown_edge(1)
 }
 

@@ -1,0 +1,40 @@
+// Divides a network's edges between the chains that are fused and the spurs that are trimmed.
+
+import ./chains { Chain, trace_chains }
+import ./network { Link, NetworkError, protection_flags }
+import ./passages { Step, meetings, passages }
+import ./spurs { SpurChain, find_spurs, trimmed_flags }
+
+pub data Options {
+  // Nodes that have to stay, and that no edge may be trimmed from.
+  protected: List<Int> = [],
+  // Dead ends that are shorter than this are trimmed, so by default none is.
+  trim_shorter_than: Int = 0,
+  // Whether to fuse through a junction that trimming has turned into a pass-through node.
+  fuse_after_trimming: Bool = false,
+}
+
+pub data Division { chains: List<Chain>, spurs: List<SpurChain> }
+
+// There's just one round of trimming, since a second would eat into longer dead ends.
+pub fn divide<E>(
+  node_count: Size,
+  links: [Link],
+  options: Options,
+  can_fuse: fn(Step, Step) -> Bool fails E,
+) -> Division fails NetworkError | E {
+  is_protected = protection_flags(node_count, options.protected)
+  none_trimmed = List.filled(links.size, false)
+  at_nodes = meetings(node_count, links, none_trimmed)
+  var ways_through = passages(links, at_nodes, is_protected, can_fuse)
+  chains = trace_chains(links, ways_through, none_trimmed)
+  spurs = find_spurs(chains, at_nodes, is_protected, options.trim_shorter_than)
+  if spurs.is_empty() { return Division { chains, spurs } }
+
+  is_trimmed = trimmed_flags(links.size, spurs)
+  if options.fuse_after_trimming {
+    ways_through = passages(links, meetings(node_count, links, is_trimmed), is_protected, can_fuse)
+  }
+
+  Division { chains: trace_chains(links, ways_through, is_trimmed), spurs }
+}

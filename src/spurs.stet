@@ -1,0 +1,60 @@
+// Picks out the chains that are short dead ends.
+
+import ./chains { Chain }
+import ./passages { Meeting, Step }
+
+// A dead end that was trimmed. It led from the junction `root` to `tip`, along `edges` in that
+// order. All of these numbers are the original network's.
+pub data Spur { root: Int, tip: Int, length: Int, edges: List<Int> }
+
+// A spur's chain, which may point either way.
+pub data SpurChain { chain: Chain, starts_at_root: Bool }
+
+// Returns the chains that are shorter than the limit and join a junction to a dead end, where
+// neither of those is protected. A chain with two dead ends is all there is of its part of the
+// network, so it isn't a spur.
+pub fn find_spurs(
+  chains: [Chain],
+  meetings: [Meeting],
+  is_protected: [Bool],
+  shorter_than: Int,
+) -> List<SpurChain> {
+  chains.filter_map(chain => {
+    if chain.length >= shorter_than { return none }
+    if is_protected[chain.from] or is_protected[chain.to] { return none }
+    match (meetings[chain.from], meetings[chain.to]) {
+      (:junction, :dead_end(_)) => SpurChain { chain, starts_at_root: true }
+      (:dead_end(_), :junction) => SpurChain { chain, starts_at_root: false }
+      else => none
+    }
+  })
+}
+
+// Returns a flag for each original edge, which is set if the edge is in a spur.
+pub fn trimmed_flags(edge_count: Size, spurs: [SpurChain]) -> List<Bool> {
+  var is_trimmed = List.filled(edge_count, false)
+  for spur in spurs {
+    for piece in spur.chain.pieces { is_trimmed[piece.step.edge] = true }
+  }
+
+  is_trimmed
+}
+
+pub fn SpurChain.root(self) -> Size {
+  if @starts_at_root { @chain.from } else { @chain.to }
+}
+
+pub fn SpurChain.tip(self) -> Size {
+  if @starts_at_root { @chain.to } else { @chain.from }
+}
+
+pub fn SpurChain.step_from_tip(self) -> Step {
+  pieces = @chain.pieces
+  if @starts_at_root { pieces[pieces.size - 1].step.flipped() } else { pieces[0].step }
+}
+
+pub fn SpurChain.spur(self) -> Spur {
+  var edges: List<Int> = @chain.pieces.map(piece => Int(piece.step.edge))
+  if not @starts_at_root { edges.reverse() }
+  Spur { root: @root(), tip: @tip(), length: @chain.length, edges }
+}
