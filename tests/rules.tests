@@ -1,0 +1,161 @@
+// Checks the rules of SPEC.md on many networks, against slow and plain definitions of them.
+
+import passthrough { Edge, EdgeFate, Options, Simplified, Spur }
+import ./roads { Road, simplified }
+import ./samples { Sample, random_sample, small_samples }
+
+test "the rules hold in random networks" {
+  set_time_limit(120s)
+  for seed in 0..3000 { check_rules(random_sample(u64(seed))) }
+}
+
+test "the rules hold in every small network" {
+  set_time_limit(120s)
+  options = Options { trim_shorter_than: 2, fuse_after_trimming: each(false, true) }
+  for sample in small_samples(options) { check_rules(sample) }
+}
+
+test "simplifying again fuses nothing more" (seed: u64) {
+  sample = random_sample(seed)
+  once = simplified(sample.node_count, sample.edges).network
+  expect simplified(once.node_count, once.edges).network == once
+}
+
+fn check_rules(sample: Sample) {
+  result = sample.result()
+  check_distances(sample, result)
+  check_edges(sample, result)
+  check_spurs(sample, result)
+  check_survivors(sample, result)
+}
+
+fn check_distances(sample: Sample, result: Simplified<Road>) {
+  before = distances(sample.node_count, sample.edges)
+  after = distances(result.network.node_count, result.network.edges)
+  for a in 0..after.size {
+    for b in 0..after.size {
+      expect after[a][b] == before[result.mapping.original_node(a)][result.mapping.original_node(b)]
+    }
+  }
+}
+
+// The Floyd-Warshall algorithm.
+fn distances(node_count: Size, edges: [Edge<Road>]) -> List<List<Int?>> {
+  var best = List.filled(node_count, List<Int?>.filled(node_count, none))
+  for node in 0..node_count { best[node][node] = 0 }
+  for edge in edges {
+    improve(edit best[edge.from][edge.to], edge.length)
+    if edge.direction == :two_way { improve(edit best[edge.to][edge.from], edge.length) }
+  }
+
+  for via in 0..node_count {
+    for a in 0..node_count {
+      first = best[a][via] else continue
+      for b in 0..node_count {
+        second = best[via][b] else continue
+        improve(edit best[a][b], first + second)
+      }
+    }
+  }
+
+  best
+}
+
+fn improve(edit best: Int?, distance: Int) { best = min(best else distance, distance) }
+
+// Each edge has one owner, and a fused edge is just what its original edges add up to.
+fn check_edges(sample: Sample, result: Simplified<Road>) {
+  mapping = result.mapping
+  var owners = List.filled(sample.edges.size, List<EdgeFate>())
+  for number, fused in result.network.edges {
+    var nodes: List<Int> = [mapping.original_node(fused.from)], length = 0
+    for step in mapping.original_edges(number) {
+      edge = sample.edges[step.edge]
+      owners[step.edge].push(:fused(number))
+      expect nodes.last() == if step.is_reversed { edge.to } else { edge.from }
+      expect edge.direction == fused.direction and edge.data.surface == fused.data.surface
+      expect edge.direction == :two_way or not step.is_reversed
+      nodes.push(if step.is_reversed { edge.from } else { edge.to })
+      length += edge.length
+    }
+
+    expect nodes.last() == mapping.original_node(fused.to)
+    expect fused.data.nodes == nodes and fused.length == length
+  }
+
+  for number, spur in mapping.spurs() {
+    for edge in spur.edges { owners[edge].push(:trimmed(number)) }
+  }
+
+  for edge, found in owners { expect found == [mapping.edge_fate(edge)] }
+}
+
+fn check_spurs(sample: Sample, result: Simplified<Road>) {
+  var expected = List<Spur>()
+  for node in 0..sample.node_count {
+    if spur_ending_at(sample, node) is some(spur) { expected.push(spur) }
+  }
+
+  expect result.mapping.spurs().sorted_by(spur => spur.tip) == expected
+}
+
+fn spur_ending_at(sample: Sample, tip: Int) -> Spur? {
+  if degree(sample.edges, tip) != 1 or sample.options.protected.has(tip) { return none }
+  var at = tip, edges = List<Int>()
+  while edges.is_empty() or not has_to_stay(sample.edges, sample.options, at) {
+    for number, edge in sample.edges {
+      if edges.has(number) or (edge.from != at and edge.to != at) { continue }
+      edges.insert(0, number)
+      at = if edge.from == at { edge.to } else { edge.from }
+      break
+    }
+  }
+
+  length = edges.sum(edge => sample.edges[edge].length)
+  if degree(sample.edges, at) < 3 or sample.options.protected.has(at) { return none }
+  if length < sample.options.trim_shorter_than {
+    Spur { root: at, tip, length, edges }
+  } else {
+    none
+  }
+}
+
+// The nodes that have to stay do, and the only others are one for each isolated ring.
+fn check_survivors(sample: Sample, result: Simplified<Road>) {
+  spurs = result.mapping.spurs()
+  var counted = List<Edge<Road>>(), on_spurs = List<Int>(), survivors = 0
+  for number, edge in sample.edges {
+    spur = spurs.first_where(spur => spur.edges.has(number))
+    if spur is some(found) {
+      on_spurs.extend([edge.from, edge.to].filter(n => n != found.root))
+    }
+
+    if spur is none or not sample.options.fuse_after_trimming { counted.push(edge) }
+  }
+
+  for node in 0..sample.node_count {
+    stays = has_to_stay(counted, sample.options, node) and not on_spurs.has(node)
+    number = result.mapping.simplified_node(node) else {
+      expect not stays
+      continue
+    }
+
+    expect number == survivors and result.mapping.original_node(number) == node
+    survivors += 1
+    touching = result.network.edges.filter(edge => edge.from == number or edge.to == number)
+    expect stays or (touching.size == 1 and touching[0].from == touching[0].to)
+  }
+
+  expect survivors == result.network.node_count
+}
+
+fn degree(edges: [Edge<Road>], node: Int) -> Int {
+  edges.count(edge => edge.from == node) + edges.count(edge => edge.to == node)
+}
+
+fn has_to_stay(edges: [Edge<Road>], options: Options, node: Int) -> Bool {
+  if options.protected.has(node) or degree(edges, node) != 2 { return true }
+  [a, b] = edges.filter(edge => edge.from == node or edge.to == node) else return true
+  if a.data.surface != b.data.surface or a.direction != b.direction { return true }
+  a.direction == :one_way and (a.to == node) == (b.to == node)
+}
