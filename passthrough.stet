@@ -19,6 +19,9 @@ pub type Spur = spurs.Spur
 pub type EdgeFate = mapping.EdgeFate
 pub type Step = passages.Step
 pub type Mapping = mapping.Mapping
+pub type Position = mapping.Position
+pub type Placement = mapping.Placement
+pub type SpurPosition = mapping.SpurPosition
 pub type TranslationError = mapping.TranslationError
 
 pub data Simplified<Data: Owned> { network: Network<Data>, mapping: Mapping }

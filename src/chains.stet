@@ -7,8 +7,23 @@ import ./passages { Passage, Step, source, target }
 // `start` to `end`, which are measured from the start of the chain.
 pub data Piece { step: Step, from: Size, start: Length, end: Length }
 
+// Converts an offset along the piece's edge to one along its chain.
+pub fn Piece.chain_offset(self, offset: Length) -> Length {
+  if @step.is_reversed { @end - offset } else { @start + offset }
+}
+
+// Converts an offset along the chain to one along the piece's edge.
+pub fn Piece.edge_offset(self, offset: Length) -> Length {
+  if @step.is_reversed { @end - offset } else { offset - @start }
+}
+
 // `from` and `to` are nodes of the original network, and are the same node in a ring.
 pub data Chain { from: Size, to: Size, length: Length, direction: Direction, pieces: List<Piece> }
+
+// The index of the first piece that ends at this offset or beyond it.
+pub fn Chain.first_piece_reaching(self, offset: Length) -> Size {
+  @pieces.partition_point(piece => piece.end < offset)
+}
 
 // Puts each edge that isn't trimmed in one chain. The chains are in the order of their
 // lowest-numbered edges, and each points the same way as that edge.

@@ -1,8 +1,10 @@
 // The map between an original network and its simplified one.
 
+part positions
+
 import ./chains { Chain }
 import ./division { Division }
-import ./network { Edge, Link, Network }
+import ./network { Edge, Length, Link, Network }
 import ./passages { Step }
 import ./spurs { Spur, SpurChain }
 
@@ -16,6 +18,7 @@ pub type EdgeFate = fused(Int) | trimmed(Int)
 data EdgeHome { fate: EdgeFate, index: Size }
 
 pub type Mapping {
+  links: List<Link>,  // By original edge.
   node_homes: List<NodeHome>,
   edge_homes: List<EdgeHome>,
   original_nodes: List<Size>,  // By simplified node.
@@ -23,19 +26,20 @@ pub type Mapping {
   spur_chains: List<SpurChain>,
 }
 
-pub type TranslationError = unknown_node(Int) | unknown_edge(Int)
+pub type TranslationError = unknown_node(Int) | unknown_edge(Int) | outside_edge(Int, Int)
 
 TranslationError is Shown {
   fn text(self) -> Text {
     match self {
       :unknown_node(node) => "there's no node {node}"
       :unknown_edge(edge) => "there's no edge {edge}"
+      :outside_edge(edge, offset) => "offset {offset} is outside edge {edge}"
     }
   }
 }
 
 // Each chain becomes the simplified edge of the same number.
-pub fn mapping_of(node_count: Size, links: [Link], take division: Division) -> Mapping {
+pub fn mapping_of(node_count: Size, take links: List<Link>, take division: Division) -> Mapping {
   var node_homes = removed_nodes(node_count, division), original_nodes = List<Size>()
   for node in 0..node_count {
     if node_homes[node] is :removed(_) { continue }
@@ -45,7 +49,7 @@ pub fn mapping_of(node_count: Size, links: [Link], take division: Division) -> M
 
   edge_homes = homes_of_edges(links.size, division)
   Division { chains, spurs } = take division
-  Mapping { node_homes, edge_homes, original_nodes, chains, spur_chains: spurs }
+  Mapping { links, node_homes, edge_homes, original_nodes, chains, spur_chains: spurs }
 }
 
 // Marks the nodes that are inside a chain or at the tip of a spur. The rest aren't numbered yet.
