@@ -5,6 +5,7 @@ pub module
 
 import ./src/chains { Chain }
 import ./src/division { divide }
+import ./src/legs
 import ./src/mapping { mapping_of, simplified_network }
 import ./src/network { links_of }
 import ./src/passages
@@ -22,6 +23,8 @@ pub type Mapping = mapping.Mapping
 pub type Position = mapping.Position
 pub type Placement = mapping.Placement
 pub type SpurPosition = mapping.SpurPosition
+pub type Leg = legs.Leg
+pub type PathError = legs.PathError
 pub type TranslationError = mapping.TranslationError
 
 pub data Simplified<Data: Owned> { network: Network<Data>, mapping: Mapping }

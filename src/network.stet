@@ -1,5 +1,7 @@
 // Networks as callers give them and get them back, and what makes one acceptable.
 
+import ./legs { Leg, PathError }
+
 // Lengths are whole numbers, in any unit, so that adding them up never changes a distance.
 pub type Length = Int where it >= 0
 
@@ -32,6 +34,22 @@ NetworkError is Shown {
       :unknown_protected_node(node) => "protected node {node} isn't in the network"
     }
   }
+}
+
+// Makes a path of whole edges, from its first node and its edges' numbers, as a route finder
+// returns them. A loop is followed forward.
+pub fn Network.path_from(self, start: Int, edges: [Int]) -> List<Leg> fails PathError {
+  var path = List<Leg>(), at = start
+  for index, number in edges {
+    edge = @edges.get(number) else fail :unknown_edge(index)
+    if at != edge.from and at != edge.to { fail :not_joined(index) }
+    is_reversed = at != edge.from
+    if is_reversed and edge.direction == :one_way { fail :wrong_way(index) }
+    path.push(Leg { edge: number, low: 0, high: edge.length, is_reversed })
+    at = if is_reversed { edge.from } else { edge.to }
+  }
+
+  path
 }
 
 // An edge without the caller's data.
