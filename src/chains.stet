@@ -20,6 +20,10 @@ pub fn Piece.edge_offset(self, offset: Length) -> Length {
 // `from` and `to` are nodes of the original network, and are the same node in a ring.
 pub data Chain { from: Size, to: Size, length: Length, direction: Direction, pieces: List<Piece> }
 
+pub fn Chain.link(self) -> Link {
+  Link { from: @from, to: @to, length: @length, direction: @direction }
+}
+
 // The index of the first piece that ends at this offset or beyond it.
 pub fn Chain.first_piece_reaching(self, offset: Length) -> Size {
   @pieces.partition_point(piece => piece.end < offset)

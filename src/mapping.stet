@@ -1,9 +1,10 @@
 // The map between an original network and its simplified one.
 
-part positions
+part paths, positions
 
 import ./chains { Chain }
 import ./division { Division }
+import ./legs { Leg, PathError, check_path }
 import ./network { Edge, Length, Link, Network }
 import ./passages { Step }
 import ./spurs { Spur, SpurChain }

@@ -1,0 +1,85 @@
+// Translates paths between the two networks.
+
+part of mapping
+
+// Returns the same route in the original network, with a leg for each original edge along it.
+pub fn Mapping.original_path(self, path: [Leg]) -> List<Leg> fails PathError {
+  check_path(path, edge => @chains.get(edge).map(chain => chain.link()))
+  var original = List<Leg>()
+  for leg in path {
+    first = original.size
+    add_original_legs(edit original, @chains[leg.edge], leg)
+    if leg.is_reversed { original[first..].reverse() }
+  }
+
+  original
+}
+
+// Adds a leg for each piece that `leg` covers, in the chain's order.
+fn add_original_legs(edit original: List<Leg>, chain: Chain, leg: Leg) {
+  if leg.low == leg.high and chain.length > 0 { return }
+  for piece in chain.pieces[chain.first_piece_reaching(leg.low)..] {
+    if piece.start > leg.high { break }
+    (low, high) = (max(leg.low, piece.start), min(leg.high, piece.end))
+
+    // Pieces of no length belong to the stretch that follows them, or at the chain's end, to the
+    // one before. So of two legs that meet at their offset, just one covers them.
+    is_covered =
+      low < high or (piece.start == piece.end and (low < leg.high or low == chain.length))
+    if not is_covered { continue }
+    (a, b) = (piece.edge_offset(low), piece.edge_offset(high))
+    is_reversed = piece.step.is_reversed != leg.is_reversed
+    original.push(Leg { edge: piece.step.edge, low: min(a, b), high: max(a, b), is_reversed })
+  }
+}
+
+// Returns the same route in the simplified network, with one leg for each run along a fused edge.
+// It fails with `:on_spur` if the path uses an edge that was trimmed.
+pub fn Mapping.simplified_path(self, path: [Leg]) -> List<Leg> fails PathError {
+  simplified = @simplified_path_lossy(path)
+  on_spur = path.find_where(leg => @edge_homes[leg.edge].fate is :trimmed(_))
+  if on_spur is some(index) { fail :on_spur(index) }
+  simplified
+}
+
+// Like `simplified_path`, but leaves out the legs that are on spurs. The rest still join up, since
+// a spur has only one way in and out.
+pub fn Mapping.simplified_path_lossy(self, path: [Leg]) -> List<Leg> fails PathError {
+  check_path(path, edge => @links.get(edge))
+  var simplified = List<Leg>()
+  for leg in path {
+    if @simplified_leg(leg) is some(next) { add_or_extend(edit simplified, next) }
+  }
+
+  simplified
+}
+
+// Returns none if the leg is on a spur, or doesn't move in the simplified network.
+fn Mapping.simplified_leg(self, leg: Leg) -> Leg? {
+  home = @edge_homes[leg.edge]
+  :fused(edge) = home.fate else return none
+  chain = @chains[edge]
+  piece = chain.pieces[home.index]
+
+  // Offsets can't say how much of a chain of no length is covered, so its last piece stands for it.
+  moves = if chain.length == 0 { home.index == chain.pieces.size - 1 } else { leg.low < leg.high }
+  if not moves { return none }
+  (a, b) = (piece.chain_offset(leg.low), piece.chain_offset(leg.high))
+  is_reversed = piece.step.is_reversed != leg.is_reversed
+  Leg { edge, low: min(a, b), high: max(a, b), is_reversed }
+}
+
+fn add_or_extend(edit path: List<Leg>, next: Leg) {
+  if edit path.last() is some(last) and carries_on(last, next) {
+    last = Leg { ..last, low: min(last.low, next.low), high: max(last.high, next.high) }
+  } else {
+    path.push(next)
+  }
+}
+
+// A second lap of a loop doesn't carry on from the first, even if the loop has no length.
+fn carries_on(last: Leg, next: Leg) -> Bool {
+  if last.edge != next.edge or last.is_reversed != next.is_reversed { return false }
+  next.low < next.high
+    and if next.is_reversed { last.low == next.high } else { last.high == next.low }
+}

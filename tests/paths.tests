@@ -1,0 +1,146 @@
+import passthrough { Edge, Leg, Mapping, Network, Options, Position }
+import random
+import ./roads { Road, one_way, road, simplified }
+import ./samples { random_sample }
+
+fn ahead(edge: Int, low: Int, high: Int) -> Leg { Leg { edge, low, high } }
+
+fn back(edge: Int, low: Int, high: Int) -> Leg { Leg { edge, low, high, is_reversed: true } }
+
+// 0 -10-> 1 <-20- 2 -30-> 3, with a spur 2 -3-> 4. It's fused into one edge.
+fn lane() -> Mapping {
+  edges = [road(0, 1, 10), road(2, 1, 20), road(2, 3, 30), road(2, 4, 3)]
+  simplified(5, edges, Options { trim_shorter_than: 6, fuse_after_trimming: true }).mapping
+}
+
+fn expect_same_route(mapping: Mapping, simple: [Leg], original: [Leg]) {
+  expect mapping.original_path(simple) == original
+  expect mapping.simplified_path(original) == simple
+}
+
+test "a whole fused edge is all of its original edges, in either direction" {
+  expect_same_route(lane(), [], [])
+  expect_same_route(lane(), [ahead(0, 0, 60)], [ahead(0, 0, 10), back(1, 0, 20), ahead(2, 0, 30)])
+  expect_same_route(lane(), [back(0, 0, 60)], [back(2, 0, 30), ahead(1, 0, 20), back(0, 0, 10)])
+}
+
+test "a path can start, turn around and end inside a fused edge" {
+  expect_same_route(lane(), [ahead(0, 10, 30)], [back(1, 0, 20)])
+  original = [ahead(0, 4, 10), back(1, 5, 20), ahead(1, 5, 8)]
+  expect_same_route(lane(), [ahead(0, 4, 25), back(0, 22, 25)], original)
+}
+
+test "each lap of a ring is a leg" {
+  length = each(0, 1)
+  ring = simplified(2, [one_way(0, 1, length), one_way(1, 0, length)]).mapping
+  lap = [ahead(0, 0, length), ahead(1, 0, length)]
+  expect_same_route(ring, [ahead(0, 0, 2 * length), ahead(0, 0, 2 * length)], lap[..] + lap)
+}
+
+test "edges of no length are covered once" {
+  edges = [road(0, 1, 0), road(1, 2, 5), road(2, 3, 0), road(3, 4, 5), road(4, 5, 0)]
+  mapping = simplified(6, edges).mapping
+  whole = Network { node_count: 6, edges }.path_from(0, [0, 1, 2, 3, 4])
+  expect_same_route(mapping, [ahead(0, 0, 10)], whole)
+  expect mapping.original_path([ahead(0, 0, 5), ahead(0, 5, 5), ahead(0, 5, 10)]) == whole
+}
+
+test "a visit to a spur is only left out on request" {
+  path = [back(1, 0, 20), ahead(3, 0, 3), back(3, 0, 3), ahead(2, 0, 30)]
+  expect lane().simplified_path(path) fails :on_spur(1)
+  expect lane().simplified_path_lossy(path) == [ahead(0, 10, 60)]
+}
+
+test "a path is checked against its own network" {
+  expect lane().original_path([ahead(1, 0, 1)]) fails :unknown_edge(0)
+  expect lane().original_path([ahead(0, 0, 5), ahead(0, 6, 9)]) fails :not_joined(1)
+  expect lane().simplified_path([ahead(0, 0, 60)]) fails :outside_edge(0)
+  expect lane().simplified_path_lossy([ahead(0, 0, 10), ahead(2, 0, 30)]) fails :not_joined(1)
+}
+
+// A wander that may stop or turn around inside an edge.
+fn random_path(edit rng: random.Rng, edges: [Edge<Road>]) -> List<Leg> {
+  var choices = List<Leg>(), path = List<Leg>()
+  for number, edge in edges {
+    for high in 0..=edge.length {
+      for low in 0..max(high, Int(edge.length == 0)) {
+        choices.push(ahead(number, low, high))
+        if edge.direction == :two_way { choices.push(back(number, low, high)) }
+      }
+    }
+  }
+
+  for _ in 0..10 {
+    next = rng.choice(choices.filter(leg => joins(edges, path + [leg]))) else break
+    path.push(next)
+  }
+
+  path
+}
+
+fn end_of(edges: [Edge<Road>], leg: Leg, is_start: Bool) -> Position {
+  edge = edges[leg.edge]
+  is_low = is_start != leg.is_reversed
+  offset = if is_low { leg.low } else { leg.high }
+  if 0 < offset < edge.length { return :edge(leg.edge, offset) }
+  :node(if offset == 0 and (edge.length > 0 or is_low) { edge.from } else { edge.to })
+}
+
+fn joins(edges: [Edge<Road>], path: [Leg]) -> Bool {
+  for at in 1..path.size {
+    if end_of(edges, path[at - 1], false) != end_of(edges, path[at], true) { return false }
+  }
+
+  path.all(leg => not leg.is_reversed or edges[leg.edge].direction == :two_way)
+}
+
+// The path as moves of one unit, so that two ways of writing a route can be compared.
+fn unit_moves(path: [Leg]) -> List<Leg> {
+  path.flat_map(leg => {
+    moves = List.filled_by(leg.high - leg.low, n => Leg {
+      ..leg,
+      low: leg.low + n,
+      high: leg.low + n + 1,
+    })
+
+    if leg.is_reversed { moves.reversed() } else { moves }
+  })
+}
+
+test "a simplified path is as long in the original network, and has the same ends" {
+  set_time_limit(120s)
+  for seed in 0..1000 {
+    sample = random_sample(u64(seed))
+    result = sample.result()
+    var rng = random.new(u64(seed))
+    path = random_path(edit rng, result.network.edges)
+    original = result.mapping.original_path(path)
+    expect joins(sample.edges, original) and unit_moves(original).size == unit_moves(path).size
+    expect unit_moves(result.mapping.simplified_path(original)) == unit_moves(path)
+    if path.is_empty() { continue }
+
+    start = result.mapping.original_position(end_of(result.network.edges, path[0], true))
+    expect end_of(sample.edges, original[0], true) == start
+    end = result.mapping.original_position(end_of(result.network.edges, path[path.size - 1], false))
+    expect end_of(sample.edges, original[original.size - 1], false) == end
+  }
+}
+
+test "an original path comes back as the same route, apart from its spurs" {
+  set_time_limit(120s)
+  for seed in 0..1000 {
+    sample = random_sample(u64(seed))
+    result = sample.result()
+    var rng = random.new(u64(seed))
+    path = random_path(edit rng, sample.edges)
+    kept = path.filter(leg => result.mapping.edge_fate(leg.edge) is :fused(_))
+    simple = result.mapping.simplified_path_lossy(path)
+    expect joins(result.network.edges, simple)
+    expect unit_moves(result.mapping.original_path(simple)) == unit_moves(kept)
+    if kept == path {
+      expect result.mapping.simplified_path(path) == simple
+    } else {
+      expect result.mapping.simplified_path(path) fails :on_spur(_)
+    }
+  }
+}
