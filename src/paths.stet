@@ -4,7 +4,8 @@ part of mapping
 
 // Returns the same route in the original network, with a leg for each original edge along it.
 pub fn Mapping.original_path(self, path: [Leg]) -> List<Leg> fails PathError {
-  check_path(path, edge => @chains.get(edge).map(chain => chain.link()))
+  // With `map` in place of `try`, a development build would copy the whole chain for each leg.
+  check_path(path, edge => (try @chains.get(edge)).link())
   var original = List<Leg>()
   for leg in path {
     first = original.size

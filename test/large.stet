@@ -1,0 +1,79 @@
+// Runs networks of a million edges through every call, where anything quadratic or recursive would
+// never finish.
+
+import passthrough { Edge, Leg, Network, Options, Simplified, simplify }
+import random
+
+const size = 1_000_000
+
+// The data lists the nodes along an edge, so it grows as a map's geometry would.
+type Line = List<Int>
+
+fn edge(from: Int, to: Int) -> Edge<Line> { Edge { from, to, length: 2, data: [from, to] } }
+
+fn timed(label: Str, original: Network<Line>, options: Options) -> Simplified<Line> {
+  start = Clock.monotonic()
+  result = simplify(
+    original,
+    can_fuse: (_, _) => true,
+    combine: (edit fused, next) => fused.extend(next[1..]),
+    reverse: line => line.reversed(),
+    options: options,
+  )
+
+  elapsed = Clock.monotonic() - start
+  Console.print("{label}: {original.edges.size} edges to {result.network.edges.size} in {elapsed}")
+  result
+}
+
+fn check(holds: Bool, what: Str) {
+  if not holds { panic("expected that {what}") }
+}
+
+// One ring, with its edges shuffled and half of them turned around.
+fn ring() {
+  var rng = random.new(1)
+  var edges = List.filled_by(size, n => {
+    if n % 2 == 0 { edge(n, (n + 1) % size) } else { edge((n + 1) % size, n) }
+  })
+
+  rng.shuffle(edit edges)
+  result = timed("ring", Network { node_count: size, edges }, Options {})
+  check(result.network.edges.size == 1, "a ring is one edge")
+  check(result.network.edges[0].data.size == size + 1, "its line has every node")
+
+  mapping = result.mapping
+  for node in 0..size {
+    :kept(position) = mapping.simplified_position(:node(node)) else panic("nothing was trimmed")
+    check(mapping.original_position(position) == :node(node), "each node comes back")
+  }
+
+  short_legs = List.filled_by(2 * size, at => Leg { edge: 0, low: at, high: at + 1 })
+  lap = mapping.simplified_path(mapping.original_path(short_legs))
+  check(lap == [Leg { edge: 0, low: 0, high: 2 * size }], "short legs add up to a lap")
+  check(mapping.original_path(lap).size == size, "a lap has every edge")
+}
+
+// A line with a whisker at each of its inner nodes.
+fn comb() {
+  spine = size / 2
+  var edges = List.filled_by(spine, n => edge(n, n + 1))
+  for n in 1..spine { edges.push(edge(n, spine + n)) }
+  options = Options { protected: [0, spine], trim_shorter_than: 3, fuse_after_trimming: true }
+  result = timed("comb", Network { node_count: 2 * spine, edges }, options)
+  check(result.network.edges.size == 1, "a comb is trimmed to its spine")
+  check(result.mapping.spurs().size == spine - 1, "each whisker is a spur")
+}
+
+// One junction, with nothing to fuse.
+fn star() {
+  edges = List.filled_by(size, n => edge(0, n + 1))
+  original = Network { node_count: size + 1, edges }
+  check(timed("star", original, Options {}).network == original, "a star is unchanged")
+}
+
+fn main() {
+  ring()
+  comb()
+  star()
+}
