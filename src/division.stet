@@ -25,15 +25,15 @@ pub fn divide<E>(
 ) -> Division fails NetworkError | E {
   is_protected = protection_flags(node_count, options.protected)
   none_trimmed = List.filled(links.size, false)
-  at_nodes = meetings(node_count, links, none_trimmed)
-  var ways_through = passages(links, at_nodes, is_protected, can_fuse)
+  var ways_through = passages(links, none_trimmed, is_protected, can_fuse)
   chains = trace_chains(links, ways_through, none_trimmed)
+  at_nodes = meetings(node_count, links, none_trimmed)
   spurs = find_spurs(chains, at_nodes, is_protected, options.trim_shorter_than)
   if spurs.is_empty() { return Division { chains, spurs } }
 
   is_trimmed = trimmed_flags(links.size, spurs)
   if options.fuse_after_trimming {
-    ways_through = passages(links, meetings(node_count, links, is_trimmed), is_protected, can_fuse)
+    ways_through = passages(links, is_trimmed, is_protected, can_fuse)
   }
 
   Division { chains: trace_chains(links, ways_through, is_trimmed), spurs }

@@ -1,6 +1,7 @@
 // Decides which nodes only pass traffic through, from one edge to the next.
 
 import ./network { Link }
+import ./rules { are_passages, lists_both_ends, lists_only_exits }
 
 // An edge, and which way it's followed. A reversed step goes from the edge's `to` to its `from`.
 pub data Step { edge: Size, is_reversed: Bool }
@@ -20,8 +21,17 @@ pub type Meeting = isolated | dead_end(Step) | pair(Step, Step) | junction
 
 // Returns what meets at each node, leaving out the edges that have been trimmed.
 pub fn meetings(node_count: Size, links: [Link], is_trimmed: [Bool]) -> List<Meeting> {
+  require is_trimmed.size == links.size
+  claim result.size == node_count and lists_only_exits(links, is_trimmed, result)
+  claim every edge, link in links { is_trimmed[edge] or lists_both_ends(result, edge, link) }
+
   var meetings = List.filled(node_count, Meeting.isolated)
   for edge, link in links {
+    invariant meetings.size == node_count and lists_only_exits(links, is_trimmed, meetings)
+    invariant every done in 0..edge {
+      is_trimmed[done] or lists_both_ends(meetings, done, links[done])
+    }
+
     if is_trimmed[edge] { continue }
     meetings[link.from] = meetings[link.from].plus(Step { edge, is_reversed: false })
     meetings[link.to] = meetings[link.to].plus(Step { edge, is_reversed: true })
@@ -50,12 +60,16 @@ pub fn Passage.after(self, arriving: Step) -> Step {
 // node and the step out of it.
 pub fn passages<E>(
   links: [Link],
-  meetings: [Meeting],
+  is_trimmed: [Bool],
   is_protected: [Bool],
   can_fuse: fn(Step, Step) -> Bool fails E,
 ) -> List<Passage?> fails E {
+  claim if succeeds { are_passages(links, is_trimmed, is_protected, result) }
+
   var passages = List<Passage?>()
-  for node, meeting in meetings {
+  for node, meeting in meetings(is_protected.size, links, is_trimmed) {
+    invariant passages.size == node and are_passages(links, is_trimmed, is_protected, passages)
+
     passages.push(if is_protected[node] { none } else { passage(links, meeting, can_fuse) })
   }
 

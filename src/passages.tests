@@ -31,8 +31,7 @@ test "isolated nodes, dead ends, junctions and nodes with loops stay" {
 
 test "a protected node stays" {
   links = [two_way(0, 1), two_way(1, 2), two_way(2, 3)]
-  meetings = meetings(4, links, [false, false, false])
-  found = passages(links, meetings, [false, true, false, false], (_, _) => true)
+  found = passages(links, [false, false, false], [false, true, false, false], (_, _) => true)
   expect found.map(passage => passage is not none) == [false, false, true, false]
 }
 
