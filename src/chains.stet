@@ -2,6 +2,7 @@
 
 import ./network { Direction, Length, Link }
 import ./passages { Passage, Step, source, target }
+import ./rules
 
 // An original edge's place in a chain. It leaves the node `from`, and covers the offsets from
 // `start` to `end`, which are measured from the start of the chain.
@@ -32,41 +33,148 @@ pub fn Chain.first_piece_reaching(self, offset: Length) -> Size {
 // Puts each edge that isn't trimmed in one chain. The chains are in the order of their
 // lowest-numbered edges, and each points the same way as that edge.
 pub fn trace_chains(links: [Link], passages: [Passage?], is_trimmed: [Bool]) -> List<Chain> {
+  require is_trimmed.size == links.size
+  proved require rules.are_passages(links, is_trimmed, passages)
+  claim every chain in result {
+    rules.is_route(links, chain) and rules.only_passes(passages, chain)
+  }
+
+  claim every edge in 0..links.size {
+    rules.uses_in_chains(result, edge) == Int(not is_trimmed[edge])
+  }
+
   var chains = List<Chain>(), is_taken = copy is_trimmed
   for edge in 0..links.size {
-    if is_taken[edge] { continue }
-    is_taken[edge] = true
-    first = Step { edge, is_reversed: false }
+    invariant is_taken.size == links.size and every done in 0..edge { is_taken[done] }
+    invariant every chain in chains {
+      rules.is_route(links, chain) and rules.only_passes(passages, chain)
+    }
 
-    // In a ring, the walk ahead takes every edge, so the ring starts where `first` does.
-    ahead = walk(links, passages, first, edit is_taken)
-    behind = walk(links, passages, first.flipped(), edit is_taken)
-    chains.push(chain_of(links, behind.reversed().map(step => step.flipped()) + [first] + ahead))
+    invariant every e in 0..links.size {
+      Int(is_taken[e]) == Int(is_trimmed[e]) + rules.uses_in_chains(chains, e)
+    }
+
+    if is_taken[edge] { continue }
+    chains.push(
+      chain_of(links, run_through(links, passages, edge, edit is_taken, proof_only(is_trimmed)))
+    )
   }
 
   chains
 }
 
-// Takes the steps that follow `start`, as far as a node that stays or an edge that's been taken.
-fn walk(links: [Link], passages: [Passage?], start: Step, edit is_taken: [Bool]) -> List<Step> {
-  var steps = List<Step>(), step = start
-  while passages[target(links, step)] is some(passage) {
-    decreases is_taken.count(taken => not taken)
-
-    step = passage.after(step)
-    if is_taken[step.edge] { break }
-    is_taken[step.edge] = true
-    steps.push(step)
+// Takes an edge, and all that it leads on to in both directions.
+fn run_through(
+  links: [Link],
+  passages: [Passage?],
+  edge: Size,
+  edit is_taken: [Bool],
+  is_trimmed: ProofOnly<[Bool]>,
+) -> List<Step> {
+  proved require is_taken.size == links.size
+    and is_trimmed.size == links.size
+    and edge < links.size
+    and not is_taken[edge]
+  proved require rules.are_passages(links, is_trimmed, passages)
+  proved require every e in 0..links.size { is_taken[e] or not is_trimmed[e] }
+  claim rules.is_run(links, passages, result, false) and is_taken[edge]
+  claim every e in 0..links.size {
+    Int(is_taken[e]) == Int((old is_taken)[e]) + rules.uses_in_steps(result, e)
   }
 
-  steps
+  is_taken[edge] = true
+  var steps: List<Step> = [Step { edge, is_reversed: false }]
+
+  // In a ring, the first walk takes every edge, so the ring starts where this edge does.
+  walk_on(links, passages, edit steps, edit is_taken, is_trimmed, proof_only(false))
+  steps = turned_around(steps)
+  walk_on(links, passages, edit steps, edit is_taken, is_trimmed, proof_only(true))
+  turned_around(steps)
+}
+
+// Adds the steps that follow the last one, as far as a node that stays or an edge that's been
+// taken.
+fn walk_on(
+  links: [Link],
+  passages: [Passage?],
+  edit steps: List<Step>,
+  edit is_taken: [Bool],
+  is_trimmed: ProofOnly<[Bool]>,
+  is_backward: ProofOnly<Bool>,
+) {
+  proved require is_taken.size == links.size and is_trimmed.size == links.size
+  proved require rules.are_passages(links, is_trimmed, passages)
+  proved require rules.is_run(links, passages, steps, is_backward)
+  proved require every e in 0..links.size { is_taken[e] or not is_trimmed[e] }
+  proved require every step in steps { not is_trimmed[step.edge] }
+  claim rules.is_run(links, passages, steps, is_backward)
+  claim every step in steps { not is_trimmed[step.edge] }
+  claim every e in 0..links.size { is_taken[e] or not (old is_taken)[e] }
+  claim every e in 0..links.size {
+    Int(is_taken[e]) - rules.uses_in_steps(steps, e)
+      == Int((old is_taken)[e]) - rules.uses_in_steps(old steps, e)
+  }
+
+  while passages[target(links, steps[steps.size - 1])] is some(passage) {
+    invariant rules.is_run(links, passages, steps, is_backward)
+    invariant every step in steps { not is_trimmed[step.edge] }
+    invariant every e in 0..links.size { is_taken[e] or not (old is_taken)[e] }
+    invariant every e in 0..links.size {
+      Int(is_taken[e]) - rules.uses_in_steps(steps, e)
+        == Int((old is_taken)[e]) - rules.uses_in_steps(old steps, e)
+    }
+
+    decreases is_taken.count(taken => not taken)
+
+    next = passage.after(steps[steps.size - 1])
+    if is_taken[next.edge] { break }
+    is_taken[next.edge] = true
+    steps.push(next)
+  }
+}
+
+fn turned_around(steps: [Step]) -> List<Step> {
+  claim result.size == steps.size
+    and every i, step in result { step == steps[steps.size - 1 - i].flipped() }
+  claim every edge: Int {
+    rules.uses_in_steps(result, edge) == rules.uses_in_steps(steps, edge)
+  }
+
+  steps.reversed().map(step => step.flipped())
 }
 
 fn chain_of(links: [Link], steps: [Step]) -> Chain {
   require not steps.is_empty()
+  claim result.pieces.size == steps.size and every i, piece in result.pieces {
+    piece.step == steps[i]
+      and piece.from == source(links, steps[i])
+      and piece.end == piece.start + links[steps[i].edge].length
+      and piece.start == if i == 0 { 0 } else { result.pieces[i - 1].end }
+  }
+
+  claim result.length == result.pieces[steps.size - 1].end
+    and result.from == source(links, steps[0])
+    and result.to == target(links, steps[steps.size - 1])
+    and result.direction == links[steps[0].edge].direction
+  claim every edge: Int {
+    rules.uses_in_chain(result, edge) == rules.uses_in_steps(steps, edge)
+  }
 
   var pieces = List<Piece>(), length: Length = 0
-  for step in steps {
+  for at, step in steps {
+    invariant pieces.size == at and length == if at == 0 { 0 } else { pieces[at - 1].end }
+    invariant every i, piece in pieces {
+      piece.step == steps[i]
+        and steps[i].edge < links.size
+        and piece.from == source(links, steps[i])
+        and piece.end == piece.start + links[steps[i].edge].length
+        and piece.start == if i == 0 { 0 } else { pieces[i - 1].end }
+    }
+
+    invariant every edge: Int {
+      pieces.count(piece => piece.step.edge == edge) == rules.uses_in_steps(steps[..at], edge)
+    }
+
     end = length + links[step.edge].length
     pieces.push(Piece { step, from: source(links, step), start: length, end })
     length = end

@@ -1,7 +1,7 @@
 // Decides which nodes only pass traffic through, from one edge to the next.
 
 import ./network { Link }
-import ./rules { are_passages, lists_both_ends, lists_only_exits }
+import ./rules { are_passages, has_passage, lists_both_ends, lists_only_exits }
 
 // An edge, and which way it's followed. A reversed step goes from the edge's `to` to its `from`.
 pub data Step { edge: Size, is_reversed: Bool }
@@ -64,11 +64,16 @@ pub fn passages<E>(
   is_protected: [Bool],
   can_fuse: fn(Step, Step) -> Bool fails E,
 ) -> List<Passage?> fails E {
-  claim if succeeds { are_passages(links, is_trimmed, is_protected, result) }
+  claim if succeeds { are_passages(links, is_trimmed, result) }
+  claim if succeeds {
+    every node, protected in is_protected { not (protected and has_passage(result, node)) }
+  }
 
+  at_nodes = meetings(is_protected.size, links, is_trimmed)
   var passages = List<Passage?>()
-  for node, meeting in meetings(is_protected.size, links, is_trimmed) {
-    invariant passages.size == node and are_passages(links, is_trimmed, is_protected, passages)
+  for node, meeting in at_nodes {
+    invariant passages.size == node and are_passages(links, is_trimmed, passages)
+    invariant every done in 0..node { not (is_protected[done] and has_passage(passages, done)) }
 
     passages.push(if is_protected[node] { none } else { passage(links, meeting, can_fuse) })
   }

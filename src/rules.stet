@@ -1,15 +1,20 @@
 // The definitions that the claims are written in. None of this is compiled, and it calls none of
 // the code that it judges.
 
-import ./network { Link }
+import ./chains { Chain }
+import ./network { Direction, Link }
 import ./passages { Meeting, Passage, Step }
 
-// The step is along an edge that's still there, and goes away from the node.
-spec fn leaves(links: [Link], is_trimmed: [Bool], step: Step, node: Int) -> Bool {
-  step.edge < links.size
-    and step.edge < is_trimmed.size
-    and not is_trimmed[step.edge]
-    and node == if step.is_reversed { links[step.edge].to } else { links[step.edge].from }
+spec fn tail(links: [Link], step: Step) -> Int {
+  if step.is_reversed { links[step.edge].to } else { links[step.edge].from }
+}
+
+spec fn head(links: [Link], step: Step) -> Int {
+  if step.is_reversed { links[step.edge].from } else { links[step.edge].to }
+}
+
+spec fn leaves(links: [Link], step: Step, node: Int) -> Bool {
+  step.edge < links.size and tail(links, step) == node
 }
 
 // A junction counts as listing every step.
@@ -24,11 +29,14 @@ spec fn lists(meeting: Meeting, edge: Int, is_reversed: Bool) -> Bool {
 }
 
 pub spec fn lists_only_exits(links: [Link], is_trimmed: [Bool], meetings: [Meeting]) -> Bool {
-  every node, meeting in meetings {
+  is_trimmed.size == links.size and every node, meeting in meetings {
     match meeting {
       :isolated | :junction => true
-      :dead_end(a) => leaves(links, is_trimmed, a, node)
-      :pair(a, b) => leaves(links, is_trimmed, a, node) and leaves(links, is_trimmed, b, node)
+      :dead_end(a) => leaves(links, a, node) and not is_trimmed[a.edge]
+      :pair(a, b) => leaves(links, a, node)
+        and leaves(links, b, node)
+        and not is_trimmed[a.edge]
+        and not is_trimmed[b.edge]
     }
   }
 }
@@ -40,16 +48,17 @@ pub spec fn lists_both_ends(meetings: [Meeting], edge: Int, link: Link) -> Bool 
     and lists(meetings[link.to], edge, true)
 }
 
-// Just two edges meet at the node. Either both are two-way, or one leads in and the other out.
+// Just two edges that aren't trimmed meet at the node, and neither is a loop. Either both are
+// two-way, or one leads in and the other out.
 spec fn passes_through(links: [Link], is_trimmed: [Bool], node: Int, passage: Passage) -> Bool {
   (a, b) = (passage.first, passage.second)
-  leaves(links, is_trimmed, a, node)
-    and leaves(links, is_trimmed, b, node)
+  leaves(links, a, node)
+    and leaves(links, b, node)
     and a.edge != b.edge
+    and head(links, a) != node
+    and head(links, b) != node
     and links[a.edge].direction == links[b.edge].direction
     and (links[a.edge].direction == :two_way or a.is_reversed != b.is_reversed)
-    and links[a.edge].from != links[a.edge].to
-    and links[b.edge].from != links[b.edge].to
     and is_trimmed.size == links.size
     and every edge, link in links {
       is_trimmed[edge]
@@ -59,16 +68,70 @@ spec fn passes_through(links: [Link], is_trimmed: [Bool], node: Int, passage: Pa
     }
 }
 
-// Only unprotected pass-through nodes have passages.
-pub spec fn are_passages(
-  links: [Link],
-  is_trimmed: [Bool],
-  is_protected: [Bool],
-  passages: [Passage?],
-) -> Bool {
-  passages.size <= is_protected.size and every node, found in passages {
-    if found is some(passage) {
-      not is_protected[node] and passes_through(links, is_trimmed, node, passage)
-    }
+// Only pass-through nodes have passages.
+pub spec fn are_passages(links: [Link], is_trimmed: [Bool], passages: [Passage?]) -> Bool {
+  every node, found in passages {
+    if found is some(passage) { passes_through(links, is_trimmed, node, passage) }
   }
+}
+
+pub spec fn has_passage(passages: [Passage?], node: Int) -> Bool {
+  0 <= node < passages.size and passages[node] is not none
+}
+
+// The step's edge has this direction, and if that's one-way, the step goes with it or against it as
+// `is_backward` says.
+spec fn goes(links: [Link], step: Step, direction: Direction, is_backward: Bool) -> Bool {
+  step.edge < links.size
+    and links[step.edge].direction == direction
+    and (direction == :two_way or step.is_reversed == is_backward)
+}
+
+// The steps all go one way, and each leads to the next through a passage.
+pub spec fn is_run(links: [Link], passages: [Passage?], steps: [Step], is_backward: Bool) -> Bool {
+  steps.size > 0
+    and steps[0].edge < links.size
+    and (every step in steps {
+      goes(links, step, links[steps[0].edge].direction, is_backward)
+    })
+    and every i in 1..steps.size {
+      head(links, steps[i - 1]) == tail(links, steps[i])
+        and has_passage(passages, tail(links, steps[i]))
+    }
+}
+
+// The chain is an unbroken route that can be traveled as its direction says, and its offsets and
+// length are the sums of its edges' lengths.
+pub spec fn is_route(links: [Link], chain: Chain) -> Bool {
+  pieces = chain.pieces
+  pieces.size > 0
+    and (every piece in pieces {
+      goes(links, piece.step, chain.direction, false)
+        and piece.from == tail(links, piece.step)
+        and piece.end == piece.start + links[piece.step.edge].length
+    })
+    and (every i in 1..pieces.size {
+      pieces[i].from == head(links, pieces[i - 1].step) and pieces[i].start == pieces[i - 1].end
+    })
+    and pieces[0].from == chain.from
+    and pieces[0].start == 0
+    and head(links, pieces[pieces.size - 1].step) == chain.to
+    and pieces[pieces.size - 1].end == chain.length
+}
+
+// Every node inside the chain has a passage.
+pub spec fn only_passes(passages: [Passage?], chain: Chain) -> Bool {
+  every i in 1..chain.pieces.size { has_passage(passages, chain.pieces[i].from) }
+}
+
+pub spec fn uses_in_steps(steps: [Step], edge: Int) -> Int {
+  steps.count(step => step.edge == edge)
+}
+
+pub spec fn uses_in_chain(chain: Chain, edge: Int) -> Int {
+  chain.pieces.count(piece => piece.step.edge == edge)
+}
+
+pub spec fn uses_in_chains(chains: [Chain], edge: Int) -> Int {
+  chains.sum(chain => uses_in_chain(chain, edge))
 }
