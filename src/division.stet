@@ -3,6 +3,7 @@
 import ./chains { Chain, trace_chains }
 import ./network { Link, NetworkError, protection_flags }
 import ./passages { Step, meetings, passages }
+import ./rules
 import ./spurs { SpurChain, find_spurs, trimmed_flags }
 
 pub data Options {
@@ -23,12 +24,35 @@ pub fn divide<E>(
   options: Options,
   can_fuse: fn(Step, Step) -> Bool fails E,
 ) -> Division fails NetworkError | E {
+  claim if succeeds { rules.is_division(links, result.chains, result.spurs) }
+  claim if succeeds {
+    every chain in result.chains { rules.inner_nodes_may_go(links, options, chain) }
+  }
+
+  claim if succeeds {
+    every spur in result.spurs { rules.may_be_trimmed(links, options, spur) }
+  }
+
   is_protected = protection_flags(node_count, options.protected)
   none_trimmed = List.filled(links.size, false)
   var ways_through = passages(links, none_trimmed, is_protected, can_fuse)
   chains = trace_chains(links, ways_through, none_trimmed)
   at_nodes = meetings(node_count, links, none_trimmed)
   spurs = find_spurs(chains, at_nodes, is_protected, options.trim_shorter_than)
+  prove every node, meeting in at_nodes {
+    if meeting is :dead_end(_) { rules.is_dead_end(links, node) }
+  } by {
+    if meeting is :dead_end(step) { prove rules.only_touches(links, node, step.edge) }
+  }
+
+  prove every node in 0..node_count {
+    if rules.has_passage(ways_through, node) {
+      not options.protected.has(node) and rules.is_pass_through(links, node)
+    }
+  }
+
+  prove every spur in spurs { rules.only_passes(ways_through, spur.chain) }
+  prove every spur in spurs { rules.may_be_trimmed(links, options, spur) }
   if spurs.is_empty() { return Division { chains, spurs } }
 
   is_trimmed = trimmed_flags(links.size, spurs)

@@ -74,6 +74,10 @@ pub fn links_of<Data: Owned>(network: Network<Data>) -> List<Link> fails Network
 
 // Returns a flag for each node, which is set if the node is listed as protected.
 pub fn protection_flags(node_count: Size, protected: [Int]) -> List<Bool> fails NetworkError {
+  claim if succeeds {
+    result.size == node_count and every node, flag in result { flag == protected.has(node) }
+  }
+
   var is_protected = List.filled(node_count, false)
   for node in protected {
     if not 0 <= node < node_count { fail :unknown_protected_node(node) }

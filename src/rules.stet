@@ -2,8 +2,10 @@
 // the code that it judges.
 
 import ./chains { Chain }
+import ./division { Options }
 import ./network { Direction, Link }
 import ./passages { Meeting, Passage, Step }
+import ./spurs { SpurChain }
 
 spec fn tail(links: [Link], step: Step) -> Int {
   if step.is_reversed { links[step.edge].to } else { links[step.edge].from }
@@ -134,4 +136,57 @@ pub spec fn uses_in_chain(chain: Chain, edge: Int) -> Int {
 
 pub spec fn uses_in_chains(chains: [Chain], edge: Int) -> Int {
   chains.sum(chain => uses_in_chain(chain, edge))
+}
+
+pub spec fn uses_in_spurs(spurs: [SpurChain], edge: Int) -> Int {
+  spurs.sum(spur => uses_in_chain(spur.chain, edge))
+}
+
+// Every edge is in exactly one chain or one spur, and those are routes.
+pub spec fn is_division(links: [Link], chains: [Chain], spurs: [SpurChain]) -> Bool {
+  (every edge in 0..links.size {
+    uses_in_chains(chains, edge) + uses_in_spurs(spurs, edge) == 1
+  })
+    and (every chain in chains { is_route(links, chain) })
+    and every spur in spurs { is_route(links, spur.chain) }
+}
+
+pub spec fn only_touches(links: [Link], node: Int, only: Int) -> Bool {
+  every edge, link in links { (link.from == node or link.to == node) == (edge == only) }
+}
+
+// Just one edge of the original network touches the node.
+pub spec fn is_dead_end(links: [Link], node: Int) -> Bool {
+  any only in 0..links.size { only_touches(links, node, only) }
+}
+
+// The node is a pass-through node of the original network.
+pub spec fn is_pass_through(links: [Link], node: Int) -> Bool {
+  any passage: Passage {
+    passes_through(links, List.filled(links.size, false), node, passage)
+  }
+}
+
+// The node isn't protected. Nor is it a junction or a change of direction, unless the caller asked
+// for former junctions to be fused.
+pub spec fn may_go(links: [Link], options: Options, node: Int) -> Bool {
+  not options.protected.has(node)
+    and (options.fuse_after_trimming or is_pass_through(links, node) or is_dead_end(links, node))
+}
+
+pub spec fn inner_nodes_may_go(links: [Link], options: Options, chain: Chain) -> Bool {
+  every i in 1..chain.pieces.size { may_go(links, options, chain.pieces[i].from) }
+}
+
+// The spur is short and ends in a dead end, and none of its nodes is protected.
+pub spec fn may_be_trimmed(links: [Link], options: Options, spur: SpurChain) -> Bool {
+  chain = spur.chain
+  chain.length < options.trim_shorter_than
+    and is_dead_end(links, if spur.starts_at_root { chain.to } else { chain.from })
+    and not options.protected.has(chain.from)
+    and not options.protected.has(chain.to)
+    and every i in 1..chain.pieces.size {
+      not options.protected.has(chain.pieces[i].from)
+        and is_pass_through(links, chain.pieces[i].from)
+    }
 }

@@ -2,6 +2,7 @@
 
 import ./chains { Chain }
 import ./passages { Meeting, Step }
+import ./rules
 
 // A dead end that was trimmed. It led from the junction `root` to `tip`, along `edges` in that
 // order. All of these numbers are the original network's.
@@ -19,22 +20,64 @@ pub fn find_spurs(
   is_protected: [Bool],
   shorter_than: Int,
 ) -> List<SpurChain> {
-  chains.filter_map(chain => {
-    if chain.length >= shorter_than { return none }
-    if is_protected[chain.from] or is_protected[chain.to] { return none }
-    match (meetings[chain.from], meetings[chain.to]) {
-      (:junction, :dead_end(_)) => SpurChain { chain, starts_at_root: true }
-      (:dead_end(_), :junction) => SpurChain { chain, starts_at_root: false }
-      else => none
+  claim every spur in result {
+    chains.has(spur.chain) and as_spur(spur.chain, meetings, is_protected, shorter_than) == spur
+  }
+
+  claim every edge: Int {
+    rules.uses_in_spurs(result, edge) <= rules.uses_in_chains(chains, edge)
+  }
+
+  var spurs = List<SpurChain>()
+  for at, chain in chains {
+    invariant every spur in spurs {
+      chains.has(spur.chain) and as_spur(spur.chain, meetings, is_protected, shorter_than) == spur
     }
-  })
+
+    invariant every edge: Int {
+      rules.uses_in_spurs(spurs, edge) <= rules.uses_in_chains(chains[..at], edge)
+    }
+
+    if as_spur(chain, meetings, is_protected, shorter_than) is some(spur) { spurs.push(spur) }
+  }
+
+  spurs
+}
+
+fn as_spur(
+  chain: Chain,
+  meetings: [Meeting],
+  is_protected: [Bool],
+  shorter_than: Int,
+) -> SpurChain? {
+  if chain.length >= shorter_than { return none }
+  if is_protected[chain.from] or is_protected[chain.to] { return none }
+  match (meetings[chain.from], meetings[chain.to]) {
+    (:junction, :dead_end(_)) => SpurChain { chain, starts_at_root: true }
+    (:dead_end(_), :junction) => SpurChain { chain, starts_at_root: false }
+    else => none
+  }
 }
 
 // Returns a flag for each original edge, which is set if the edge is in a spur.
 pub fn trimmed_flags(edge_count: Size, spurs: [SpurChain]) -> List<Bool> {
+  claim result.size == edge_count
+    and every edge, flag in result { flag == (rules.uses_in_spurs(spurs, edge) > 0) }
+
   var is_trimmed = List.filled(edge_count, false)
-  for spur in spurs {
-    for piece in spur.chain.pieces { is_trimmed[piece.step.edge] = true }
+  for at, spur in spurs {
+    invariant is_trimmed.size == edge_count
+      and every edge, flag in is_trimmed { flag == (rules.uses_in_spurs(spurs[..at], edge) > 0) }
+
+    for index, piece in spur.chain.pieces {
+      invariant is_trimmed.size == edge_count and every edge, flag in is_trimmed {
+        flag
+          == (rules.uses_in_spurs(spurs[..at], edge) > 0
+            or spur.chain.pieces[..index].count(done => done.step.edge == edge) > 0)
+      }
+
+      is_trimmed[piece.step.edge] = true
+    }
   }
 
   is_trimmed
