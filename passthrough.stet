@@ -42,6 +42,14 @@ pub fn simplify<Data: Owned + Copy, E>(
   reverse: fn(Data) -> Data fails E,
   options: Options = Options {},
 ) -> Simplified<Data> fails NetworkError | E {
+  claim if succeeds { mapping.divides(result.mapping, original) }
+  claim if succeeds {
+    mapping.has_an_edge_for_each_chain(result.mapping, result.network)
+  }
+
+  claim if succeeds { mapping.numbers_agree(result.mapping) }
+  claim if succeeds { mapping.only_removes_what_it_may(result.mapping, options) }
+
   links = links_of(original)
   divided = divide(original.node_count, links, options, (before, after) => {
     can_fuse(facing(original, before, reverse), facing(original, after, reverse))

@@ -3,10 +3,11 @@
 part paths, positions
 
 import ./chains { Chain }
-import ./division { Division }
+import ./division { Division, Options }
 import ./legs { Leg, PathError, check_path }
 import ./network { Edge, Length, Link, Network }
 import ./passages { Step }
+import ./rules
 import ./spurs { Spur, SpurChain }
 
 // What became of an original node: its new number, or if it's gone, a step away from it.
@@ -41,8 +42,29 @@ TranslationError is Shown {
 
 // Each chain becomes the simplified edge of the same number.
 pub fn mapping_of(node_count: Size, take links: List<Link>, take division: Division) -> Mapping {
+  claim result.links == old links
+    and result.chains == (old division).chains
+    and result.spur_chains == (old division).spurs
+  claim result.node_homes.size == node_count
+  claim every node, home in result.node_homes {
+    if home is :kept(number) {
+      result.original_nodes.get(number) == node
+    } else {
+      rules.is_swallowed(old division, node)
+    }
+  }
+
   var node_homes = removed_nodes(node_count, division), original_nodes = List<Size>()
   for node in 0..node_count {
+    invariant node_homes.size == node_count
+    invariant every at, home in node_homes {
+      if home is :kept(number) {
+        at >= node or original_nodes.get(number) == at
+      } else {
+        rules.is_swallowed(division, at)
+      }
+    }
+
     if node_homes[node] is :removed(_) { continue }
     node_homes[node] = :kept(original_nodes.size)
     original_nodes.push(node)
@@ -55,9 +77,21 @@ pub fn mapping_of(node_count: Size, take links: List<Link>, take division: Divis
 
 // Marks the nodes that are inside a chain or at the tip of a spur. The rest aren't numbered yet.
 fn removed_nodes(node_count: Size, division: Division) -> List<NodeHome> {
+  claim result.size == node_count
+  claim every node, home in result { home is :kept(_) or rules.is_swallowed(division, node) }
+
   var homes = List.filled(node_count, NodeHome.kept(0))
-  for chain in division.chains { remove_inner_nodes(edit homes, chain) }
+  for chain in division.chains {
+    invariant homes.size == node_count
+      and every node, home in homes { home is :kept(_) or rules.is_swallowed(division, node) }
+
+    remove_inner_nodes(edit homes, chain)
+  }
+
   for spur in division.spurs {
+    invariant homes.size == node_count
+      and every node, home in homes { home is :kept(_) or rules.is_swallowed(division, node) }
+
     remove_inner_nodes(edit homes, spur.chain)
     homes[spur.tip()] = :removed(spur.step_from_tip())
   }
@@ -66,7 +100,16 @@ fn removed_nodes(node_count: Size, division: Division) -> List<NodeHome> {
 }
 
 fn remove_inner_nodes(edit homes: [NodeHome], chain: Chain) {
-  for piece in chain.pieces[1..] { homes[piece.from] = :removed(piece.step) }
+  claim every node, home in homes { home == (old homes)[node] or rules.is_inside(chain, node) }
+
+  for index in 1..chain.pieces.size {
+    invariant every node, home in homes {
+      home == (old homes)[node] or rules.is_inside(chain, node)
+    }
+
+    piece = chain.pieces[index]
+    homes[piece.from] = :removed(piece.step)
+  }
 }
 
 fn homes_of_edges(edge_count: Size, division: Division) -> List<EdgeHome> {
@@ -84,6 +127,8 @@ pub fn simplified_network<Data: Owned, E>(
   mapping: Mapping,
   data_of: fn(Chain) -> Data fails E,
 ) -> Network<Data> fails E {
+  claim if succeeds and numbers_agree(mapping) { has_an_edge_for_each_chain(mapping, result) }
+
   edges = mapping.chains.map(chain => Edge {
     from: mapping.survivor(chain.from),
     to: mapping.survivor(chain.to),
@@ -125,3 +170,41 @@ pub fn Mapping.original_edges(self, edge: Int) -> List<Step> fails TranslationEr
 
 // Lists the spurs that were trimmed. A spur's number is its index in this list.
 pub fn Mapping.spurs(self) -> List<Spur> { @spur_chains.map(spur => spur.spur()) }
+
+// The claims on `simplify` are written in these terms.
+
+// Each original edge is in exactly one chain or spur, and each of those is an unbroken route.
+pub spec fn divides<Data: Owned>(mapping: Mapping, original: Network<Data>) -> Bool {
+  rules.are_links_of(mapping.links, original.edges)
+    and mapping.node_homes.size == original.node_count
+    and rules.is_division(mapping.links, mapping.chains, mapping.spur_chains)
+}
+
+// Each simplified edge has its chain's ends, length and direction.
+pub spec fn has_an_edge_for_each_chain<Data: Owned>(
+  mapping: Mapping,
+  simplified: Network<Data>,
+) -> Bool {
+  simplified.node_count == mapping.original_nodes.size
+    and simplified.edges.size == mapping.chains.size
+    and every number, chain in mapping.chains {
+      edge = simplified.edges[number]
+      mapping.original_nodes.get(edge.from) == chain.from
+        and mapping.original_nodes.get(edge.to) == chain.to
+        and edge.length == chain.length
+        and edge.direction == chain.direction
+    }
+}
+
+// A surviving node's new number leads back to it.
+pub spec fn numbers_agree(mapping: Mapping) -> Bool {
+  every node, home in mapping.node_homes {
+    if home is :kept(number) { mapping.original_nodes.get(number) == node }
+  }
+}
+
+pub spec fn only_removes_what_it_may(mapping: Mapping, options: Options) -> Bool {
+  (every node, home in mapping.node_homes {
+    home is :kept(_) or rules.may_go(mapping.links, options, node)
+  }) and every spur in mapping.spur_chains { rules.may_be_trimmed(mapping.links, options, spur) }
+}

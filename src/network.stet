@@ -1,6 +1,7 @@
 // Networks as callers give them and get them back, and what makes one acceptable.
 
 import ./legs { Leg, PathError }
+import ./rules
 
 // Lengths are whole numbers, in any unit, so that adding them up never changes a distance.
 pub type Length = Int where it >= 0
@@ -58,8 +59,12 @@ pub data Link { from: Size, to: Size, length: Length, direction: Direction }
 // Checks a network, and returns a link for each of its edges. Their total length fits in an Int, so
 // the length of any chain of them does too.
 pub fn links_of<Data: Owned>(network: Network<Data>) -> List<Link> fails NetworkError {
+  claim if succeeds { rules.are_links_of(result, network.edges) }
+
   var links = List<Link>(), total = 0
   for number, edge in network.edges {
+    invariant rules.are_links_of(links, network.edges[..number])
+
     if not (0 <= edge.from < network.node_count and 0 <= edge.to < network.node_count) {
       fail :unknown_endpoint(number)
     }

@@ -2,8 +2,8 @@
 // the code that it judges.
 
 import ./chains { Chain }
-import ./division { Options }
-import ./network { Direction, Link }
+import ./division { Division, Options }
+import ./network { Direction, Edge, Link }
 import ./passages { Meeting, Passage, Step }
 import ./spurs { SpurChain }
 
@@ -189,4 +189,26 @@ pub spec fn may_be_trimmed(links: [Link], options: Options, spur: SpurChain) -> 
       not options.protected.has(chain.pieces[i].from)
         and is_pass_through(links, chain.pieces[i].from)
     }
+}
+
+pub spec fn is_inside(chain: Chain, node: Int) -> Bool {
+  any i in 1..chain.pieces.size { chain.pieces[i].from == node }
+}
+
+// The node is inside a chain, or is on a spur and isn't its root.
+pub spec fn is_swallowed(division: Division, node: Int) -> Bool {
+  (any chain in division.chains { is_inside(chain, node) }) or any spur in division.spurs {
+    is_inside(spur.chain, node)
+      or node == if spur.starts_at_root { spur.chain.to } else { spur.chain.from }
+  }
+}
+
+// The links are these edges without their data.
+pub spec fn are_links_of<Data: Owned>(links: [Link], edges: [Edge<Data>]) -> Bool {
+  links.size == edges.size and every i, link in links {
+    link.from == edges[i].from
+      and link.to == edges[i].to
+      and link.length == edges[i].length
+      and link.direction == edges[i].direction
+  }
 }
