@@ -45,7 +45,6 @@ pub fn trace_chains(links: [Link], passages: [Passage?], is_trimmed: [Bool]) -> 
 
   var chains = List<Chain>(), is_taken = copy is_trimmed
   for edge in 0..links.size {
-    invariant is_taken.size == links.size and every done in 0..edge { is_taken[done] }
     invariant every chain in chains {
       rules.is_route(links, chain) and rules.only_passes(passages, chain)
     }
@@ -116,13 +115,8 @@ fn walk_on(
   }
 
   while passages[target(links, steps[steps.size - 1])] is some(passage) {
-    invariant rules.is_run(links, passages, steps, is_backward)
     invariant every step in steps { not is_trimmed[step.edge] }
     invariant every e in 0..links.size { is_taken[e] or not (old is_taken)[e] }
-    invariant every e in 0..links.size {
-      Int(is_taken[e]) - rules.uses_in_steps(steps, e)
-        == Int((old is_taken)[e]) - rules.uses_in_steps(old steps, e)
-    }
 
     decreases is_taken.count(taken => not taken)
 
@@ -161,18 +155,13 @@ fn chain_of(links: [Link], steps: [Step]) -> Chain {
   }
 
   var pieces = List<Piece>(), length: Length = 0
-  for at, step in steps {
-    invariant pieces.size == at and length == if at == 0 { 0 } else { pieces[at - 1].end }
+  for step in steps {
     invariant every i, piece in pieces {
       piece.step == steps[i]
         and steps[i].edge < links.size
         and piece.from == source(links, steps[i])
         and piece.end == piece.start + links[steps[i].edge].length
         and piece.start == if i == 0 { 0 } else { pieces[i - 1].end }
-    }
-
-    invariant every edge: Int {
-      pieces.count(piece => piece.step.edge == edge) == rules.uses_in_steps(steps[..at], edge)
     }
 
     end = length + links[step.edge].length

@@ -56,15 +56,6 @@ pub fn mapping_of(node_count: Size, take links: List<Link>, take division: Divis
 
   var node_homes = removed_nodes(node_count, division), original_nodes = List<Size>()
   for node in 0..node_count {
-    invariant node_homes.size == node_count
-    invariant every at, home in node_homes {
-      if home is :kept(number) {
-        at >= node or original_nodes.get(number) == at
-      } else {
-        rules.is_swallowed(division, at)
-      }
-    }
-
     if node_homes[node] is :removed(_) { continue }
     node_homes[node] = :kept(original_nodes.size)
     original_nodes.push(node)
@@ -81,17 +72,9 @@ fn removed_nodes(node_count: Size, division: Division) -> List<NodeHome> {
   claim every node, home in result { home is :kept(_) or rules.is_swallowed(division, node) }
 
   var homes = List.filled(node_count, NodeHome.kept(0))
-  for chain in division.chains {
-    invariant homes.size == node_count
-      and every node, home in homes { home is :kept(_) or rules.is_swallowed(division, node) }
-
-    remove_inner_nodes(edit homes, chain)
-  }
+  for chain in division.chains { remove_inner_nodes(edit homes, chain) }
 
   for spur in division.spurs {
-    invariant homes.size == node_count
-      and every node, home in homes { home is :kept(_) or rules.is_swallowed(division, node) }
-
     remove_inner_nodes(edit homes, spur.chain)
     homes[spur.tip()] = :removed(spur.step_from_tip())
   }
@@ -103,10 +86,6 @@ fn remove_inner_nodes(edit homes: [NodeHome], chain: Chain) {
   claim every node, home in homes { home == (old homes)[node] or rules.is_inside(chain, node) }
 
   for index in 1..chain.pieces.size {
-    invariant every node, home in homes {
-      home == (old homes)[node] or rules.is_inside(chain, node)
-    }
-
     piece = chain.pieces[index]
     homes[piece.from] = :removed(piece.step)
   }

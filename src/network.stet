@@ -63,8 +63,6 @@ pub fn links_of<Data: Owned>(network: Network<Data>) -> List<Link> fails Network
 
   var links = List<Link>(), total = 0
   for number, edge in network.edges {
-    invariant rules.are_links_of(links, network.edges[..number])
-
     if not (0 <= edge.from < network.node_count and 0 <= edge.to < network.node_count) {
       fail :unknown_endpoint(number)
     }

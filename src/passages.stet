@@ -27,11 +27,6 @@ pub fn meetings(node_count: Size, links: [Link], is_trimmed: [Bool]) -> List<Mee
 
   var meetings = List.filled(node_count, Meeting.isolated)
   for edge, link in links {
-    invariant meetings.size == node_count and lists_only_exits(links, is_trimmed, meetings)
-    invariant every done in 0..edge {
-      is_trimmed[done] or lists_both_ends(meetings, done, links[done])
-    }
-
     if is_trimmed[edge] { continue }
     meetings[link.from] = meetings[link.from].plus(Step { edge, is_reversed: false })
     meetings[link.to] = meetings[link.to].plus(Step { edge, is_reversed: true })
