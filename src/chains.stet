@@ -54,9 +54,8 @@ pub fn trace_chains(links: [Link], passages: [Passage?], is_trimmed: [Bool]) -> 
     }
 
     if is_taken[edge] { continue }
-    chains.push(
-      chain_of(links, run_through(links, passages, edge, edit is_taken, proof_only(is_trimmed)))
-    )
+    steps = run_through(links, passages, edge, edit is_taken, proof_only(is_trimmed))
+    chains.push(chain_of(links, steps))
   }
 
   chains
@@ -106,6 +105,7 @@ fn walk_on(
   proved require rules.is_run(links, passages, steps, is_backward)
   proved require every e in 0..links.size { is_taken[e] or not is_trimmed[e] }
   proved require every step in steps { not is_trimmed[step.edge] }
+  claim terminates
   claim rules.is_run(links, passages, steps, is_backward)
   claim every step in steps { not is_trimmed[step.edge] }
   claim every e in 0..links.size { is_taken[e] or not (old is_taken)[e] }

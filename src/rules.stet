@@ -155,9 +155,11 @@ pub spec fn only_touches(links: [Link], node: Int, only: Int) -> Bool {
   every edge, link in links { (link.from == node or link.to == node) == (edge == only) }
 }
 
-// Just one edge of the original network touches the node.
+// Just one edge of the original network touches the node, and it isn't a loop.
 pub spec fn is_dead_end(links: [Link], node: Int) -> Bool {
-  any only in 0..links.size { only_touches(links, node, only) }
+  any only in 0..links.size {
+    only_touches(links, node, only) and links[only].from != links[only].to
+  }
 }
 
 // The node is a pass-through node of the original network.
