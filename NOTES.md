@@ -13,3 +13,13 @@
 4. An isolated ring survives.
 5. Only short dead ends are trimmed.
 6. A position or a path means the same place or route after it's translated, and nothing is dropped from it unless the caller asks for that.
+
+## Other rules
+- Surviving nodes keep their order. Fused edges and spurs are in the order of their lowest-numbered original edges, and a fused edge points the same way as that edge. So a network with nothing to simplify comes back as it was.
+- An isolated ring with no node that has to stay keeps the `from` node of its lowest-numbered edge.
+- Loops, parallel edges and edges of no length are allowed. A loop counts as two edge ends at its node.
+- Trimming is one round: a stem that becomes a dead end when its fork is trimmed stays. A junction whose edges are all trimmed stays, alone.
+- A chain with two dead ends, or a loop, is never trimmed, however short it is.
+- `can_fuse` may be asked about the same pair more than once. If one of the caller's functions fails, `simplify` fails in the same way.
+- A simplified position where a node was fused away translates to that node. If edges of no length put several there, it's the first.
+- Translating a path joins the legs that run on along one fused edge, and leaves out legs that cover no distance of an edge that has some. So an original path that stops beside edges of no length may come back with more or fewer of them.

@@ -1,2 +1,97 @@
 # passthrough
-A Stet package that shrinks a network by fusing chains of pass-through nodes and trimming short spurs. It keeps a map between the simplified network and the original.
+A Stet package that shrinks a network traced from a map or a scan. It fuses each chain of pass-through nodes into one edge, can trim short dead ends, and keeps a map between the simplified network and the original. Distances between the surviving nodes don't change.
+
+Add it to a program with `stet add DIR local/passthrough`, where DIR is this folder.
+
+```stet
+import local/passthrough { Edge, Leg, Network, Options, simplify }
+
+data Road { is_paved: Bool, climb: Int }
+
+fn road(from: Int, to: Int, length: Int, climb: Int) -> Edge<Road> {
+  Edge { from, to, length, data: Road { is_paved: true, climb } }
+}
+
+test "a road with a driveway becomes one edge" {
+  // 0 --- 1 --- 2 --- 3, with a driveway from 2 to 4.
+  edges: List<Edge<Road>> = [
+    road(0, 1, 100, 5),
+    road(2, 1, 200, -7),
+    road(2, 3, 300, 1),
+    road(2, 4, 8, 0),
+  ]
+
+  small = simplify(
+    Network { node_count: 5, edges },
+    can_fuse: (before, after) => before.is_paved == after.is_paved,
+    combine: (edit fused, next) => { fused.climb += next.climb },
+    reverse: data => Road { ..data, climb: -data.climb },
+    options: Options { trim_shorter_than: 10, fuse_after_trimming: true },
+  )
+
+  expect small.network.edges == [road(0, 1, 600, 13)]
+  expect small.mapping.simplified_position(:node(2)) == :kept(:edge(0, 300))
+  expect small.mapping.original_position(:edge(0, 150)) == :edge(1, 150)
+  expect small.mapping.original_path([Leg { edge: 0, low: 40, high: 150 }]) == [
+    Leg { edge: 0, low: 40, high: 100 },
+    Leg { edge: 1, low: 150, high: 200, is_reversed: true },
+  ]
+}
+```
+demo/main.stet is a whole program, which finds a route on a simplified map and follows it on the original.
+
+## Simplifying
+Nodes are numbered from 0, and an edge's number is its index. An edge is two-way unless it says `direction: :one_way`. Give a two-way road as one edge, since a node between pairs of opposite one-way edges is a junction. Lengths are whole numbers, so scale yours to a unit such as centimeters. `simplify` fails with a `NetworkError` if a node doesn't exist, a length is negative, or the total length doesn't fit in an Int.
+
+| Your function | What it does |
+|-|-|
+| `can_fuse(before, after)` | Says whether two neighboring edges are of the same kind. Two-way edges have to pass in both directions. |
+| `combine(edit fused, next)` | Adds the next edge's data to that of the chain so far. |
+| `reverse(data)` | Returns a two-way edge's data as it's seen from the other end, so that the other two get data that faces the way of travel. If that makes no difference, pass `data => data`. |
+
+A node stays if it's protected, has three or more edge ends or none, is a dead end that isn't trimmed, or joins edges that differ in direction or kind. An isolated ring becomes a loop at one of its nodes.
+
+| Option | What it does |
+|-|-|
+| `protected` | Lists nodes that have to stay. No edge is trimmed off them either. |
+| `trim_shorter_than` | Trims each spur that's shorter than this. A spur is a chain from a junction to a dead end. By default, nothing is trimmed. |
+| `fuse_after_trimming` | Also fuses through a junction that trimming has turned into a pass-through node. By default, every junction stays. |
+
+Apart from your functions, time and memory are linear. A million edges take about a second.
+
+## Translating
+A `Position` is `:node(node)` or `:edge(edge, offset)`. A path is a list of `Leg`s, each of which covers an edge from offset `low` to `high`, or the other way if it `is_reversed`. So a path can start, end or turn around inside an edge. `network.path_from(start, edges)` makes one from a route finder's edge numbers.
+
+| `mapping.` | Returns |
+|-|-|
+| `simplified_node(node)`, `original_node(node)` | A node's number in the other network, or none if it's gone. |
+| `edge_fate(edge)` | `:fused(edge)` or `:trimmed(spur)`, for an original edge. |
+| `original_edges(edge)` | The edges that a fused edge is made of, in order, and which way each points. |
+| `spurs()` | Each trimmed spur's root, tip, length and edges. |
+| `simplified_position(position)` | `:kept(position)`, or `:trimmed(…)` with the spur, the distance along it and its root's position. |
+| `original_position(position)` | The same point in the original network. |
+| `simplified_path(path)` | The same route in the simplified network. It fails if the path uses a spur. |
+| `simplified_path_lossy(path)` | The same, with the legs on spurs left out. |
+| `original_path(path)` | The same route in the original network. |
+
+These fail with a `TranslationError` or a `PathError` if a number or an offset is out of range, or a path is broken or goes against a one-way edge.
+
+## What's proved
+Whenever `simplify` returns a result:
+- Every original edge is in exactly one fused edge or trimmed spur.
+- A fused edge is an unbroken route of original edges between its two nodes. It has their direction, goes against no one-way edge, and is as long as they add up to.
+- A protected node survives.
+- Junctions, and nodes that join edges of different directions, survive. With `fuse_after_trimming`, that's only tested.
+- A trimmed spur is shorter than the limit, runs through pass-through nodes to a dead end, and touches no protected node.
+
+The proofs are checked for edges that hold an Int (proved.stet), and src/rules.stet defines their terms.
+
+## What's only tested
+These are compared with slow, plain definitions on thousands of random networks. The first three are also checked on every way of placing three edges among four nodes.
+- The shortest distances between surviving nodes don't change.
+- Everything that can be fused or trimmed is, a spur hangs from a junction, and an isolated ring keeps one node.
+- The data is combined in order, and the mapping's lookups are right.
+- A node stays where the kind changes.
+- Positions and paths translate correctly in both directions.
+
+It isn't proved that a call never panics or that it accepts every valid network. Indexes are checked at run time, as is that both ends of a fused edge survive, and test/large.stet runs networks of a million edges.
