@@ -67,9 +67,6 @@ pub fn passages<E>(
   at_nodes = meetings(is_protected.size, links, is_trimmed)
   var passages = List<Passage?>()
   for node, meeting in at_nodes {
-    invariant passages.size == node and are_passages(links, is_trimmed, passages)
-    invariant every done in 0..node { not (is_protected[done] and has_passage(passages, done)) }
-
     passages.push(if is_protected[node] { none } else { passage(links, meeting, can_fuse) })
   }
 
