@@ -1,5 +1,5 @@
 import passthrough { Edge, Network, Options, Step, simplify }
-import ./roads { Road, one_way, road, routes, simplified }
+import ./roads { Road, Turn, one_way, road, routes, simplified }
 
 test "a chain becomes one edge, with its data in order" {
   result = simplified(4, [road(1, 2, 5), road(3, 2, 7), road(1, 0, 1)])
@@ -33,6 +33,16 @@ test "a node stays where the kind changes, or if it's protected" {
   edges = [road(0, 1, 1), road(1, 2, 1), road(2, 3, 1, :gravel), road(3, 4, 1, :gravel)]
   expect routes(simplified(5, edges)) == ["0-1-2", "2-3-4"]
   expect routes(simplified(5, edges, Options { protected: [3] })) == ["0-1-2", "2-3", "3-4"]
+}
+
+test "a node stays if the kind changes in any way that it can be passed" {
+  (ahead, back) = (Turn { from: 0, via: 1, to: 2 }, Turn { from: 2, via: 1, to: 0 })
+  two_way = [road(0, 1, 1), road(2, 1, 1)]
+  expect routes(simplified(3, two_way, banned: [each(ahead, back)])) == ["0-1", "2-1"]
+
+  onward = [one_way(1, 2, 1), one_way(0, 1, 1)]
+  expect routes(simplified(3, onward, banned: [ahead])) == ["1-2", "0-1"]
+  expect routes(simplified(3, onward, banned: [back])) == ["0-1-2"]
 }
 
 test "an isolated ring becomes a loop" {

@@ -15,14 +15,26 @@ pub fn one_way(from: Int, to: Int, length: Int) -> Edge<Road> {
   Edge { ..road(from, to, length), direction: :one_way }
 }
 
+// Three nodes, in the order that they're passed.
+pub data Turn { from: Int, via: Int, to: Int }
+
+// Roads are of one kind if they have the same surface and the turn between them isn't banned. A ban
+// only goes one way, so it can stand for any rule that depends on the way of travel.
+fn is_same_kind(before: Road, after: Road, banned: [Turn]) -> Bool {
+  expect before.nodes.last() == after.nodes.first()
+  turn = Turn { from: before.nodes[before.nodes.size - 2], via: after.nodes[0], to: after.nodes[1] }
+  before.surface == after.surface and not banned.has(turn)
+}
+
 pub fn simplified(
   node_count: Size,
   take edges: List<Edge<Road>>,
   options: Options = Options {},
+  banned: [Turn] = [],
 ) -> Simplified<Road> {
   simplify(
     Network { node_count, edges },
-    can_fuse: (before, after) => before.surface == after.surface,
+    can_fuse: (before, after) => is_same_kind(before, after, banned),
     combine: (edit fused, next) => fused.nodes.extend(next.nodes[1..]),
     reverse: data => Road { ..data, nodes: data.nodes.reversed() },
     options: options,

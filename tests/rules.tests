@@ -1,12 +1,17 @@
 // Checks the rules of SPEC.md on many networks, against slow and plain definitions of them.
 
 import passthrough { Edge, EdgeFate, Options, Simplified, Spur }
-import ./roads { Road, simplified }
+import ./roads { Road, Turn, simplified }
 import ./samples { Sample, random_sample, small_samples }
 
 test "the rules hold in random networks" {
   set_time_limit(120s)
   for seed in 0..3000 { check_rules(random_sample(u64(seed))) }
+}
+
+test "the rules hold when the kind depends on the way of travel" {
+  set_time_limit(120s)
+  for seed in 0..3000 { check_rules(random_sample(u64(seed)).with_bans(u64(seed))) }
 }
 
 test "the rules hold in every small network" {
@@ -102,7 +107,7 @@ fn check_spurs(sample: Sample, result: Simplified<Road>) {
 fn spur_ending_at(sample: Sample, tip: Int) -> Spur? {
   if degree(sample.edges, tip) != 1 or sample.options.protected.has(tip) { return none }
   var at = tip, edges = List<Int>()
-  while edges.is_empty() or not has_to_stay(sample.edges, sample.options, at) {
+  while edges.is_empty() or not has_to_stay(sample, sample.edges, at) {
     for number, edge in sample.edges {
       if edges.has(number) or (edge.from != at and edge.to != at) { continue }
       edges.insert(0, number)
@@ -134,7 +139,7 @@ fn check_survivors(sample: Sample, result: Simplified<Road>) {
   }
 
   for node in 0..sample.node_count {
-    stays = has_to_stay(counted, sample.options, node) and not on_spurs.has(node)
+    stays = has_to_stay(sample, counted, node) and not on_spurs.has(node)
     number = result.mapping.simplified_node(node) else {
       expect not stays
       continue
@@ -153,9 +158,17 @@ fn degree(edges: [Edge<Road>], node: Int) -> Int {
   edges.count(edge => edge.from == node) + edges.count(edge => edge.to == node)
 }
 
-fn has_to_stay(edges: [Edge<Road>], options: Options, node: Int) -> Bool {
-  if options.protected.has(node) or degree(edges, node) != 2 { return true }
+// Judges a node by `edges`, which may leave out the sample's spurs.
+fn has_to_stay(sample: Sample, edges: [Edge<Road>], node: Int) -> Bool {
+  if sample.options.protected.has(node) or degree(edges, node) != 2 { return true }
   [a, b] = edges.filter(edge => edge.from == node or edge.to == node) else return true
   if a.data.surface != b.data.surface or a.direction != b.direction { return true }
-  a.direction == :one_way and (a.to == node) == (b.to == node)
+  if a.direction == :one_way and (a.to == node) == (b.to == node) { return true }
+  is_banned(sample, a, node, b) or is_banned(sample, b, node, a)
+}
+
+// A ban on a turn that nobody can make doesn't count.
+fn is_banned(sample: Sample, before: Edge<Road>, via: Int, after: Edge<Road>) -> Bool {
+  turn = Turn { from: before.from + before.to - via, via, to: after.from + after.to - via }
+  (before.direction == :two_way or before.to == via) and sample.banned.has(turn)
 }

@@ -2,11 +2,31 @@
 
 import passthrough { Edge, Options, Simplified }
 import random
-import ./roads { Road, one_way, road, simplified }
+import ./roads { Road, Turn, one_way, road, simplified }
 
-pub data Sample { node_count: Size, edges: List<Edge<Road>>, options: Options }
+pub data Sample {
+  node_count: Size,
+  edges: List<Edge<Road>>,
+  options: Options,
+  banned: List<Turn> = [],
+}
 
-pub fn Sample.result(self) -> Simplified<Road> { simplified(@node_count, @edges, @options) }
+pub fn Sample.result(self) -> Simplified<Road> {
+  simplified(@node_count, @edges, @options, @banned)
+}
+
+// Bans about a fifth of the turns from one edge to another, including those that can't be made.
+pub fn Sample.with_bans(self, seed: u64) -> Sample {
+  var rng = random.new(seed), banned = List<Turn>()
+  ways = @edges.map(edge => (edge.from, edge.to)) + @edges.map(edge => (edge.to, edge.from))
+  for (from, via) in ways {
+    for (start, to) in ways {
+      if start == via and rng.below(5) == 0 { banned.push(Turn { from, via, to }) }
+    }
+  }
+
+  Sample { ..self, banned }
+}
 
 // Strings of edges between a few hubs, with rings, dead ends and edges of no length among them. A
 // network with independently random edges would be nearly all junctions.
