@@ -82,14 +82,14 @@ Whenever `simplify` returns a result:
 - A fused edge is an unbroken route of original edges between its two nodes. It has their direction, goes against no one-way edge, and is as long as they add up to.
 - A protected node survives.
 - Junctions, and nodes that join edges of different directions, survive. With `fuse_after_trimming`, that's only tested.
-- A trimmed spur is shorter than the limit, runs through pass-through nodes to a dead end, and touches no protected node.
+- A trimmed spur is shorter than the limit, runs from a junction through pass-through nodes to a dead end, and touches no protected node.
 
 The proofs are checked for edges that hold an Int (proved.stet), and src/rules.stet defines their terms.
 
 ## What's only tested
 These are compared with slow, plain definitions on thousands of random networks. The first three are also checked on every way of placing three edges among four nodes.
 - The shortest distances between surviving nodes don't change.
-- Everything that can be fused or trimmed is, a spur hangs from a junction, and an isolated ring keeps one node.
+- Everything that can be fused or trimmed is, and an isolated ring keeps one node.
 - The data is combined in order, and the mapping's lookups are right.
 - A node stays where the kind changes.
 - Positions and paths translate correctly in both directions.

@@ -1,7 +1,7 @@
 // Decides which nodes only pass traffic through, from one edge to the next.
 
 import ./network { Link }
-import ./rules { are_passages, has_passage, lists_both_ends, lists_only_exits }
+import ./rules { are_passages, degree, fewest_ends, has_passage, lists_both_ends, lists_only_exits }
 
 // An edge, and which way it's followed. A reversed step goes from the edge's `to` to its `from`.
 pub data Step { edge: Size, is_reversed: Bool }
@@ -24,9 +24,14 @@ pub fn meetings(node_count: Size, links: [Link], is_trimmed: [Bool]) -> List<Mee
   require is_trimmed.size == links.size
   claim result.size == node_count and lists_only_exits(links, is_trimmed, result)
   claim every edge, link in links { is_trimmed[edge] or lists_both_ends(result, edge, link) }
+  claim every node, meeting in result { fewest_ends(meeting) <= degree(links, node) }
 
   var meetings = List.filled(node_count, Meeting.isolated)
   for edge, link in links {
+    invariant every node, meeting in meetings {
+      fewest_ends(meeting) <= degree(links[..edge], node)
+    }
+
     if is_trimmed[edge] { continue }
     meetings[link.from] = meetings[link.from].plus(Step { edge, is_reversed: false })
     meetings[link.to] = meetings[link.to].plus(Step { edge, is_reversed: true })

@@ -162,6 +162,20 @@ pub spec fn is_dead_end(links: [Link], node: Int) -> Bool {
   }
 }
 
+// How many edge ends meet at the node. A loop has both of its ends there.
+pub spec fn degree(links: [Link], node: Int) -> Int {
+  links.sum(link => Int(link.from == node) + Int(link.to == node))
+}
+
+pub spec fn fewest_ends(meeting: Meeting) -> Int {
+  match meeting {
+    :isolated => 0
+    :dead_end(_) => 1
+    :pair(_, _) => 2
+    :junction => 3
+  }
+}
+
 // The node is a pass-through node of the original network.
 pub spec fn is_pass_through(links: [Link], node: Int) -> Bool {
   any passage: Passage {
@@ -180,10 +194,11 @@ pub spec fn inner_nodes_may_go(links: [Link], options: Options, chain: Chain) ->
   every i in 1..chain.pieces.size { may_go(links, options, chain.pieces[i].from) }
 }
 
-// The spur is short and ends in a dead end, and none of its nodes is protected.
+// The spur is short and leads from a junction to a dead end, and none of its nodes is protected.
 pub spec fn may_be_trimmed(links: [Link], options: Options, spur: SpurChain) -> Bool {
   chain = spur.chain
   chain.length < options.trim_shorter_than
+    and degree(links, if spur.starts_at_root { chain.from } else { chain.to }) >= 3
     and is_dead_end(links, if spur.starts_at_root { chain.to } else { chain.from })
     and not options.protected.has(chain.from)
     and not options.protected.has(chain.to)
