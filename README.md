@@ -81,7 +81,7 @@ Whenever `simplify` returns a result:
 - Every original edge is in exactly one fused edge or trimmed spur.
 - A fused edge is an unbroken route of original edges between its two nodes. It has their direction, goes against no one-way edge, and is as long as they add up to.
 - A protected node survives.
-- Junctions, and nodes that join edges of different directions, survive. With `fuse_after_trimming`, that's only tested.
+- Junctions, and nodes that join edges of different directions, survive. With `fuse_after_trimming`, a junction goes only if trimming leaves it just two edges, of one direction.
 - A trimmed spur is shorter than the limit, runs from a junction through pass-through nodes to a dead end, and touches no protected node.
 
 The proofs are checked for edges that hold an Int (proved.stet), and src/rules.stet defines their terms.

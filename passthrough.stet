@@ -6,9 +6,11 @@ pub module
 import ./src/chains { Chain }
 import ./src/division { divide }
 import ./src/legs
+import ./src/lemmas
 import ./src/mapping { mapping_of, simplified_network }
 import ./src/network { links_of }
 import ./src/passages
+import ./src/rules
 import ./src/spurs
 
 pub type Network<Data: Owned> = network.Network<Data>
@@ -54,6 +56,12 @@ pub fn simplify<Data: Owned + Copy, E>(
   divided = divide(original.node_count, links, options, (before, after) => {
     can_fuse(facing(original, before, reverse), facing(original, after, reverse))
   })
+
+  prove every node in 0..original.node_count {
+    if rules.is_swallowed(divided, node) { rules.may_go(links, options, divided.spurs, node) }
+  } by {
+    lemmas.swallowed_node_may_go(links, options, divided, node)
+  }
 
   map = mapping_of(original.node_count, links, divided)
   fused = simplified_network(map, chain => combined(original, chain, combine, reverse))

@@ -26,7 +26,8 @@ pub fn divide<E>(
 ) -> Division fails NetworkError | E {
   claim if succeeds { rules.is_division(links, result.chains, result.spurs) }
   claim if succeeds {
-    every chain in result.chains { rules.inner_nodes_may_go(links, options, chain) }
+    ignored = rules.ignored_spurs(options, result.spurs)
+    every chain in result.chains { rules.inner_nodes_may_go(links, options, ignored, chain) }
   }
 
   claim if succeeds {
@@ -45,13 +46,7 @@ pub fn divide<E>(
     if meeting is :dead_end(step) { prove rules.only_touches(links, node, step.edge) }
   }
 
-  prove every node in 0..node_count {
-    if rules.has_passage(ways_through, node) {
-      not options.protected.has(node) and rules.is_pass_through(links, node)
-    }
-  }
-
-  prove every spur in spurs { rules.only_passes(ways_through, spur.chain) }
+  prove every chain in chains { rules.inner_nodes_may_go(links, options, [], chain) }
   prove every spur in spurs { rules.may_be_trimmed(links, options, spur) }
   if spurs.is_empty() { return Division { chains, spurs } }
 

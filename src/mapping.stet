@@ -184,6 +184,6 @@ pub spec fn numbers_agree(mapping: Mapping) -> Bool {
 
 pub spec fn only_removes_what_it_may(mapping: Mapping, options: Options) -> Bool {
   (every node, home in mapping.node_homes {
-    home is :kept(_) or rules.may_go(mapping.links, options, node)
+    home is :kept(_) or rules.may_go(mapping.links, options, mapping.spur_chains, node)
   }) and every spur in mapping.spur_chains { rules.may_be_trimmed(mapping.links, options, spur) }
 }

@@ -81,6 +81,16 @@ pub spec fn has_passage(passages: [Passage?], node: Int) -> Bool {
   0 <= node < passages.size and passages[node] is not none
 }
 
+spec fn undoes(a: Step, b: Step) -> Bool { a.edge == b.edge and a.is_reversed != b.is_reversed }
+
+// The node has a passage, which takes someone who came in by `before` out by `after`.
+pub spec fn leads_on(passages: [Passage?], node: Int, before: Step, after: Step) -> Bool {
+  0 <= node < passages.size
+    and passages[node] is some(passage)
+    and ((undoes(passage.first, before) and passage.second == after)
+      or (undoes(passage.second, before) and passage.first == after))
+}
+
 // The step's edge has this direction, and if that's one-way, the step goes with it or against it as
 // `is_backward` says.
 spec fn goes(links: [Link], step: Step, direction: Direction, is_backward: Bool) -> Bool {
@@ -98,7 +108,7 @@ pub spec fn is_run(links: [Link], passages: [Passage?], steps: [Step], is_backwa
     })
     and every i in 1..steps.size {
       head(links, steps[i - 1]) == tail(links, steps[i])
-        and has_passage(passages, tail(links, steps[i]))
+        and leads_on(passages, tail(links, steps[i]), steps[i - 1], steps[i])
     }
 }
 
@@ -121,9 +131,12 @@ pub spec fn is_route(links: [Link], chain: Chain) -> Bool {
     and pieces[pieces.size - 1].end == chain.length
 }
 
-// Every node inside the chain has a passage.
+// The chain goes through a passage at each node inside it.
 pub spec fn only_passes(passages: [Passage?], chain: Chain) -> Bool {
-  every i in 1..chain.pieces.size { has_passage(passages, chain.pieces[i].from) }
+  pieces = chain.pieces
+  every i in 1..pieces.size {
+    leads_on(passages, pieces[i].from, pieces[i - 1].step, pieces[i].step)
+  }
 }
 
 pub spec fn uses_in_steps(steps: [Step], edge: Int) -> Int {
@@ -176,22 +189,72 @@ pub spec fn fewest_ends(meeting: Meeting) -> Int {
   }
 }
 
-// The node is a pass-through node of the original network.
-pub spec fn is_pass_through(links: [Link], node: Int) -> Bool {
-  any passage: Passage {
-    passes_through(links, List.filled(links.size, false), node, passage)
+// `before` leads into the node and `after` leads out. They're two edges of one direction, neither
+// is a loop, and any other edge that touches the node is in one of the `ignored` spurs.
+pub spec fn only_joins(
+  links: [Link],
+  ignored: [SpurChain],
+  node: Int,
+  before: Step,
+  after: Step,
+) -> Bool {
+  after.edge < links.size
+    and goes(links, before, links[after.edge].direction, false)
+    and goes(links, after, links[after.edge].direction, false)
+    and before.edge != after.edge
+    and head(links, before) == node
+    and tail(links, after) == node
+    and tail(links, before) != node
+    and head(links, after) != node
+    and every edge, link in links {
+      if link.from == node or link.to == node {
+        edge == before.edge or edge == after.edge or uses_in_spurs(ignored, edge) > 0
+      }
+    }
+}
+
+// The spurs whose edges don't count when a node is judged.
+pub spec fn ignored_spurs(options: Options, spurs: [SpurChain]) -> [SpurChain] {
+  if options.fuse_after_trimming { spurs } else { [] }
+}
+
+// Each node inside the chain only joins the pieces on either side of it.
+pub spec fn is_unbranched(links: [Link], ignored: [SpurChain], chain: Chain) -> Bool {
+  pieces = chain.pieces
+  every i in 1..pieces.size {
+    only_joins(links, ignored, pieces[i].from, pieces[i - 1].step, pieces[i].step)
   }
 }
 
-// The node isn't protected. Nor is it a junction or a change of direction, unless the caller asked
-// for former junctions to be fused.
-pub spec fn may_go(links: [Link], options: Options, node: Int) -> Bool {
-  not options.protected.has(node)
-    and (options.fuse_after_trimming or is_pass_through(links, node) or is_dead_end(links, node))
+// No node inside the chain is protected, a junction or a change of direction.
+pub spec fn inner_nodes_may_go(
+  links: [Link],
+  options: Options,
+  ignored: [SpurChain],
+  chain: Chain,
+) -> Bool {
+  is_unbranched(links, ignored, chain)
+    and every i in 1..chain.pieces.size { not options.protected.has(chain.pieces[i].from) }
 }
 
-pub spec fn inner_nodes_may_go(links: [Link], options: Options, chain: Chain) -> Bool {
-  every i in 1..chain.pieces.size { may_go(links, options, chain.pieces[i].from) }
+// The node would be a pass-through node if the `ignored` spurs weren't there.
+pub spec fn is_pass_through(links: [Link], ignored: [SpurChain], node: Int) -> Bool {
+  any before: Step {
+    any after: Step {
+      only_joins(links, ignored, node, before, after)
+        and uses_in_spurs(ignored, before.edge) == 0
+        and uses_in_spurs(ignored, after.edge) == 0
+    }
+  }
+}
+
+// The node isn't protected, and it's a dead end or a pass-through node. If the caller asks, it's
+// enough that trimming leaves it a pass-through node.
+pub spec fn may_go(links: [Link], options: Options, spurs: [SpurChain], node: Int) -> Bool {
+  not options.protected.has(node)
+    and (is_dead_end(links, node)
+      or is_pass_through(links, [], node)
+      or is_pass_through(links, ignored_spurs(options, spurs), node))
 }
 
 // The spur is short and leads from a junction to a dead end, and none of its nodes is protected.
@@ -202,10 +265,7 @@ pub spec fn may_be_trimmed(links: [Link], options: Options, spur: SpurChain) -> 
     and is_dead_end(links, if spur.starts_at_root { chain.to } else { chain.from })
     and not options.protected.has(chain.from)
     and not options.protected.has(chain.to)
-    and every i in 1..chain.pieces.size {
-      not options.protected.has(chain.pieces[i].from)
-        and is_pass_through(links, chain.pieces[i].from)
-    }
+    and inner_nodes_may_go(links, options, [], chain)
 }
 
 pub spec fn is_inside(chain: Chain, node: Int) -> Bool {

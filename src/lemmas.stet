@@ -1,0 +1,41 @@
+// Facts about a division that follow from its rules, whatever code made it.
+
+import ./chains { Chain }
+import ./division { Division, Options }
+import ./network { Link }
+import ./rules {
+  ignored_spurs, inner_nodes_may_go, is_division, is_inside, is_pass_through, is_swallowed,
+  is_unbranched, may_be_trimmed, may_go, uses_in_chain, uses_in_chains, uses_in_spurs,
+}
+import ./spurs { SpurChain }
+
+proof fn inner_node_passes(links: [Link], ignored: [SpurChain], chain: Chain, node: Int) {
+  require is_unbranched(links, ignored, chain), is_inside(chain, node)
+  require every piece in chain.pieces { uses_in_spurs(ignored, piece.step.edge) == 0 }
+  claim is_pass_through(links, ignored, node)
+}
+
+pub proof fn swallowed_node_may_go(links: [Link], options: Options, division: Division, node: Int) {
+  require is_division(links, division.chains, division.spurs)
+  require every chain in division.chains {
+    inner_nodes_may_go(links, options, ignored_spurs(options, division.spurs), chain)
+  }
+
+  require every spur in division.spurs { may_be_trimmed(links, options, spur) }
+  claim if is_swallowed(division, node) { may_go(links, options, division.spurs, node) }
+
+  ignored = ignored_spurs(options, division.spurs)
+  prove every chain in division.chains {
+    if is_inside(chain, node) { is_pass_through(links, ignored, node) }
+  } by {
+    prove every piece in chain.pieces { uses_in_chain(chain, piece.step.edge) > 0 }
+    prove every piece in chain.pieces { uses_in_chains(division.chains, piece.step.edge) > 0 }
+    inner_node_passes(links, ignored, chain, node)
+  }
+
+  prove every spur in division.spurs {
+    if is_inside(spur.chain, node) { is_pass_through(links, [], node) }
+  } by {
+    inner_node_passes(links, [], spur.chain, node)
+  }
+}
