@@ -82,6 +82,7 @@ Whenever `simplify` returns a result:
 - A fused edge is an unbroken route of original edges between its two nodes. It has their direction, goes against no one-way edge, and is as long as they add up to.
 - A protected node survives.
 - Junctions, and nodes that join edges of different directions, survive. With `fuse_after_trimming`, a junction goes only if trimming leaves it just two edges, of one direction.
+- No fused edge or spur runs through a change of kind: `can_fuse` accepted each two neighbors in it, in every direction that they can be traveled, with their data facing that way.
 - A trimmed spur is shorter than the limit, runs from a junction through pass-through nodes to a dead end, and touches no protected node.
 
 The proofs are checked for edges that hold an Int (proved.stet), and src/rules.stet defines their terms.
@@ -91,7 +92,6 @@ These are compared with slow, plain definitions on thousands of random networks.
 - The shortest distances between surviving nodes don't change.
 - Everything that can be fused or trimmed is, and an isolated ring keeps one node.
 - The data is combined in order, and the mapping's lookups are right.
-- A node stays where the kind changes.
 - Positions and paths translate correctly in both directions.
 
 It isn't proved that a call never panics or that it accepts every valid network. Indexes are checked at run time, as is that both ends of a fused edge survive, and test/large.stet runs networks of a million edges.

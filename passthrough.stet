@@ -51,6 +51,15 @@ pub fn simplify<Data: Owned + Copy, E>(
 
   claim if succeeds { mapping.numbers_agree(result.mapping) }
   claim if succeeds { mapping.only_removes_what_it_may(result.mapping, options) }
+  claim if succeeds {
+    mapping.keeps_kinds_apart(
+      result.mapping,
+      (before, after) => can_fuse(
+        facing(original, before, reverse),
+        facing(original, after, reverse),
+      ),
+    )
+  }
 
   links = links_of(original)
   divided = divide(original.node_count, links, options, (before, after) => {

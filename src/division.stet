@@ -1,6 +1,7 @@
 // Divides a network's edges between the chains that are fused and the spurs that are trimmed.
 
 import ./chains { Chain, trace_chains }
+import ./lemmas
 import ./network { Link, NetworkError, protection_flags }
 import ./passages { Step, meetings, passages }
 import ./rules
@@ -34,6 +35,11 @@ pub fn divide<E>(
     every spur in result.spurs { rules.may_be_trimmed(links, options, spur) }
   }
 
+  claim if succeeds {
+    (every chain in result.chains { rules.is_of_one_kind(chain, can_fuse) })
+      and every spur in result.spurs { rules.is_of_one_kind(spur.chain, can_fuse) }
+  }
+
   is_protected = protection_flags(node_count, options.protected)
   none_trimmed = List.filled(links.size, false)
   var ways_through = passages(links, none_trimmed, is_protected, can_fuse)
@@ -48,6 +54,11 @@ pub fn divide<E>(
 
   prove every chain in chains { rules.inner_nodes_may_go(links, options, [], chain) }
   prove every spur in spurs { rules.may_be_trimmed(links, options, spur) }
+  prove every chain in chains { rules.is_of_one_kind(chain, can_fuse) } by {
+    lemmas.approved_chain_is_of_one_kind(links, ways_through, chain, can_fuse)
+  }
+
+  prove every spur in spurs { rules.is_of_one_kind(spur.chain, can_fuse) }
   if spurs.is_empty() { return Division { chains, spurs } }
 
   is_trimmed = trimmed_flags(links.size, spurs)
@@ -55,5 +66,10 @@ pub fn divide<E>(
     ways_through = passages(links, is_trimmed, is_protected, can_fuse)
   }
 
-  Division { chains: trace_chains(links, ways_through, is_trimmed), spurs }
+  fused = trace_chains(links, ways_through, is_trimmed)
+  prove every chain in fused { rules.is_of_one_kind(chain, can_fuse) } by {
+    lemmas.approved_chain_is_of_one_kind(links, ways_through, chain, can_fuse)
+  }
+
+  Division { chains: fused, spurs }
 }

@@ -3,9 +3,11 @@
 import ./chains { Chain }
 import ./division { Division, Options }
 import ./network { Link }
+import ./passages { Passage, Step }
 import ./rules {
-  ignored_spurs, inner_nodes_may_go, is_division, is_inside, is_pass_through, is_swallowed,
-  is_unbranched, may_be_trimmed, may_go, uses_in_chain, uses_in_chains, uses_in_spurs,
+  are_alike, is_approved, is_of_one_kind, is_route, only_passes, ignored_spurs, inner_nodes_may_go,
+  is_division, is_inside, is_pass_through, is_swallowed, is_unbranched, may_be_trimmed, may_go,
+  uses_in_chain, uses_in_chains, uses_in_spurs,
 }
 import ./spurs { SpurChain }
 
@@ -38,4 +40,18 @@ pub proof fn swallowed_node_may_go(links: [Link], options: Options, division: Di
   } by {
     inner_node_passes(links, [], spur.chain, node)
   }
+}
+
+pub proof fn approved_chain_is_of_one_kind<E>(
+  links: [Link],
+  passages: [Passage?],
+  chain: Chain,
+  judge: fn(Step, Step) -> Bool fails E,
+) {
+  require is_route(links, chain), only_passes(passages, chain)
+  require every found in passages {
+    if found is some(way) { is_approved(links, way, judge) }
+  }
+
+  claim is_of_one_kind(chain, judge)
 }

@@ -187,3 +187,9 @@ pub spec fn only_removes_what_it_may(mapping: Mapping, options: Options) -> Bool
     home is :kept(_) or rules.may_go(mapping.links, options, mapping.spur_chains, node)
   }) and every spur in mapping.spur_chains { rules.may_be_trimmed(mapping.links, options, spur) }
 }
+
+// No chain or spur runs through a change of kind.
+pub spec fn keeps_kinds_apart<E>(mapping: Mapping, judge: fn(Step, Step) -> Bool fails E) -> Bool {
+  (every chain in mapping.chains { rules.is_of_one_kind(chain, judge) })
+    and every spur in mapping.spur_chains { rules.is_of_one_kind(spur.chain, judge) }
+}

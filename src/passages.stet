@@ -1,7 +1,9 @@
 // Decides which nodes only pass traffic through, from one edge to the next.
 
 import ./network { Link }
-import ./rules { are_passages, degree, fewest_ends, has_passage, lists_both_ends, lists_only_exits }
+import ./rules {
+  are_passages, degree, fewest_ends, has_passage, is_approved, lists_both_ends, lists_only_exits,
+}
 
 // An edge, and which way it's followed. A reversed step goes from the edge's `to` to its `from`.
 pub data Step { edge: Size, is_reversed: Bool }
@@ -67,6 +69,12 @@ pub fn passages<E>(
   claim if succeeds { are_passages(links, is_trimmed, result) }
   claim if succeeds {
     every node, protected in is_protected { not (protected and has_passage(result, node)) }
+  }
+
+  claim if succeeds {
+    every found in result {
+      if found is some(way) { is_approved(links, way, can_fuse) }
+    }
   }
 
   at_nodes = meetings(is_protected.size, links, is_trimmed)

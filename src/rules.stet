@@ -213,6 +213,42 @@ pub spec fn only_joins(
     }
 }
 
+spec fn undone(step: Step) -> Step { Step { edge: step.edge, is_reversed: not step.is_reversed } }
+
+// The judge accepts the turn from `before` to `after`, and the turn back too if that can be made.
+pub spec fn are_alike<E>(
+  direction: Direction,
+  before: Step,
+  after: Step,
+  judge: fn(Step, Step) -> Bool fails E,
+) -> Bool {
+  judge(before, after) returns true
+    and (direction == :one_way or judge(undone(after), undone(before)) returns true)
+}
+
+// The judge accepts each way that a passage can be traveled.
+pub spec fn is_approved<E>(
+  links: [Link],
+  passage: Passage,
+  judge: fn(Step, Step) -> Bool fails E,
+) -> Bool {
+  (a, b) = (passage.first, passage.second)
+  a.edge < links.size
+    and if a.is_reversed {
+      are_alike(links[a.edge].direction, undone(a), b, judge)
+    } else {
+      are_alike(links[a.edge].direction, undone(b), a, judge)
+    }
+}
+
+// The judge finds no change of kind at any node inside the chain.
+pub spec fn is_of_one_kind<E>(chain: Chain, judge: fn(Step, Step) -> Bool fails E) -> Bool {
+  pieces = chain.pieces
+  every i in 1..pieces.size {
+    are_alike(chain.direction, pieces[i - 1].step, pieces[i].step, judge)
+  }
+}
+
 // The spurs whose edges don't count when a node is judged.
 pub spec fn ignored_spurs(options: Options, spurs: [SpurChain]) -> [SpurChain] {
   if options.fuse_after_trimming { spurs } else { [] }
