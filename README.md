@@ -78,8 +78,8 @@ These fail with a `TranslationError` or a `PathError` if a number or an offset i
 
 ## What's proved
 Whenever `simplify` returns a result:
-- Every original edge is in exactly one fused edge or trimmed spur.
-- A fused edge is an unbroken route of original edges between its two nodes. It has their direction, goes against no one-way edge, and is as long as they add up to.
+- Every original edge is in exactly one fused edge or trimmed spur. `edge_fate` names that one, and `original_edges` or `spurs` lists the edge there and nowhere else.
+- A fused edge is an unbroken route along its `original_edges`, between its two nodes. It has their direction, goes against no one-way edge, and is as long as they add up to.
 - A protected node survives.
 - Junctions, and nodes that join edges of different directions, survive. With `fuse_after_trimming`, a junction goes only if trimming leaves it just two edges, of one direction.
 - No fused edge or spur runs through a change of kind: `can_fuse` accepted each two neighbors in it, in every direction that they can be traveled, with their data facing that way.

@@ -2,14 +2,15 @@
 
 import ./chains { Chain }
 import ./division { Division, Options }
-import ./network { Link }
+import ./network { Edge, Link }
 import ./passages { Passage, Step }
 import ./rules {
-  are_alike, is_approved, is_of_one_kind, is_route, only_passes, ignored_spurs, inner_nodes_may_go,
-  is_division, is_inside, is_pass_through, is_swallowed, is_unbranched, may_be_trimmed, may_go,
-  uses_in_chain, uses_in_chains, uses_in_spurs,
+  are_links_of, steps_of, node_at, offset_at, are_alike, is_approved, is_of_one_kind, is_route,
+  only_passes, ignored_spurs, inner_nodes_may_go, is_division, is_inside, is_pass_through,
+  is_swallowed, is_unbranched, may_be_trimmed, may_go, uses_in_chain, uses_in_chains, uses_in_spurs,
 }
 import ./spurs { SpurChain }
+import ./walks { is_walk, length_of }
 
 proof fn inner_node_passes(links: [Link], ignored: [SpurChain], chain: Chain, node: Int) {
   require is_unbranched(links, ignored, chain), is_inside(chain, node)
@@ -54,4 +55,24 @@ pub proof fn approved_chain_is_of_one_kind<E>(
   }
 
   claim is_of_one_kind(chain, judge)
+}
+
+// The first few pieces of a chain are a walk, which is as long as their offsets say.
+pub proof fn chain_is_a_walk<Data: Owned>(
+  edges: [Edge<Data>],
+  links: [Link],
+  chain: Chain,
+  count: Int,
+) {
+  require are_links_of(links, edges), is_route(links, chain), 0 <= count <= chain.pieces.size
+  decreases count
+
+  spec steps = steps_of(chain)[..count]
+  claim is_walk(edges, chain.from, steps, node_at(chain, count))
+  claim length_of(edges, steps) == offset_at(chain, count)
+
+  if count > 0 {
+    chain_is_a_walk(edges, links, chain, count - 1)
+    prove steps[..count - 1] == steps_of(chain)[..count - 1]
+  }
 }

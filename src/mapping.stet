@@ -1,14 +1,16 @@
 // The map between an original network and its simplified one.
 
-part paths, positions
+part laws, paths, positions, proofs/homes
 
 import ./chains { Chain }
 import ./division { Division, Options }
+import ./lemmas
 import ./legs { Leg, PathError, check_path }
 import ./network { Edge, Length, Link, Network }
 import ./passages { Step }
 import ./rules
 import ./spurs { Spur, SpurChain }
+import ./walks { is_walk, length_of }
 
 // What became of an original node: its new number, or if it's gone, a step away from it.
 type NodeHome = kept(Size) | removed(Step)
@@ -27,6 +29,8 @@ pub type Mapping {
   chains: List<Chain>,         // By simplified edge.
   spur_chains: List<SpurChain>,
 }
+  claim rules.is_division(@links, @chains, @spur_chains)
+  claim @edge_homes.size == @links.size and edges_are_housed(@edge_homes, @chains, @spur_chains)
 
 pub type TranslationError = unknown_node(Int) | unknown_edge(Int) | outside_edge(Int, Int)
 
@@ -42,6 +46,7 @@ TranslationError is Shown {
 
 // Each chain becomes the simplified edge of the same number.
 pub fn mapping_of(node_count: Size, take links: List<Link>, take division: Division) -> Mapping {
+  proved require rules.is_division(links, division.chains, division.spurs)
   claim result.links == old links
     and result.chains == (old division).chains
     and result.spur_chains == (old division).spurs
@@ -62,6 +67,7 @@ pub fn mapping_of(node_count: Size, take links: List<Link>, take division: Divis
   }
 
   edge_homes = homes_of_edges(links.size, division)
+  proof homes_match_pieces(links, division, edge_homes)
   Division { chains, spurs } = take division
   Mapping { links, node_homes, edge_homes, original_nodes, chains, spur_chains: spurs }
 }
@@ -92,13 +98,38 @@ fn remove_inner_nodes(edit homes: [NodeHome], chain: Chain) {
 }
 
 fn homes_of_edges(edge_count: Size, division: Division) -> List<EdgeHome> {
+  claim result.size == edge_count
+  claim every edge, home in result { is_home_of(division.chains, division.spurs, home, edge) }
+
   var homes = List<EdgeHome?>.filled(edge_count, none)
-  for number, chain in division.chains { house_edges(edit homes, chain, :fused(number)) }
-  for number, spur in division.spurs { house_edges(edit homes, spur.chain, :trimmed(number)) }
+  for number, chain in division.chains {
+    invariant every edge, found in homes {
+      if found is some(home) { is_home_of(division.chains, division.spurs, home, edge) }
+    }
+
+    house_edges(edit homes, chain, :fused(number))
+  }
+
+  for number, spur in division.spurs {
+    invariant every edge, found in homes {
+      if found is some(home) { is_home_of(division.chains, division.spurs, home, edge) }
+    }
+
+    house_edges(edit homes, spur.chain, :trimmed(number))
+  }
+
   homes.map(home => home else panic("every edge is in a chain or a spur"))
 }
 
 fn house_edges(edit homes: [EdgeHome?], chain: Chain, fate: EdgeFate) {
+  claim every edge, found in homes {
+    if rules.uses_in_chain(chain, edge) == 0 {
+      found == (old homes)[edge]
+    } else {
+      found is some(home) and home.fate == fate and has_piece(chain, home.index, edge)
+    }
+  }
+
   for index, piece in chain.pieces { homes[piece.step.edge] = EdgeHome { fate, index } }
 }
 

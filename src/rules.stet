@@ -131,6 +131,18 @@ pub spec fn is_route(links: [Link], chain: Chain) -> Bool {
     and pieces[pieces.size - 1].end == chain.length
 }
 
+pub spec fn steps_of(chain: Chain) -> [Step] { chain.pieces.map(piece => piece.step) }
+
+// The node that's reached after this many of the chain's pieces.
+pub spec fn node_at(chain: Chain, count: Int) -> Int {
+  if 0 <= count < chain.pieces.size { chain.pieces[count].from } else { chain.to }
+}
+
+// How far along the chain that node is.
+pub spec fn offset_at(chain: Chain, count: Int) -> Int {
+  if 0 <= count < chain.pieces.size { chain.pieces[count].start } else { chain.length }
+}
+
 // The chain goes through a passage at each node inside it.
 pub spec fn only_passes(passages: [Passage?], chain: Chain) -> Bool {
   pieces = chain.pieces

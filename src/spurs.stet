@@ -97,6 +97,10 @@ pub fn SpurChain.step_from_tip(self) -> Step {
 }
 
 pub fn SpurChain.spur(self) -> Spur {
+  claim every edge: Int {
+    result.edges.count(other => other == edge) == rules.uses_in_chain(@chain, edge)
+  }
+
   var edges: List<Int> = @chain.pieces.map(piece => Int(piece.step.edge))
   if not @starts_at_root { edges.reverse() }
   Spur { root: @root(), tip: @tip(), length: @chain.length, edges }

@@ -1,0 +1,32 @@
+// Walks through a network, as the claims speak of them. None of this is compiled.
+
+import ./network { Edge }
+import ./passages { Step }
+
+// The step follows an edge from one node to the other, and doesn't go against a one-way edge.
+pub spec fn is_move<Data: Owned>(edges: [Edge<Data>], from: Int, step: Step, to: Int) -> Bool {
+  step.edge < edges.size
+    and if step.is_reversed {
+      edges[step.edge].direction == :two_way
+        and edges[step.edge].to == from
+        and edges[step.edge].from == to
+    } else {
+      edges[step.edge].from == from and edges[step.edge].to == to
+    }
+}
+
+pub spec fn start_of<Data: Owned>(edges: [Edge<Data>], step: Step) -> Int {
+  if step.edge >= edges.size { return -1 }
+  if step.is_reversed { edges[step.edge].to } else { edges[step.edge].from }
+}
+
+// The steps lead from one node to the other, each starting where the one before it ends.
+pub spec fn is_walk<Data: Owned>(edges: [Edge<Data>], from: Int, steps: [Step], to: Int) -> Bool {
+  last = steps.last() else return from == to
+  via = start_of(edges, last)
+  is_walk(edges, from, steps[..steps.size - 1], via) and is_move(edges, via, last, to)
+}
+
+pub spec fn length_of<Data: Owned>(edges: [Edge<Data>], steps: [Step]) -> Int {
+  steps.sum(step => if step.edge < edges.size { edges[step.edge].length } else { 0 })
+}
