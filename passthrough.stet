@@ -49,7 +49,6 @@ pub fn simplify<Data: Owned + Copy, E>(
     mapping.has_an_edge_for_each_chain(result.mapping, result.network)
   }
 
-  claim if succeeds { mapping.numbers_agree(result.mapping) }
   claim if succeeds { mapping.only_removes_what_it_may(result.mapping, options) }
   claim if succeeds {
     mapping.keeps_kinds_apart(
@@ -67,7 +66,9 @@ pub fn simplify<Data: Owned + Copy, E>(
   })
 
   prove every node in 0..original.node_count {
-    if rules.is_swallowed(divided, node) { rules.may_go(links, options, divided.spurs, node) }
+    if rules.is_swallowed(divided.chains, divided.spurs, node) {
+      rules.may_go(links, options, divided.spurs, node)
+    }
   } by {
     lemmas.swallowed_node_may_go(links, options, divided, node)
   }

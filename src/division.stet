@@ -26,6 +26,7 @@ pub fn divide<E>(
   can_fuse: fn(Step, Step) -> Bool fails E,
 ) -> Division fails NetworkError | E {
   claim if succeeds { rules.is_division(links, result.chains, result.spurs) }
+  claim if succeeds { rules.meet_only_at_ends(links, result.chains, result.spurs) }
   claim if succeeds {
     ignored = rules.ignored_spurs(options, result.spurs)
     every chain in result.chains { rules.inner_nodes_may_go(links, options, ignored, chain) }

@@ -54,3 +54,25 @@ pub proof fn fused_edge_is_a_walk(
   lemmas.chain_is_a_walk(original.edges, map.links, chain, chain.pieces.size)
   prove steps == rules.steps_of(chain)[..chain.pieces.size]
 }
+
+// The surviving nodes and the simplified ones match one to one.
+pub proof fn node_numbers_lead_back(original: Network<Int>, small: Network<Int>, map: Mapping) {
+  require divides(map, original), has_an_edge_for_each_chain(map, small)
+  claim every node in 0..original.node_count {
+    if map.simplified_node(node) is some(number) {
+      0 <= number < small.node_count and map.original_node(number) == node
+    }
+  }
+
+  claim every number in 0..small.node_count {
+    map.simplified_node(map.original_node(number)) == number
+  }
+}
+
+// A node is only gone if the rules let it go.
+pub proof fn node_stays(original: Network<Int>, options: Options, map: Mapping, node: Int) {
+  require divides(map, original), only_removes_what_it_may(map, options)
+  require 0 <= node < original.node_count
+  claim map.simplified_node(node) is not none
+    or rules.may_go(map.links, options, map.spur_chains, node)
+}

@@ -25,7 +25,9 @@ pub proof fn swallowed_node_may_go(links: [Link], options: Options, division: Di
   }
 
   require every spur in division.spurs { may_be_trimmed(links, options, spur) }
-  claim if is_swallowed(division, node) { may_go(links, options, division.spurs, node) }
+  claim if is_swallowed(division.chains, division.spurs, node) {
+    may_go(links, options, division.spurs, node)
+  }
 
   ignored = ignored_spurs(options, division.spurs)
   prove every chain in division.chains {

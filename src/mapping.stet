@@ -1,6 +1,6 @@
 // The map between an original network and its simplified one.
 
-part laws, paths, positions, proofs/homes
+part laws, paths, positions, proofs/edges, proofs/nodes
 
 import ./chains { Chain }
 import ./division { Division, Options }
@@ -31,6 +31,8 @@ pub type Mapping {
 }
   claim rules.is_division(@links, @chains, @spur_chains)
   claim @edge_homes.size == @links.size and edges_are_housed(@edge_homes, @chains, @spur_chains)
+  claim nodes_are_housed(@node_homes, @chains, @spur_chains)
+  claim nodes_are_numbered(@node_homes, @original_nodes)
 
 pub type TranslationError = unknown_node(Int) | unknown_edge(Int) | outside_edge(Int, Int)
 
@@ -47,27 +49,18 @@ TranslationError is Shown {
 // Each chain becomes the simplified edge of the same number.
 pub fn mapping_of(node_count: Size, take links: List<Link>, take division: Division) -> Mapping {
   proved require rules.is_division(links, division.chains, division.spurs)
+  proved require rules.meet_only_at_ends(links, division.chains, division.spurs)
+  proved require rules.ends_within(links, node_count)
   claim result.links == old links
     and result.chains == (old division).chains
     and result.spur_chains == (old division).spurs
   claim result.node_homes.size == node_count
-  claim every node, home in result.node_homes {
-    if home is :kept(number) {
-      result.original_nodes.get(number) == node
-    } else {
-      rules.is_swallowed(old division, node)
-    }
-  }
-
-  var node_homes = removed_nodes(node_count, division), original_nodes = List<Size>()
-  for node in 0..node_count {
-    if node_homes[node] is :removed(_) { continue }
-    node_homes[node] = :kept(original_nodes.size)
-    original_nodes.push(node)
-  }
 
   edge_homes = homes_of_edges(links.size, division)
   proof homes_match_pieces(links, division, edge_homes)
+  var node_homes = removed_nodes(node_count, division)
+  original_nodes = number_survivors(edit node_homes)
+  proof marks_match_pieces(links, division, edge_homes, node_homes)
   Division { chains, spurs } = take division
   Mapping { links, node_homes, edge_homes, original_nodes, chains, spur_chains: spurs }
 }
@@ -75,12 +68,28 @@ pub fn mapping_of(node_count: Size, take links: List<Link>, take division: Divis
 // Marks the nodes that are inside a chain or at the tip of a spur. The rest aren't numbered yet.
 fn removed_nodes(node_count: Size, division: Division) -> List<NodeHome> {
   claim result.size == node_count
-  claim every node, home in result { home is :kept(_) or rules.is_swallowed(division, node) }
+  claim every node, home in result { is_marked(division, node, home) }
 
   var homes = List.filled(node_count, NodeHome.kept(0))
-  for chain in division.chains { remove_inner_nodes(edit homes, chain) }
+  for at, chain in division.chains {
+    invariant every node, home in homes {
+      match home {
+        :kept(_) => every done in 0..at { not rules.is_inside(division.chains[done], node) }
+        :removed(exit) => is_exit(division, node, exit)
+      }
+    }
 
-  for spur in division.spurs {
+    remove_inner_nodes(edit homes, chain)
+  }
+
+  for at, spur in division.spurs {
+    invariant every node, home in homes {
+      match home {
+        :kept(_) => not rules.is_swallowed(division.chains, division.spurs[..at], node)
+        :removed(exit) => is_exit(division, node, exit)
+      }
+    }
+
     remove_inner_nodes(edit homes, spur.chain)
     homes[spur.tip()] = :removed(spur.step_from_tip())
   }
@@ -89,12 +98,44 @@ fn removed_nodes(node_count: Size, division: Division) -> List<NodeHome> {
 }
 
 fn remove_inner_nodes(edit homes: [NodeHome], chain: Chain) {
-  claim every node, home in homes { home == (old homes)[node] or rules.is_inside(chain, node) }
+  claim every node, home in homes {
+    if rules.is_inside(chain, node) {
+      home is :removed(exit) and exits_by(chain, node, exit)
+    } else {
+      home == (old homes)[node]
+    }
+  }
 
   for index in 1..chain.pieces.size {
+    invariant every node, home in homes {
+      home == (old homes)[node] or (home is :removed(exit) and exits_by(chain, node, exit))
+    }
+
+    invariant every done in 1..index {
+      node = chain.pieces[done].from
+      node < homes.size and homes[node] is :removed(exit) and exits_by(chain, node, exit)
+    }
+
     piece = chain.pieces[index]
     homes[piece.from] = :removed(piece.step)
   }
+}
+
+// Numbers the nodes that are kept, in order, and returns their original numbers.
+fn number_survivors(edit homes: [NodeHome]) -> List<Size> {
+  claim nodes_are_numbered(homes, result)
+  claim every node, home in homes {
+    if (old homes)[node] is :kept(_) { home is :kept(_) } else { home == (old homes)[node] }
+  }
+
+  var original_nodes = List<Size>()
+  for node in 0..homes.size {
+    if homes[node] is :removed(_) { continue }
+    homes[node] = :kept(original_nodes.size)
+    original_nodes.push(node)
+  }
+
+  original_nodes
 }
 
 fn homes_of_edges(edge_count: Size, division: Division) -> List<EdgeHome> {
@@ -137,7 +178,7 @@ pub fn simplified_network<Data: Owned, E>(
   mapping: Mapping,
   data_of: fn(Chain) -> Data fails E,
 ) -> Network<Data> fails E {
-  claim if succeeds and numbers_agree(mapping) { has_an_edge_for_each_chain(mapping, result) }
+  claim if succeeds { has_an_edge_for_each_chain(mapping, result) }
 
   edges = mapping.chains.map(chain => Edge {
     from: mapping.survivor(chain.from),
@@ -204,13 +245,6 @@ pub spec fn has_an_edge_for_each_chain<Data: Owned>(
         and edge.length == chain.length
         and edge.direction == chain.direction
     }
-}
-
-// A surviving node's new number leads back to it.
-pub spec fn numbers_agree(mapping: Mapping) -> Bool {
-  every node, home in mapping.node_homes {
-    if home is :kept(number) { mapping.original_nodes.get(number) == node }
-  }
 }
 
 pub spec fn only_removes_what_it_may(mapping: Mapping, options: Options) -> Bool {

@@ -60,6 +60,7 @@ pub data Link { from: Size, to: Size, length: Length, direction: Direction }
 // the length of any chain of them does too.
 pub fn links_of<Data: Owned>(network: Network<Data>) -> List<Link> fails NetworkError {
   claim if succeeds { rules.are_links_of(result, network.edges) }
+  claim if succeeds { rules.ends_within(result, network.node_count) }
 
   var links = List<Link>(), total = 0
   for number, edge in network.edges {

@@ -2,7 +2,7 @@
 // the code that it judges.
 
 import ./chains { Chain }
-import ./division { Division, Options }
+import ./division { Options }
 import ./network { Direction, Edge, Link }
 import ./passages { Meeting, Passage, Step }
 import ./spurs { SpurChain }
@@ -15,7 +15,7 @@ spec fn head(links: [Link], step: Step) -> Int {
   if step.is_reversed { links[step.edge].from } else { links[step.edge].to }
 }
 
-spec fn leaves(links: [Link], step: Step, node: Int) -> Bool {
+pub spec fn leaves(links: [Link], step: Step, node: Int) -> Bool {
   step.edge < links.size and tail(links, step) == node
 }
 
@@ -225,7 +225,9 @@ pub spec fn only_joins(
     }
 }
 
-spec fn undone(step: Step) -> Step { Step { edge: step.edge, is_reversed: not step.is_reversed } }
+pub spec fn undone(step: Step) -> Step {
+  Step { edge: step.edge, is_reversed: not step.is_reversed }
+}
 
 // The judge accepts the turn from `before` to `after`, and the turn back too if that can be made.
 pub spec fn are_alike<E>(
@@ -305,12 +307,20 @@ pub spec fn may_go(links: [Link], options: Options, spurs: [SpurChain], node: In
       or is_pass_through(links, ignored_spurs(options, spurs), node))
 }
 
+pub spec fn root_of(spur: SpurChain) -> Int {
+  if spur.starts_at_root { spur.chain.from } else { spur.chain.to }
+}
+
+pub spec fn tip_of(spur: SpurChain) -> Int {
+  if spur.starts_at_root { spur.chain.to } else { spur.chain.from }
+}
+
 // The spur is short and leads from a junction to a dead end, and none of its nodes is protected.
 pub spec fn may_be_trimmed(links: [Link], options: Options, spur: SpurChain) -> Bool {
   chain = spur.chain
   chain.length < options.trim_shorter_than
-    and degree(links, if spur.starts_at_root { chain.from } else { chain.to }) >= 3
-    and is_dead_end(links, if spur.starts_at_root { chain.to } else { chain.from })
+    and degree(links, root_of(spur)) >= 3
+    and is_dead_end(links, tip_of(spur))
     and not options.protected.has(chain.from)
     and not options.protected.has(chain.to)
     and inner_nodes_may_go(links, options, [], chain)
@@ -321,11 +331,20 @@ pub spec fn is_inside(chain: Chain, node: Int) -> Bool {
 }
 
 // The node is inside a chain, or is on a spur and isn't its root.
-pub spec fn is_swallowed(division: Division, node: Int) -> Bool {
-  (any chain in division.chains { is_inside(chain, node) }) or any spur in division.spurs {
-    is_inside(spur.chain, node)
-      or node == if spur.starts_at_root { spur.chain.to } else { spur.chain.from }
+pub spec fn is_swallowed(chains: [Chain], spurs: [SpurChain], node: Int) -> Bool {
+  (any chain in chains { is_inside(chain, node) })
+    or any spur in spurs { is_inside(spur.chain, node) or node == tip_of(spur) }
+}
+
+// Chains only meet at their ends, and a spur only meets the rest of the network at its root.
+pub spec fn meet_only_at_ends(links: [Link], chains: [Chain], spurs: [SpurChain]) -> Bool {
+  (every chain in chains { is_unbranched(links, spurs, chain) }) and every spur in spurs {
+    is_unbranched(links, [], spur.chain) and is_dead_end(links, tip_of(spur))
   }
+}
+
+pub spec fn ends_within(links: [Link], node_count: Int) -> Bool {
+  every link in links { link.from < node_count and link.to < node_count }
 }
 
 // The links are these edges without their data.

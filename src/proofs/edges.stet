@@ -1,4 +1,4 @@
-// What a Mapping's lookup tables hold.
+// What a Mapping's table of edges holds.
 
 part of mapping
 
