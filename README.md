@@ -77,7 +77,7 @@ A `Position` is `:node(node)` or `:edge(edge, offset)`. A path is a list of `Leg
 These fail with a `TranslationError` or a `PathError` if a number or an offset is out of range, or a path is broken or goes against a one-way edge.
 
 ## What's proved
-Whenever `simplify` returns a result:
+`simplify` accepts every valid network and refuses every other, always ends, and never panics unless one of your functions does. In its result:
 - Every original edge is in exactly one fused edge or trimmed spur. `edge_fate` names that one, and `original_edges` or `spurs` lists the edge there and nowhere else.
 - A fused edge is an unbroken route along its `original_edges`, between its two nodes. It has their direction, goes against no one-way edge, and is as long as they add up to.
 - A protected node survives.
@@ -94,4 +94,4 @@ These are compared with slow, plain definitions on thousands of random networks.
 - The data is combined in order, and the mapping's lookups are right.
 - Positions and paths translate correctly in both directions.
 
-It isn't proved that a call never panics or that it accepts every valid network. Indexes are checked at run time, as is that both ends of a fused edge survive, and test/large.stet runs networks of a million edges.
+It isn't proved that a translation never panics, so its indexes are checked at run time. test/large.stet runs networks of a million edges.

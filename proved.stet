@@ -2,6 +2,7 @@
 
 import ./passthrough { Network, Options, Simplified, Step, simplify }
 import ./src/mapping
+import ./src/rules
 
 // A function that takes closures is proved for the calls that are made of it. This one stands for
 // any network and options, any way of reversing data, and any way of judging neighbors, which
@@ -12,6 +13,12 @@ pub fn simplify_any(
   compatible: Set<(Int, Int)>,
   opposites: Map<Int, Int>,
 ) -> Simplified<Int> {
+  // Every valid network is accepted, and no other.
+  claim succeeds
+    == (rules.is_valid(original) and rules.are_nodes(options.protected, original.node_count))
+  claim never panics
+  claim terminates
+
   // A node stays where the kind changes, as judged on data that faces the way of travel.
   claim if succeeds {
     mapping.keeps_kinds_apart(result.mapping, (before, after) => {

@@ -1,5 +1,6 @@
 // Divides a network's edges into chains, each of which runs between nodes that stay.
 
+import ./lemmas
 import ./network { Direction, Length, Link }
 import ./passages { Passage, Step, source, target }
 import ./rules
@@ -34,6 +35,9 @@ pub fn Chain.first_piece_reaching(self, offset: Length) -> Size {
 // lowest-numbered edges, and each points the same way as that edge.
 pub fn trace_chains(links: [Link], passages: [Passage?], is_trimmed: [Bool]) -> List<Chain> {
   require is_trimmed.size == links.size
+  proved require rules.ends_within(links, passages.size)
+  proved require rules.total_length(links) <= Int.max_value()
+  claim never panics
   proved require rules.are_passages(links, is_trimmed, passages)
   claim every chain in result {
     rules.is_route(links, chain) and rules.only_passes(passages, chain)
@@ -55,6 +59,7 @@ pub fn trace_chains(links: [Link], passages: [Passage?], is_trimmed: [Bool]) -> 
 
     if is_taken[edge] { continue }
     steps = run_through(links, passages, edge, edit is_taken, proof_only(is_trimmed))
+    proof lemmas.distinct_steps_fit(links, steps)
     chains.push(chain_of(links, steps))
   }
 
@@ -75,6 +80,8 @@ fn run_through(
     and not is_taken[edge]
   proved require rules.are_passages(links, is_trimmed, passages)
   proved require every e in 0..links.size { is_taken[e] or not is_trimmed[e] }
+  proved require rules.ends_within(links, passages.size)
+  claim never panics
   claim rules.is_run(links, passages, result, false) and is_taken[edge]
   claim every e in 0..links.size {
     Int(is_taken[e]) == Int((old is_taken)[e]) + rules.uses_in_steps(result, e)
@@ -105,6 +112,8 @@ fn walk_on(
   proved require rules.is_run(links, passages, steps, is_backward)
   proved require every e in 0..links.size { is_taken[e] or not is_trimmed[e] }
   proved require every step in steps { not is_trimmed[step.edge] }
+  proved require rules.ends_within(links, passages.size)
+  claim never panics
   claim terminates
   claim rules.is_run(links, passages, steps, is_backward)
   claim every step in steps { not is_trimmed[step.edge] }
@@ -139,6 +148,9 @@ fn turned_around(steps: [Step]) -> List<Step> {
 
 fn chain_of(links: [Link], steps: [Step]) -> Chain {
   require not steps.is_empty()
+  proved require every step in steps { step.edge < links.size }
+  proved require rules.length_along(links, steps) <= Int.max_value()
+  claim never panics
   claim result.pieces.size == steps.size and every i, piece in result.pieces {
     piece.step == steps[i]
       and piece.from == source(links, steps[i])
@@ -155,7 +167,8 @@ fn chain_of(links: [Link], steps: [Step]) -> Chain {
   }
 
   var pieces = List<Piece>(), length: Length = 0
-  for step in steps {
+  for at, step in steps {
+    invariant length == rules.length_along(links, steps[..at])
     invariant every i, piece in pieces {
       piece.step == steps[i]
         and steps[i].edge < links.size
@@ -164,6 +177,7 @@ fn chain_of(links: [Link], steps: [Step]) -> Chain {
         and piece.start == if i == 0 { 0 } else { pieces[i - 1].end }
     }
 
+    prove rules.length_along(links, steps[..at + 1]) <= rules.length_along(links, steps)
     end = length + links[step.edge].length
     pieces.push(Piece { step, from: source(links, step), start: length, end })
     length = end

@@ -25,6 +25,8 @@ pub fn divide<E>(
   options: Options,
   can_fuse: fn(Step, Step) -> Bool fails E,
 ) -> Division fails NetworkError | E {
+  proved require rules.ends_within(links, node_count)
+  proved require rules.total_length(links) <= Int.max_value()
   claim if succeeds { rules.is_division(links, result.chains, result.spurs) }
   claim if succeeds { rules.meet_only_at_ends(links, result.chains, result.spurs) }
   claim if succeeds {

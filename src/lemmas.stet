@@ -5,9 +5,10 @@ import ./division { Division, Options }
 import ./network { Edge, Link }
 import ./passages { Passage, Step }
 import ./rules {
-  are_links_of, steps_of, node_at, offset_at, are_alike, is_approved, is_of_one_kind, is_route,
-  only_passes, ignored_spurs, inner_nodes_may_go, is_division, is_inside, is_pass_through,
-  is_swallowed, is_unbranched, may_be_trimmed, may_go, uses_in_chain, uses_in_chains, uses_in_spurs,
+  are_links_of, length_along, total_length, uses_in_steps, steps_of, node_at, offset_at, are_alike,
+  is_approved, is_of_one_kind, is_route, only_passes, ignored_spurs, inner_nodes_may_go,
+  is_division, is_inside, is_pass_through, is_swallowed, is_unbranched, may_be_trimmed, may_go,
+  uses_in_chain, uses_in_chains, uses_in_spurs,
 }
 import ./spurs { SpurChain }
 import ./walks { is_walk, length_of }
@@ -77,4 +78,29 @@ pub proof fn chain_is_a_walk<Data: Owned>(
     chain_is_a_walk(edges, links, chain, count - 1)
     prove steps[..count - 1] == steps_of(chain)[..count - 1]
   }
+}
+
+// Steps that use no edge twice are no longer than all the edges together.
+pub proof fn distinct_steps_fit(links: [Link], steps: [Step]) {
+  require every edge in 0..links.size { uses_in_steps(steps, edge) <= 1 }
+  claim length_along(links, steps) <= total_length(links)
+  decreases links.size
+
+  if links.size > 0 {
+    last = links.size - 1
+    distinct_steps_fit(links[..last], steps)
+    last_link_adds(links, steps)
+  }
+}
+
+proof fn last_link_adds(links: [Link], steps: [Step]) {
+  require links.size > 0
+
+  spec last = links.size - 1
+  claim length_along(links, steps)
+    == length_along(links[..last], steps) + uses_in_steps(steps, last) * links[last].length
+
+  decreases steps.size
+
+  if steps.size > 0 { last_link_adds(links, steps[..steps.size - 1]) }
 }

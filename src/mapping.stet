@@ -51,14 +51,15 @@ pub fn mapping_of(node_count: Size, take links: List<Link>, take division: Divis
   proved require rules.is_division(links, division.chains, division.spurs)
   proved require rules.meet_only_at_ends(links, division.chains, division.spurs)
   proved require rules.ends_within(links, node_count)
+  claim never panics
   claim result.links == old links
     and result.chains == (old division).chains
     and result.spur_chains == (old division).spurs
   claim result.node_homes.size == node_count
 
-  edge_homes = homes_of_edges(links.size, division)
+  edge_homes = homes_of_edges(links, division)
   proof homes_match_pieces(links, division, edge_homes)
-  var node_homes = removed_nodes(node_count, division)
+  var node_homes = removed_nodes(node_count, division, proof_only(links))
   original_nodes = number_survivors(edit node_homes)
   proof marks_match_pieces(links, division, edge_homes, node_homes)
   Division { chains, spurs } = take division
@@ -66,7 +67,10 @@ pub fn mapping_of(node_count: Size, take links: List<Link>, take division: Divis
 }
 
 // Marks the nodes that are inside a chain or at the tip of a spur. The rest aren't numbered yet.
-fn removed_nodes(node_count: Size, division: Division) -> List<NodeHome> {
+fn removed_nodes(node_count: Size, division: Division, links: ProofOnly<[Link]>) -> List<NodeHome> {
+  proved require rules.is_division(links, division.chains, division.spurs)
+  proved require rules.ends_within(links, node_count)
+  claim never panics
   claim result.size == node_count
   claim every node, home in result { is_marked(division, node, home) }
 
@@ -98,6 +102,8 @@ fn removed_nodes(node_count: Size, division: Division) -> List<NodeHome> {
 }
 
 fn remove_inner_nodes(edit homes: [NodeHome], chain: Chain) {
+  proved require every piece in chain.pieces { piece.from < homes.size }
+  claim never panics
   claim every node, home in homes {
     if rules.is_inside(chain, node) {
       home is :removed(exit) and exits_by(chain, node, exit)
@@ -138,14 +144,20 @@ fn number_survivors(edit homes: [NodeHome]) -> List<Size> {
   original_nodes
 }
 
-fn homes_of_edges(edge_count: Size, division: Division) -> List<EdgeHome> {
-  claim result.size == edge_count
+fn homes_of_edges(links: [Link], division: Division) -> List<EdgeHome> {
+  proved require rules.is_division(links, division.chains, division.spurs)
+  claim never panics
+  claim result.size == links.size
   claim every edge, home in result { is_home_of(division.chains, division.spurs, home, edge) }
 
-  var homes = List<EdgeHome?>.filled(edge_count, none)
+  var homes = List<EdgeHome?>.filled(links.size, none)
   for number, chain in division.chains {
     invariant every edge, found in homes {
       if found is some(home) { is_home_of(division.chains, division.spurs, home, edge) }
+    }
+
+    invariant every edge, found in homes {
+      found is not none or rules.uses_in_chains(division.chains[..number], edge) == 0
     }
 
     house_edges(edit homes, chain, :fused(number))
@@ -156,6 +168,13 @@ fn homes_of_edges(edge_count: Size, division: Division) -> List<EdgeHome> {
       if found is some(home) { is_home_of(division.chains, division.spurs, home, edge) }
     }
 
+    invariant every edge, found in homes {
+      found is not none
+        or rules.uses_in_chains(division.chains, edge)
+            + rules.uses_in_spurs(division.spurs[..number], edge)
+          == 0
+    }
+
     house_edges(edit homes, spur.chain, :trimmed(number))
   }
 
@@ -163,6 +182,8 @@ fn homes_of_edges(edge_count: Size, division: Division) -> List<EdgeHome> {
 }
 
 fn house_edges(edit homes: [EdgeHome?], chain: Chain, fate: EdgeFate) {
+  proved require every piece in chain.pieces { piece.step.edge < homes.size }
+  claim never panics
   claim every edge, found in homes {
     if rules.uses_in_chain(chain, edge) == 0 {
       found == (old homes)[edge]

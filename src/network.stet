@@ -61,9 +61,15 @@ pub data Link { from: Size, to: Size, length: Length, direction: Direction }
 pub fn links_of<Data: Owned>(network: Network<Data>) -> List<Link> fails NetworkError {
   claim if succeeds { rules.are_links_of(result, network.edges) }
   claim if succeeds { rules.ends_within(result, network.node_count) }
+  claim if succeeds { rules.total_length(result) <= Int.max_value() }
+  claim succeeds == rules.is_valid(network)
+  claim never panics
 
   var links = List<Link>(), total = 0
   for number, edge in network.edges {
+    invariant total == network.edges[..number].sum(done => done.length)
+    invariant total == rules.total_length(links)
+
     if not (0 <= edge.from < network.node_count and 0 <= edge.to < network.node_count) {
       fail :unknown_endpoint(number)
     }
@@ -81,6 +87,9 @@ pub fn protection_flags(node_count: Size, protected: [Int]) -> List<Bool> fails 
   claim if succeeds {
     result.size == node_count and every node, flag in result { flag == protected.has(node) }
   }
+
+  claim succeeds == rules.are_nodes(protected, node_count)
+  claim never panics
 
   var is_protected = List.filled(node_count, false)
   for node in protected {

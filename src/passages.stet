@@ -2,7 +2,8 @@
 
 import ./network { Link }
 import ./rules {
-  are_passages, degree, fewest_ends, has_passage, is_approved, lists_both_ends, lists_only_exits,
+  are_passages, degree, ends_within, fewest_ends, has_passage, is_approved, lists_both_ends,
+  lists_only_exits,
 }
 
 // An edge, and which way it's followed. A reversed step goes from the edge's `to` to its `from`.
@@ -24,6 +25,8 @@ pub type Meeting = isolated | dead_end(Step) | pair(Step, Step) | junction
 // Returns what meets at each node, leaving out the edges that have been trimmed.
 pub fn meetings(node_count: Size, links: [Link], is_trimmed: [Bool]) -> List<Meeting> {
   require is_trimmed.size == links.size
+  proved require ends_within(links, node_count)
+  claim never panics
   claim result.size == node_count and lists_only_exits(links, is_trimmed, result)
   claim every edge, link in links { is_trimmed[edge] or lists_both_ends(result, edge, link) }
   claim every node, meeting in result { fewest_ends(meeting) <= degree(links, node) }
@@ -66,6 +69,8 @@ pub fn passages<E>(
   is_protected: [Bool],
   can_fuse: fn(Step, Step) -> Bool fails E,
 ) -> List<Passage?> fails E {
+  proved require ends_within(links, is_protected.size)
+  claim if succeeds { result.size == is_protected.size }
   claim if succeeds { are_passages(links, is_trimmed, result) }
   claim if succeeds {
     every node, protected in is_protected { not (protected and has_passage(result, node)) }

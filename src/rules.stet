@@ -3,7 +3,7 @@
 
 import ./chains { Chain }
 import ./division { Options }
-import ./network { Direction, Edge, Link }
+import ./network { Direction, Edge, Link, Network }
 import ./passages { Meeting, Passage, Step }
 import ./spurs { SpurChain }
 
@@ -355,4 +355,21 @@ pub spec fn are_links_of<Data: Owned>(links: [Link], edges: [Edge<Data>]) -> Boo
       and link.length == edges[i].length
       and link.direction == edges[i].direction
   }
+}
+
+pub spec fn total_length(links: [Link]) -> Int { links.sum(link => link.length) }
+
+pub spec fn length_along(links: [Link], steps: [Step]) -> Int {
+  steps.sum(step => if step.edge < links.size { links[step.edge].length } else { 0 })
+}
+
+// The edges end at nodes of the network, and their lengths aren't negative and add up to an Int.
+pub spec fn is_valid<Data: Owned>(network: Network<Data>) -> Bool {
+  (every edge in network.edges {
+    0 <= edge.from < network.node_count and 0 <= edge.to < network.node_count and edge.length >= 0
+  }) and network.edges.sum(edge => edge.length) <= Int.max_value()
+}
+
+pub spec fn are_nodes(nodes: [Int], node_count: Int) -> Bool {
+  every node in nodes { 0 <= node < node_count }
 }

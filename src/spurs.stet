@@ -20,6 +20,9 @@ pub fn find_spurs(
   is_protected: [Bool],
   shorter_than: Int,
 ) -> List<SpurChain> {
+  proved require meetings.size == is_protected.size
+  proved require every chain in chains { chain.from < meetings.size and chain.to < meetings.size }
+  claim never panics
   claim every spur in result {
     chains.has(spur.chain) and as_spur(spur.chain, meetings, is_protected, shorter_than) == spur
   }
@@ -61,6 +64,11 @@ fn as_spur(
 
 // Returns a flag for each original edge, which is set if the edge is in a spur.
 pub fn trimmed_flags(edge_count: Size, spurs: [SpurChain]) -> List<Bool> {
+  proved require every spur in spurs {
+    every piece in spur.chain.pieces { piece.step.edge < edge_count }
+  }
+
+  claim never panics
   claim result.size == edge_count
     and every edge, flag in result { flag == (rules.uses_in_spurs(spurs, edge) > 0) }
 
