@@ -76,3 +76,71 @@ pub proof fn node_stays(original: Network<Int>, options: Options, map: Mapping, 
   claim map.simplified_node(node) is not none
     or rules.may_go(map.links, options, map.spur_chains, node)
 }
+
+// A position is translated if it's in its network, and is refused if it isn't.
+pub proof fn just_real_points_translate(
+  original: Network<Int>,
+  small: Network<Int>,
+  map: Mapping,
+  point: Position,
+) {
+  require divides(map, original), has_an_edge_for_each_chain(map, small)
+  claim (map.simplified_position(point) succeeds) == has_point(original, point)
+  claim (map.original_position(point) succeeds) == has_point(small, point)
+}
+
+// A node that survives is still a node.
+pub proof fn survivor_keeps_its_place(map: Mapping, node: Int) {
+  claim if map.simplified_node(node) returns some(number) {
+    map.simplified_position(:node(node)) == :kept(:node(number))
+      and map.original_position(:node(number)) == :node(node)
+  }
+}
+
+// A point is as far along its fused edge as a walk along `original_edges` finds it. Here the walk
+// has taken `index` steps, and has `gone` some way into the next.
+pub proof fn point_keeps_its_place(
+  original: Network<Int>,
+  small: Network<Int>,
+  map: Mapping,
+  number: Int,
+  index: Int,
+  gone: Length,
+) {
+  require divides(map, original), has_an_edge_for_each_chain(map, small)
+  require 0 <= number < small.edges.size
+
+  spec steps = map.original_edges(number)
+
+  require 0 <= index < steps.size
+
+  spec step = steps[index]
+  spec length = original.edges[step.edge].length
+
+  require gone <= length
+
+  spec point = Position.edge(step.edge, if step.is_reversed { length - gone } else { gone })
+  spec walked = length_of(original.edges, steps[..index])
+  claim map.simplified_position(point) == :kept(:edge(number, walked + gone))
+  claim if 0 < gone < length { map.original_position(:edge(number, walked + gone)) == point }
+  claim if index > 0 {
+    map.simplified_position(:node(start_of(original.edges, step))) == :kept(:edge(number, walked))
+  }
+
+  chain = map.chains[number]
+  lemmas.chain_is_a_walk(original.edges, map.links, chain, index)
+  lemmas.offsets_grow(map.links, chain)
+  prove steps[..index] == rules.steps_of(chain)[..index]
+  prove step == chain.pieces[index].step and walked == chain.pieces[index].start
+}
+
+// A simplified point comes back from the original network unchanged.
+pub proof fn point_comes_back(map: Mapping, point: Position) {
+  claim if map.original_position(point) returns found {
+    map.simplified_position(found) == :kept(point)
+  }
+
+  if point is :edge(number, _) and map.chains.get(number) is some(chain) {
+    lemmas.offsets_grow(map.links, chain)
+  }
+}

@@ -104,3 +104,27 @@ proof fn last_link_adds(links: [Link], steps: [Step]) {
 
   if steps.size > 0 { last_link_adds(links, steps[..steps.size - 1]) }
 }
+
+// A chain's offsets never go back.
+pub proof fn offsets_grow(links: [Link], chain: Chain) {
+  require is_route(links, chain)
+  claim every j, later in chain.pieces {
+    later.end <= chain.length and every i in 0..j { chain.pieces[i].end <= later.start }
+  }
+
+  prove every j in 0..=chain.pieces.size {
+    every i in 0..j { chain.pieces[i].end <= offset_at(chain, j) }
+  } by {
+    piece_ends_before(links, chain, i, j)
+  }
+
+  prove every piece in chain.pieces { piece.end <= offset_at(chain, chain.pieces.size) }
+}
+
+proof fn piece_ends_before(links: [Link], chain: Chain, i: Int, j: Int) {
+  require is_route(links, chain), 0 <= i < j <= chain.pieces.size
+  claim chain.pieces[i].end <= offset_at(chain, j)
+  decreases j
+
+  if i < j - 1 { piece_ends_before(links, chain, i, j - 1) }
+}

@@ -10,7 +10,7 @@ import ./network { Edge, Length, Link, Network }
 import ./passages { Step }
 import ./rules
 import ./spurs { Spur, SpurChain }
-import ./walks { is_walk, length_of }
+import ./walks { has_point, is_walk, length_of, start_of }
 
 // What became of an original node: its new number, or if it's gone, a step away from it.
 type NodeHome = kept(Size) | removed(Step)

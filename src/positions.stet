@@ -15,6 +15,9 @@ pub data SpurPosition { spur: Int, distance: Int, root: Position }
 // Finds a point of the original network in the simplified one. A node that survived is still a
 // node, and any other point is on an edge or a spur.
 pub fn Mapping.simplified_position(self, position: Position) -> Placement fails TranslationError {
+  claim never panics
+
+  proof if position is :node(node) { removed_node_has_an_exit(self, node) }
   match position {
     :node(node) => match @node_homes.get(node) else fail :unknown_node(node) {
       :kept(number) => :kept(:node(number))
@@ -30,11 +33,15 @@ pub fn Mapping.simplified_position(self, position: Position) -> Placement fails 
 }
 
 fn Mapping.placement(self, edge: Size, offset: Length) -> Placement {
+  proved require edge < @links.size and offset <= @links[edge].length
+  claim never panics
+
   home = @edge_homes[edge]
   match home.fate {
     :fused(number) => :kept(:edge(number, @chains[number].pieces[home.index].chain_offset(offset)))
     :trimmed(number) => {
       spur = @spur_chains[number]
+      proof lemmas.offsets_grow(@links, spur.chain)
       along = spur.chain.pieces[home.index].chain_offset(offset)
       distance = if spur.starts_at_root { along } else { spur.chain.length - along }
       :trimmed(SpurPosition { spur: number, distance, root: @root_position(spur) })
@@ -44,6 +51,9 @@ fn Mapping.placement(self, edge: Size, offset: Length) -> Placement {
 
 // The root survives, unless it was fused after trimming.
 fn Mapping.root_position(self, spur: SpurChain) -> Position {
+  proved require @spur_chains.has(spur)
+  claim never panics
+
   match @node_homes[spur.root()] {
     :kept(number) => :node(number)
     :removed(step) => {
@@ -57,11 +67,14 @@ fn Mapping.root_position(self, spur: SpurChain) -> Position {
 // Finds a point of the simplified network in the original one. A point where a node was fused away
 // is that node again.
 pub fn Mapping.original_position(self, position: Position) -> Position fails TranslationError {
+  claim never panics
+
   match position {
     :node(node) => :node(@original_node(node))
     :edge(edge, offset) => {
       chain = @chains.get(edge) else fail :unknown_edge(edge)
       if not 0 <= offset <= chain.length { fail :outside_edge(edge, offset) }
+      proof lemmas.offsets_grow(@links, chain)
       index = chain.first_piece_reaching(offset)
       piece = chain.pieces[index]
       if offset == piece.end and chain.pieces.get(index + 1) is some(next) {

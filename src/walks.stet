@@ -1,6 +1,7 @@
 // Walks through a network, as the claims speak of them. None of this is compiled.
 
-import ./network { Edge }
+import ./mapping { Position }
+import ./network { Edge, Network }
 import ./passages { Step }
 
 // The step follows an edge from one node to the other, and doesn't go against a one-way edge.
@@ -29,4 +30,12 @@ pub spec fn is_walk<Data: Owned>(edges: [Edge<Data>], from: Int, steps: [Step], 
 
 pub spec fn length_of<Data: Owned>(edges: [Edge<Data>], steps: [Step]) -> Int {
   steps.sum(step => if step.edge < edges.size { edges[step.edge].length } else { 0 })
+}
+
+pub spec fn has_point<Data: Owned>(network: Network<Data>, position: Position) -> Bool {
+  match position {
+    :node(node) => 0 <= node < network.node_count
+    :edge(edge, offset) =>
+      0 <= edge < network.edges.size and 0 <= offset <= network.edges[edge].length
+  }
 }

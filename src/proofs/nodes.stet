@@ -283,3 +283,7 @@ spec fn is_marked(division: Division, node: Int, home: NodeHome) -> Bool {
     :removed(exit) => is_exit(division, node, exit)
   }
 }
+
+proof fn removed_node_has_an_exit(map: Mapping, node: Int) {
+  claim if map.node_homes.get(node) is some(:removed(exit)) { rules.leaves(map.links, exit, node) }
+}
