@@ -83,8 +83,8 @@ These fail with a `TranslationError` or a `PathError` if a number or an offset i
 - A protected node survives.
 - Junctions, and nodes that join edges of different directions, survive. With `fuse_after_trimming`, a junction goes only if trimming leaves it just two edges, of one direction.
 - No fused edge or spur runs through a change of kind: `can_fuse` accepted each two neighbors in it, in every direction that they can be traveled, with their data facing that way.
-- A trimmed spur is shorter than the limit, runs from a junction through pass-through nodes to a dead end, and touches no protected node.
-- A point on a fused edge, or a node inside one, translates to the offset at which a walk along `original_edges` finds it. A surviving node translates to itself, and a simplified position comes back unchanged from the original network. A position is refused just if it isn't in its network, and never causes a panic.
+- A trimmed spur is shorter than the limit, runs from a junction through pass-through nodes to a dead end, and touches no protected node. `spurs` gives its edges in that order, with its true root, tip and length.
+- A point on a fused edge, or a node inside one, translates to the offset at which a walk along `original_edges` finds it. A point on a spur translates to its distance from the root, and the root's position. A surviving node translates to itself, and a simplified position comes back unchanged from the original network. A position is refused just if it isn't in its network, and never causes a panic.
 
 The proofs are checked for edges that hold an Int (proved.stet), and src/rules.stet defines their terms.
 
@@ -93,6 +93,6 @@ These are compared with slow, plain definitions on thousands of random networks.
 - The shortest distances between surviving nodes don't change.
 - Everything that can be fused or trimmed is, and an isolated ring keeps one node.
 - The data is combined in order, and the mapping's lookups are right.
-- Positions on spurs, and paths, translate correctly in both directions.
+- Paths translate correctly in both directions.
 
 It isn't proved that translating a path never panics, so its indexes are checked at run time. test/large.stet runs networks of a million edges.

@@ -144,3 +144,98 @@ pub proof fn point_comes_back(map: Mapping, point: Position) {
     lemmas.offsets_grow(map.links, chain)
   }
 }
+
+// A spur's edges lead from a junction to a dead end, and add up to less than the limit. None of the
+// nodes along it is protected, and the root is the only one that's left in the simplified network.
+pub proof fn spur_is_a_short_dead_end(
+  original: Network<Int>,
+  options: Options,
+  map: Mapping,
+  number: Int,
+) {
+  require divides(map, original), only_removes_what_it_may(map, options)
+  require 0 <= number < map.spurs().size
+
+  spec spur = map.spurs()[number]
+  claim node_after(original.edges, spur.root, spur.edges) == spur.tip
+  claim length_along(original.edges, spur.edges) == spur.length < options.trim_shorter_than
+  claim rules.degree(map.links, spur.root) >= 3 and rules.is_dead_end(map.links, spur.tip)
+  claim map.simplified_position(:node(spur.root)) is :kept(_)
+  claim every count in 0..=spur.edges.size {
+    node = node_after(original.edges, spur.root, spur.edges[..count])
+    not options.protected.has(node) and (count == 0 or map.simplified_node(node) is none)
+  }
+
+  found = map.spur_chains[number]
+  prove lists_from_root(found, spur.edges)
+  follow_spur(original.edges, map.links, found, spur.edges, spur.edges.size)
+  prove spur.edges[..spur.edges.size] == spur.edges
+  prove every count in 0..=spur.edges.size {
+    node = node_after(original.edges, spur.root, spur.edges[..count])
+    0 <= node < map.node_homes.size
+      and not options.protected.has(node)
+      and (count == 0 or map.node_homes[node] is :removed(_))
+  } by {
+    follow_spur(original.edges, map.links, found, spur.edges, count)
+    spur_node_is_gone(
+      map,
+      options,
+      number,
+      if found.starts_at_root { count } else { spur.edges.size - count },
+    )
+  }
+}
+
+// A point on a spur is as far from the root as a walk along the spur's edges finds it.
+pub proof fn spur_point_keeps_its_place(
+  original: Network<Int>,
+  options: Options,
+  map: Mapping,
+  number: Int,
+  index: Int,
+  gone: Length,
+) {
+  require divides(map, original), only_removes_what_it_may(map, options)
+  require 0 <= number < map.spurs().size
+
+  spec spur = map.spurs()[number]
+
+  require 0 <= index < spur.edges.size
+
+  spec edge = original.edges[spur.edges[index]]
+
+  require gone <= edge.length
+
+  spec is_forward = edge.from == node_after(original.edges, spur.root, spur.edges[..index])
+  spec walked = length_along(original.edges, spur.edges[..index])
+  claim is_on_spur(
+    map.simplified_position(
+      :edge(spur.edges[index], if is_forward { gone } else { edge.length - gone })
+    ),
+    number,
+    walked + gone,
+    map.simplified_position(:node(spur.root)),
+  )
+  claim is_on_spur(
+    map.simplified_position(:node(if is_forward { edge.to } else { edge.from })),
+    number,
+    walked + edge.length,
+    map.simplified_position(:node(spur.root)),
+  )
+
+  found = map.spur_chains[number]
+  at = if found.starts_at_root { index } else { spur.edges.size - 1 - index }
+  prove lists_from_root(found, spur.edges)
+  follow_spur(original.edges, map.links, found, spur.edges, index)
+  spur_has_no_loop(map.links, options, found, at)
+  prove spur.edges[index] == found.chain.pieces[at].step.edge
+  prove is_forward == (found.chain.pieces[at].step.is_reversed != found.starts_at_root)
+  prove map.simplified_position(:node(spur.root)) == :kept(map.root_position(found))
+}
+
+spec fn is_on_spur(placed: Placement, spur: Int, distance: Int, root: Placement) -> Bool {
+  placed is :trimmed(found)
+    and found.spur == spur
+    and found.distance == distance
+    and root == :kept(found.root)
+}

@@ -1,6 +1,6 @@
 // The map between an original network and its simplified one.
 
-part laws, paths, positions, proofs/edges, proofs/nodes
+part laws, paths, positions, proofs/edges, proofs/nodes, proofs/spurs
 
 import ./chains { Chain }
 import ./division { Division, Options }
@@ -10,7 +10,7 @@ import ./network { Edge, Length, Link, Network }
 import ./passages { Step }
 import ./rules
 import ./spurs { Spur, SpurChain }
-import ./walks { has_point, is_walk, length_of, start_of }
+import ./walks { has_point, is_walk, length_along, length_of, node_after, start_of }
 
 // What became of an original node: its new number, or if it's gone, a step away from it.
 type NodeHome = kept(Size) | removed(Step)

@@ -105,6 +105,13 @@ pub fn SpurChain.step_from_tip(self) -> Step {
 }
 
 pub fn SpurChain.spur(self) -> Spur {
+  claim result.root == rules.root_of(self)
+    and result.tip == rules.tip_of(self)
+    and result.length == @chain.length
+  claim result.edges.size == @chain.pieces.size and every i, edge in result.edges {
+    edge == @chain.pieces[if @starts_at_root { i } else { @chain.pieces.size - 1 - i }].step.edge
+  }
+
   claim every edge: Int {
     result.edges.count(other => other == edge) == rules.uses_in_chain(@chain, edge)
   }

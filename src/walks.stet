@@ -39,3 +39,15 @@ pub spec fn has_point<Data: Owned>(network: Network<Data>, position: Position) -
       0 <= edge < network.edges.size and 0 <= offset <= network.edges[edge].length
   }
 }
+
+// Where someone gets to who follows these edges from a node, whichever way each of them points.
+pub spec fn node_after<Data: Owned>(edges: [Edge<Data>], from: Int, numbers: [Int]) -> Int {
+  last = numbers.last() else return from
+  edge = edges.get(last) else return -1
+  at = node_after(edges, from, numbers[..numbers.size - 1])
+  if at == edge.from { edge.to } else if at == edge.to { edge.from } else { -1 }
+}
+
+pub spec fn length_along<Data: Owned>(edges: [Edge<Data>], numbers: [Int]) -> Int {
+  numbers.sum(number => if 0 <= number < edges.size { edges[number].length } else { 0 })
+}

@@ -1,0 +1,64 @@
+// A spur's chain may point either way, but a user sees its edges in order from the root.
+
+part of mapping
+
+// `numbers` are the spur's edges, from its root.
+spec fn lists_from_root(spur: SpurChain, numbers: [Int]) -> Bool {
+  pieces = spur.chain.pieces
+  numbers.size == pieces.size and every i, edge in numbers {
+    edge == pieces[if spur.starts_at_root { i } else { pieces.size - 1 - i }].step.edge
+  }
+}
+
+// Where the first few edges from the root lead, and how long they are.
+proof fn follow_spur(
+  edges: [Edge<Int>],
+  links: [Link],
+  spur: SpurChain,
+  numbers: [Int],
+  count: Int,
+) {
+  require rules.are_links_of(links, edges), rules.is_route(links, spur.chain)
+  require lists_from_root(spur, numbers), 0 <= count <= numbers.size
+  decreases count
+
+  spec at = if spur.starts_at_root { count } else { numbers.size - count }
+  spec offset = rules.offset_at(spur.chain, at)
+  claim node_after(edges, rules.root_of(spur), numbers[..count]) == rules.node_at(spur.chain, at)
+  claim length_along(edges, numbers[..count])
+    == if spur.starts_at_root { offset } else { spur.chain.length - offset }
+
+  if count > 0 {
+    follow_spur(edges, links, spur, numbers, count - 1)
+    prove numbers[..count][..count - 1] == numbers[..count - 1]
+  }
+}
+
+// No edge of a spur is a loop.
+proof fn spur_has_no_loop(links: [Link], options: Options, spur: SpurChain, index: Int) {
+  require rules.is_route(links, spur.chain), rules.may_be_trimmed(links, options, spur)
+  require 0 <= index < spur.chain.pieces.size
+
+  spec link = links[spur.chain.pieces[index].step.edge]
+  claim link.from != link.to
+
+  pieces = spur.chain.pieces
+  if pieces.size > 1 {
+    i = max(index, 1)
+    prove rules.only_joins(links, [], pieces[i].from, pieces[i - 1].step, pieces[i].step)
+  }
+}
+
+// Each of a spur's nodes is unprotected, and each but the root is gone.
+proof fn spur_node_is_gone(map: Mapping, options: Options, number: Int, at: Int) {
+  require 0 <= number < map.spur_chains.size
+
+  spec spur = map.spur_chains[number]
+
+  require rules.may_be_trimmed(map.links, options, spur), 0 <= at <= spur.chain.pieces.size
+
+  spec node = rules.node_at(spur.chain, at)
+  claim 0 <= node < map.node_homes.size and not options.protected.has(node)
+  claim map.node_homes[node] is :removed(_)
+    or at == if spur.starts_at_root { 0 } else { spur.chain.pieces.size }
+}
