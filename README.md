@@ -78,6 +78,7 @@ These fail with a `TranslationError` or a `PathError` if a number or an offset i
 
 ## What's proved
 `simplify` accepts every valid network and refuses every other, always ends, and never panics unless one of your functions does. In its result:
+- The shortest distance from one surviving node to another is the same as it was, and so is whether there's a way at all.
 - Every original edge is in exactly one fused edge or trimmed spur. `edge_fate` names that one, and `original_edges` or `spurs` lists the edge there and nowhere else.
 - A fused edge is an unbroken route along its `original_edges`, between its two nodes. It has their direction, goes against no one-way edge, and is as long as they add up to.
 - A protected node survives.
@@ -89,8 +90,7 @@ These fail with a `TranslationError` or a `PathError` if a number or an offset i
 The proofs are checked for edges that hold an Int (proved.stet), and src/rules.stet defines their terms.
 
 ## What's only tested
-These are compared with slow, plain definitions on thousands of random networks. The first three are also checked on every way of placing three edges among four nodes.
-- The shortest distances between surviving nodes don't change.
+These are compared with slow, plain definitions on thousands of random networks. The first two are also checked on every way of placing three edges among four nodes.
 - Everything that can be fused or trimmed is, and an isolated ring keeps one node.
 - The data is combined in order, and the mapping's lookups are right.
 - Paths translate correctly in both directions.

@@ -44,6 +44,10 @@ pub fn simplify<Data: Owned + Copy, E>(
   reverse: fn(Data) -> Data fails E,
   options: Options = Options {},
 ) -> Simplified<Data> fails NetworkError | E {
+  claim if succeeds {
+    mapping.keeps_distances(result.mapping, original, result.network)
+  }
+
   claim if succeeds { mapping.divides(result.mapping, original) }
   claim if succeeds {
     mapping.has_an_edge_for_each_chain(result.mapping, result.network)
@@ -75,6 +79,7 @@ pub fn simplify<Data: Owned + Copy, E>(
 
   map = mapping_of(original.node_count, links, divided)
   fused = simplified_network(map, chain => combined(original, chain, combine, reverse))
+  proof mapping.distances_are_kept(map, original, fused)
   Simplified { network: fused, mapping: map }
 }
 

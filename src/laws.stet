@@ -3,6 +3,22 @@
 
 part of mapping
 
+// The distance between two surviving nodes is the same as it was, and so is whether there's a way.
+pub proof fn distance_is_unchanged(
+  original: Network<Int>,
+  small: Network<Int>,
+  map: Mapping,
+  from: Int,
+  to: Int,
+  limit: Int,
+) {
+  require keeps_distances(map, original, small)
+  claim if map.simplified_node(from) returns some(new_from)
+      and map.simplified_node(to) returns some(new_to) {
+    is_within(small.edges, new_from, new_to, limit) == is_within(original.edges, from, to, limit)
+  }
+}
+
 // An original edge is listed once by the fused edge or the spur that `edge_fate` names, and by no
 // other.
 pub proof fn each_edge_has_one_owner(

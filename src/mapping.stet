@@ -1,6 +1,6 @@
 // The map between an original network and its simplified one.
 
-part laws, paths, positions, proofs/edges, proofs/nodes, proofs/spurs
+part laws, paths, positions, proofs/distances, proofs/edges, proofs/nodes, proofs/spurs
 
 import ./chains { Chain }
 import ./division { Division, Options }
@@ -10,7 +10,10 @@ import ./network { Edge, Length, Link, Network }
 import ./passages { Step }
 import ./rules
 import ./spurs { Spur, SpurChain }
-import ./walks { has_point, is_walk, length_along, length_of, node_after, start_of }
+import ./walks {
+  Walk, is_move, is_within, walk_is_within, within_after_move, within_more, has_point, is_walk,
+  length_along, length_of, node_after, start_of,
+}
 
 // What became of an original node: its new number, or if it's gone, a step away from it.
 type NodeHome = kept(Size) | removed(Step)
@@ -266,6 +269,22 @@ pub spec fn has_an_edge_for_each_chain<Data: Owned>(
         and edge.length == chain.length
         and edge.direction == chain.direction
     }
+}
+
+// Between any two surviving nodes, there's a way within a limit just if there was one before.
+pub spec fn keeps_distances<Data: Owned>(
+  mapping: Mapping,
+  original: Network<Data>,
+  simplified: Network<Data>,
+) -> Bool {
+  every from, was_from in mapping.original_nodes {
+    every to, was_to in mapping.original_nodes {
+      every limit: Int {
+        is_within(simplified.edges, from, to, limit)
+          == is_within(original.edges, was_from, was_to, limit)
+      }
+    }
+  }
 }
 
 pub spec fn only_removes_what_it_may(mapping: Mapping, options: Options) -> Bool {

@@ -32,6 +32,18 @@ pub spec fn length_of<Data: Owned>(edges: [Edge<Data>], steps: [Step]) -> Int {
   steps.sum(step => if step.edge < edges.size { edges[step.edge].length } else { 0 })
 }
 
+// A walk may have any number of steps, even more than a List can hold.
+pub spec data Walk { steps: [Step] }
+
+// There's a way from one node to the other that's no longer than the limit. Their distance is the
+// lowest limit for which that's so.
+pub spec fn is_within<Data: Owned>(edges: [Edge<Data>], from: Int, to: Int, limit: Int) -> Bool {
+  opaque
+  any walk: Walk {
+    is_walk(edges, from, walk.steps, to) and length_of(edges, walk.steps) <= limit
+  }
+}
+
 pub spec fn has_point<Data: Owned>(network: Network<Data>, position: Position) -> Bool {
   match position {
     :node(node) => 0 <= node < network.node_count
@@ -50,4 +62,49 @@ pub spec fn node_after<Data: Owned>(edges: [Edge<Data>], from: Int, numbers: [In
 
 pub spec fn length_along<Data: Owned>(edges: [Edge<Data>], numbers: [Int]) -> Int {
   numbers.sum(number => if 0 <= number < edges.size { edges[number].length } else { 0 })
+}
+
+pub proof fn walk_is_within<Data: Owned>(
+  edges: [Edge<Data>],
+  from: Int,
+  walk: Walk,
+  to: Int,
+  limit: Int,
+) {
+  require is_walk(edges, from, walk.steps, to), length_of(edges, walk.steps) <= limit
+  claim is_within(edges, from, to, limit)
+}
+
+pub proof fn within_more<Data: Owned>(
+  edges: [Edge<Data>],
+  from: Int,
+  to: Int,
+  limit: Int,
+  more: Int,
+) {
+  claim if is_within(edges, from, to, limit) and limit <= more { is_within(edges, from, to, more) }
+}
+
+pub proof fn within_after_move<Data: Owned>(
+  edges: [Edge<Data>],
+  from: Int,
+  via: Int,
+  step: Step,
+  to: Int,
+  limit: Int,
+) {
+  require is_move(edges, via, step, to)
+
+  spec further = limit + edges[step.edge].length
+  claim if is_within(edges, from, via, limit) { is_within(edges, from, to, further) }
+
+  prove every walk: Walk {
+    if is_walk(edges, from, walk.steps, via) and length_of(edges, walk.steps) <= limit {
+      is_within(edges, from, to, further)
+    }
+  } by {
+    longer = walk.steps + [step]
+    prove longer[..longer.size - 1] == walk.steps
+    walk_is_within(edges, from, Walk { steps: longer }, to, further)
+  }
 }

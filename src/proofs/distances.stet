@@ -1,0 +1,393 @@
+// Why distances between surviving nodes don't change. A simplified walk is just as long when each
+// edge is replaced by its chain. An original walk may also turn around inside a chain or visit a
+// spur, so it's followed a step at a time, by a simplified walk that's never any longer.
+
+part of mapping
+
+pub proof fn distances_are_kept<Data: Owned>(
+  map: Mapping,
+  original: Network<Data>,
+  small: Network<Data>,
+) {
+  require is_pair(map, original, small)
+  claim keeps_distances(map, original, small)
+
+  prove every from, was_from in map.original_nodes {
+    every to, was_to in map.original_nodes {
+      every limit: Int {
+        is_within(small.edges, from, to, limit)
+          == is_within(original.edges, was_from, was_to, limit)
+      }
+    }
+  } by {
+    distance_is_kept(map, original, small, from, to, limit)
+  }
+}
+
+spec fn is_pair<Data: Owned>(map: Mapping, original: Network<Data>, small: Network<Data>) -> Bool {
+  divides(map, original) and has_an_edge_for_each_chain(map, small)
+}
+
+proof fn distance_is_kept<Data: Owned>(
+  map: Mapping,
+  original: Network<Data>,
+  small: Network<Data>,
+  from: Int,
+  to: Int,
+  limit: Int,
+) {
+  require is_pair(map, original, small), 0 <= from < small.node_count, 0 <= to < small.node_count
+
+  spec was_from = map.original_nodes[from]
+  spec was_to = map.original_nodes[to]
+  claim is_within(small.edges, from, to, limit)
+    == is_within(original.edges, was_from, was_to, limit)
+
+  prove every walk: Walk {
+    if is_walk(small.edges, from, walk.steps, to) and length_of(small.edges, walk.steps) <= limit {
+      is_within(original.edges, was_from, was_to, limit)
+    }
+  } by {
+    no_shortcut(map, original, small, from, walk.steps, to)
+    within_more(original.edges, was_from, was_to, length_of(small.edges, walk.steps), limit)
+  }
+
+  prove every walk: Walk {
+    if is_walk(original.edges, was_from, walk.steps, was_to)
+        and length_of(original.edges, walk.steps) <= limit {
+      is_within(small.edges, from, to, limit)
+    }
+  } by {
+    no_detour(map, original, small, from, walk.steps, was_to)
+    within_more(small.edges, from, to, length_of(original.edges, walk.steps), limit)
+  }
+}
+
+// A simplified walk has an original one that's as short.
+proof fn no_shortcut<Data: Owned>(
+  map: Mapping,
+  original: Network<Data>,
+  small: Network<Data>,
+  from: Int,
+  steps: [Step],
+  to: Int,
+) {
+  require is_pair(map, original, small), 0 <= from < small.node_count, 0 <= to < small.node_count
+  require is_walk(small.edges, from, steps, to)
+  decreases steps.size
+
+  spec was_from = map.original_nodes[from]
+  claim is_within(original.edges, was_from, map.original_nodes[to], length_of(small.edges, steps))
+
+  if steps.last() is some(last) {
+    before = steps[..steps.size - 1]
+    chain = map.chains[last.edge]
+    no_shortcut(map, original, small, from, before, start_of(small.edges, last))
+    prove length_of(small.edges, steps) == length_of(small.edges, before) + chain.length
+    cross_chain(
+      original.edges,
+      map.links,
+      chain,
+      last.is_reversed,
+      was_from,
+      length_of(small.edges, before),
+      chain.pieces.size,
+    )
+  } else {
+    walk_is_within(original.edges, was_from, Walk { steps: [] }, was_from, 0)
+  }
+}
+
+// Goes on from one end of a chain along `count` of its pieces.
+proof fn cross_chain<Data: Owned>(
+  edges: [Edge<Data>],
+  links: [Link],
+  chain: Chain,
+  is_reversed: Bool,
+  from: Int,
+  limit: Int,
+  count: Int,
+) {
+  require rules.are_links_of(links, edges),
+    rules.is_route(links, chain),
+    0 <= count <= chain.pieces.size
+  require not is_reversed or chain.direction == :two_way
+  require is_within(edges, from, if is_reversed { chain.to } else { chain.from }, limit)
+  decreases count
+
+  spec at = if is_reversed { chain.pieces.size - count } else { count }
+  spec gone = if is_reversed {
+    chain.length - rules.offset_at(chain, at)
+  } else {
+    rules.offset_at(chain, at)
+  }
+
+  claim is_within(edges, from, rules.node_at(chain, at), limit + gone)
+
+  if count > 0 {
+    cross_chain(edges, links, chain, is_reversed, from, limit, count - 1)
+    step = if is_reversed { rules.undone(chain.pieces[at].step) } else { chain.pieces[at - 1].step }
+    via = rules.node_at(chain, if is_reversed { at + 1 } else { at - 1 })
+    within_after_move(
+      edges,
+      from,
+      via,
+      step,
+      rules.node_at(chain, at),
+      limit + gone - edges[step.edge].length,
+    )
+  }
+}
+
+// In the simplified network, a point on an edge can be reached within the limit, by way of one of
+// the edge's ends.
+spec fn reaches_offset<Data: Owned>(
+  edges: [Edge<Data>],
+  from: Int,
+  number: Int,
+  offset: Int,
+  limit: Int,
+) -> Bool {
+  edge = edges.get(number) else return false
+  is_within(edges, from, edge.from, limit - offset)
+    or (edge.direction == :two_way
+      and is_within(edges, from, edge.to, limit - (edge.length - offset)))
+}
+
+// The root of the spur that a node is out on, or else the node itself.
+spec fn anchor(map: Mapping, node: Int) -> Int {
+  if map.node_homes.get(node) is some(:removed(exit))
+      and map.edge_homes.get(exit.edge) is some(home)
+      and home.fate is :trimmed(number) {
+    rules.root_of(map.spur_chains[number])
+  } else {
+    node
+  }
+}
+
+// In the simplified network, the place of an original node that isn't out on a spur can be reached
+// within the limit.
+spec fn reaches<Data: Owned>(
+  map: Mapping,
+  edges: [Edge<Data>],
+  from: Int,
+  node: Int,
+  limit: Int,
+) -> Bool {
+  found = map.node_homes.get(node) else return false
+  match found {
+    :kept(number) => is_within(edges, from, number, limit)
+    :removed(exit) => map.edge_homes.get(exit.edge) is some(home)
+      and home.fate is :fused(number)
+      and reaches_offset(
+        edges,
+        from,
+        number,
+        rules.offset_at(map.chains[number], home.index),
+        limit,
+      )
+  }
+}
+
+// An original walk from a surviving node has a simplified one that's as short.
+proof fn no_detour<Data: Owned>(
+  map: Mapping,
+  original: Network<Data>,
+  small: Network<Data>,
+  from: Int,
+  steps: [Step],
+  to: Int,
+) {
+  require is_pair(map, original, small), 0 <= from < small.node_count
+  require is_walk(original.edges, map.original_nodes[from], steps, to)
+  decreases steps.size
+  claim reaches(map, small.edges, from, anchor(map, to), length_of(original.edges, steps))
+
+  if steps.last() is some(last) {
+    before = steps[..steps.size - 1]
+    via = start_of(original.edges, last)
+    limit = length_of(original.edges, before)
+    no_detour(map, original, small, from, before, via)
+    prove length_of(original.edges, steps) == limit + map.links[last.edge].length
+    match map.edge_homes[last.edge].fate {
+      :fused(_) => move_along_chain(map, original, small, from, via, last, to, limit)
+      :trimmed(_) => {
+        spur_edge_has_one_anchor(map, last.edge)
+        prove anchor(map, via) == anchor(map, to)
+        reaches_more(
+          map,
+          small.edges,
+          from,
+          anchor(map, to),
+          limit,
+          length_of(original.edges, steps),
+        )
+      }
+    }
+  } else {
+    walk_is_within(small.edges, from, Walk { steps: [] }, from, 0)
+  }
+}
+
+proof fn spur_edge_has_one_anchor(map: Mapping, edge: Int) {
+  require 0 <= edge < map.links.size, map.edge_homes[edge].fate is :trimmed(_)
+  claim anchor(map, map.links[edge].from) == anchor(map, map.links[edge].to)
+
+  home = map.edge_homes[edge]
+  if home.fate is :trimmed(number) {
+    anchor_on_spur(map, number, home.index)
+    anchor_on_spur(map, number, home.index + 1)
+  }
+}
+
+proof fn anchor_on_spur(map: Mapping, number: Int, at: Int) {
+  require 0 <= number < map.spur_chains.size
+
+  spec spur = map.spur_chains[number]
+
+  require 0 <= at <= spur.chain.pieces.size
+
+  claim anchor(map, rules.node_at(spur.chain, at)) == rules.root_of(spur)
+}
+
+proof fn reaches_more<Data: Owned>(
+  map: Mapping,
+  edges: [Edge<Data>],
+  from: Int,
+  node: Int,
+  limit: Int,
+  more: Int,
+) {
+  require reaches(map, edges, from, node, limit), limit <= more
+  claim reaches(map, edges, from, node, more)
+
+  match map.node_homes[node] {
+    :kept(number) => within_more(edges, from, number, limit, more)
+    :removed(exit) => if map.edge_homes[exit.edge].fate is :fused(number) {
+      offset = rules.offset_at(map.chains[number], map.edge_homes[exit.edge].index)
+      slide(edges, from, number, offset, limit, offset, more)
+    }
+  }
+}
+
+// A point further along an edge is reached with that much more length.
+proof fn slide<Data: Owned>(
+  edges: [Edge<Data>],
+  from: Int,
+  number: Int,
+  offset: Int,
+  limit: Int,
+  next: Int,
+  more: Int,
+) {
+  require reaches_offset(edges, from, number, offset, limit)
+  require limit + next - offset <= more, limit + offset - next <= more
+  claim reaches_offset(edges, from, number, next, more)
+
+  edge = edges[number]
+  within_more(edges, from, edge.from, limit - offset, more - next)
+  within_more(edges, from, edge.to, limit - (edge.length - offset), more - (edge.length - next))
+}
+
+// One step of an original walk, on an edge that was fused.
+proof fn move_along_chain<Data: Owned>(
+  map: Mapping,
+  original: Network<Data>,
+  small: Network<Data>,
+  from: Int,
+  via: Int,
+  step: Step,
+  to: Int,
+  limit: Int,
+) {
+  require is_pair(map, original, small), is_move(original.edges, via, step, to)
+  require map.edge_homes[step.edge].fate is :fused(_)
+  require reaches(map, small.edges, from, anchor(map, via), limit)
+
+  spec further = limit + map.links[step.edge].length
+  claim reaches(map, small.edges, from, anchor(map, to), further)
+
+  home = map.edge_homes[step.edge]
+  if home.fate is :fused(number) {
+    chain = map.chains[number]
+    is_forward = chain.pieces[home.index].step.is_reversed == step.is_reversed
+    (start, end) = if is_forward {
+      (home.index, home.index + 1)
+    } else {
+      (home.index + 1, home.index)
+    }
+
+    prove via == rules.node_at(chain, start) and to == rules.node_at(chain, end)
+    prove is_forward or chain.direction == :two_way
+    enter_chain(map, small, from, number, start, limit)
+    slide(
+      small.edges,
+      from,
+      number,
+      rules.offset_at(chain, start),
+      limit,
+      rules.offset_at(chain, end),
+      further,
+    )
+    leave_chain(map, small, from, number, end, further)
+  }
+}
+
+// Whoever reaches one of a chain's nodes reaches its offset, unless it's the end of a one-way
+// chain.
+proof fn enter_chain<Data: Owned>(
+  map: Mapping,
+  small: Network<Data>,
+  from: Int,
+  number: Int,
+  at: Int,
+  limit: Int,
+) {
+  require has_an_edge_for_each_chain(map, small), 0 <= number < map.chains.size
+
+  spec chain = map.chains[number]
+
+  require 0 <= at <= chain.pieces.size, at < chain.pieces.size or chain.direction == :two_way
+  require reaches(map, small.edges, from, anchor(map, rules.node_at(chain, at)), limit)
+
+  claim reaches_offset(small.edges, from, number, rules.offset_at(chain, at), limit)
+}
+
+// Whoever reaches the offset of one of a chain's nodes reaches that node.
+proof fn leave_chain<Data: Owned>(
+  map: Mapping,
+  small: Network<Data>,
+  from: Int,
+  number: Int,
+  at: Int,
+  limit: Int,
+) {
+  require has_an_edge_for_each_chain(map, small), 0 <= number < map.chains.size
+
+  spec chain = map.chains[number]
+
+  require 0 <= at <= chain.pieces.size
+  require reaches_offset(small.edges, from, number, rules.offset_at(chain, at), limit)
+
+  claim reaches(map, small.edges, from, anchor(map, rules.node_at(chain, at)), limit)
+
+  edge = small.edges[number]
+  within_after_move(
+    small.edges,
+    from,
+    edge.from,
+    Step { edge: number, is_reversed: false },
+    edge.to,
+    limit - edge.length,
+  )
+  if edge.direction == :two_way {
+    within_after_move(
+      small.edges,
+      from,
+      edge.to,
+      Step { edge: number, is_reversed: true },
+      edge.from,
+      limit - edge.length,
+    )
+  }
+}
