@@ -81,6 +81,7 @@ These fail with a `TranslationError` or a `PathError` if a number or an offset i
 - The shortest distance from one surviving node to another is the same as it was, and so is whether there's a way at all.
 - Every original edge is in exactly one fused edge or trimmed spur. `edge_fate` names that one, and `original_edges` or `spurs` lists the edge there and nowhere else.
 - A fused edge is an unbroken route along its `original_edges`, between its two nodes. It has their direction, goes against no one-way edge, and is as long as they add up to.
+- A ring survives: none of its edges is trimmed, and it keeps at least one node.
 - A protected node survives.
 - Junctions, and nodes that join edges of different directions, survive. With `fuse_after_trimming`, a junction goes only if trimming leaves it just two edges, of one direction.
 - No fused edge or spur runs through a change of kind: `can_fuse` accepted each two neighbors in it, in every direction that they can be traveled, with their data facing that way.
@@ -91,7 +92,7 @@ The proofs are checked for edges that hold an Int (proved.stet), and src/rules.s
 
 ## What's only tested
 These are compared with slow, plain definitions on thousands of random networks. The first two are also checked on every way of placing three edges among four nodes.
-- Everything that can be fused or trimmed is, and an isolated ring keeps one node.
+- Everything that can be fused or trimmed is, and an isolated ring keeps just one node.
 - The data is combined in order, and the mapping's lookups are right.
 - Paths translate correctly in both directions.
 

@@ -255,3 +255,31 @@ spec fn is_on_spur(placed: Placement, spur: Int, distance: Int, root: Placement)
     and found.distance == distance
     and root == :kept(found.root)
 }
+
+// No edge of a ring is trimmed. Each is part of a fused edge that has only edges of the ring, so
+// the ring survives whole, along with the nodes at which those fused edges end.
+pub proof fn ring_survives(original: Network<Int>, map: Mapping, ring: [Int], edge: Int) {
+  require divides(map, original), is_ring(original.edges, ring), ring.has(edge)
+  claim map.edge_fate(edge) is :fused(number)
+    and every step in map.original_edges(number) { ring.has(step.edge) }
+
+  prove every other in ring { rules.uses_in_spurs(map.spur_chains, other) == 0 } by {
+    ring_edge_is_fused(map, original, ring, other)
+  }
+
+  ring_edge_is_fused(map, original, ring, edge)
+  if map.edge_homes[edge].fate is :fused(number) {
+    chain = map.chains[number]
+    ring_has_all_or_none(
+      original.edges,
+      map.links,
+      map.spur_chains,
+      chain,
+      ring,
+      map.edge_homes[edge].index,
+    )
+    prove every i, piece in chain.pieces { ring.has(piece.step.edge) } by {
+      ring_has_all_or_none(original.edges, map.links, map.spur_chains, chain, ring, i)
+    }
+  }
+}

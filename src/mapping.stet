@@ -1,6 +1,13 @@
 // The map between an original network and its simplified one.
 
-part laws, paths, positions, proofs/distances, proofs/edges, proofs/nodes, proofs/spurs
+part laws
+part paths
+part positions
+part proofs/distances
+part proofs/edges
+part proofs/nodes
+part proofs/rings
+part proofs/spurs
 
 import ./chains { Chain }
 import ./division { Division, Options }
@@ -11,8 +18,8 @@ import ./passages { Step }
 import ./rules
 import ./spurs { Spur, SpurChain }
 import ./walks {
-  Walk, is_move, is_within, walk_is_within, within_after_move, within_more, has_point, is_walk,
-  length_along, length_of, node_after, start_of,
+  Walk, is_move, is_ring, is_within, walk_is_within, within_after_move, within_more, has_point,
+  is_walk, length_along, length_of, node_after, start_of,
 }
 
 // What became of an original node: its new number, or if it's gone, a step away from it.
@@ -33,6 +40,7 @@ pub type Mapping {
   spur_chains: List<SpurChain>,
 }
   claim rules.is_division(@links, @chains, @spur_chains)
+  claim rules.meet_only_at_ends(@links, @chains, @spur_chains)
   claim @edge_homes.size == @links.size and edges_are_housed(@edge_homes, @chains, @spur_chains)
   claim nodes_are_housed(@node_homes, @chains, @spur_chains)
   claim nodes_are_numbered(@node_homes, @original_nodes)

@@ -44,6 +44,28 @@ pub spec fn is_within<Data: Owned>(edges: [Edge<Data>], from: Int, to: Int, limi
   }
 }
 
+// The edges have no loose end: each is a loop, or meets another of them at both of its ends. That's
+// so of any ring, whether or not it's isolated, and whichever way its edges point.
+pub spec fn is_ring<Data: Owned>(edges: [Edge<Data>], ring: [Int]) -> Bool {
+  every number in ring {
+    0 <= number < edges.size
+      and (edges[number].from == edges[number].to
+        or (meets_another(edges, ring, number, edges[number].from)
+          and meets_another(edges, ring, number, edges[number].to)))
+  }
+}
+
+spec fn meets_another<Data: Owned>(
+  edges: [Edge<Data>],
+  ring: [Int],
+  number: Int,
+  node: Int,
+) -> Bool {
+  any other in ring {
+    other != number and edges.get(other) is some(edge) and (edge.from == node or edge.to == node)
+  }
+}
+
 pub spec fn has_point<Data: Owned>(network: Network<Data>, position: Position) -> Bool {
   match position {
     :node(node) => 0 <= node < network.node_count

@@ -1,0 +1,52 @@
+// Why a ring survives. If it had one piece of a chain or a spur, it would have them all, since no
+// other edge meets them. A spur's last piece ends loose, so that's no part of a ring.
+
+part of mapping
+
+// A ring that has no edge of the ignored spurs has all of a chain's pieces, or none of them.
+proof fn ring_has_all_or_none(
+  edges: [Edge<Int>],
+  links: [Link],
+  ignored: [SpurChain],
+  chain: Chain,
+  ring: [Int],
+  i: Int,
+) {
+  require rules.are_links_of(links, edges), is_ring(edges, ring)
+  require rules.is_unbranched(links, ignored, chain), 0 <= i < chain.pieces.size
+  require every edge in ring { rules.uses_in_spurs(ignored, edge) == 0 }
+  decreases i
+  claim ring.has(chain.pieces[i].step.edge) == ring.has(chain.pieces[0].step.edge)
+
+  if i > 0 {
+    ring_has_all_or_none(edges, links, ignored, chain, ring, i - 1)
+    pieces = chain.pieces
+    prove rules.only_joins(links, ignored, pieces[i].from, pieces[i - 1].step, pieces[i].step)
+    prove ring.has(pieces[i].step.edge) == ring.has(pieces[i - 1].step.edge)
+  }
+}
+
+proof fn ring_edge_is_fused(map: Mapping, original: Network<Int>, ring: [Int], edge: Int) {
+  require divides(map, original), is_ring(original.edges, ring), ring.has(edge)
+  claim 0 <= edge < map.links.size and map.edge_homes[edge].fate is :fused(_)
+  claim rules.uses_in_spurs(map.spur_chains, edge) == 0
+
+  home = map.edge_homes[edge]
+  match home.fate {
+    :trimmed(number) => {
+      spur = map.spur_chains[number]
+      outermost = if spur.starts_at_root { spur.chain.pieces.size - 1 } else { 0 }
+      ring_has_all_or_none(original.edges, map.links, [], spur.chain, ring, home.index)
+      ring_has_all_or_none(original.edges, map.links, [], spur.chain, ring, outermost)
+      prove rules.only_touches(
+        map.links,
+        rules.tip_of(spur),
+        spur.chain.pieces[outermost].step.edge,
+      )
+    }
+    :fused(number) => {
+      counts_chain(map.chains, number, number, edge)
+      counts_piece(map.chains[number], home.index, home.index)
+    }
+  }
+}
