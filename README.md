@@ -87,6 +87,7 @@ These fail with a `TranslationError` or a `PathError` if a number or an offset i
 - No fused edge or spur runs through a change of kind: `can_fuse` accepted each two neighbors in it, in every direction that they can be traveled, with their data facing that way.
 - A trimmed spur is shorter than the limit, runs from a junction through pass-through nodes to a dead end, and touches no protected node. `spurs` gives its edges in that order, with its true root, tip and length.
 - A point on a fused edge, or a node inside one, translates to the offset at which a walk along `original_edges` finds it. A point on a spur translates to its distance from the root, and the root's position. A surviving node translates to itself, and a simplified position comes back unchanged from the original network. A position is refused just if it isn't in its network, and never causes a panic.
+- A translated path is just as long, stays within its edges, and goes against no one-way edge. Only `simplified_path_lossy` drops any length, and just that of the legs on spurs. No path causes a panic.
 
 The proofs are checked for edges that hold an Int (proved.stet), and src/rules.stet defines their terms.
 
@@ -94,6 +95,6 @@ The proofs are checked for edges that hold an Int (proved.stet), and src/rules.s
 These are compared with slow, plain definitions on thousands of random networks. The first two are also checked on every way of placing three edges among four nodes.
 - Everything that can be fused or trimmed is, and an isolated ring keeps just one node.
 - The data is combined in order, and the mapping's lookups are right.
-- Paths translate correctly in both directions.
+- Every path that can be traveled is accepted, and its translation joins up and is the same route.
 
-It isn't proved that translating a path never panics, so its indexes are checked at run time. test/large.stet runs networks of a million edges.
+test/large.stet runs networks of a million edges.

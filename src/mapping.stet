@@ -247,12 +247,18 @@ pub fn Mapping.edge_fate(self, edge: Int) -> EdgeFate fails TranslationError {
 
 // The original edges that make up a simplified edge, in order from its `from` to its `to`.
 pub fn Mapping.original_edges(self, edge: Int) -> List<Step> fails TranslationError {
+  claim never panics
+
   chain = @chains.get(edge) else fail :unknown_edge(edge)
   chain.pieces.map(piece => piece.step)
 }
 
 // Lists the spurs that were trimmed. A spur's number is its index in this list.
-pub fn Mapping.spurs(self) -> List<Spur> { @spur_chains.map(spur => spur.spur()) }
+pub fn Mapping.spurs(self) -> List<Spur> {
+  claim never panics
+
+  @spur_chains.map(spur => spur.spur())
+}
 
 // The claims on `simplify` are written in these terms.
 

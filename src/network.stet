@@ -40,6 +40,8 @@ NetworkError is Shown {
 // Makes a path of whole edges, from its first node and its edges' numbers, as a route finder
 // returns them. A loop is followed forward.
 pub fn Network.path_from(self, start: Int, edges: [Int]) -> List<Leg> fails PathError {
+  claim never panics
+
   var path = List<Leg>(), at = start
   for index, number in edges {
     edge = @edges.get(number) else fail :unknown_edge(index)

@@ -4,12 +4,23 @@ part of mapping
 
 // Returns the same route in the original network, with a leg for each original edge along it.
 pub fn Mapping.original_path(self, path: [Leg]) -> List<Leg> fails PathError {
+  claim never panics
+  claim if succeeds {
+    every leg in result { rules.fits_links(@links, leg) }
+  }
+
+  claim if succeeds { rules.path_length(result) == rules.path_length(path) }
+
   // With `map` in place of `try`, a development build would copy the whole chain for each leg.
   check_path(path, edge => (try @chains.get(edge)).link())
+  prove every leg in path { rules.fits_chains(@chains, leg) }
   var original = List<Leg>()
-  for leg in path {
+  for at, leg in path {
+    invariant every added in original { rules.fits_links(@links, added) }
+    invariant rules.path_length(original) == rules.path_length(path[..at])
+
     first = original.size
-    add_original_legs(edit original, @chains[leg.edge], leg)
+    add_original_legs(edit original, @chains[leg.edge], leg, proof_only(@links))
     if leg.is_reversed { original[first..].reverse() }
   }
 
@@ -17,9 +28,23 @@ pub fn Mapping.original_path(self, path: [Leg]) -> List<Leg> fails PathError {
 }
 
 // Adds a leg for each piece that `leg` covers, in the chain's order.
-fn add_original_legs(edit original: List<Leg>, chain: Chain, leg: Leg) {
+fn add_original_legs(edit original: List<Leg>, chain: Chain, leg: Leg, links: ProofOnly<[Link]>) {
+  proved require rules.is_route(links, chain) and rules.fits(leg, chain.length, chain.direction)
+  proved require every added in original { rules.fits_links(links, added) }
+  claim never panics
+  claim original.size >= (old original).size
+    and every added in original { rules.fits_links(links, added) }
+  claim rules.path_length(original) == rules.path_length(old original) + leg.high - leg.low
+
   if leg.low == leg.high and chain.length > 0 { return }
-  for piece in chain.pieces[chain.first_piece_reaching(leg.low)..] {
+  proof lemmas.offsets_grow(links, chain)
+  first = chain.first_piece_reaching(leg.low)
+  for at, piece in chain.pieces[first..] {
+    invariant original.size >= (old original).size
+      and every added in original { rules.fits_links(links, added) }
+    invariant rules.path_length(original) - rules.path_length(old original)
+      == min(max(rules.offset_at(chain, first + at), leg.low), leg.high) - leg.low
+
     if piece.start > leg.high { break }
     (low, high) = (max(leg.low, piece.start), min(leg.high, piece.end))
 
@@ -37,6 +62,16 @@ fn add_original_legs(edit original: List<Leg>, chain: Chain, leg: Leg) {
 // Returns the same route in the simplified network, with one leg for each run along a fused edge.
 // It fails with `:on_spur` if the path uses an edge that was trimmed.
 pub fn Mapping.simplified_path(self, path: [Leg]) -> List<Leg> fails PathError {
+  claim never panics
+  claim if succeeds {
+    every leg in result { rules.fits_chains(@chains, leg) }
+  }
+
+  claim if succeeds { rules.path_length(result) == rules.path_length(path) }
+  claim if succeeds {
+    every leg in path { @edge_fate(leg.edge) is :fused(_) }
+  }
+
   simplified = @simplified_path_lossy(path)
   on_spur = path.find_where(leg => @edge_homes[leg.edge].fate is :trimmed(_))
   if on_spur is some(index) { fail :on_spur(index) }
@@ -46,9 +81,26 @@ pub fn Mapping.simplified_path(self, path: [Leg]) -> List<Leg> fails PathError {
 // Like `simplified_path`, but leaves out the legs that are on spurs. The rest still join up, since
 // a spur has only one way in and out.
 pub fn Mapping.simplified_path_lossy(self, path: [Leg]) -> List<Leg> fails PathError {
+  claim never panics
+  claim if succeeds {
+    every leg in path { rules.fits_links(@links, leg) }
+  }
+
+  claim if succeeds {
+    every leg in result { rules.fits_chains(@chains, leg) }
+  }
+
+  claim if succeeds {
+    rules.path_length(result) == length_off_spurs(@edge_homes, path)
+  }
+
   check_path(path, edge => @links.get(edge))
+  prove every leg in path { rules.fits_links(@links, leg) }
   var simplified = List<Leg>()
-  for leg in path {
+  for at, leg in path {
+    invariant every added in simplified { rules.fits_chains(@chains, added) }
+    invariant rules.path_length(simplified) == length_off_spurs(@edge_homes, path[..at])
+
     if @simplified_leg(leg) is some(next) { add_or_extend(edit simplified, next) }
   }
 
@@ -57,10 +109,21 @@ pub fn Mapping.simplified_path_lossy(self, path: [Leg]) -> List<Leg> fails PathE
 
 // Returns none if the leg is on a spur, or doesn't move in the simplified network.
 fn Mapping.simplified_leg(self, leg: Leg) -> Leg? {
+  proved require rules.fits_links(@links, leg)
+  claim never panics
+  claim if result is some(found) {
+    rules.fits_chains(@chains, found)
+      and found.high - found.low == leg.high - leg.low
+      and @edge_homes[leg.edge].fate is :fused(_)
+  } else {
+    leg.low == leg.high or @edge_homes[leg.edge].fate is :trimmed(_)
+  }
+
   home = @edge_homes[leg.edge]
   :fused(edge) = home.fate else return none
   chain = @chains[edge]
   piece = chain.pieces[home.index]
+  proof lemmas.offsets_grow(@links, chain)
 
   // Offsets can't say how much of a chain of no length is covered, so its last piece stands for it.
   moves = if chain.length == 0 { home.index == chain.pieces.size - 1 } else { leg.low < leg.high }
@@ -83,4 +146,12 @@ fn carries_on(last: Leg, next: Leg) -> Bool {
   if last.edge != next.edge or last.is_reversed != next.is_reversed { return false }
   next.low < next.high
     and if next.is_reversed { last.low == next.high } else { last.high == next.low }
+}
+
+spec fn length_off_spurs(homes: [EdgeHome], path: [Leg]) -> Int {
+  path.sum(leg => if homes.get(leg.edge) is some(home) and home.fate is :fused(_) {
+    leg.high - leg.low
+  } else {
+    0
+  })
 }

@@ -3,6 +3,7 @@
 
 import ./chains { Chain }
 import ./division { Options }
+import ./legs { Leg }
 import ./network { Direction, Edge, Link, Network }
 import ./passages { Meeting, Passage, Step }
 import ./spurs { SpurChain }
@@ -373,3 +374,18 @@ pub spec fn is_valid<Data: Owned>(network: Network<Data>) -> Bool {
 pub spec fn are_nodes(nodes: [Int], node_count: Int) -> Bool {
   every node in nodes { 0 <= node < node_count }
 }
+
+// The leg is within its edge, and doesn't go against it if it's one-way.
+pub spec fn fits(leg: Leg, length: Int, direction: Direction) -> Bool {
+  0 <= leg.low <= leg.high <= length and (direction == :two_way or not leg.is_reversed)
+}
+
+pub spec fn fits_links(links: [Link], leg: Leg) -> Bool {
+  links.get(leg.edge) is some(link) and fits(leg, link.length, link.direction)
+}
+
+pub spec fn fits_chains(chains: [Chain], leg: Leg) -> Bool {
+  chains.get(leg.edge) is some(chain) and fits(leg, chain.length, chain.direction)
+}
+
+pub spec fn path_length(path: [Leg]) -> Int { path.sum(leg => leg.high - leg.low) }
