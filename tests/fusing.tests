@@ -91,3 +91,32 @@ test "a failure in the caller's function is passed on" {
     a => -a,
   ) fails TooSteep {}
 }
+
+test "a failure in judging or reversing is passed on too" {
+  hill = slopes([(0, 1, 5), (1, 2, 6)])
+  expect simplify(
+    hill,
+    (a, _) => gentle(a) > 0,
+    (edit a, b) => { a += b },
+    a => -a,
+  ) fails TooSteep {}
+  expect simplify(
+    hill,
+    (_, _) => true,
+    (edit a, b) => { a += b },
+    a => -gentle(a),
+  ) fails TooSteep {}
+}
+
+fn gentle(climb: Int) -> Int {
+  if climb.abs() > 4 { fail TooSteep {} }
+  climb
+}
+
+test "the data of one-way edges is never reversed" {
+  edges = slopes([(1, 2, 5), (2, 3, 6), (0, 1, 7)]).edges
+    .map(edge => Edge { ..edge, direction: :one_way })
+  hill = Network { node_count: 4, edges }
+  result = simplify(hill, (_, _) => true, (edit a, b) => { a = 10 * a + b }, a => -gentle(a))
+  expect result.network.edges.map(edge => edge.data) == [756]
+}

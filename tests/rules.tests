@@ -32,6 +32,7 @@ fn check_rules(sample: Sample) {
   check_edges(sample, result)
   check_spurs(sample, result)
   check_survivors(sample, result)
+  check_order(sample, result)
 }
 
 fn check_distances(sample: Sample, result: Simplified<Road>) {
@@ -128,14 +129,13 @@ fn spur_ending_at(sample: Sample, tip: Int) -> Spur? {
 // The nodes that have to stay do, and the only others are one for each isolated ring.
 fn check_survivors(sample: Sample, result: Simplified<Road>) {
   spurs = result.mapping.spurs()
-  var counted = List<Edge<Road>>(), on_spurs = List<Int>(), survivors = 0
+  counted = counted_edges(sample, result)
+  var on_spurs = List<Int>(), survivors = 0
   for number, edge in sample.edges {
     spur = spurs.first_where(spur => spur.edges.has(number))
     if spur is some(found) {
       on_spurs.extend([edge.from, edge.to].filter(n => n != found.root))
     }
-
-    if spur is none or not sample.options.fuse_after_trimming { counted.push(edge) }
   }
 
   for node in 0..sample.node_count {
@@ -152,6 +152,35 @@ fn check_survivors(sample: Sample, result: Simplified<Road>) {
   }
 
   expect survivors == result.network.node_count
+}
+
+// Each fused edge and spur goes by its lowest-numbered edge, and so does a ring's one node.
+fn check_order(sample: Sample, result: Simplified<Road>) {
+  mapping = result.mapping
+  counted = counted_edges(sample, result)
+  var lowest_edges = List<Int>()
+  for number in 0..result.network.edges.size {
+    steps = mapping.original_edges(number)
+    lowest = steps.min_by(step => step.edge) else panic("a fused edge has an original one")
+    expect not lowest.is_reversed
+    lowest_edges.push(lowest.edge)
+    start = mapping.original_node(result.network.edges[number].from)
+    if not has_to_stay(sample, counted, start) { expect steps[0] == lowest }
+  }
+
+  expect lowest_edges.is_sorted()
+  expect mapping.spurs().filter_map(spur => spur.edges.min()).is_sorted()
+}
+
+// The edges that a node is judged by.
+fn counted_edges(sample: Sample, result: Simplified<Road>) -> List<Edge<Road>> {
+  trimmed = result.mapping.spurs().flat_map(spur => spur.edges)
+  var counted = List<Edge<Road>>()
+  for number, edge in sample.edges {
+    if not (sample.options.fuse_after_trimming and trimmed.has(number)) { counted.push(edge) }
+  }
+
+  counted
 }
 
 fn degree(edges: [Edge<Road>], node: Int) -> Int {
