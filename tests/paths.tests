@@ -144,3 +144,66 @@ test "an original path comes back as the same route, apart from its spurs" {
     }
   }
 }
+
+// The path with one leg replaced by another, which may be off the network or not join up.
+fn spoiled(edit rng: random.Rng, edge_count: Size, take path: List<Leg>) -> List<Leg> {
+  if path.is_empty() { return [ahead(rng.below(edge_count + 1), 0, 0)] }
+  edit leg = path[rng.below(path.size)]
+  nudge = 2 * rng.below(2) - 1
+  match rng.below(4) {
+    0 => leg.edge += nudge
+    1 => leg.low += nudge
+    2 => leg.high += nudge
+    else => leg.is_reversed = not leg.is_reversed
+  }
+
+  path
+}
+
+fn can_be_traveled(edges: [Edge<Road>], path: [Leg]) -> Bool {
+  path.all(leg => edges.get(leg.edge) is some(edge) and 0 <= leg.low <= leg.high <= edge.length)
+    and joins(edges, path)
+}
+
+test "a path is accepted just if it can be traveled" {
+  set_time_limit(120s)
+  for seed in 0..1000 {
+    sample = random_sample(u64(seed))
+    result = sample.result()
+    var rng = random.new(u64(seed))
+    original = spoiled(edit rng, sample.edges.size, random_path(edit rng, sample.edges))
+    expect (result.mapping.simplified_path_lossy(original) succeeds)
+      == can_be_traveled(sample.edges, original)
+
+    edges = result.network.edges
+    simple = spoiled(edit rng, edges.size, random_path(edit rng, edges))
+    expect (result.mapping.original_path(simple) succeeds) == can_be_traveled(edges, simple)
+  }
+}
+
+// The path with a leg that goes nowhere after each one that moves.
+fn with_pauses(path: [Leg]) -> List<Leg> {
+  var paused = List<Leg>()
+  for leg in path {
+    paused.push(leg)
+    reached = if leg.is_reversed { leg.low } else { leg.high }
+    if leg.low < leg.high { paused.push(ahead(leg.edge, reached, reached)) }
+  }
+
+  paused
+}
+
+test "a pause doesn't change a path's translation" {
+  set_time_limit(120s)
+  for seed in 0..1000 {
+    sample = random_sample(u64(seed))
+    result = sample.result()
+    mapping = result.mapping
+    var rng = random.new(u64(seed))
+    original = random_path(edit rng, sample.edges)
+    expect mapping.simplified_path_lossy(with_pauses(original))
+      == mapping.simplified_path_lossy(original)
+    simple = random_path(edit rng, result.network.edges)
+    expect mapping.original_path(with_pauses(simple)) == mapping.original_path(simple)
+  }
+}
