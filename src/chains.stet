@@ -38,6 +38,7 @@ pub fn trace_chains(links: [Link], passages: [Passage?], is_trimmed: [Bool]) -> 
   proved require rules.ends_within(links, passages.size)
   proved require rules.total_length(links) <= Int.max_value()
   claim never panics
+  claim terminates
   proved require rules.are_passages(links, is_trimmed, passages)
   claim every chain in result {
     rules.is_route(links, chain) and rules.only_passes(passages, chain)

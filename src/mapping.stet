@@ -63,6 +63,7 @@ pub fn mapping_of(node_count: Size, take links: List<Link>, take division: Divis
   proved require rules.meet_only_at_ends(links, division.chains, division.spurs)
   proved require rules.ends_within(links, node_count)
   claim never panics
+  claim terminates
   claim result.links == old links
     and result.chains == (old division).chains
     and result.spur_chains == (old division).spurs
