@@ -77,24 +77,36 @@ A `Position` is `:node(node)` or `:edge(edge, offset)`. A path is a list of `Leg
 These fail with a `TranslationError` or a `PathError` if a number or an offset is out of range, or a path is broken or goes against a one-way edge.
 
 ## What's proved
-`simplify` accepts every valid network and refuses every other, always ends, and never panics unless one of your functions does. In its result:
+`simplify` accepts every valid network and refuses every other. It always ends, and never panics. In its result:
 - The shortest distance from one surviving node to another is the same as it was, and so is whether there's a way at all.
+- Protected nodes, junctions, and nodes that join edges of different directions survive. With `fuse_after_trimming`, a junction goes only if trimming leaves it just two edges, which pass through it in one direction.
+- No fused edge or spur runs through a change of kind. `can_fuse` accepts each two neighbors in it, in every direction that they can be traveled, with their data facing that way.
 - Every original edge is in exactly one fused edge or trimmed spur. `edge_fate` names that one, and `original_edges` or `spurs` lists the edge there and nowhere else.
 - A fused edge is an unbroken route along its `original_edges`, between its two nodes. It has their direction, goes against no one-way edge, and is as long as they add up to.
-- A ring survives: none of its edges is trimmed, and it keeps at least one node.
-- A protected node survives.
-- Junctions, and nodes that join edges of different directions, survive. With `fuse_after_trimming`, a junction goes only if trimming leaves it just two edges, of one direction.
-- No fused edge or spur runs through a change of kind: `can_fuse` accepted each two neighbors in it, in every direction that they can be traveled, with their data facing that way.
 - A trimmed spur is shorter than the limit, runs from a junction through pass-through nodes to a dead end, and touches no protected node. `spurs` gives its edges in that order, with its true root, tip and length.
-- A point on a fused edge, or a node inside one, translates to the offset at which a walk along `original_edges` finds it. A point on a spur translates to its distance from the root, and the root's position. A surviving node translates to itself, and a simplified position comes back unchanged from the original network. A position is refused just if it isn't in its network, and never causes a panic.
-- A translated path is just as long, stays within its edges, and goes against no one-way edge. Only `simplified_path_lossy` drops any length, and just that of the legs on spurs. No path causes a panic.
+- A ring survives: none of its edges is trimmed, and it keeps at least one node.
 
-The proofs are checked for edges that hold an Int (proved.stet), and src/rules.stet defines their terms.
+In translating:
+- `simplified_node` and `original_node` undo each other, and a surviving node's position is that node.
+- Any other point translates to the offset at which a walk along `original_edges` finds it, or if it's on a spur, to its distance from the root and the root's position. A simplified position comes back unchanged from the original network.
+- A position is refused just if it isn't in its network.
+- If a path is accepted, its translation is just as long, stays within its edges, and goes against no one-way edge. Only `simplified_path_lossy` drops any length, and just that of the legs on spurs.
+- No position or path causes a panic.
+
+src/laws.stet states most of these in terms of the calls above, and src/rules.stet and src/walks.stet define their words.
+
+### Where the proofs stop
+- They're checked for edges that hold an Int, with any `can_fuse` and `reverse` that depend only on their arguments and can't fail, and one `combine` (proved.stet). The package never looks inside your data, but your own functions can still fail, panic or run forever.
+- They don't cover running out of memory or time.
+- They say that nothing goes that has to stay, and not that anything does go.
+
+Most indexes and sums, and three calls of `panic`, are still checked at run time, though the proofs show that those checks never fail.
 
 ## What's only tested
-These are compared with slow, plain definitions on thousands of random networks. The first two are also checked on every way of placing three edges among four nodes.
+These are compared with slow, plain definitions on thousands of random networks, as the rules above are. The first three are also checked on every way of placing three edges among four nodes.
 - Everything that can be fused or trimmed is, and an isolated ring keeps just one node.
-- The data is combined in order, and the mapping's lookups are right.
-- Every path that can be traveled is accepted, and its translation joins up and is the same route.
+- The data is combined in order, facing the way of travel.
+- Nodes, fused edges and spurs are numbered in the order that NOTES.md gives.
+- A path is accepted just if it can be traveled, and its translation joins up and is the same route.
 
-test/large.stet runs networks of a million edges.
+Examples alone check `path_from`'s result, which error is given for bad input, and that a failure in one of your functions is passed on. test/large.stet runs networks of a million edges.

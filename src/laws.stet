@@ -1,5 +1,6 @@
-// What the claims of `simplify` mean for a user. Each law's claims only make the calls that a user
-// can make, and its requirements are claims of `simplify`. None of this is compiled.
+// What the claims of `simplify` mean for the calls that a user makes. Each law assumes only claims
+// of `simplify`, and of Mapping itself. `map.links` is the original's edges without their data.
+// None of this is compiled.
 
 part of mapping
 
