@@ -69,7 +69,6 @@ pub proof fn fused_edge_is_a_walk(
 
   chain = map.chains[number]
   lemmas.chain_is_a_walk(original.edges, map.links, chain, chain.pieces.size)
-  prove steps == rules.steps_of(chain)[..chain.pieces.size]
 }
 
 // The surviving nodes and the simplified ones match one to one.
@@ -147,7 +146,6 @@ pub proof fn point_keeps_its_place(
   chain = map.chains[number]
   lemmas.chain_is_a_walk(original.edges, map.links, chain, index)
   lemmas.offsets_grow(map.links, chain)
-  prove steps[..index] == rules.steps_of(chain)[..index]
   prove step == chain.pieces[index].step and walked == chain.pieces[index].start
 }
 
@@ -155,10 +153,6 @@ pub proof fn point_keeps_its_place(
 pub proof fn point_comes_back(map: Mapping, point: Position) {
   claim if map.original_position(point) returns found {
     map.simplified_position(found) == :kept(point)
-  }
-
-  if point is :edge(number, _) and map.chains.get(number) is some(chain) {
-    lemmas.offsets_grow(map.links, chain)
   }
 }
 
@@ -184,9 +178,7 @@ pub proof fn spur_is_a_short_dead_end(
   }
 
   found = map.spur_chains[number]
-  prove lists_from_root(found, spur.edges)
   follow_spur(original.edges, map.links, found, spur.edges, spur.edges.size)
-  prove spur.edges[..spur.edges.size] == spur.edges
   prove every count in 0..=spur.edges.size {
     node = node_after(original.edges, spur.root, spur.edges[..count])
     0 <= node < map.node_homes.size

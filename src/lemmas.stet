@@ -35,14 +35,7 @@ pub proof fn swallowed_node_may_go(links: [Link], options: Options, division: Di
     if is_inside(chain, node) { is_pass_through(links, ignored, node) }
   } by {
     prove every piece in chain.pieces { uses_in_chain(chain, piece.step.edge) > 0 }
-    prove every piece in chain.pieces { uses_in_chains(division.chains, piece.step.edge) > 0 }
     inner_node_passes(links, ignored, chain, node)
-  }
-
-  prove every spur in division.spurs {
-    if is_inside(spur.chain, node) { is_pass_through(links, [], node) }
-  } by {
-    inner_node_passes(links, [], spur.chain, node)
   }
 }
 
@@ -74,10 +67,7 @@ pub proof fn chain_is_a_walk<Data: Owned>(
   claim is_walk(edges, chain.from, steps, node_at(chain, count))
   claim length_of(edges, steps) == offset_at(chain, count)
 
-  if count > 0 {
-    chain_is_a_walk(edges, links, chain, count - 1)
-    prove steps[..count - 1] == steps_of(chain)[..count - 1]
-  }
+  if count > 0 { chain_is_a_walk(edges, links, chain, count - 1) }
 }
 
 // Steps that use no edge twice are no longer than all the edges together.
@@ -114,17 +104,5 @@ pub proof fn offsets_grow(links: [Link], chain: Chain) {
 
   prove every j in 0..=chain.pieces.size {
     every i in 0..j { chain.pieces[i].end <= offset_at(chain, j) }
-  } by {
-    piece_ends_before(links, chain, i, j)
   }
-
-  prove every piece in chain.pieces { piece.end <= offset_at(chain, chain.pieces.size) }
-}
-
-proof fn piece_ends_before(links: [Link], chain: Chain, i: Int, j: Int) {
-  require is_route(links, chain), 0 <= i < j <= chain.pieces.size
-  claim chain.pieces[i].end <= offset_at(chain, j)
-  decreases j
-
-  if i < j - 1 { piece_ends_before(links, chain, i, j - 1) }
 }

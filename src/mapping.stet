@@ -18,8 +18,8 @@ import ./passages { Step }
 import ./rules
 import ./spurs { Spur, SpurChain }
 import ./walks {
-  Walk, is_move, is_ring, is_within, walk_is_within, within_after_move, within_more, has_point,
-  is_walk, length_along, length_of, node_after, start_of,
+  Walk, is_move, is_ring, is_within, within_after_move, has_point, is_walk, length_along, length_of,
+  node_after, start_of,
 }
 
 // What became of an original node: its new number, or if it's gone, a step away from it.
@@ -125,15 +125,6 @@ fn remove_inner_nodes(edit homes: [NodeHome], chain: Chain) {
   }
 
   for index in 1..chain.pieces.size {
-    invariant every node, home in homes {
-      home == (old homes)[node] or (home is :removed(exit) and exits_by(chain, node, exit))
-    }
-
-    invariant every done in 1..index {
-      node = chain.pieces[done].from
-      node < homes.size and homes[node] is :removed(exit) and exits_by(chain, node, exit)
-    }
-
     piece = chain.pieces[index]
     homes[piece.from] = :removed(piece.step)
   }
@@ -164,10 +155,6 @@ fn homes_of_edges(links: [Link], division: Division) -> List<EdgeHome> {
 
   var homes = List<EdgeHome?>.filled(links.size, none)
   for number, chain in division.chains {
-    invariant every edge, found in homes {
-      if found is some(home) { is_home_of(division.chains, division.spurs, home, edge) }
-    }
-
     invariant every edge, found in homes {
       found is not none or rules.uses_in_chains(division.chains[..number], edge) == 0
     }

@@ -69,9 +69,6 @@ pub fn links_of<Data: Owned>(network: Network<Data>) -> List<Link> fails Network
 
   var links = List<Link>(), total = 0
   for number, edge in network.edges {
-    invariant total == network.edges[..number].sum(done => done.length)
-    invariant total == rules.total_length(links)
-
     if not (0 <= edge.from < network.node_count and 0 <= edge.to < network.node_count) {
       fail :unknown_endpoint(number)
     }

@@ -33,10 +33,6 @@ pub fn meetings(node_count: Size, links: [Link], is_trimmed: [Bool]) -> List<Mee
 
   var meetings = List.filled(node_count, Meeting.isolated)
   for edge, link in links {
-    invariant every node, meeting in meetings {
-      fewest_ends(meeting) <= degree(links[..edge], node)
-    }
-
     if is_trimmed[edge] { continue }
     meetings[link.from] = meetings[link.from].plus(Step { edge, is_reversed: false })
     meetings[link.to] = meetings[link.to].plus(Step { edge, is_reversed: true })

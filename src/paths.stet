@@ -16,7 +16,6 @@ pub fn Mapping.original_path(self, path: [Leg]) -> List<Leg> fails PathError {
   prove every leg in path { rules.fits_chains(@chains, leg) }
   var original = List<Leg>()
   for at, leg in path {
-    invariant every added in original { rules.fits_links(@links, added) }
     invariant rules.path_length(original) == rules.path_length(path[..at])
 
     first = original.size
@@ -40,8 +39,6 @@ fn add_original_legs(edit original: List<Leg>, chain: Chain, leg: Leg, links: Pr
   proof lemmas.offsets_grow(links, chain)
   first = chain.first_piece_reaching(leg.low)
   for at, piece in chain.pieces[first..] {
-    invariant original.size >= (old original).size
-      and every added in original { rules.fits_links(links, added) }
     invariant rules.path_length(original) - rules.path_length(old original)
       == min(max(rules.offset_at(chain, first + at), leg.low), leg.high) - leg.low
 
@@ -95,7 +92,6 @@ pub fn Mapping.simplified_path_lossy(self, path: [Leg]) -> List<Leg> fails PathE
   }
 
   check_path(path, edge => @links.get(edge))
-  prove every leg in path { rules.fits_links(@links, leg) }
   var simplified = List<Leg>()
   for at, leg in path {
     invariant every added in simplified { rules.fits_chains(@chains, added) }

@@ -41,7 +41,6 @@ fn Mapping.placement(self, edge: Size, offset: Length) -> Placement {
     :fused(number) => :kept(:edge(number, @chains[number].pieces[home.index].chain_offset(offset)))
     :trimmed(number) => {
       spur = @spur_chains[number]
-      proof lemmas.offsets_grow(@links, spur.chain)
       along = spur.chain.pieces[home.index].chain_offset(offset)
       distance = if spur.starts_at_root { along } else { spur.chain.length - along }
       :trimmed(SpurPosition { spur: number, distance, root: @root_position(spur) })
@@ -74,7 +73,6 @@ pub fn Mapping.original_position(self, position: Position) -> Position fails Tra
     :edge(edge, offset) => {
       chain = @chains.get(edge) else fail :unknown_edge(edge)
       if not 0 <= offset <= chain.length { fail :outside_edge(edge, offset) }
-      proof lemmas.offsets_grow(@links, chain)
       index = chain.first_piece_reaching(offset)
       piece = chain.pieces[index]
       if offset == piece.end and chain.pieces.get(index + 1) is some(next) {

@@ -33,10 +33,6 @@ pub fn find_spurs(
 
   var spurs = List<SpurChain>()
   for at, chain in chains {
-    invariant every spur in spurs {
-      chains.has(spur.chain) and as_spur(spur.chain, meetings, is_protected, shorter_than) == spur
-    }
-
     invariant every edge: Int {
       rules.uses_in_spurs(spurs, edge) <= rules.uses_in_chains(chains[..at], edge)
     }

@@ -86,7 +86,7 @@ pub spec fn length_along<Data: Owned>(edges: [Edge<Data>], numbers: [Int]) -> In
   numbers.sum(number => if 0 <= number < edges.size { edges[number].length } else { 0 })
 }
 
-pub proof fn walk_is_within<Data: Owned>(
+proof fn walk_is_within<Data: Owned>(
   edges: [Edge<Data>],
   from: Int,
   walk: Walk,
@@ -95,16 +95,6 @@ pub proof fn walk_is_within<Data: Owned>(
 ) {
   require is_walk(edges, from, walk.steps, to), length_of(edges, walk.steps) <= limit
   claim is_within(edges, from, to, limit)
-}
-
-pub proof fn within_more<Data: Owned>(
-  edges: [Edge<Data>],
-  from: Int,
-  to: Int,
-  limit: Int,
-  more: Int,
-) {
-  claim if is_within(edges, from, to, limit) and limit <= more { is_within(edges, from, to, more) }
 }
 
 pub proof fn within_after_move<Data: Owned>(

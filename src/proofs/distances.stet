@@ -49,7 +49,6 @@ proof fn distance_is_kept<Data: Owned>(
     }
   } by {
     no_shortcut(map, original, small, from, walk.steps, to)
-    within_more(original.edges, was_from, was_to, length_of(small.edges, walk.steps), limit)
   }
 
   prove every walk: Walk {
@@ -59,7 +58,6 @@ proof fn distance_is_kept<Data: Owned>(
     }
   } by {
     no_detour(map, original, small, from, walk.steps, was_to)
-    within_more(small.edges, from, to, length_of(original.edges, walk.steps), limit)
   }
 }
 
@@ -83,7 +81,6 @@ proof fn no_shortcut<Data: Owned>(
     before = steps[..steps.size - 1]
     chain = map.chains[last.edge]
     no_shortcut(map, original, small, from, before, start_of(small.edges, last))
-    prove length_of(small.edges, steps) == length_of(small.edges, before) + chain.length
     cross_chain(
       original.edges,
       map.links,
@@ -93,8 +90,6 @@ proof fn no_shortcut<Data: Owned>(
       length_of(small.edges, before),
       chain.pieces.size,
     )
-  } else {
-    walk_is_within(original.edges, was_from, Walk { steps: [] }, was_from, 0)
   }
 }
 
@@ -208,24 +203,11 @@ proof fn no_detour<Data: Owned>(
     via = start_of(original.edges, last)
     limit = length_of(original.edges, before)
     no_detour(map, original, small, from, before, via)
-    prove length_of(original.edges, steps) == limit + map.links[last.edge].length
     match map.edge_homes[last.edge].fate {
       :fused(_) => move_along_chain(map, original, small, from, via, last, to, limit)
-      :trimmed(_) => {
-        spur_edge_has_one_anchor(map, last.edge)
-        prove anchor(map, via) == anchor(map, to)
-        reaches_more(
-          map,
-          small.edges,
-          from,
-          anchor(map, to),
-          limit,
-          length_of(original.edges, steps),
-        )
-      }
+      // A step on a spur adds length, and gets nowhere in the simplified network.
+      :trimmed(_) => spur_edge_has_one_anchor(map, last.edge)
     }
-  } else {
-    walk_is_within(small.edges, from, Walk { steps: [] }, from, 0)
   }
 }
 
@@ -248,45 +230,6 @@ proof fn anchor_on_spur(map: Mapping, number: Int, at: Int) {
   require 0 <= at <= spur.chain.pieces.size
 
   claim anchor(map, rules.node_at(spur.chain, at)) == rules.root_of(spur)
-}
-
-proof fn reaches_more<Data: Owned>(
-  map: Mapping,
-  edges: [Edge<Data>],
-  from: Int,
-  node: Int,
-  limit: Int,
-  more: Int,
-) {
-  require reaches(map, edges, from, node, limit), limit <= more
-  claim reaches(map, edges, from, node, more)
-
-  match map.node_homes[node] {
-    :kept(number) => within_more(edges, from, number, limit, more)
-    :removed(exit) => if map.edge_homes[exit.edge].fate is :fused(number) {
-      offset = rules.offset_at(map.chains[number], map.edge_homes[exit.edge].index)
-      slide(edges, from, number, offset, limit, offset, more)
-    }
-  }
-}
-
-// A point further along an edge is reached with that much more length.
-proof fn slide<Data: Owned>(
-  edges: [Edge<Data>],
-  from: Int,
-  number: Int,
-  offset: Int,
-  limit: Int,
-  next: Int,
-  more: Int,
-) {
-  require reaches_offset(edges, from, number, offset, limit)
-  require limit + next - offset <= more, limit + offset - next <= more
-  claim reaches_offset(edges, from, number, next, more)
-
-  edge = edges[number]
-  within_more(edges, from, edge.from, limit - offset, more - next)
-  within_more(edges, from, edge.to, limit - (edge.length - offset), more - (edge.length - next))
 }
 
 // One step of an original walk, on an edge that was fused.
@@ -318,39 +261,10 @@ proof fn move_along_chain<Data: Owned>(
     }
 
     prove via == rules.node_at(chain, start) and to == rules.node_at(chain, end)
-    prove is_forward or chain.direction == :two_way
-    enter_chain(map, small, from, number, start, limit)
-    slide(
-      small.edges,
-      from,
-      number,
-      rules.offset_at(chain, start),
-      limit,
-      rules.offset_at(chain, end),
-      further,
-    )
+
+    // The step moves the offset by its own length, whichever end the chain was entered by.
     leave_chain(map, small, from, number, end, further)
   }
-}
-
-// Whoever reaches one of a chain's nodes reaches its offset, unless it's the end of a one-way
-// chain.
-proof fn enter_chain<Data: Owned>(
-  map: Mapping,
-  small: Network<Data>,
-  from: Int,
-  number: Int,
-  at: Int,
-  limit: Int,
-) {
-  require has_an_edge_for_each_chain(map, small), 0 <= number < map.chains.size
-
-  spec chain = map.chains[number]
-
-  require 0 <= at <= chain.pieces.size, at < chain.pieces.size or chain.direction == :two_way
-  require reaches(map, small.edges, from, anchor(map, rules.node_at(chain, at)), limit)
-
-  claim reaches_offset(small.edges, from, number, rules.offset_at(chain, at), limit)
 }
 
 // Whoever reaches the offset of one of a chain's nodes reaches that node.

@@ -62,6 +62,7 @@ proof fn one_home(chains: [Chain], spurs: [SpurChain], edge: Int, a: EdgeHome, b
   require is_home_of(chains, spurs, a, edge), is_home_of(chains, spurs, b, edge)
   claim a == b
 
+  // Two homes would each add one to the count, whether in one chain, in two, or in spurs.
   match (a.fate, b.fate) {
     (:fused(m), :fused(n)) => {
       counts_chain(chains, m, n, edge)

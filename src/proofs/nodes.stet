@@ -113,7 +113,6 @@ proof fn chain_has_its_node(
   if homes[step.edge].fate is :fused(other) {
     counts_chain(division.chains, other, other, step.edge)
     counts_piece(division.chains[other], homes[step.edge].index, homes[step.edge].index)
-    prove rules.uses_in_spurs(division.spurs, step.edge) == 0
   }
 }
 
@@ -139,9 +138,6 @@ proof fn exit_from_chain(
 
   index = min(at, chain.pieces.size - 1)
   step = if index == at { chain.pieces[index].step } else { rules.undone(chain.pieces[index].step) }
-  prove rules.leaves(links, step, node)
-    and homes[step.edge].fate == :fused(number)
-    and homes[step.edge].index == index
   prove every other, spur in division.spurs { not exits_spur_by(spur, node, exit) } by {
     if exits_spur_by(spur, node, exit) {
       spur_has_its_nodes(links, division, homes, other, node, step)

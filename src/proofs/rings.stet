@@ -38,15 +38,7 @@ proof fn ring_edge_is_fused(map: Mapping, original: Network<Int>, ring: [Int], e
       outermost = if spur.starts_at_root { spur.chain.pieces.size - 1 } else { 0 }
       ring_has_all_or_none(original.edges, map.links, [], spur.chain, ring, home.index)
       ring_has_all_or_none(original.edges, map.links, [], spur.chain, ring, outermost)
-      prove rules.only_touches(
-        map.links,
-        rules.tip_of(spur),
-        spur.chain.pieces[outermost].step.edge,
-      )
     }
-    :fused(number) => {
-      counts_chain(map.chains, number, number, edge)
-      counts_piece(map.chains[number], home.index, home.index)
-    }
+    :fused(_) => {}
   }
 }

@@ -28,10 +28,7 @@ proof fn follow_spur(
   claim length_along(edges, numbers[..count])
     == if spur.starts_at_root { offset } else { spur.chain.length - offset }
 
-  if count > 0 {
-    follow_spur(edges, links, spur, numbers, count - 1)
-    prove numbers[..count][..count - 1] == numbers[..count - 1]
-  }
+  if count > 0 { follow_spur(edges, links, spur, numbers, count - 1) }
 }
 
 // No edge of a spur is a loop.
@@ -41,12 +38,6 @@ proof fn spur_has_no_loop(links: [Link], options: Options, spur: SpurChain, inde
 
   spec link = links[spur.chain.pieces[index].step.edge]
   claim link.from != link.to
-
-  pieces = spur.chain.pieces
-  if pieces.size > 1 {
-    i = max(index, 1)
-    prove rules.only_joins(links, [], pieces[i].from, pieces[i - 1].step, pieces[i].step)
-  }
 }
 
 // Each of a spur's nodes is unprotected, and each but the root is gone.
