@@ -72,8 +72,23 @@ fn star() {
   check(timed("star", original, Options {}).network == original, "a star is unchanged")
 }
 
+// A trace that stands still for most of its nodes, so that they all have the same offset.
+fn standstill() {
+  edges = List.filled_by(size, n => Edge { ..edge(n, n + 1), length: Int(n == 0 or n == size - 1) })
+  mapping = timed("standstill", Network { node_count: size + 1, edges }, Options {}).mapping
+
+  start = Clock.monotonic()
+  for node in 1..size {
+    :kept(:edge(fused, high)) = mapping.simplified_position(:node(node)) else panic("it's fused")
+    path = mapping.original_path([Leg { edge: fused, low: 0, high }])
+    check(path == [Leg { edge: 0, low: 0, high: 1 }], "a path ends where the standstill begins")
+    check(Clock.monotonic() - start < 30s, "paths of one leg are quick to translate")
+  }
+}
+
 fn main() {
   ring()
   comb()
   star()
+  standstill()
 }
