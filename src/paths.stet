@@ -48,14 +48,13 @@ fn add_original_legs(edit original: List<Leg>, chain: Chain, leg: Leg, links: Pr
     invariant rules.path_length(original) - rules.path_length(old original)
       == min(max(rules.offset_at(chain, first + at), leg.low), leg.high) - leg.low
 
-    if piece.start > leg.high { break }
-    (low, high) = (max(leg.low, piece.start), min(leg.high, piece.end))
-
     // Pieces of no length belong to the stretch that follows them, or at the chain's end, to the
     // one before. So of two legs that meet at their offset, just one covers them.
-    is_covered =
-      low < high or (piece.start == piece.end and (low < leg.high or low == chain.length))
-    if not is_covered { continue }
+    if piece.start >= leg.high and leg.high < chain.length { break }
+    (low, high) = (max(leg.low, piece.start), min(leg.high, piece.end))
+
+    // The first piece may end just where the leg begins.
+    if low == high and piece.start < piece.end { continue }
     (a, b) = (piece.edge_offset(low), piece.edge_offset(high))
     is_reversed = piece.step.is_reversed != leg.is_reversed
     original.push(Leg { edge: piece.step.edge, low: min(a, b), high: max(a, b), is_reversed })
