@@ -145,6 +145,44 @@ test "an original path comes back as the same route, apart from its spurs" {
   }
 }
 
+// A wander along whole edges.
+fn random_trip(edit rng: random.Rng, edges: [Edge<Road>]) -> List<Leg> {
+  var choices = List<Leg>(), path = List<Leg>()
+  for number, edge in edges {
+    choices.extend([ahead(number, 0, edge.length), back(number, 0, edge.length)])
+  }
+
+  for _ in 0..6 {
+    next = rng.choice(choices.filter(leg => joins(edges, path + [leg]))) else break
+    path.push(next)
+  }
+
+  path
+}
+
+// `unit_moves` can't see an edge of no length, so this compares the legs themselves.
+test "a trip along whole fused edges translates exactly, even where they have no length" {
+  set_time_limit(120s)
+  for seed in 0..3000 {
+    sample = random_sample(u64(seed))
+    result = sample.result()
+    var rng = random.new(u64(seed))
+    trip = random_trip(edit rng, result.network.edges)
+    original = trip.flat_map(leg => {
+      legs = result.mapping.original_edges(leg.edge).map(step => Leg {
+        edge: step.edge,
+        low: 0,
+        high: sample.edges[step.edge].length,
+        is_reversed: step.is_reversed != leg.is_reversed,
+      })
+
+      if leg.is_reversed { legs.reversed() } else { legs }
+    })
+
+    expect_same_route(result.mapping, trip, original)
+  }
+}
+
 // The path with one leg replaced by another, which may be off the network or not join up.
 fn spoiled(edit rng: random.Rng, edge_count: Size, take path: List<Leg>) -> List<Leg> {
   if path.is_empty() { return [ahead(rng.below(edge_count + 1), 0, 0)] }

@@ -102,6 +102,25 @@ test "every original point is placed as far along its chain as a walk finds it" 
   }
 }
 
+test "an offset where nodes were fused away translates to the first of them" {
+  for seed in 0..1000 {
+    sample = random_sample(u64(seed))
+    result = sample.result()
+    for number, fused in result.network.edges {
+      steps = result.mapping.original_edges(number)
+      offsets = List.filled_by(steps.size - 1, last => {
+        steps[..last + 1].sum(step => sample.edges[step.edge].length)
+      })
+
+      for offset in offsets {
+        first = offsets.find(offset) else panic("it's in the list")
+        expect result.mapping.original_position(:edge(number, offset))
+          == :node(fused.data.nodes[first + 1])
+      }
+    }
+  }
+}
+
 test "every point on a spur is as far from its root as a walk finds it" {
   for seed in 0..1000 {
     sample = random_sample(u64(seed))
