@@ -57,7 +57,7 @@ A node stays if it's protected, has three or more edge ends or none, is a dead e
 | `trim_shorter_than` | Trims each spur that's shorter than this. A spur is a chain from a junction to a dead end. By default, nothing is trimmed. |
 | `fuse_after_trimming` | Also fuses through a junction that trimming has turned into a pass-through node. By default, every junction stays. |
 
-Apart from your functions, time and memory are linear. A million edges take about a second.
+Apart from your functions, time and memory are linear in the number of edges and `node_count`. A million edges take about a second. Unused node numbers count too, so renumber sparse ids first.
 
 ## Translating
 A `Position` is `:node(node)` or `:edge(edge, offset)`. A path is a list of `Leg`s, each of which covers an edge from offset `low` to `high`, or the other way if it `is_reversed`. So a path can start, end or turn around inside an edge. `network.path_from(start, edges)` makes one from a route finder's edge numbers.
@@ -67,7 +67,7 @@ A `Position` is `:node(node)` or `:edge(edge, offset)`. A path is a list of `Leg
 | `simplified_node(node)`, `original_node(node)` | A node's number in the other network, or none if it's gone. |
 | `edge_fate(edge)` | `:fused(edge)` or `:trimmed(spur)`, for an original edge. |
 | `original_edges(edge)` | The edges that a fused edge is made of, in order, and which way each points. |
-| `spurs()` | Each trimmed spur's root, tip, length and edges. |
+| `spurs()` | Each trimmed spur's root, tip, length and edges. Each call builds the whole list, so keep it if you look up many. |
 | `simplified_position(position)` | `:kept(position)`, or `:trimmed(…)` with the spur, the distance along it and its root's position. |
 | `original_position(position)` | The same point in the original network. |
 | `simplified_path(path)` | The same route in the simplified network. It fails if the path uses a spur. |
@@ -75,6 +75,8 @@ A `Position` is `:node(node)` or `:edge(edge, offset)`. A path is a list of `Leg
 | `original_path(path)` | The same route in the original network. |
 
 These fail with a `TranslationError` or a `PathError` if a number or an offset is out of range, or a path is broken or goes against a one-way edge.
+
+Offsets can't tell apart the two ends of an edge of no length. So a path that starts, ends or turns around beside such edges, inside a fused one, may gain or lose some of them. It may then seem to reach a node that's no distance away, even a protected one. If that matters, give every edge some length.
 
 ## What's proved
 `simplify` accepts every valid network and refuses every other. It always ends, and never panics. In its result:
@@ -90,8 +92,9 @@ In translating:
 - `simplified_node` and `original_node` undo each other, and a surviving node's position is that node.
 - Any other point translates to the offset at which a walk along `original_edges` finds it, or if it's on a spur, to its distance from the root and the root's position. A simplified position comes back unchanged from the original network.
 - A position is refused just if it isn't in its network.
-- If a path is accepted, its translation is just as long, stays within its edges, and goes against no one-way edge. Only `simplified_path_lossy` drops any length, and just that of the legs on spurs.
+- If a path is accepted, its translation is just as long, and each new leg fits the edge that it names and doesn't go against a one-way edge. That they're the right edges is only tested. Only `simplified_path_lossy` drops any length, and just that of the legs on spurs.
 - No position or path causes a panic.
+- However large the network, a position takes at most a fixed amount of work, and an accepted path at most a fixed amount for each leg that goes in or comes out.
 
 src/laws.stet states most of these in terms of the calls above, and src/rules.stet and src/walks.stet define their words.
 
@@ -108,5 +111,6 @@ These are compared with slow, plain definitions on thousands of random networks,
 - The data is combined in order, facing the way of travel.
 - Nodes, fused edges and spurs are numbered in the order that NOTES.md gives.
 - A path is accepted just if it can be traveled, and its translation joins up and is the same route.
+- An offset where nodes were fused away translates to the first of those nodes.
 
-Examples alone check `path_from`'s result, which error is given for bad input, and that a failure in one of your functions is passed on. test/large.stet runs networks of a million edges.
+Examples alone check `path_from`'s result, which error is given for bad input, and that a failure in one of your functions is passed on. The speed of `simplify` is only tested, by test/large.stet on networks of a million edges.
