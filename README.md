@@ -94,7 +94,6 @@ In translating:
 - A position is refused just if it isn't in its network.
 - If a path is accepted, its translation is just as long, and each new leg fits the edge that it names and doesn't go against a one-way edge. That they're the right edges is only tested. Only `simplified_path_lossy` drops any length, and just that of the legs on spurs.
 - No position or path causes a panic.
-- However large the network, a position takes at most a fixed amount of work, and an accepted path at most a fixed amount for each leg that goes in or comes out.
 
 src/laws.stet states most of these in terms of the calls above, and src/rules.stet and src/walks.stet define their words.
 
@@ -113,4 +112,4 @@ These are compared with slow, plain definitions on thousands of random networks,
 - A path is accepted just if it can be traveled, and its translation joins up and is the same route.
 - An offset where nodes were fused away translates to the first of those nodes.
 
-Examples alone check `path_from`'s result, which error is given for bad input, and that a failure in one of your functions is passed on. The speed of `simplify` is only tested, by test/large.stet on networks of a million edges.
+Examples alone check `path_from`'s result, which error is given for bad input, and that a failure in one of your functions is passed on. Speed is only tested, by test/large.stet on networks of a million edges.

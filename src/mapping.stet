@@ -9,7 +9,6 @@ part proofs/nodes
 part proofs/rings
 part proofs/spurs
 
-import cost
 import ./chains { Chain }
 import ./division { Division, Options }
 import ./lemmas

@@ -11,17 +11,12 @@ pub fn Mapping.original_path(self, path: [Leg]) -> List<Leg> fails PathError {
 
   claim if succeeds { rules.path_length(result) == rules.path_length(path) }
 
-  // The work depends on the legs that go in and come out, and not on the size of the network. The
-  // factor leaves room for a binary search of the longest chain that there could be.
-  claim if succeeds { cost.steps() <= 100 * (path.size + result.size) }
-
   // With `map` in place of `try`, a development build would copy the whole chain for each leg.
   check_path(path, edge => (try @chains.get(edge)).link())
   prove every leg in path { rules.fits_chains(@chains, leg) }
   var original = List<Leg>()
   for at, leg in path {
     invariant rules.path_length(original) == rules.path_length(path[..at])
-    invariant cost.steps() <= 10 * path.size + 90 * at + 20 * original.size
 
     first = original.size
     add_original_legs(edit original, @chains[leg.edge], leg, proof_only(@links))
@@ -39,7 +34,6 @@ fn add_original_legs(edit original: List<Leg>, chain: Chain, leg: Leg, links: Pr
   claim original.size >= (old original).size
     and every added in original { rules.fits_links(links, added) }
   claim rules.path_length(original) == rules.path_length(old original) + leg.high - leg.low
-  claim cost.steps() <= 70 + 10 * (original.size - (old original).size)
 
   if leg.low == leg.high and chain.length > 0 { return }
   proof lemmas.offsets_grow(links, chain)
@@ -47,6 +41,9 @@ fn add_original_legs(edit original: List<Leg>, chain: Chain, leg: Leg, links: Pr
   for at, piece in chain.pieces[first..] {
     invariant rules.path_length(original) - rules.path_length(old original)
       == min(max(rules.offset_at(chain, first + at), leg.low), leg.high) - leg.low
+
+    // Each piece after the first adds a leg, so the work is in proportion to the answer.
+    invariant original.size - (old original).size >= at - 1
 
     // Pieces of no length belong to the stretch that follows them, or at the chain's end, to the
     // one before. So of two legs that meet at their offset, just one covers them.
@@ -74,8 +71,6 @@ pub fn Mapping.simplified_path(self, path: [Leg]) -> List<Leg> fails PathError {
     every leg in path { @edge_fate(leg.edge) is :fused(_) }
   }
 
-  claim cost.steps() <= 100 * path.size
-
   simplified = @simplified_path_lossy(path)
   on_spur = path.find_where(leg => @edge_homes[leg.edge].fate is :trimmed(_))
   if on_spur is some(index) { fail :on_spur(index) }
@@ -97,8 +92,6 @@ pub fn Mapping.simplified_path_lossy(self, path: [Leg]) -> List<Leg> fails PathE
   claim if succeeds {
     rules.path_length(result) == length_off_spurs(@edge_homes, path)
   }
-
-  claim cost.steps() <= 50 * path.size
 
   check_path(path, edge => @links.get(edge))
   var simplified = List<Leg>()

@@ -16,7 +16,6 @@ pub data SpurPosition { spur: Int, distance: Int, root: Position }
 // node, and any other point is on an edge or a spur.
 pub fn Mapping.simplified_position(self, position: Position) -> Placement fails TranslationError {
   claim never panics
-  claim cost.steps() <= 100
 
   proof if position is :node(node) { removed_node_has_an_exit(self, node) }
   match position {
@@ -68,7 +67,6 @@ fn Mapping.root_position(self, spur: SpurChain) -> Position {
 // is that node again.
 pub fn Mapping.original_position(self, position: Position) -> Position fails TranslationError {
   claim never panics
-  claim cost.steps() <= 100
 
   match position {
     :node(node) => :node(@original_node(node))

@@ -82,6 +82,8 @@ fn standstill() {
     :kept(:edge(fused, high)) = mapping.simplified_position(:node(node)) else panic("it's fused")
     path = mapping.original_path([Leg { edge: fused, low: 0, high }])
     check(path == [Leg { edge: 0, low: 0, high: 1 }], "a path ends where the standstill begins")
+    check(mapping.simplified_path(path) == [Leg { edge: fused, low: 0, high }], "it comes back")
+    check(mapping.original_position(:edge(fused, high)) == :node(1), "the first node is found")
     check(Clock.monotonic() - start < 30s, "paths of one leg are quick to translate")
   }
 }
