@@ -183,6 +183,54 @@ test "a trip along whole fused edges translates exactly, even where they have no
   }
 }
 
+// The original edges of no length that were fused with others.
+fn hidden_edges(edges: [Edge<Road>], mapping: Mapping) -> List<Edge<Road>> {
+  var hidden = List<Edge<Road>>()
+  for number, edge in edges {
+    :fused(fused) = mapping.edge_fate(number) else continue
+    if edge.length == 0 and mapping.original_edges(fused).size > 1 { hidden.push(edge) }
+  }
+
+  hidden
+}
+
+// The points at which a path starts, ends or turns around.
+fn stops(edges: [Edge<Road>], path: [Leg]) -> List<Position> {
+  var found = List<Position>()
+  for at, leg in path {
+    is_turn =
+      at > 0 and path[at - 1].edge == leg.edge and path[at - 1].is_reversed != leg.is_reversed
+    if at == 0 or is_turn { found.push(end_of(edges, leg, true)) }
+    if at == path.size - 1 { found.push(end_of(edges, leg, false)) }
+  }
+
+  found
+}
+
+// Like `unit_moves`, but a leg on an edge of no length is a move too.
+fn all_moves(path: [Leg]) -> List<Leg> {
+  path.flat_map(leg => if leg.low == leg.high { [leg] } else { unit_moves([leg]) })
+}
+
+test "a path keeps its edges of no length, unless it stops beside some inside a fused edge" {
+  set_time_limit(120s)
+  var crossings = 0
+  for seed in 0..5000 {
+    sample = random_sample(u64(seed))
+    mapping = sample.result().mapping
+    var rng = random.new(u64(seed))
+    path = random_path(edit rng, sample.edges)
+    kept = path.filter(leg => mapping.edge_fate(leg.edge) is :fused(_))
+    ends = stops(sample.edges, kept)
+    hidden = hidden_edges(sample.edges, mapping)
+    if hidden.any(edge => ends.has(:node(edge.from)) or ends.has(:node(edge.to))) { continue }
+    expect all_moves(mapping.original_path(mapping.simplified_path_lossy(path))) == all_moves(kept)
+    crossings += kept.count(leg => hidden.has(sample.edges[leg.edge]))
+  }
+
+  expect crossings > 100
+}
+
 // The path with one leg replaced by another, which may be off the network or not join up.
 fn spoiled(edit rng: random.Rng, edge_count: Size, take path: List<Leg>) -> List<Leg> {
   if path.is_empty() { return [ahead(rng.below(edge_count + 1), 0, 0)] }
