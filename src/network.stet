@@ -55,8 +55,9 @@ pub fn Network.path_from(self, start: Int, edges: [Int]) -> List<Leg> fails Path
   path
 }
 
-// An edge without the caller's data.
-pub data Link { from: Size, to: Size, length: Length, direction: Direction }
+// An edge without the caller's data. `twin` is the other direction of its road, if the caller has
+// asked for one-way edges to be paired.
+pub data Link { from: Size, to: Size, length: Length, direction: Direction, twin: Size? = none }
 
 // Checks a network, and returns a link for each of its edges. Their total length fits in an Int, so
 // the length of any chain of them does too.
