@@ -12,6 +12,7 @@ import ./src/network { links_of }
 import ./src/passages
 import ./src/rules
 import ./src/spurs
+import ./src/twins { pair_twins }
 
 pub type Network<Data: Owned> = network.Network<Data>
 pub type Edge<Data: Owned> = network.Edge<Data>
@@ -64,7 +65,8 @@ pub fn simplify<Data: Owned + Copy, E>(
     )
   }
 
-  links = links_of(original)
+  var links = links_of(original)
+  if options.pair_twins { pair_twins(edit links) }
   divided = divide(original.node_count, links, options, (before, after) => {
     can_fuse(facing(original, before, reverse), facing(original, after, reverse))
   })

@@ -2,7 +2,7 @@
 
 import ./lemmas
 import ./network { Direction, Length, Link }
-import ./passages { Passage, Step, source, target }
+import ./passages { Passage, Step, source, target, way_back }
 import ./rules
 
 // An original edge's place in a chain. It leaves the node `from`, and covers the offsets from
@@ -24,6 +24,12 @@ pub data Chain { from: Size, to: Size, length: Length, direction: Direction, pie
 
 pub fn Chain.link(self) -> Link {
   Link { from: @from, to: @to, length: @length, direction: @direction }
+}
+
+fn Chain.lowest_edge(self) -> Size {
+  var lowest = @pieces[0].step.edge
+  for piece in @pieces { lowest = min(lowest, piece.step.edge) }
+  lowest
 }
 
 // The index of the first piece that ends at this offset or beyond it.
@@ -48,7 +54,7 @@ pub fn trace_chains(links: [Link], passages: [Passage?], is_trimmed: [Bool]) -> 
     rules.uses_in_chains(result, edge) == Int(not is_trimmed[edge])
   }
 
-  var chains = List<Chain>(), is_taken = copy is_trimmed
+  var chains = List<Chain>(), is_taken = copy is_trimmed, has_twins = false
   for edge in 0..links.size {
     invariant every chain in chains {
       rules.is_route(links, chain) and rules.only_passes(passages, chain)
@@ -62,12 +68,19 @@ pub fn trace_chains(links: [Link], passages: [Passage?], is_trimmed: [Bool]) -> 
     steps = run_through(links, passages, edge, edit is_taken, proof_only(is_trimmed))
     proof lemmas.distinct_steps_fit(links, steps)
     chains.push(chain_of(links, steps))
+    if links[edge].twin is not none {
+      chains.push(chain_of(links, turned_around(links, steps)))
+      has_twins = true
+    }
   }
 
+  // Only a twin can be out of order. This is a radix sort, so the time is still linear.
+  if has_twins { chains.sort_by_int(chain => chain.lowest_edge()) }
   chains
 }
 
-// Takes an edge, and all that it leads on to in both directions.
+// Takes an edge, and all that it leads on to in both directions. Their twins are taken too, but
+// aren't among the steps.
 fn run_through(
   links: [Link],
   passages: [Passage?],
@@ -88,14 +101,14 @@ fn run_through(
     Int(is_taken[e]) == Int((old is_taken)[e]) + rules.uses_in_steps(result, e)
   }
 
-  is_taken[edge] = true
+  take_road(links, edge, edit is_taken)
   var steps: List<Step> = [Step { edge, is_reversed: false }]
 
   // In a ring, the first walk takes every edge, so the ring starts where this edge does.
   walk_on(links, passages, edit steps, edit is_taken, is_trimmed, proof_only(false))
-  steps = turned_around(steps)
+  steps = turned_around(links, steps)
   walk_on(links, passages, edit steps, edit is_taken, is_trimmed, proof_only(true))
-  turned_around(steps)
+  turned_around(links, steps)
 }
 
 // Adds the steps that follow the last one, as far as a node that stays or an edge that's been
@@ -130,21 +143,26 @@ fn walk_on(
 
     decreases is_taken.count(taken => not taken)
 
-    next = passage.after(steps[steps.size - 1])
+    next = passage.after(links, steps[steps.size - 1])
     if is_taken[next.edge] { break }
-    is_taken[next.edge] = true
+    take_road(links, next.edge, edit is_taken)
     steps.push(next)
   }
 }
 
-fn turned_around(steps: [Step]) -> List<Step> {
+fn take_road(links: [Link], edge: Size, edit is_taken: [Bool]) {
+  is_taken[edge] = true
+  if links[edge].twin is some(twin) { is_taken[twin] = true }
+}
+
+fn turned_around(links: [Link], steps: [Step]) -> List<Step> {
   claim result.size == steps.size
-    and every i, step in result { step == steps[steps.size - 1 - i].flipped() }
+    and every i, step in result { step == way_back(links, steps[steps.size - 1 - i]) }
   claim every edge: Int {
     rules.uses_in_steps(result, edge) == rules.uses_in_steps(steps, edge)
   }
 
-  steps.reversed().map(step => step.flipped())
+  steps.reversed().map(step => way_back(links, step))
 }
 
 fn chain_of(links: [Link], steps: [Step]) -> Chain {

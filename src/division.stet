@@ -14,6 +14,8 @@ pub data Options {
   trim_shorter_than: Int = 0,
   // Whether to fuse through a junction that trimming has turned into a pass-through node.
   fuse_after_trimming: Bool = false,
+  // Whether to read two opposite one-way edges as one road, if no other edge joins their nodes.
+  pair_twins: Bool = false,
 }
 
 pub data Division { chains: List<Chain>, spurs: List<SpurChain> }

@@ -241,6 +241,14 @@ pub fn Mapping.original_edges(self, edge: Int) -> List<Step> fails TranslationEr
   chain.pieces.map(piece => piece.step)
 }
 
+// The simplified edge that's the other direction of the same road, or none if it has no twin.
+pub fn Mapping.twin_edge(self, edge: Int) -> Int? fails TranslationError {
+  chain = @chains.get(edge) else fail :unknown_edge(edge)
+  twin = try @links[chain.pieces[0].step.edge].twin
+  :fused(number) = @edge_homes[twin].fate else panic("twins are fused or trimmed together")
+  number
+}
+
 // Lists the spurs that were trimmed. A spur's number is its index in this list.
 pub fn Mapping.spurs(self) -> List<Spur> {
   claim never panics

@@ -19,7 +19,13 @@ pub fn target(links: [Link], step: Step) -> Size {
   if step.is_reversed { links[step.edge].from } else { links[step.edge].to }
 }
 
-// The edges that meet at a node, each as a step away from it. A loop meets its node twice.
+// The step back along the same road, which is on the edge's twin if it has one.
+pub fn way_back(links: [Link], step: Step) -> Step {
+  if links[step.edge].twin is some(twin) { Step { ..step, edge: twin } } else { step.flipped() }
+}
+
+// The roads that meet at a node, each as a step away from it. A loop meets its node twice, and a
+// pair of twins just once, by the one that leads away.
 pub type Meeting = isolated | dead_end(Step) | pair(Step, Step) | junction
 
 // Returns what meets at each node, leaving out the edges that have been trimmed.
@@ -35,7 +41,9 @@ pub fn meetings(node_count: Size, links: [Link], is_trimmed: [Bool]) -> List<Mee
   for edge, link in links {
     if is_trimmed[edge] { continue }
     meetings[link.from] = meetings[link.from].plus(Step { edge, is_reversed: false })
-    meetings[link.to] = meetings[link.to].plus(Step { edge, is_reversed: true })
+    if link.twin is none {
+      meetings[link.to] = meetings[link.to].plus(Step { edge, is_reversed: true })
+    }
   }
 
   meetings
@@ -53,8 +61,8 @@ fn Meeting.plus(self, step: Step) -> Meeting {
 pub data Passage { first: Step, second: Step }
 
 // The way out, for someone who came in by `arriving`.
-pub fn Passage.after(self, arriving: Step) -> Step {
-  if arriving.edge == @first.edge { @second } else { @first }
+pub fn Passage.after(self, links: [Link], arriving: Step) -> Step {
+  if way_back(links, arriving).edge == @first.edge { @second } else { @first }
 }
 
 // Returns each node's passage, or none if the node has to stay. `can_fuse` is given a step into a
@@ -97,6 +105,11 @@ fn passage<E>(links: [Link], meeting: Meeting, can_fuse: fn(Step, Step) -> Bool 
   // The caller is asked about each way that the node can be passed. Asking about only one way
   // would make the result depend on the order of the edges.
   passes = match (links[first.edge].direction, links[second.edge].direction) {
+    _ if links[first.edge].twin is not none or links[second.edge].twin is not none =>
+      are_twins_with_length(links, first.edge)
+        and are_twins_with_length(links, second.edge)
+        and can_fuse(way_back(links, first), second)
+        and can_fuse(way_back(links, second), first)
     (:two_way, :two_way) => can_fuse(first.flipped(), second) and can_fuse(second.flipped(), first)
     (:one_way, :one_way) => match (first.is_reversed, second.is_reversed) {
       (true, false) => can_fuse(first.flipped(), second)
@@ -107,4 +120,9 @@ fn passage<E>(links: [Link], meeting: Meeting, can_fuse: fn(Step, Step) -> Bool 
   }
 
   if passes { Passage { first, second } } else { none }
+}
+
+// Only such twins are fused, so that no two nodes share an offset where a path may turn around.
+fn are_twins_with_length(links: [Link], edge: Size) -> Bool {
+  links[edge].twin is some(twin) and links[edge].length > 0 and links[twin].length > 0
 }

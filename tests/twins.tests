@@ -1,0 +1,137 @@
+// Examples of networks that give a two-way road as two one-way edges.
+
+import passthrough { Edge, Network, Options, Simplified, simplify }
+import ./roads { Road, Turn, one_way, road, routes, simplified }
+
+const paired = Options { pair_twins: true }
+
+fn twins(from: Int, to: Int, length: Int, length_back: Int) -> List<Edge<Road>> {
+  [one_way(from, to, length), one_way(to, from, length_back)]
+}
+
+fn street() -> List<Edge<Road>> {
+  twins(0, 1, 10, 12) + twins(1, 2, 20, 25) + twins(2, 3, 30, 31)
+}
+
+// Each simplified edge, as in "0→1 (10)".
+fn arrows(result: Simplified<Road>) -> List<Text> {
+  result.network.edges.map(edge => "{edge.from}→{edge.to} ({edge.length})")
+}
+
+fn survivors(result: Simplified<Road>) -> List<Int> {
+  List.filled_by(result.network.node_count, node => result.mapping.original_node(node))
+}
+
+fn made_of(result: Simplified<Road>, edge: Int) -> List<Int> {
+  result.mapping.original_edges(edge).map(step => Int(step.edge))
+}
+
+fn twin_edges(result: Simplified<Road>) -> List<Int?> {
+  List.filled_by(result.network.edges.size, edge => result.mapping.twin_edge(edge))
+}
+
+test "each direction of a street becomes one edge, and they're twins" {
+  result = simplified(4, street(), paired)
+  expect survivors(result) == [0, 3] and arrows(result) == ["0→1 (60)", "1→0 (68)"]
+  expect made_of(result, 0) == [0, 2, 4] and made_of(result, 1) == [5, 3, 1]
+  expect routes(result) == ["0-1-2-3", "3-2-1-0"]
+  expect result.network.edges.all(edge => edge.direction == :one_way)
+  expect twin_edges(result) == [1, 0]
+
+  unknown = each(-1, 2)
+  expect result.mapping.twin_edge(unknown) fails :unknown_edge(unknown)
+}
+
+test "by default, no edge has a twin" {
+  result = simplified(4, street())
+  expect survivors(result) == [1, 2]
+  expect arrows(result) == ["0→0 (22)", "0→1 (20)", "1→0 (25)", "1→1 (61)"]
+  expect twin_edges(result) == [none, none, none, none]
+}
+
+test "the data of twins is never reversed" {
+  edges = street().map(edge => {
+    Edge { from: edge.from, to: edge.to, length: 1, data: edge.length, direction: :one_way }
+  })
+
+  result = simplify(
+    Network { node_count: 4, edges },
+    can_fuse: (_, _) => true,
+    combine: (edit fused, next) => { fused = 100 * fused + next },
+    reverse: _ => panic("nothing is reversed"),
+    options: paired,
+  )
+
+  expect result.network.edges.map(edge => edge.data) == [10_20_30, 31_25_12]
+}
+
+test "a node with twins stays if either way through it is refused, or it's protected" {
+  result = each(
+    simplified(4, street(), paired, [Turn { from: 2, via: 1, to: 0 }]),
+    simplified(4, street(), paired, [Turn { from: 0, via: 1, to: 2 }]),
+    simplified(4, street(), Options { ..paired, protected: [1] }),
+  )
+
+  expect survivors(result) == [0, 1, 3]
+  expect arrows(result) == ["0→1 (10)", "1→0 (12)", "1→2 (50)", "2→1 (56)"]
+  expect twin_edges(result) == [1, 0, 3, 2]
+}
+
+test "the caller isn't asked about turning around" {
+  u_turns = [Turn { from: 0, via: 1, to: 0 }, Turn { from: 2, via: 1, to: 2 }]
+  expect survivors(simplified(4, street(), paired, u_turns)) == [0, 3]
+}
+
+test "a node with twins stays if one of its edges has no length" {
+  var edges = street()
+  edges[1].length = 0
+  result = simplified(4, edges, paired)
+  expect survivors(result) == [0, 1, 3]
+  expect arrows(result) == ["0→1 (10)", "1→0 (0)", "1→2 (50)", "2→1 (56)"]
+}
+
+test "a node stays where twins meet any other edge" {
+  edges = twins(0, 1, 10, 12) + [each(road(1, 2, 1), one_way(1, 2, 1), one_way(2, 1, 1))]
+  expect simplified(3, edges, paired).network.edges == edges
+}
+
+test "a ring of twins becomes two loops at one node" {
+  edges = [
+    one_way(1, 2, 1),
+    one_way(2, 0, 2),
+    one_way(0, 1, 3),
+    one_way(2, 1, 4),
+    one_way(0, 2, 5),
+    one_way(1, 0, 6),
+  ]
+
+  result = simplified(3, edges, Options { ..paired, trim_shorter_than: each(0, 7, 100) })
+  expect survivors(result) == [1] and arrows(result) == ["0→0 (6)", "0→0 (15)"]
+  expect made_of(result, 0) == [0, 1, 2] and made_of(result, 1) == [5, 4, 3]
+  expect twin_edges(result) == [1, 0]
+}
+
+test "a third edge between two nodes parts their twins" {
+  edges = street() + [one_way(1, 2, 9)]
+  result = simplified(4, edges, paired)
+  expect result.network == Network { node_count: 4, edges }
+  expect twin_edges(result) == [1, 0, none, none, 5, 4, none]
+}
+
+test "fused twins stay twins, whatever else joins their ends" {
+  result = simplified(4, street() + twins(0, 3, 1, 2), Options { ..paired, protected: [0, 3] })
+  expect routes(result) == ["0-1-2-3", "3-2-1-0", "0-3", "3-0"]
+  expect twin_edges(result) == [1, 0, 3, 2]
+}
+
+test "a detour doesn't become the twin of an edge that it ends up opposite" {
+  edges = [one_way(0, 1, 1), one_way(1, 2, 1), one_way(2, 0, 1)]
+  result = simplified(3, edges, Options { ..paired, protected: [0, 1] })
+  expect routes(result) == ["0-1", "1-2-0"] and twin_edges(result) == [none, none]
+}
+
+test "each direction is numbered by its own lowest edge" {
+  edges = [one_way(0, 1, 1), road(3, 4, 1), one_way(1, 2, 1), one_way(2, 1, 1), one_way(1, 0, 1)]
+  result = simplified(5, edges, paired)
+  expect routes(result) == ["0-1-2", "3-4", "2-1-0"] and twin_edges(result) == [2, none, 0]
+}
