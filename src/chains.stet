@@ -20,7 +20,15 @@ pub fn Piece.edge_offset(self, offset: Length) -> Length {
 }
 
 // `from` and `to` are nodes of the original network, and are the same node in a ring.
-pub data Chain { from: Size, to: Size, length: Length, direction: Direction, pieces: List<Piece> }
+pub data Chain {
+  from: Size,
+  to: Size,
+  length: Length,
+  direction: Direction,
+  pieces: List<Piece>,
+  // In a chain of twins, the length of the chain that goes the other way.
+  twin_length: Length? = none,
+}
 
 pub fn Chain.link(self) -> Link {
   Link { from: @from, to: @to, length: @length, direction: @direction }
@@ -67,9 +75,12 @@ pub fn trace_chains(links: [Link], passages: [Passage?], is_trimmed: [Bool]) -> 
     if is_taken[edge] { continue }
     steps = run_through(links, passages, edge, edit is_taken, proof_only(is_trimmed))
     proof lemmas.distinct_steps_fit(links, steps)
-    chains.push(chain_of(links, steps))
-    if links[edge].twin is not none {
-      chains.push(chain_of(links, turned_around(links, steps)))
+    if links[edge].twin is none {
+      chains.push(chain_of(links, steps))
+    } else {
+      (ahead, back) = twin_chains(links, steps)
+      chains.push(ahead)
+      chains.push(back)
       has_twins = true
     }
   }
@@ -163,6 +174,14 @@ fn turned_around(links: [Link], steps: [Step]) -> List<Step> {
   }
 
   steps.reversed().map(step => way_back(links, step))
+}
+
+// The two directions of a run of twins.
+fn twin_chains(links: [Link], steps: [Step]) -> (Chain, Chain) {
+  var ahead = chain_of(links, steps), back = chain_of(links, turned_around(links, steps))
+  ahead.twin_length = back.length
+  back.twin_length = ahead.length
+  (ahead, back)
 }
 
 fn chain_of(links: [Link], steps: [Step]) -> Chain {

@@ -13,7 +13,7 @@ pub data SpurChain { chain: Chain, starts_at_root: Bool }
 
 // Returns the chains that are shorter than the limit and join a junction to a dead end, where
 // neither of those is protected. A chain with two dead ends is all there is of its part of the
-// network, so it isn't a spur.
+// network, so it isn't a spur. Twins are spurs only if both are short.
 pub fn find_spurs(
   chains: [Chain],
   meetings: [Meeting],
@@ -50,6 +50,7 @@ fn as_spur(
   shorter_than: Int,
 ) -> SpurChain? {
   if chain.length >= shorter_than { return none }
+  if chain.twin_length is some(length) and length >= shorter_than { return none }
   if is_protected[chain.from] or is_protected[chain.to] { return none }
   match (meetings[chain.from], meetings[chain.to]) {
     (:junction, :dead_end(_)) => SpurChain { chain, starts_at_root: true }

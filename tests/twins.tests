@@ -1,6 +1,6 @@
 // Examples of networks that give a two-way road as two one-way edges.
 
-import passthrough { Edge, Network, Options, Simplified, simplify }
+import passthrough { Edge, Network, Options, Simplified, Spur, simplify }
 import ./roads { Road, Turn, one_way, road, routes, simplified }
 
 const paired = Options { pair_twins: true }
@@ -134,4 +134,59 @@ test "each direction is numbered by its own lowest edge" {
   edges = [one_way(0, 1, 1), road(3, 4, 1), one_way(1, 2, 1), one_way(2, 1, 1), one_way(1, 0, 1)]
   result = simplified(5, edges, paired)
   expect routes(result) == ["0-1-2", "3-4", "2-1-0"] and twin_edges(result) == [2, none, 0]
+}
+
+// The street, with a dead end from node 1 to node 4.
+fn with_driveway(options: Options) -> Simplified<Road> {
+  simplified(5, street() + twins(1, 4, 3, 7), options)
+}
+
+const trimming = Options { ..paired, trim_shorter_than: 8 }
+const trimming_and_fusing = Options { ..trimming, fuse_after_trimming: true }
+
+test "twins aren't trimmed if just one of them is short" {
+  edges = street() + each(twins(1, 4, 3, 7), twins(1, 4, 7, 3))
+  result = simplified(5, edges, Options { ..paired, trim_shorter_than: 7 })
+  expect result.mapping.spurs() == [] and survivors(result) == [0, 1, 3, 4]
+}
+
+test "each direction of a short dead end is a spur" {
+  result = with_driveway(trimming)
+  expect survivors(result) == [0, 1, 3]
+  expect arrows(result) == ["0→1 (10)", "1→0 (12)", "1→2 (50)", "2→1 (56)"]
+  expect result.mapping.spurs() == [
+    Spur { root: 1, tip: 4, length: 3, edges: [6] },
+    Spur { root: 1, tip: 4, length: 7, edges: [7] },
+  ]
+}
+
+test "both spurs list their edges from the root" {
+  edges = street() + twins(5, 4, 1, 2) + twins(1, 4, 3, 4)
+  expect simplified(6, edges, trimming).mapping.spurs() == [
+    Spur { root: 1, tip: 5, length: 5, edges: [9, 6] },
+    Spur { root: 1, tip: 5, length: 5, edges: [8, 7] },
+  ]
+}
+
+test "twins aren't trimmed if either end is protected" {
+  expect with_driveway(Options { ..trimming, protected: [each(1, 4)] }).mapping.spurs() == []
+}
+
+test "a junction is fused by the edges that trimming leaves it" {
+  expect with_driveway(trimming_and_fusing).network == simplified(4, street(), paired).network
+  expect routes(simplified(5, street() + [road(1, 4, 1)], trimming_and_fusing))
+    == ["0-1-2-3", "3-2-1-0"]
+  edges = twins(1, 3, 1, 1) + [road(0, 1, 50), road(1, 2, 50)]
+  expect routes(simplified(4, edges, trimming_and_fusing)) == ["0-1-2"]
+}
+
+test "twins that trimming leaves as a dead end aren't fused into each other" {
+  edges = twins(0, 1, 50, 50) + twins(1, 2, 1, 1) + twins(1, 3, 1, 1)
+  expect routes(simplified(4, edges, trimming_and_fusing)) == ["0-1", "1-0"]
+}
+
+test "twins and one other edge don't make a junction" {
+  edges = twins(0, 1, 10, 12) + [road(1, 2, 1)]
+  result = simplified(3, edges, Options { ..paired, trim_shorter_than: 5 })
+  expect result.network == Network { node_count: 3, edges }
 }
