@@ -22,7 +22,8 @@ import ./walks {
   node_after, start_of,
 }
 
-// What became of an original node: its new number, or if it's gone, a step away from it.
+// What became of an original node: its new number, or if it's gone, a step away from it. If the
+// node is on two chains, which are twins, the step is on the lower-numbered one.
 type NodeHome = kept(Size) | removed(Step)
 
 // An original edge is part of the simplified edge, or of the spur, that has this number.
@@ -107,7 +108,7 @@ fn removed_nodes(node_count: Size, division: Division, links: ProofOnly<[Link]>)
     }
 
     remove_inner_nodes(edit homes, spur.chain)
-    homes[spur.tip()] = :removed(spur.step_from_tip())
+    homes[spur.tip()].remove(spur.step_from_tip())
   }
 
   homes
@@ -126,8 +127,13 @@ fn remove_inner_nodes(edit homes: [NodeHome], chain: Chain) {
 
   for index in 1..chain.pieces.size {
     piece = chain.pieces[index]
-    homes[piece.from] = :removed(piece.step)
+    homes[piece.from].remove(piece.step)
   }
+}
+
+// Twins both remove the same nodes, and the first to do so decides where they translate to.
+fn NodeHome.remove(edit self, exit: Step) {
+  if self is :kept(_) { self = :removed(exit) }
 }
 
 // Numbers the nodes that are kept, in order, and returns their original numbers.

@@ -13,7 +13,7 @@ pub type Placement = kept(Position) | trimmed(SpurPosition)
 pub data SpurPosition { spur: Int, distance: Int, root: Position }
 
 // Finds a point of the original network in the simplified one. A node that survived is still a
-// node, and any other point is on an edge or a spur.
+// node, and any other point is on an edge or a spur. A node with two places gets the first.
 pub fn Mapping.simplified_position(self, position: Position) -> Placement fails TranslationError {
   claim never panics
 
@@ -30,6 +30,21 @@ pub fn Mapping.simplified_position(self, position: Position) -> Placement fails 
       @placement(edge, offset)
     }
   }
+}
+
+// All the places of an original node. One that was removed from between twins, or from their tip,
+// has a place on each, and that on the lower-numbered edge or spur is first. Any other has just
+// one.
+pub fn Mapping.simplified_places(self, node: Int) -> List<Placement> fails TranslationError {
+  claim never panics
+
+  var places: List<Placement> = [@simplified_position(:node(node))]
+  if @node_homes[node] is :removed(step) and @links[step.edge].twin is some(twin) {
+    // The twin runs the other way, so the node is at its other end.
+    places.push(@placement(twin, if step.is_reversed { 0 } else { @links[twin].length }))
+  }
+
+  places
 }
 
 fn Mapping.placement(self, edge: Size, offset: Length) -> Placement {

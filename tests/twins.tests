@@ -1,6 +1,8 @@
 // Examples of networks that give a two-way road as two one-way edges.
 
-import passthrough { Edge, Network, Options, Simplified, Spur, simplify }
+import passthrough {
+  Edge, Network, Options, Placement, Position, Simplified, Spur, SpurPosition, simplify,
+}
 import ./roads { Road, Turn, one_way, road, routes, simplified }
 
 const paired = Options { pair_twins: true }
@@ -189,4 +191,42 @@ test "twins and one other edge don't make a junction" {
   edges = twins(0, 1, 10, 12) + [road(1, 2, 1)]
   result = simplified(3, edges, Options { ..paired, trim_shorter_than: 5 })
   expect result.network == Network { node_count: 3, edges }
+}
+
+test "a node that was fused away has a place on each twin, and translates to the first" {
+  mapping = simplified(4, street(), paired).mapping
+  expect mapping.simplified_places(1) == [:kept(:edge(0, 10)), :kept(:edge(1, 56))]
+  expect mapping.simplified_position(:node(1)) == :kept(:edge(0, 10))
+  expect mapping.original_position(each(Position.edge(0, 10), Position.edge(1, 56))) == :node(1)
+}
+
+test "any other node has one place, and an unknown one is refused" {
+  mapping = simplified(4, street(), paired).mapping
+  expect mapping.simplified_places(3) == [:kept(:node(1))]
+  expect simplified(4, street()).mapping.simplified_places(0) == [:kept(:edge(0, 12))]
+
+  unknown = each(-1, 4)
+  expect mapping.simplified_places(unknown) fails :unknown_node(unknown)
+}
+
+test "a point on an edge stays with its own direction" {
+  mapping = simplified(4, street(), paired).mapping
+  expect mapping.simplified_position(:edge(3, 5)) == :kept(:edge(1, 36))
+  expect mapping.simplified_position(:edge(3, 25)) == :kept(:edge(1, 56))
+}
+
+fn on_spur(spur: Int, distance: Int, root: Position) -> Placement {
+  :trimmed(SpurPosition { spur, distance, root })
+}
+
+test "a trimmed node has a place on each spur, and both give the root's first place" {
+  mapping = with_driveway(trimming_and_fusing).mapping
+  expect mapping.simplified_position(:node(4)) == on_spur(0, 3, :edge(0, 10))
+  expect mapping.simplified_places(4) == [on_spur(0, 3, :edge(0, 10)), on_spur(1, 7, :edge(0, 10))]
+}
+
+test "a root has one place if only its spur had twins" {
+  edges = twins(1, 3, 1, 1) + [road(0, 1, 50), road(1, 2, 50)]
+  expect simplified(4, edges, trimming_and_fusing).mapping.simplified_places(1)
+    == [:kept(:edge(0, 50))]
 }
