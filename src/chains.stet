@@ -45,6 +45,13 @@ pub fn Chain.first_piece_reaching(self, offset: Length) -> Size {
   @pieces.partition_point(piece => piece.end < offset)
 }
 
+// The node at this offset inside the chain, if there's one and it's on the chain's twin too.
+pub fn Chain.shared_node(self, offset: Int) -> Size? {
+  if @twin_length is none { return none }
+  next = try @pieces.get(@pieces.partition_point(piece => piece.start < offset))
+  if next.start == offset { next.from } else { none }
+}
+
 // Puts each edge that isn't trimmed in one chain. The chains are in the order of their
 // lowest-numbered edges, and each points the same way as that edge.
 pub fn trace_chains(links: [Link], passages: [Passage?], is_trimmed: [Bool]) -> List<Chain> {

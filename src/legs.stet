@@ -27,7 +27,10 @@ PathError is Shown {
 }
 
 // Fails unless the path can be traveled in a network whose edges `link_of` looks up.
-pub fn check_path(path: [Leg], link_of: fn(Int) -> Link?) fails PathError {
+// `shared_node(edge, offset)` returns the node, if any, at which the inside of an edge meets
+// another.
+pub fn check_path(path: [Leg], link_of: fn(Int) -> Link?, shared_node: fn(Int, Int) -> Size?)
+    fails PathError {
   var reached: Point? = none
   for index, leg in path {
     link = link_of(leg.edge) else fail :unknown_edge(index)
@@ -35,13 +38,19 @@ pub fn check_path(path: [Leg], link_of: fn(Int) -> Link?) fails PathError {
     if leg.is_reversed and link.direction == :one_way { fail :wrong_way(index) }
     (low, high) = ends_of(leg, link)
     (start, end) = if leg.is_reversed { (high, low) } else { (low, high) }
-    if reached is some(point) and point != start { fail :not_joined(index) }
+    if reached is some(point) and not meet(point, start, shared_node) { fail :not_joined(index) }
     reached = end
   }
 }
 
-// A point has just one form, so two can be compared: the end of an edge is always its node.
+// The end of an edge is always its node, so that it's the same point on each edge that ends there.
 type Point = node(Int) | inside(Int, Int)
+
+fn meet(a: Point, b: Point, shared_node: fn(Int, Int) -> Size?) -> Bool {
+  if a == b { return true }
+  (:inside(edge, offset), :inside(other, other_offset)) = (a, b) else return false
+  shared_node(edge, offset) is some(node) and shared_node(other, other_offset) == node
+}
 
 // A leg on an edge of no length covers all of it.
 fn ends_of(leg: Leg, link: Link) -> (Point, Point) {

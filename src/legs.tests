@@ -14,7 +14,7 @@ fn town() -> Network<Bool> {
 
 fn checked(path: [Leg]) -> Bool {
   links = links_of(town())
-  check_path(path, edge => links.get(edge))
+  check_path(path, edge => links.get(edge), (_, _) => none)
   true
 }
 

@@ -2,7 +2,8 @@
 
 part of mapping
 
-// Returns the same route in the original network, with a leg for each original edge along it.
+// Returns the same route in the original network, with a leg for each original edge along it. The
+// path may change from an edge to its twin at a node that was fused away.
 pub fn Mapping.original_path(self, path: [Leg]) -> List<Leg> fails PathError {
   claim never panics
   claim if succeeds {
@@ -12,7 +13,12 @@ pub fn Mapping.original_path(self, path: [Leg]) -> List<Leg> fails PathError {
   claim if succeeds { rules.path_length(result) == rules.path_length(path) }
 
   // With `map` in place of `try`, a development build would copy the whole chain for each leg.
-  check_path(path, edge => (try @chains.get(edge)).link())
+  check_path(
+    path,
+    link_of: edge => (try @chains.get(edge)).link(),
+    shared_node: (edge, offset) => (try @chains.get(edge)).shared_node(offset),
+  )
+
   prove every leg in path { rules.fits_chains(@chains, leg) }
   var original = List<Leg>()
   for at, leg in path {
@@ -78,7 +84,7 @@ pub fn Mapping.simplified_path(self, path: [Leg]) -> List<Leg> fails PathError {
 }
 
 // Like `simplified_path`, but leaves out the legs that are on spurs. The rest still join up, since
-// a spur has only one way in and out.
+// a spur is only entered and left at its root.
 pub fn Mapping.simplified_path_lossy(self, path: [Leg]) -> List<Leg> fails PathError {
   claim never panics
   claim if succeeds {
@@ -93,7 +99,7 @@ pub fn Mapping.simplified_path_lossy(self, path: [Leg]) -> List<Leg> fails PathE
     rules.path_length(result) == length_off_spurs(@edge_homes, path)
   }
 
-  check_path(path, edge => @links.get(edge))
+  check_path(path, link_of: edge => @links.get(edge), shared_node: (_, _) => none)
   var simplified = List<Leg>()
   for at, leg in path {
     invariant every added in simplified { rules.fits_chains(@chains, added) }

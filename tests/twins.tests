@@ -1,7 +1,7 @@
 // Examples of networks that give a two-way road as two one-way edges.
 
 import passthrough {
-  Edge, Network, Options, Placement, Position, Simplified, Spur, SpurPosition, simplify,
+  Edge, Leg, Network, Options, Placement, Position, Simplified, Spur, SpurPosition, simplify,
 }
 import ./roads { Road, Turn, one_way, road, routes, simplified }
 
@@ -229,4 +229,36 @@ test "a root has one place if only its spur had twins" {
   edges = twins(1, 3, 1, 1) + [road(0, 1, 50), road(1, 2, 50)]
   expect simplified(4, edges, trimming_and_fusing).mapping.simplified_places(1)
     == [:kept(:edge(0, 50))]
+}
+
+fn leg(edge: Int, low: Int, high: Int) -> Leg { Leg { edge, low, high } }
+
+test "a path may turn around at a node that was fused away" {
+  mapping = simplified(4, street(), paired).mapping
+  trip = Network { node_count: 4, edges: street() }.path_from(0, [0, 2, 3, 1])
+  expect mapping.simplified_path(trip) == [leg(0, 0, 30), leg(1, 31, 68)]
+  expect mapping.original_path([leg(0, 0, 30), leg(1, 31, 68)]) == trip
+  expect mapping.original_path([leg(1, 0, 56), leg(0, 10, 15)])
+    == [leg(5, 0, 31), leg(3, 0, 25), leg(2, 0, 5)]
+}
+
+test "changing to the twin anywhere else is a broken path" {
+  mapping = simplified(4, street(), paired).mapping
+  (end, start) = each((30, 38), (30, 56), (30, 30), (30, 0), (29, 32), (29, 31), (60, 31))
+  expect mapping.original_path([leg(0, 0, end), leg(1, start, 68)]) fails :not_joined(1)
+}
+
+test "a path can't change to another road, or skip along its own" {
+  edges = street() + twins(4, 5, 10, 12) + twins(5, 6, 20, 25) + twins(6, 7, 30, 31)
+  mapping = simplified(8, edges, paired).mapping
+  next = each(leg(3, 31, 68), leg(2, 30, 60), leg(0, 10, 60))
+  expect mapping.original_path([leg(0, 0, 30), next]) fails :not_joined(1)
+}
+
+test "a path that turns around in a spur turns at its root, if the spur is left out" {
+  mapping = with_driveway(trimming_and_fusing).mapping
+  trip = [leg(0, 0, 10), leg(6, 0, 3), leg(7, 0, 7), leg(1, 0, 12)]
+  expect mapping.simplified_path(trip) fails :on_spur(1)
+  expect mapping.simplified_path_lossy(trip) == [leg(0, 0, 10), leg(1, 56, 68)]
+  expect mapping.original_path([leg(0, 0, 10), leg(1, 56, 68)]) == [leg(0, 0, 10), leg(1, 0, 12)]
 }
