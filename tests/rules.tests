@@ -2,22 +2,32 @@
 
 import passthrough { Edge, EdgeFate, Options, Simplified, Spur }
 import ./roads { Road, Turn, simplified }
-import ./samples { Sample, random_sample, small_samples }
+import ./samples { Sample, random_sample, small_samples, small_samples_with_twins }
 
 test "the rules hold in random networks" {
   set_time_limit(120s)
-  for seed in 0..3000 { check_rules(random_sample(u64(seed))) }
+  with_twins = each(false, true)
+  for seed in 0..3000 { check_rules(random_sample(u64(seed), with_twins)) }
 }
 
 test "the rules hold when the kind depends on the way of travel" {
   set_time_limit(120s)
-  for seed in 0..3000 { check_rules(random_sample(u64(seed)).with_bans(u64(seed))) }
+  with_twins = each(false, true)
+  for seed in 0..3000 {
+    check_rules(random_sample(u64(seed), with_twins).with_bans(u64(seed)))
+  }
 }
 
 test "the rules hold in every small network" {
   set_time_limit(120s)
   options = Options { trim_shorter_than: 2, fuse_after_trimming: each(false, true) }
   for sample in small_samples(options) { check_rules(sample) }
+}
+
+test "the rules hold in every small network of twins and one-way edges" {
+  set_time_limit(120s)
+  options = Options { trim_shorter_than: 3, fuse_after_trimming: each(false, true) }
+  for sample in small_samples_with_twins(options) { check_rules(sample) }
 }
 
 test "simplifying again fuses nothing more" (seed: u64) {
@@ -33,6 +43,7 @@ fn check_rules(sample: Sample) {
   check_spurs(sample, result)
   check_survivors(sample, result)
   check_order(sample, result)
+  check_twins(sample, result)
 }
 
 fn check_distances(sample: Sample, result: Simplified<Road>) {
@@ -98,32 +109,39 @@ fn check_edges(sample: Sample, result: Simplified<Road>) {
 
 fn check_spurs(sample: Sample, result: Simplified<Road>) {
   var expected = List<Spur>()
-  for node in 0..sample.node_count {
-    if spur_ending_at(sample, node) is some(spur) { expected.push(spur) }
-  }
-
-  expect result.mapping.spurs().sorted_by(spur => spur.tip) == expected
+  for node in 0..sample.node_count { expected.append(spurs_ending_at(sample, node)) }
+  expect result.mapping.spurs() == expected.sorted_by(spur => spur.edges.min() else 0)
 }
 
-fn spur_ending_at(sample: Sample, tip: Int) -> Spur? {
-  if degree(sample.edges, tip) != 1 or sample.options.protected.has(tip) { return none }
-  var at = tip, edges = List<Int>()
+// A dead end gives one spur, or two if it's a chain of twins, or none.
+fn spurs_ending_at(sample: Sample, tip: Int) -> List<Spur> {
+  if roads(sample, tip) != 1 or sample.options.protected.has(tip) { return [] }
+  var at = tip, edges = List<Int>(), inward = List<Int>(), outward = List<Int>()
   while edges.is_empty() or not has_to_stay(sample, sample.edges, at) {
+    node = at
     for number, edge in sample.edges {
-      if edges.has(number) or (edge.from != at and edge.to != at) { continue }
+      if edges.has(number) or (edge.from != node and edge.to != node) { continue }
       edges.insert(0, number)
-      at = if edge.from == at { edge.to } else { edge.from }
-      break
+      if edge.from == node { inward.insert(0, number) } else { outward.insert(0, number) }
+      at = edge.from + edge.to - node
     }
   }
 
-  length = edges.sum(edge => sample.edges[edge].length)
-  if degree(sample.edges, at) < 3 or sample.options.protected.has(at) { return none }
-  if length < sample.options.trim_shorter_than {
-    Spur { root: at, tip, length, edges }
+  if roads(sample, at) < 3 or sample.options.protected.has(at) { return [] }
+  ways: List<List<Int>> = if sample.has_twin(sample.edges[edges[0]]) {
+    [inward, outward]
   } else {
-    none
+    [edges]
   }
+
+  spurs = ways.map(way => Spur {
+    root: at,
+    tip,
+    length: way.sum(edge => sample.edges[edge].length),
+    edges: way,
+  })
+
+  if spurs.all(spur => spur.length < sample.options.trim_shorter_than) { spurs } else { [] }
 }
 
 // The nodes that have to stay do, and the only others are one for each isolated ring.
@@ -148,7 +166,8 @@ fn check_survivors(sample: Sample, result: Simplified<Road>) {
     expect number == survivors and result.mapping.original_node(number) == node
     survivors += 1
     touching = result.network.edges.filter(edge => edge.from == number or edge.to == number)
-    expect stays or (touching.size == 1 and touching[0].from == touching[0].to)
+    loops = if counted.any(edge => edge.from == node and sample.has_twin(edge)) { 2 } else { 1 }
+    expect stays or (touching.size == loops and touching.all(edge => edge.from == edge.to))
   }
 
   expect survivors == result.network.node_count
@@ -165,11 +184,26 @@ fn check_order(sample: Sample, result: Simplified<Road>) {
     expect not lowest.is_reversed
     lowest_edges.push(lowest.edge)
     start = mapping.original_node(result.network.edges[number].from)
-    if not has_to_stay(sample, counted, start) { expect steps[0] == lowest }
+    is_second_twin = mapping.twin_edge(number) is some(twin) and twin < number
+    if not has_to_stay(sample, counted, start) and not is_second_twin { expect steps[0] == lowest }
   }
 
   expect lowest_edges.is_sorted()
   expect mapping.spurs().filter_map(spur => spur.edges.min()).is_sorted()
+}
+
+// A fused edge has a twin just if its edges do, and that's another edge, back over the same nodes.
+fn check_twins(sample: Sample, result: Simplified<Road>) {
+  for number, fused in result.network.edges {
+    twin = result.mapping.twin_edge(number)
+    for step in result.mapping.original_edges(number) {
+      expect sample.has_twin(sample.edges[step.edge]) == (twin is not none)
+    }
+
+    other = twin else continue
+    expect other != number and result.mapping.twin_edge(other) == number
+    expect result.network.edges[other].data.nodes == fused.data.nodes.reversed()
+  }
 }
 
 // The edges that a node is judged by.
@@ -187,13 +221,32 @@ fn degree(edges: [Edge<Road>], node: Int) -> Int {
   edges.count(edge => edge.from == node) + edges.count(edge => edge.to == node)
 }
 
+// A pair of twins is one road, and so is each other edge end.
+fn roads(sample: Sample, node: Int) -> Int {
+  touching = sample.edges.filter(edge => edge.from == node or edge.to == node)
+  degree(touching, node) - touching.count(edge => sample.has_twin(edge)) / 2
+}
+
 // Judges a node by `edges`, which may leave out the sample's spurs.
 fn has_to_stay(sample: Sample, edges: [Edge<Road>], node: Int) -> Bool {
-  if sample.options.protected.has(node) or degree(edges, node) != 2 { return true }
-  [a, b] = edges.filter(edge => edge.from == node or edge.to == node) else return true
+  if sample.options.protected.has(node) { return true }
+  touching = edges.filter(edge => edge.from == node or edge.to == node)
+  if touching.any(edge => sample.has_twin(edge)) { return not twins_pass(sample, touching, node) }
+  if degree(edges, node) != 2 { return true }
+  [a, b] = touching else return true
   if a.data.surface != b.data.surface or a.direction != b.direction { return true }
   if a.direction == :one_way and (a.to == node) == (b.to == node) { return true }
   is_banned(sample, a, node, b) or is_banned(sample, b, node, a)
+}
+
+fn twins_pass(sample: Sample, touching: [Edge<Road>], node: Int) -> Bool {
+  touching.size == 4
+    and touching.all(edge => sample.has_twin(edge) and edge.length > 0)
+    and touching.all(a => touching.all(b => {
+      is_straight_through = a.to == node and b.from == node and a.from != b.to
+      not is_straight_through
+        or (a.data.surface == b.data.surface and not is_banned(sample, a, node, b))
+    }))
 }
 
 // A ban on a turn that nobody can make doesn't count.

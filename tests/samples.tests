@@ -2,7 +2,7 @@
 
 import passthrough { Edge, Options, Simplified }
 import random
-import ./roads { Road, Turn, one_way, road, simplified }
+import ./roads { Road, Surface, Turn, one_way, road, simplified }
 
 pub data Sample {
   node_count: Size,
@@ -28,9 +28,36 @@ pub fn Sample.with_bans(self, seed: u64) -> Sample {
   Sample { ..self, banned }
 }
 
+// Whether the edge has a twin, in the words of NOTES.md.
+pub fn Sample.has_twin(self, edge: Edge<Road>) -> Bool {
+  ends = [(edge.from, edge.to), (edge.to, edge.from)]
+  [a, b] = @edges.filter(other => ends.has((other.from, other.to))) else return false
+  @options.pair_twins and a.direction == :one_way and b.direction == :one_way and a.from != b.from
+}
+
+// Gives most two-way roads as two one-way edges, which are nearly always read as twins.
+fn Sample.with_twins(self, edit rng: random.Rng) -> Sample {
+  var edges = List<Edge<Road>>()
+  for edge in @edges {
+    if edge.direction == :one_way or rng.below(8) == 0 {
+      edges.push(edge)
+      continue
+    }
+
+    for (from, to) in [(edge.from, edge.to), (edge.to, edge.from)] {
+      length = if rng.below(20) == 0 { 0 } else { 1 + rng.below(3) }
+      surface = if rng.below(40) == 0 { Surface.gravel } else { edge.data.surface }
+      edges.push(Edge { ..road(from, to, length, surface), direction: :one_way })
+    }
+  }
+
+  rng.shuffle(edit edges)
+  Sample { ..self, edges, options: Options { ..@options, pair_twins: rng.below(10) > 0 } }
+}
+
 // Strings of edges between a few hubs, with rings, dead ends and edges of no length among them. A
 // network with independently random edges would be nearly all junctions.
-pub fn random_sample(seed: u64) -> Sample {
+pub fn random_sample(seed: u64, with_twins: Bool = false) -> Sample {
   var rng = random.new(seed), edges = List<Edge<Road>>()
   hubs = 1 + rng.below(6)
   var node_count = hubs
@@ -55,7 +82,8 @@ pub fn random_sample(seed: u64) -> Sample {
     fuse_after_trimming: rng.below(2) == 0,
   }
 
-  Sample { node_count, edges, options }
+  sample = Sample { node_count, edges, options }
+  if with_twins { sample.with_twins(edit rng) } else { sample }
 }
 
 // Now and then the edge differs from the rest of its string.
@@ -79,5 +107,18 @@ pub fn small_samples(options: Options) -> List<Sample> {
     })
 
     Sample { node_count: 4, edges, options }
+  })
+}
+
+// The same networks, with each two-way edge given as two one-way edges that are read as twins.
+pub fn small_samples_with_twins(options: Options) -> List<Sample> {
+  small_samples(Options { ..options, pair_twins: true }).map(sample => {
+    edges = sample.edges.flat_map(edge => {
+      var ways: List<Edge<Road>> = [one_way(edge.from, edge.to, edge.length + 1)]
+      if edge.direction == :two_way { ways.push(one_way(edge.to, edge.from, 1)) }
+      ways
+    })
+
+    Sample { ..sample, edges }
   })
 }
