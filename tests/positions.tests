@@ -1,4 +1,4 @@
-import passthrough { Edge, Mapping, Options, Position, SpurPosition }
+import passthrough { Edge, Mapping, Options, Placement, Position, SpurPosition }
 import ./roads { Road, road, simplified }
 import ./samples { random_sample }
 
@@ -65,29 +65,38 @@ fn all_points(node_count: Size, edges: [Edge<Road>]) -> List<Position> {
   points
 }
 
-test "every simplified point comes back from the original network unchanged" {
+test "every simplified point comes back from the original network, or as its node's first place" {
+  with_twins = each(false, true)
   for seed in 0..1000 {
-    result = random_sample(u64(seed)).result()
+    sample = random_sample(u64(seed), with_twins)
+    result = sample.result()
+    shared = sample.shared_nodes(result)
     for point in all_points(result.network.node_count, result.network.edges) {
       original = result.mapping.original_position(point)
-      expect result.mapping.simplified_position(original) == :kept(point)
+      first = if shared.any(found => found.place == point) {
+        shared.filter(found => original == :node(found.node))[0].place
+      } else {
+        point
+      }
+
+      expect result.mapping.simplified_position(original) == :kept(first)
     }
   }
 }
 
 test "every original point is placed as far along its chain as a walk finds it" {
+  with_twins = each(false, true)
   for seed in 0..1000 {
-    sample = random_sample(u64(seed))
+    sample = random_sample(u64(seed), with_twins)
     result = sample.result()
     mapping = result.mapping
+    var places = List.filled(sample.node_count, List<Placement>())
     for number in 0..result.network.edges.size {
       var walked = 0
       for index, step in mapping.original_edges(number) {
         edge = sample.edges[step.edge]
-        node = Position.node(if step.is_reversed { edge.to } else { edge.from })
-        if index > 0 {
-          expect mapping.simplified_position(node) == :kept(:edge(number, walked))
-        }
+        node = if step.is_reversed { edge.to } else { edge.from }
+        if index > 0 { places[node].push(:kept(:edge(number, walked))) }
 
         for gone in 0..=edge.length {
           point = Position.edge(step.edge, if step.is_reversed { edge.length - gone } else { gone })
@@ -99,12 +108,28 @@ test "every original point is placed as far along its chain as a walk finds it" 
         walked += edge.length
       }
     }
+
+    for number in 0..result.network.node_count {
+      places[mapping.original_node(number)].push(:kept(:node(number)))
+    }
+
+    expect_places(mapping, places)
+  }
+}
+
+// Each node for which any places were found has just those, and translates to the first.
+fn expect_places(mapping: Mapping, places: [List<Placement>]) {
+  for node, found in places {
+    first = found.first() else continue
+    expect mapping.simplified_places(node) == found
+    expect mapping.simplified_position(:node(node)) == first
   }
 }
 
 test "an offset where nodes were fused away translates to the first of them" {
+  with_twins = each(false, true)
   for seed in 0..1000 {
-    sample = random_sample(u64(seed))
+    sample = random_sample(u64(seed), with_twins)
     result = sample.result()
     for number, fused in result.network.edges {
       steps = result.mapping.original_edges(number)
@@ -122,9 +147,11 @@ test "an offset where nodes were fused away translates to the first of them" {
 }
 
 test "every point on a spur is as far from its root as a walk finds it" {
+  with_twins = each(false, true)
   for seed in 0..1000 {
-    sample = random_sample(u64(seed))
+    sample = random_sample(u64(seed), with_twins)
     mapping = sample.result().mapping
+    var places = List.filled(sample.node_count, List<Placement>())
     for number, spur in mapping.spurs() {
       :kept(root) = mapping.simplified_position(:node(spur.root)) else panic("the root is gone")
       var at = spur.root, walked = 0
@@ -139,9 +166,10 @@ test "every point on a spur is as far from its root as a walk finds it" {
 
         at = if edge.from == at { edge.to } else { edge.from }
         walked += edge.length
-        at_node = SpurPosition { spur: number, distance: walked, root }
-        expect mapping.simplified_position(:node(at)) == :trimmed(at_node)
+        places[at].push(:trimmed(SpurPosition { spur: number, distance: walked, root }))
       }
     }
+
+    expect_places(mapping, places)
   }
 }

@@ -1,6 +1,6 @@
 // Networks and options for the tests that check a rule on many of them.
 
-import passthrough { Edge, Options, Simplified }
+import passthrough { Edge, Options, Position, Simplified }
 import random
 import ./roads { Road, Surface, Turn, one_way, road, simplified }
 
@@ -33,6 +33,27 @@ pub fn Sample.has_twin(self, edge: Edge<Road>) -> Bool {
   ends = [(edge.from, edge.to), (edge.to, edge.from)]
   [a, b] = @edges.filter(other => ends.has((other.from, other.to))) else return false
   @options.pair_twins and a.direction == :one_way and b.direction == :one_way and a.from != b.from
+}
+
+// A node that was fused away from between twins, and one of its two places.
+pub data SharedNode { node: Int, place: Position }
+
+// Finds those by walking along each fused edge.
+pub fn Sample.shared_nodes(self, result: Simplified<Road>) -> List<SharedNode> {
+  var found = List<SharedNode>()
+  for number in 0..result.network.edges.size {
+    var walked = 0
+    for index, step in result.mapping.original_edges(number) {
+      edge = @edges[step.edge]
+      if index > 0 and @has_twin(edge) {
+        found.push(SharedNode { node: edge.from, place: :edge(number, walked) })
+      }
+
+      walked += edge.length
+    }
+  }
+
+  found
 }
 
 // Gives most two-way roads as two one-way edges, which are nearly always read as twins.
