@@ -1,7 +1,7 @@
 import passthrough { Edge, Leg, Mapping, Network, Options, Position }
 import random
 import ./roads { Road, one_way, road, simplified }
-import ./samples { random_sample }
+import ./samples { SharedNode, random_sample }
 
 fn ahead(edge: Int, low: Int, high: Int) -> Leg { Leg { edge, low, high } }
 
@@ -59,7 +59,7 @@ test "a path is checked against its own network" {
 }
 
 // A wander that may stop or turn around inside an edge.
-fn random_path(edit rng: random.Rng, edges: [Edge<Road>]) -> List<Leg> {
+fn random_path(edit rng: random.Rng, edges: [Edge<Road>], shared: [SharedNode] = []) -> List<Leg> {
   var choices = List<Leg>(), path = List<Leg>()
   for number, edge in edges {
     for high in 0..=edge.length {
@@ -71,7 +71,7 @@ fn random_path(edit rng: random.Rng, edges: [Edge<Road>]) -> List<Leg> {
   }
 
   for _ in 0..10 {
-    next = rng.choice(choices.filter(leg => joins(edges, path + [leg]))) else break
+    next = rng.choice(choices.filter(leg => joins(edges, path + [leg], shared))) else break
     path.push(next)
   }
 
@@ -86,9 +86,14 @@ fn end_of(edges: [Edge<Road>], leg: Leg, is_start: Bool) -> Position {
   :node(if offset == 0 and (edge.length > 0 or is_low) { edge.from } else { edge.to })
 }
 
-fn joins(edges: [Edge<Road>], path: [Leg]) -> Bool {
+fn is_one_point(a: Position, b: Position, shared: [SharedNode]) -> Bool {
+  a == b or shared.any(x => x.place == a and shared.has(SharedNode { node: x.node, place: b }))
+}
+
+fn joins(edges: [Edge<Road>], path: [Leg], shared: [SharedNode] = []) -> Bool {
   for at in 1..path.size {
-    if end_of(edges, path[at - 1], false) != end_of(edges, path[at], true) { return false }
+    (reached, start) = (end_of(edges, path[at - 1], false), end_of(edges, path[at], true))
+    if not is_one_point(reached, start, shared) { return false }
   }
 
   path.all(leg => not leg.is_reversed or edges[leg.edge].direction == :two_way)
@@ -109,11 +114,12 @@ fn unit_moves(path: [Leg]) -> List<Leg> {
 
 test "a simplified path is as long in the original network, and has the same ends" {
   set_time_limit(120s)
+  with_twins = each(false, true)
   for seed in 0..1000 {
-    sample = random_sample(u64(seed))
+    sample = random_sample(u64(seed), with_twins)
     result = sample.result()
     var rng = random.new(u64(seed))
-    path = random_path(edit rng, result.network.edges)
+    path = random_path(edit rng, result.network.edges, sample.shared_nodes(result))
     original = result.mapping.original_path(path)
     expect joins(sample.edges, original) and unit_moves(original).size == unit_moves(path).size
     expect unit_moves(result.mapping.simplified_path(original)) == unit_moves(path)
@@ -128,14 +134,15 @@ test "a simplified path is as long in the original network, and has the same end
 
 test "an original path comes back as the same route, apart from its spurs" {
   set_time_limit(120s)
+  with_twins = each(false, true)
   for seed in 0..1000 {
-    sample = random_sample(u64(seed))
+    sample = random_sample(u64(seed), with_twins)
     result = sample.result()
     var rng = random.new(u64(seed))
     path = random_path(edit rng, sample.edges)
     kept = path.filter(leg => result.mapping.edge_fate(leg.edge) is :fused(_))
     simple = result.mapping.simplified_path_lossy(path)
-    expect joins(result.network.edges, simple)
+    expect joins(result.network.edges, simple, sample.shared_nodes(result))
     expect unit_moves(result.mapping.original_path(simple)) == unit_moves(kept)
     if kept == path {
       expect result.mapping.simplified_path(path) == simple
@@ -163,8 +170,9 @@ fn random_trip(edit rng: random.Rng, edges: [Edge<Road>]) -> List<Leg> {
 // `unit_moves` can't see an edge of no length, so this compares the legs themselves.
 test "a trip along whole fused edges translates exactly, even where they have no length" {
   set_time_limit(120s)
+  with_twins = each(false, true)
   for seed in 0..3000 {
-    sample = random_sample(u64(seed))
+    sample = random_sample(u64(seed), with_twins)
     result = sample.result()
     var rng = random.new(u64(seed))
     trip = random_trip(edit rng, result.network.edges)
@@ -215,8 +223,9 @@ fn all_moves(path: [Leg]) -> List<Leg> {
 test "a path keeps its edges of no length, unless it stops beside some inside a fused edge" {
   set_time_limit(120s)
   var crossings = 0
+  with_twins = each(false, true)
   for seed in 0..5000 {
-    sample = random_sample(u64(seed))
+    sample = random_sample(u64(seed), with_twins)
     mapping = sample.result().mapping
     var rng = random.new(u64(seed))
     path = random_path(edit rng, sample.edges)
@@ -246,15 +255,16 @@ fn spoiled(edit rng: random.Rng, edge_count: Size, take path: List<Leg>) -> List
   path
 }
 
-fn can_be_traveled(edges: [Edge<Road>], path: [Leg]) -> Bool {
+fn can_be_traveled(edges: [Edge<Road>], path: [Leg], shared: [SharedNode] = []) -> Bool {
   path.all(leg => edges.get(leg.edge) is some(edge) and 0 <= leg.low <= leg.high <= edge.length)
-    and joins(edges, path)
+    and joins(edges, path, shared)
 }
 
 test "a path is accepted just if it can be traveled" {
   set_time_limit(120s)
+  with_twins = each(false, true)
   for seed in 0..1000 {
-    sample = random_sample(u64(seed))
+    sample = random_sample(u64(seed), with_twins)
     result = sample.result()
     var rng = random.new(u64(seed))
     original = spoiled(edit rng, sample.edges.size, random_path(edit rng, sample.edges))
@@ -262,9 +272,36 @@ test "a path is accepted just if it can be traveled" {
       == can_be_traveled(sample.edges, original)
 
     edges = result.network.edges
-    simple = spoiled(edit rng, edges.size, random_path(edit rng, edges))
-    expect (result.mapping.original_path(simple) succeeds) == can_be_traveled(edges, simple)
+    shared = sample.shared_nodes(result)
+    simple = spoiled(edit rng, edges.size, random_path(edit rng, edges, shared))
+    expect (result.mapping.original_path(simple) succeeds) == can_be_traveled(edges, simple, shared)
   }
+}
+
+test "of all the ways to change from an edge to its twin, just those at a node are accepted" {
+  set_time_limit(120s)
+  var turns = 0
+  for seed in 0..1000 {
+    sample = random_sample(u64(seed), with_twins: true)
+    result = sample.result()
+    (edges, shared) = (result.network.edges, sample.shared_nodes(result))
+    for number, edge in edges {
+      twin = result.mapping.twin_edge(number) else continue
+      for high in 1..edge.length {
+        for low in 0..edges[twin].length {
+          path = [ahead(number, 0, high), ahead(twin, low, edges[twin].length)]
+          if joins(edges, path, shared) {
+            expect result.mapping.simplified_path(result.mapping.original_path(path)) == path
+            turns += 1
+          } else {
+            expect result.mapping.original_path(path) fails :not_joined(1)
+          }
+        }
+      }
+    }
+  }
+
+  expect turns > 1000
 }
 
 // The path with a leg that goes nowhere after each one that moves.
@@ -281,15 +318,16 @@ fn with_pauses(path: [Leg]) -> List<Leg> {
 
 test "a pause doesn't change a path's translation" {
   set_time_limit(120s)
+  with_twins = each(false, true)
   for seed in 0..1000 {
-    sample = random_sample(u64(seed))
+    sample = random_sample(u64(seed), with_twins)
     result = sample.result()
     mapping = result.mapping
     var rng = random.new(u64(seed))
     original = random_path(edit rng, sample.edges)
     expect mapping.simplified_path_lossy(with_pauses(original))
       == mapping.simplified_path_lossy(original)
-    simple = random_path(edit rng, result.network.edges)
+    simple = random_path(edit rng, result.network.edges, sample.shared_nodes(result))
     expect mapping.original_path(with_pauses(simple)) == mapping.original_path(simple)
   }
 }
