@@ -88,9 +88,58 @@ fn standstill() {
   }
 }
 
+// Both directions of each road, as one-way edges in a random order.
+fn twins(roads: [(Int, Int)]) -> List<Edge<Line>> {
+  var rng = random.new(1), edges = List<Edge<Line>>()
+  for (a, b) in roads {
+    edges.push(Edge { ..edge(a, b), direction: :one_way })
+    edges.push(Edge { ..edge(b, a), direction: :one_way, length: 3 })
+  }
+
+  rng.shuffle(edit edges)
+  edges
+}
+
+// One street of twins, with a trip that turns around at each of its nodes.
+fn street() {
+  roads = size / 2
+  original = Network { node_count: roads + 1, edges: twins(List.filled_by(roads, n => (n, n + 1))) }
+  result = timed("street", original, Options { pair_twins: true })
+  mapping = result.mapping
+  check(result.network.edges.size == 2 and mapping.twin_edge(0) == 1, "a street is two twins")
+
+  for node in 1..roads {
+    [:kept(:edge(0, high)), :kept(:edge(1, low))] =
+      mapping.simplified_places(node) else panic("a node has a place on each twin")
+    turn = [Leg { edge: 0, low: high - 1, high }, Leg { edge: 1, low, high: low + 1 }]
+    check(mapping.simplified_path(mapping.original_path(turn)) == turn, "a turn comes back")
+  }
+}
+
+// One junction with a million roads of twins, which are all trimmed.
+fn star_of_twins() {
+  edges = twins(List.filled_by(size, n => (0, n + 1)))
+  options = Options { pair_twins: true, trim_shorter_than: 4, fuse_after_trimming: true }
+  result = timed("star of twins", Network { node_count: size + 1, edges }, options)
+  check(result.network.node_count == 1, "a star of short roads is trimmed to its center")
+  check(result.mapping.spurs().size == 2 * size, "each direction is a spur")
+}
+
+// One very long road among many short ones, which all have to be put in order.
+fn long_and_short() {
+  long = size / 4
+  edges = twins(List.filled_by(2 * long, n => (if n < long { n } else { 0 }, n + 1)))
+  original = Network { node_count: 2 * long + 1, edges }
+  result = timed("long and short", original, Options { pair_twins: true })
+  check(result.network.edges.size == 2 * long + 2, "just the long road is fused")
+}
+
 fn main() {
   ring()
   comb()
   star()
   standstill()
+  street()
+  star_of_twins()
+  long_and_short()
 }
