@@ -180,6 +180,8 @@ fn turned_around(links: [Link], steps: [Step]) -> List<Step> {
     rules.uses_in_steps(result, edge) == rules.uses_in_steps(steps, edge)
   }
 
+  // A run has twins throughout or not at all, and it's slow to look up each edge for nothing.
+  if links[steps[0].edge].twin is none { return steps.reversed().map(step => step.flipped()) }
   steps.reversed().map(step => way_back(links, step))
 }
 

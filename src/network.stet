@@ -69,6 +69,7 @@ pub fn links_of<Data: Owned>(network: Network<Data>) -> List<Link> fails Network
   claim never panics
 
   var links = List<Link>(), total = 0
+  links.reserve(network.edges.size)
   for number, edge in network.edges {
     if not (0 <= edge.from < network.node_count and 0 <= edge.to < network.node_count) {
       fail :unknown_endpoint(number)
