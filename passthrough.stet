@@ -50,6 +50,7 @@ pub fn simplify<Data: Owned + Copy, E>(
   }
 
   claim if succeeds { mapping.divides(result.mapping, original) }
+  claim if succeeds { mapping.knows_twins(result.mapping, options) }
   claim if succeeds {
     mapping.has_an_edge_for_each_chain(result.mapping, result.network)
   }
@@ -67,7 +68,10 @@ pub fn simplify<Data: Owned + Copy, E>(
 
   var links = links_of(original)
   if options.pair_twins { pair_twins(edit links) }
+  prove rules.names_twins(links, options.pair_twins) by { unfold rules.names_twins(links, false) }
+  prove rules.are_links_of(links, original.edges) and rules.twins_match(links)
   divided = divide(original.node_count, links, options, (before, after) => {
+    prove before.edge < original.edges.size and after.edge < original.edges.size
     can_fuse(facing(original, before, reverse), facing(original, after, reverse))
   })
 

@@ -61,8 +61,10 @@ pub fn trace_chains(links: [Link], passages: [Passage?], is_trimmed: [Bool]) -> 
   claim never panics
   claim terminates
   proved require rules.are_passages(links, is_trimmed, passages)
+  proved require rules.twins_match(links) and rules.flags_whole_roads(links, is_trimmed)
+  claim rules.chains_are_paired(links, result)
   claim every chain in result {
-    rules.is_route(links, chain) and rules.only_passes(passages, chain)
+    rules.is_route(links, chain) and rules.only_passes(links, passages, chain)
   }
 
   claim every edge in 0..links.size {
@@ -72,8 +74,11 @@ pub fn trace_chains(links: [Link], passages: [Passage?], is_trimmed: [Bool]) -> 
   var chains = List<Chain>(), is_taken = copy is_trimmed, has_twins = false
   for edge in 0..links.size {
     invariant every chain in chains {
-      rules.is_route(links, chain) and rules.only_passes(passages, chain)
+      rules.is_route(links, chain) and rules.only_passes(links, passages, chain)
     }
+
+    invariant every e in 0..edge { is_taken[e] }
+    invariant rules.chains_are_paired(links, chains) and rules.flags_whole_roads(links, is_taken)
 
     invariant every e in 0..links.size {
       Int(is_taken[e]) == Int(is_trimmed[e]) + rules.uses_in_chains(chains, e)
@@ -81,19 +86,29 @@ pub fn trace_chains(links: [Link], passages: [Passage?], is_trimmed: [Bool]) -> 
 
     if is_taken[edge] { continue }
     steps = run_through(links, passages, edge, edit is_taken, proof_only(is_trimmed))
-    proof lemmas.distinct_steps_fit(links, steps)
     if links[edge].twin is none {
+      proof lemmas.distinct_steps_fit(links, steps)
       chains.push(chain_of(links, steps))
     } else {
-      (ahead, back) = twin_chains(links, steps)
+      (ahead, back) = twin_chains(links, steps, proof_only(passages))
       chains.push(ahead)
       chains.push(back)
       has_twins = true
     }
   }
 
+  spec traced = chains
+
   // Only a twin can be out of order. This is a radix sort, so the time is still linear.
   if has_twins { chains.sort_by_int(chain => chain.lowest_edge()) }
+  prove every edge in 0..links.size {
+    rules.uses_in_chains(chains, edge) == rules.uses_in_chains(traced, edge)
+  } by {
+    if has_twins {
+      permutation_sum(chains, traced, chain => rules.uses_in_chain(chain, edge))
+    }
+  }
+
   chains
 }
 
@@ -113,10 +128,14 @@ fn run_through(
   proved require rules.are_passages(links, is_trimmed, passages)
   proved require every e in 0..links.size { is_taken[e] or not is_trimmed[e] }
   proved require rules.ends_within(links, passages.size)
+  proved require rules.twins_match(links) and rules.flags_whole_roads(links, is_taken)
+  proved require rules.flags_whole_roads(links, is_trimmed)
   claim never panics
+  claim rules.flags_whole_roads(links, is_taken)
   claim rules.is_run(links, passages, result, false) and is_taken[edge]
+  claim rules.has_twin(links, result[0].edge) == rules.has_twin(links, edge)
   claim every e in 0..links.size {
-    Int(is_taken[e]) == Int((old is_taken)[e]) + rules.uses_in_steps(result, e)
+    Int(is_taken[e]) == Int((old is_taken)[e]) + rules.road_uses(links, result, e)
   }
 
   take_road(links, edge, edit is_taken)
@@ -124,9 +143,9 @@ fn run_through(
 
   // In a ring, the first walk takes every edge, so the ring starts where this edge does.
   walk_on(links, passages, edit steps, edit is_taken, is_trimmed, proof_only(false))
-  steps = turned_around(links, steps)
+  steps = turned_around(links, steps, proof_only(passages), proof_only(false))
   walk_on(links, passages, edit steps, edit is_taken, is_trimmed, proof_only(true))
-  turned_around(links, steps)
+  turned_around(links, steps, proof_only(passages), proof_only(true))
 }
 
 // Adds the steps that follow the last one, as far as a node that stays or an edge that's been
@@ -145,14 +164,16 @@ fn walk_on(
   proved require every e in 0..links.size { is_taken[e] or not is_trimmed[e] }
   proved require every step in steps { not is_trimmed[step.edge] }
   proved require rules.ends_within(links, passages.size)
+  proved require rules.twins_match(links) and rules.flags_whole_roads(links, is_taken)
   claim never panics
   claim terminates
-  claim rules.is_run(links, passages, steps, is_backward)
+  claim rules.flags_whole_roads(links, is_taken)
+  claim rules.is_run(links, passages, steps, is_backward) and steps[0] == (old steps)[0]
   claim every step in steps { not is_trimmed[step.edge] }
   claim every e in 0..links.size { is_taken[e] or not (old is_taken)[e] }
   claim every e in 0..links.size {
-    Int(is_taken[e]) - rules.uses_in_steps(steps, e)
-      == Int((old is_taken)[e]) - rules.uses_in_steps(old steps, e)
+    Int(is_taken[e]) - rules.road_uses(links, steps, e)
+      == Int((old is_taken)[e]) - rules.road_uses(links, old steps, e)
   }
 
   while passages[target(links, steps[steps.size - 1])] is some(passage) {
@@ -173,11 +194,20 @@ fn take_road(links: [Link], edge: Size, edit is_taken: [Bool]) {
   if links[edge].twin is some(twin) { is_taken[twin] = true }
 }
 
-fn turned_around(links: [Link], steps: [Step]) -> List<Step> {
+// The same run from its other end. For twins, that's along the other one of each pair.
+fn turned_around(
+  links: [Link],
+  steps: [Step],
+  passages: ProofOnly<[Passage?]>,
+  is_backward: ProofOnly<Bool>,
+) -> List<Step> {
+  proved require rules.twins_match(links) and rules.is_run(links, passages, steps, is_backward)
+  claim never panics
   claim result.size == steps.size
-    and every i, step in result { step == way_back(links, steps[steps.size - 1 - i]) }
-  claim every edge: Int {
-    rules.uses_in_steps(result, edge) == rules.uses_in_steps(steps, edge)
+    and every i, step in result { step == rules.step_back(links, steps[steps.size - 1 - i]) }
+  claim rules.is_run(links, passages, result, not is_backward)
+  claim every edge in 0..links.size {
+    rules.uses_in_steps(result, edge) == rules.uses_in_steps(steps, rules.partner(links, edge))
   }
 
   // A run has twins throughout or not at all, and it's slow to look up each edge for nothing.
@@ -186,8 +216,24 @@ fn turned_around(links: [Link], steps: [Step]) -> List<Step> {
 }
 
 // The two directions of a run of twins.
-fn twin_chains(links: [Link], steps: [Step]) -> (Chain, Chain) {
-  var ahead = chain_of(links, steps), back = chain_of(links, turned_around(links, steps))
+fn twin_chains(links: [Link], steps: [Step], passages: ProofOnly<[Passage?]>) -> (Chain, Chain) {
+  proved require rules.twins_match(links) and rules.total_length(links) <= Int.max_value()
+  proved require rules.is_run(links, passages, steps, false)
+    and rules.has_twin(links, steps[0].edge)
+  proved require every edge in 0..links.size { rules.road_uses(links, steps, edge) <= 1 }
+  claim never panics
+  claim rules.is_route(links, result.0) and rules.only_passes(links, passages, result.0)
+  claim rules.is_route(links, result.1) and rules.only_passes(links, passages, result.1)
+  claim rules.mirrors(links, result.0, result.1) and rules.mirrors(links, result.1, result.0)
+  claim every edge in 0..links.size {
+    rules.uses_in_chain(result.0, edge) + rules.uses_in_chain(result.1, edge)
+      == rules.road_uses(links, steps, edge)
+  }
+
+  steps_back = turned_around(links, steps, passages, proof_only(false))
+  proof lemmas.distinct_steps_fit(links, steps)
+  proof lemmas.distinct_steps_fit(links, steps_back)
+  var ahead = chain_of(links, steps), back = chain_of(links, steps_back)
   ahead.twin_length = back.length
   back.twin_length = ahead.length
   (ahead, back)
@@ -209,6 +255,7 @@ fn chain_of(links: [Link], steps: [Step]) -> Chain {
     and result.from == source(links, steps[0])
     and result.to == target(links, steps[steps.size - 1])
     and result.direction == links[steps[0].edge].direction
+    and result.twin_length is none
   claim every edge: Int {
     rules.uses_in_chain(result, edge) == rules.uses_in_steps(steps, edge)
   }

@@ -29,6 +29,8 @@ pub fn divide<E>(
 ) -> Division fails NetworkError | E {
   proved require rules.ends_within(links, node_count)
   proved require rules.total_length(links) <= Int.max_value()
+  proved require rules.twins_match(links)
+  claim if succeeds { rules.keeps_roads_whole(links, result.chains, result.spurs) }
   claim if succeeds { rules.is_division(links, result.chains, result.spurs) }
   claim if succeeds { rules.meet_only_at_ends(links, result.chains, result.spurs) }
   claim if succeeds {
@@ -50,14 +52,14 @@ pub fn divide<E>(
   var ways_through = passages(links, none_trimmed, is_protected, can_fuse)
   chains = trace_chains(links, ways_through, none_trimmed)
   at_nodes = meetings(node_count, links, none_trimmed)
-  spurs = find_spurs(chains, at_nodes, is_protected, options.trim_shorter_than)
+  spurs = find_spurs(chains, at_nodes, is_protected, options.trim_shorter_than, proof_only(links))
   prove every node, meeting in at_nodes {
     if meeting is :dead_end(_) { rules.is_dead_end(links, node) }
   } by {
     if meeting is :dead_end(step) { prove rules.only_touches(links, node, step.edge) }
   }
 
-  prove every chain in chains { rules.inner_nodes_may_go(links, options, [], chain) }
+  proof lemmas.traced_chains_may_be_fused(links, options, [], none_trimmed, ways_through, chains)
   prove every spur in spurs { rules.may_be_trimmed(links, options, spur) }
   prove every chain in chains { rules.is_of_one_kind(chain, can_fuse) } by {
     lemmas.approved_chain_is_of_one_kind(links, ways_through, chain, can_fuse)
@@ -67,11 +69,20 @@ pub fn divide<E>(
   if spurs.is_empty() { return Division { chains, spurs } }
 
   is_trimmed = trimmed_flags(links.size, spurs)
+  proof lemmas.twins_are_flagged_together(links, spurs, is_trimmed)
   if options.fuse_after_trimming {
     ways_through = passages(links, is_trimmed, is_protected, can_fuse)
   }
 
   fused = trace_chains(links, ways_through, is_trimmed)
+  proof lemmas.traced_chains_may_be_fused(
+    links,
+    options,
+    spurs,
+    if options.fuse_after_trimming { is_trimmed } else { none_trimmed },
+    ways_through,
+    fused,
+  )
   prove every chain in fused { rules.is_of_one_kind(chain, can_fuse) } by {
     lemmas.approved_chain_is_of_one_kind(links, ways_through, chain, can_fuse)
   }

@@ -1,6 +1,6 @@
 // What the claims of `simplify` mean for the calls that a user makes. Each law assumes only claims
-// of `simplify`, and of Mapping itself. `map.links` is the original's edges without their data.
-// None of this is compiled.
+// of `simplify`, and of Mapping itself. `map.links` is the original's edges without their data,
+// and with their twins if the caller asked for those. None of this is compiled.
 
 part of mapping
 
@@ -71,6 +71,71 @@ pub proof fn fused_edge_is_a_walk(
   lemmas.chain_is_a_walk(original.edges, map.links, chain, chain.pieces.size)
 }
 
+// Twins are fused together, over the same nodes in opposite order, and never into each other. A
+// fused edge has a twin just if its original edges do.
+pub proof fn twins_are_fused_together(
+  original: Network<Int>,
+  small: Network<Int>,
+  options: Options,
+  map: Mapping,
+  number: Int,
+) {
+  require divides(map, original), has_an_edge_for_each_chain(map, small), knows_twins(map, options)
+  require 0 <= number < small.edges.size
+
+  spec steps = map.original_edges(number)
+  claim if map.twin_edge(number) is some(twin) {
+    back = map.original_edges(twin)
+    options.pair_twins
+      and twin != number
+      and map.twin_edge(twin) == number
+      and back.size == steps.size
+      and small.edges[twin].from == small.edges[number].to
+      and small.edges[twin].to == small.edges[number].from
+      and every i, step in steps {
+        rules.are_twins(map.links, step.edge, back[steps.size - 1 - i].edge)
+      }
+  }
+
+  claim if options.pair_twins and map.twin_edge(number) is none {
+    every step in steps {
+      every other in 0..map.links.size { not rules.are_twins(map.links, step.edge, other) }
+    }
+  }
+
+  twin_chain(map, number)
+  unfold rules.names_twins(map.links, options.pair_twins)
+}
+
+// If an edge is trimmed, its twin is in another spur, which has the same root and tip and is made
+// of the twins of the first.
+pub proof fn twins_are_trimmed_together(options: Options, map: Mapping, edge: Int, twin: Int) {
+  require knows_twins(map, options), options.pair_twins, rules.are_twins(map.links, edge, twin)
+  claim if map.edge_fate(edge) is :trimmed(number) {
+    map.edge_fate(twin) is :trimmed(other)
+      and other != number
+      and are_one_road(map.links, map.spurs()[number], map.spurs()[other])
+  }
+
+  unfold rules.names_twins(map.links, options.pair_twins)
+  prove map.links[edge].twin == twin
+  if map.edge_homes[edge].fate is :trimmed(number) {
+    twin_spur(map, number)
+    spur = map.spur_chains[number]
+    other = twin_of(map, spur.chain)
+    prove map.edge_homes[twin].fate == :trimmed(other)
+    prove lists_from_root(spur, map.spurs()[number].edges)
+      and lists_from_root(map.spur_chains[other], map.spurs()[other].edges)
+  }
+}
+
+spec fn are_one_road(links: [Link], a: Spur, b: Spur) -> Bool {
+  a.root == b.root
+    and a.tip == b.tip
+    and a.edges.size == b.edges.size
+    and every i, edge in a.edges { rules.are_twins(links, edge, b.edges[i]) }
+}
+
 // The surviving nodes and the simplified ones match one to one.
 pub proof fn node_numbers_lead_back(original: Network<Int>, small: Network<Int>, map: Mapping) {
   require divides(map, original), has_an_edge_for_each_chain(map, small)
@@ -105,10 +170,30 @@ pub proof fn just_real_points_translate(
   claim (map.original_position(point) succeeds) == has_point(small, point)
 }
 
+// So is a request for a node's places, or for an edge's twin.
+pub proof fn just_real_numbers_are_known(
+  original: Network<Int>,
+  small: Network<Int>,
+  map: Mapping,
+  number: Int,
+) {
+  require divides(map, original), has_an_edge_for_each_chain(map, small)
+  claim (map.simplified_places(number) succeeds) == (0 <= number < original.node_count)
+  claim (map.twin_edge(number) succeeds) == (0 <= number < small.edges.size)
+}
+
+// A node translates to the first of its places.
+pub proof fn node_is_its_first_place(map: Mapping, node: Int) {
+  claim if map.simplified_places(node) returns places {
+    places.first() == map.simplified_position(:node(node))
+  }
+}
+
 // A node that survives is still a node.
 pub proof fn survivor_keeps_its_place(map: Mapping, node: Int) {
   claim if map.simplified_node(node) returns some(number) {
     map.simplified_position(:node(node)) == :kept(:node(number))
+      and map.simplified_places(node).size == 1
       and map.original_position(:node(number)) == :node(node)
   }
 }
@@ -139,9 +224,6 @@ pub proof fn point_keeps_its_place(
   spec walked = length_of(original.edges, steps[..index])
   claim map.simplified_position(point) == :kept(:edge(number, walked + gone))
   claim if 0 < gone < length { map.original_position(:edge(number, walked + gone)) == point }
-  claim if index > 0 {
-    map.simplified_position(:node(start_of(original.edges, step))) == :kept(:edge(number, walked))
-  }
 
   chain = map.chains[number]
   lemmas.chain_is_a_walk(original.edges, map.links, chain, index)
@@ -149,10 +231,56 @@ pub proof fn point_keeps_its_place(
   prove step == chain.pieces[index].step and walked == chain.pieces[index].start
 }
 
-// A simplified point comes back from the original network unchanged.
+// So is a node that was fused away. If the edge has a twin, the node has a place on that too, the
+// lower-numbered one is first, and both translate back to the node.
+pub proof fn fused_node_keeps_its_places(
+  original: Network<Int>,
+  small: Network<Int>,
+  map: Mapping,
+  number: Int,
+  index: Int,
+) {
+  require divides(map, original), has_an_edge_for_each_chain(map, small)
+  require 0 <= number < small.edges.size
+
+  spec steps = map.original_edges(number)
+
+  require 0 < index < steps.size
+
+  spec node = start_of(original.edges, steps[index])
+  spec walked = length_of(original.edges, steps[..index])
+  spec places = map.simplified_places(node)
+  spec twin = map.twin_edge(number)
+  claim places.size == if twin is none { 1 } else { 2 }
+  claim places[Int(twin is some(other) and other < number)] == :kept(:edge(number, walked))
+  claim twin is none or map.original_position(:edge(number, walked)) == :node(node)
+
+  chain = map.chains[number]
+  lemmas.chain_is_a_walk(original.edges, map.links, chain, index)
+  lemmas.offsets_grow(map.links, chain)
+  prove node == chain.pieces[index].from and walked == chain.pieces[index].start
+  inner_node_places(map, number, index)
+  prove twin is none or chain.pieces[index - 1].start < chain.pieces[index - 1].end
+}
+
+// A simplified point comes back from the original network unchanged, unless it's a node's second
+// place.
 pub proof fn point_comes_back(map: Mapping, point: Position) {
   claim if map.original_position(point) returns found {
     map.simplified_position(found) == :kept(point)
+      or (point is :edge(number, _)
+        and map.twin_edge(number) is some(twin)
+        and twin < number
+        and found is :node(node)
+        and map.simplified_places(node).get(1) == :kept(point))
+  }
+
+  if point is :edge(number, offset) and 0 <= number < map.chains.size {
+    chain = map.chains[number]
+    if 0 <= offset <= chain.length {
+      next = chain.first_piece_reaching(offset) + 1
+      if next < chain.pieces.size { inner_node_places(map, number, next) }
+    }
   }
 }
 
@@ -178,6 +306,7 @@ pub proof fn spur_is_a_short_dead_end(
   }
 
   found = map.spur_chains[number]
+  root_has_its_position(map, number)
   follow_spur(original.edges, map.links, found, spur.edges, spur.edges.size)
   prove every count in 0..=spur.edges.size {
     node = node_after(original.edges, spur.root, spur.edges[..count])
@@ -195,7 +324,8 @@ pub proof fn spur_is_a_short_dead_end(
   }
 }
 
-// A point on a spur is as far from the root as a walk along the spur's edges finds it.
+// A point on a spur is as far from the root as a walk along the spur's edges finds it. So is a
+// node, which has a place on the spur's twin too if there's one, and the lower-numbered is first.
 pub proof fn spur_point_keeps_its_place(
   original: Network<Int>,
   options: Options,
@@ -225,8 +355,11 @@ pub proof fn spur_point_keeps_its_place(
     walked + gone,
     map.simplified_position(:node(spur.root)),
   )
+  spec places = map.simplified_places(if is_forward { edge.to } else { edge.from })
+  spec twin = map.links[spur.edges[index]].twin
+  claim places.size == if twin is none { 1 } else { 2 }
   claim is_on_spur(
-    map.simplified_position(:node(if is_forward { edge.to } else { edge.from })),
+    places[Int(twin is some(other) and map.edge_fate(other) is :trimmed(lower) and lower < number)],
     number,
     walked + edge.length,
     map.simplified_position(:node(spur.root)),
@@ -239,7 +372,14 @@ pub proof fn spur_point_keeps_its_place(
   spur_has_no_loop(map.links, options, found, at)
   prove spur.edges[index] == found.chain.pieces[at].step.edge
   prove is_forward == (found.chain.pieces[at].step.is_reversed != found.starts_at_root)
-  prove map.simplified_position(:node(spur.root)) == :kept(map.root_position(found))
+  root_has_its_position(map, number)
+  beyond = if found.starts_at_root { at + 1 } else { at }
+  prove rules.node_at(found.chain, beyond) == if is_forward { edge.to } else { edge.from }
+  spur_node_places(map, number, beyond)
+  twin_spur(map, number)
+  prove if twin is some(other) {
+    map.edge_homes[other].fate == :trimmed(twin_of(map, found.chain))
+  }
 }
 
 spec fn is_on_spur(placed: Placement, spur: Int, distance: Int, root: Placement) -> Bool {
@@ -249,30 +389,23 @@ spec fn is_on_spur(placed: Placement, spur: Int, distance: Int, root: Placement)
     and root == :kept(found.root)
 }
 
-// No edge of a ring is trimmed. Each is part of a fused edge that has only edges of the ring, so
+// No edge of a ring is trimmed. Each is part of a fused edge that has only roads of the ring, so
 // the ring survives whole, along with the nodes at which those fused edges end.
 pub proof fn ring_survives(original: Network<Int>, map: Mapping, ring: [Int], edge: Int) {
-  require divides(map, original), is_ring(original.edges, ring), ring.has(edge)
+  require divides(map, original), is_ring(map.links, ring), ring.has(edge)
   claim map.edge_fate(edge) is :fused(number)
-    and every step in map.original_edges(number) { ring.has(step.edge) }
+    and every step in map.original_edges(number) { has_road(map.links, ring, step.edge) }
 
   prove every other in ring { rules.uses_in_spurs(map.spur_chains, other) == 0 } by {
-    ring_edge_is_fused(map, original, ring, other)
+    ring_edge_is_fused(map, ring, other)
   }
 
-  ring_edge_is_fused(map, original, ring, edge)
+  ring_edge_is_fused(map, ring, edge)
   if map.edge_homes[edge].fate is :fused(number) {
     chain = map.chains[number]
-    ring_has_all_or_none(
-      original.edges,
-      map.links,
-      map.spur_chains,
-      chain,
-      ring,
-      map.edge_homes[edge].index,
-    )
-    prove every i, piece in chain.pieces { ring.has(piece.step.edge) } by {
-      ring_has_all_or_none(original.edges, map.links, map.spur_chains, chain, ring, i)
+    ring_has_all_or_none(map.links, map.spur_chains, chain, ring, map.edge_homes[edge].index)
+    prove every i, piece in chain.pieces { has_road(map.links, ring, piece.step.edge) } by {
+      ring_has_all_or_none(map.links, map.spur_chains, chain, ring, i)
     }
   }
 }

@@ -39,18 +39,105 @@ pub proof fn swallowed_node_may_go(links: [Link], options: Options, division: Di
   }
 }
 
+// A chain that only goes through passages has no branch, apart from the edges that were trimmed.
+proof fn passing_chain_is_unbranched(
+  links: [Link],
+  is_trimmed: [Bool],
+  passages: [Passage?],
+  ignored: [SpurChain],
+  chain: Chain,
+) {
+  require rules.twins_match(links), rules.are_passages(links, is_trimmed, passages)
+  require is_route(links, chain), only_passes(links, passages, chain)
+  require every edge, flag in is_trimmed {
+    if flag { uses_in_spurs(ignored, edge) > 0 }
+  }
+
+  claim is_unbranched(links, ignored, chain)
+
+  pieces = chain.pieces
+  prove every i in 1..pieces.size {
+    rules.only_joins(links, ignored, pieces[i].from, pieces[i - 1].step, pieces[i].step)
+  } by {
+    prove rules.leads_on(links, passages, pieces[i].from, pieces[i - 1].step, pieces[i].step)
+    cases chain.twin_length is none
+  }
+}
+
+// `is_left_out` flags the edges that didn't count when the passages were found.
+pub proof fn traced_chains_may_be_fused(
+  links: [Link],
+  options: Options,
+  spurs: [SpurChain],
+  is_left_out: [Bool],
+  passages: [Passage?],
+  chains: [Chain],
+) {
+  spec ignored = ignored_spurs(options, spurs)
+
+  require rules.twins_match(links), rules.are_passages(links, is_left_out, passages)
+  require every chain in chains {
+    is_route(links, chain) and only_passes(links, passages, chain)
+  }
+
+  require every edge, flag in is_left_out {
+    if flag { uses_in_spurs(ignored, edge) > 0 }
+  }
+
+  require every node in options.protected { not rules.has_passage(passages, node) }
+
+  claim every chain in chains {
+    is_unbranched(links, spurs, chain) and inner_nodes_may_go(links, options, ignored, chain)
+  } by {
+    passing_chain_is_unbranched(links, is_left_out, passages, ignored, chain)
+    passing_chain_is_unbranched(links, is_left_out, passages, spurs, chain)
+  }
+}
+
 pub proof fn approved_chain_is_of_one_kind<E>(
   links: [Link],
   passages: [Passage?],
   chain: Chain,
   judge: fn(Step, Step) -> Bool fails E,
 ) {
-  require is_route(links, chain), only_passes(passages, chain)
+  require is_route(links, chain), only_passes(links, passages, chain), rules.twins_match(links)
   require every found in passages {
     if found is some(way) { is_approved(links, way, judge) }
   }
 
   claim is_of_one_kind(chain, judge)
+}
+
+proof fn twin_is_trimmed_too(links: [Link], spurs: [SpurChain], edge: Int) {
+  require rules.spurs_are_paired(links, spurs), every spur in spurs { is_route(links, spur.chain) }
+
+  spec twin = rules.partner(links, edge)
+  claim if uses_in_spurs(spurs, edge) > 0 { uses_in_spurs(spurs, twin) > 0 }
+
+  unfold rules.spurs_are_paired(links, spurs)
+  prove every spur in spurs {
+    every other in spurs {
+      if rules.mirrors(links, spur.chain, other.chain) and uses_in_chain(spur.chain, edge) > 0 {
+        uses_in_chain(other.chain, twin) > 0
+      }
+    }
+  } by {
+    unfold rules.mirrors(links, spur.chain, other.chain)
+  }
+}
+
+pub proof fn twins_are_flagged_together(links: [Link], spurs: [SpurChain], is_trimmed: [Bool]) {
+  require rules.twins_match(links), rules.spurs_are_paired(links, spurs)
+  require every spur in spurs { is_route(links, spur.chain) }
+  require is_trimmed.size == links.size
+  require every edge, flag in is_trimmed { flag == (uses_in_spurs(spurs, edge) > 0) }
+  claim rules.flags_whole_roads(links, is_trimmed)
+
+  prove every edge, flag in is_trimmed {
+    if flag { uses_in_spurs(spurs, rules.partner(links, edge)) > 0 }
+  } by {
+    twin_is_trimmed_too(links, spurs, edge)
+  }
 }
 
 // The first few pieces of a chain are a walk, which is as long as their offsets say.

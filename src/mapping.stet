@@ -8,6 +8,7 @@ part proofs/edges
 part proofs/nodes
 part proofs/rings
 part proofs/spurs
+part proofs/twins
 
 import ./chains { Chain }
 import ./division { Division, Options }
@@ -19,7 +20,7 @@ import ./rules
 import ./spurs { Spur, SpurChain }
 import ./walks {
   Walk, is_move, is_ring, is_within, within_after_move, has_point, is_walk, length_along, length_of,
-  node_after, start_of,
+  node_after, start_of, has_road, within_more,
 }
 
 // What became of an original node: its new number, or if it's gone, a step away from it. If the
@@ -43,7 +44,8 @@ pub type Mapping {
   claim rules.is_division(@links, @chains, @spur_chains)
   claim rules.meet_only_at_ends(@links, @chains, @spur_chains)
   claim @edge_homes.size == @links.size and edges_are_housed(@edge_homes, @chains, @spur_chains)
-  claim nodes_are_housed(@node_homes, @chains, @spur_chains)
+  claim rules.keeps_roads_whole(@links, @chains, @spur_chains)
+  claim nodes_are_housed(@links, @edge_homes, @node_homes, @chains, @spur_chains)
   claim nodes_are_numbered(@node_homes, @original_nodes)
 
 pub type TranslationError = unknown_node(Int) | unknown_edge(Int) | outside_edge(Int, Int)
@@ -62,6 +64,7 @@ TranslationError is Shown {
 pub fn mapping_of(node_count: Size, take links: List<Link>, take division: Division) -> Mapping {
   proved require rules.is_division(links, division.chains, division.spurs)
   proved require rules.meet_only_at_ends(links, division.chains, division.spurs)
+  proved require rules.keeps_roads_whole(links, division.chains, division.spurs)
   proved require rules.ends_within(links, node_count)
   claim never panics
   claim terminates
@@ -102,7 +105,8 @@ fn removed_nodes(node_count: Size, division: Division, links: ProofOnly<[Link]>)
   for at, spur in division.spurs {
     invariant every node, home in homes {
       match home {
-        :kept(_) => not rules.is_swallowed(division.chains, division.spurs[..at], node)
+        :kept(_) => (every chain in division.chains { not rules.is_inside(chain, node) })
+          and every done in 0..at { not rules.is_out_on(division.spurs[done], node) }
         :removed(exit) => is_exit(division, node, exit)
       }
     }
@@ -118,7 +122,7 @@ fn remove_inner_nodes(edit homes: [NodeHome], chain: Chain) {
   proved require every piece in chain.pieces { piece.from < homes.size }
   claim never panics
   claim every node, home in homes {
-    if rules.is_inside(chain, node) {
+    if rules.is_inside(chain, node) and (old homes)[node] is :kept(_) {
       home is :removed(exit) and exits_by(chain, node, exit)
     } else {
       home == (old homes)[node]
@@ -249,7 +253,10 @@ pub fn Mapping.original_edges(self, edge: Int) -> List<Step> fails TranslationEr
 
 // The simplified edge that's the other direction of the same road, or none if it has no twin.
 pub fn Mapping.twin_edge(self, edge: Int) -> Int? fails TranslationError {
+  claim never panics
+
   chain = @chains.get(edge) else fail :unknown_edge(edge)
+  proof twin_chain(self, edge)
   twin = try @links[chain.pieces[0].step.edge].twin
   :fused(number) = @edge_homes[twin].fate else panic("twins are fused or trimmed together")
   number
@@ -269,6 +276,11 @@ pub spec fn divides<Data: Owned>(mapping: Mapping, original: Network<Data>) -> B
   rules.are_links_of(mapping.links, original.edges)
     and mapping.node_homes.size == original.node_count
     and rules.is_division(mapping.links, mapping.chains, mapping.spur_chains)
+}
+
+// The mapping pairs just the edges that are twins, and none unless the caller asked it to.
+pub spec fn knows_twins(mapping: Mapping, options: Options) -> Bool {
+  rules.names_twins(mapping.links, options.pair_twins)
 }
 
 // Each simplified edge has its chain's ends, length and direction.

@@ -63,6 +63,10 @@ pub data Link { from: Size, to: Size, length: Length, direction: Direction, twin
 // the length of any chain of them does too.
 pub fn links_of<Data: Owned>(network: Network<Data>) -> List<Link> fails NetworkError {
   claim if succeeds { rules.are_links_of(result, network.edges) }
+  claim if succeeds {
+    every link in result { link.twin is none }
+  }
+
   claim if succeeds { rules.ends_within(result, network.node_count) }
   claim if succeeds { rules.total_length(result) <= Int.max_value() }
   claim succeeds == rules.is_valid(network)

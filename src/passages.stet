@@ -3,7 +3,7 @@
 import ./network { Link }
 import ./rules {
   are_passages, degree, ends_within, fewest_ends, has_passage, is_approved, lists_both_ends,
-  lists_only_exits,
+  lists_only_exits, flags_whole_roads, twins_match,
 }
 
 // An edge, and which way it's followed. A reversed step goes from the edge's `to` to its `from`.
@@ -74,6 +74,7 @@ pub fn passages<E>(
   can_fuse: fn(Step, Step) -> Bool fails E,
 ) -> List<Passage?> fails E {
   proved require ends_within(links, is_protected.size)
+  proved require twins_match(links) and flags_whole_roads(links, is_trimmed)
   claim if succeeds { result.size == is_protected.size }
   claim if succeeds { are_passages(links, is_trimmed, result) }
   claim if succeeds {
@@ -104,25 +105,26 @@ fn passage<E>(links: [Link], meeting: Meeting, can_fuse: fn(Step, Step) -> Bool 
 
   // The caller is asked about each way that the node can be passed. Asking about only one way
   // would make the result depend on the order of the edges.
-  passes = match (links[first.edge].direction, links[second.edge].direction) {
-    _ if links[first.edge].twin is not none or links[second.edge].twin is not none =>
-      are_twins_with_length(links, first.edge)
-        and are_twins_with_length(links, second.edge)
-        and can_fuse(way_back(links, first), second)
-        and can_fuse(way_back(links, second), first)
-    (:two_way, :two_way) => can_fuse(first.flipped(), second) and can_fuse(second.flipped(), first)
+  passes = match (form_of(links, first.edge), form_of(links, second.edge)) {
+    (:two_way, :two_way) | (:twins, :twins) =>
+      can_fuse(way_back(links, first), second) and can_fuse(way_back(links, second), first)
     (:one_way, :one_way) => match (first.is_reversed, second.is_reversed) {
       (true, false) => can_fuse(first.flipped(), second)
       (false, true) => can_fuse(second.flipped(), first)
       (true, true) | (false, false) => false
     }
-    (:two_way, :one_way) | (:one_way, :two_way) => false
+    else => false
   }
 
   if passes { Passage { first, second } } else { none }
 }
 
-// Only such twins are fused, so that no two nodes share an offset where a path may turn around.
-fn are_twins_with_length(links: [Link], edge: Size) -> Bool {
-  links[edge].twin is some(twin) and links[edge].length > 0 and links[twin].length > 0
+// How a road is given. Twins aren't fused if either has no length, so that no two nodes share an
+// offset at which a path may turn around.
+type Form = two_way | one_way | twins | twins_without_length
+
+fn form_of(links: [Link], edge: Size) -> Form {
+  link = links[edge]
+  twin = link.twin else return if link.direction == :two_way { :two_way } else { :one_way }
+  if link.length > 0 and links[twin].length > 0 { :twins } else { :twins_without_length }
 }

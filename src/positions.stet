@@ -68,6 +68,7 @@ fn Mapping.root_position(self, spur: SpurChain) -> Position {
   proved require @spur_chains.has(spur)
   claim never panics
 
+  proof if @spur_chains.find(spur) is some(number) { root_exit(self, number) }
   match @node_homes[spur.root()] {
     :kept(number) => :node(number)
     :removed(step) => {

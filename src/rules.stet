@@ -20,6 +20,98 @@ pub spec fn leaves(links: [Link], step: Step, node: Int) -> Bool {
   step.edge < links.size and tail(links, step) == node
 }
 
+// Two one-way edges that run opposite ways between two different nodes, which no other edge joins.
+pub spec fn are_twins(links: [Link], a: Int, b: Int) -> Bool {
+  are_opposite(links, a, b) and every edge, link in links {
+    if (link.from == links[a].from and link.to == links[a].to)
+        or (link.from == links[a].to and link.to == links[a].from) {
+      edge == a or edge == b
+    }
+  }
+}
+
+spec fn are_opposite(links: [Link], a: Int, b: Int) -> Bool {
+  0 <= a < links.size
+    and 0 <= b < links.size
+    and links[a].direction == :one_way
+    and links[b].direction == :one_way
+    and links[a].from == links[b].to
+    and links[a].to == links[b].from
+    and links[a].from != links[a].to
+}
+
+// Each link names its twin if it has one and the option is on, and otherwise none does.
+pub spec fn names_twins(links: [Link], is_on: Bool) -> Bool {
+  opaque
+  every a, link in links {
+    match link.twin {
+      some(b) => is_on and are_twins(links, a, b)
+      none => not is_on or every b in 0..links.size { not are_twins(links, a, b) }
+    }
+  }
+}
+
+// A link's twin is opposite it, and names it in turn. That's all that most proofs need to know.
+pub spec fn twins_match(links: [Link]) -> Bool {
+  every edge, link in links {
+    if link.twin is some(twin) { are_opposite(links, edge, twin) and links[twin].twin == edge }
+  }
+}
+
+pub spec fn has_twin(links: [Link], edge: Int) -> Bool {
+  0 <= edge < links.size and links[edge].twin is not none
+}
+
+// The edge's twin, or if it has none, the edge itself.
+pub spec fn partner(links: [Link], edge: Int) -> Int {
+  if 0 <= edge < links.size and links[edge].twin is some(twin) { twin } else { edge }
+}
+
+// `other` is this edge, or its twin.
+pub spec fn same_road(links: [Link], edge: Int, other: Int) -> Bool {
+  other == edge or other == partner(links, edge)
+}
+
+// Twins have the same flag.
+pub spec fn flags_whole_roads(links: [Link], flags: [Bool]) -> Bool {
+  flags.size == links.size and every edge, link in links {
+    if link.twin is some(twin) { twin < flags.size and flags[twin] == flags[edge] }
+  }
+}
+
+// The step back along the same road.
+pub spec fn step_back(links: [Link], step: Step) -> Step {
+  if step.edge < links.size and links[step.edge].twin is some(twin) {
+    Step { edge: twin, is_reversed: step.is_reversed }
+  } else {
+    undone(step)
+  }
+}
+
+// Neither edge has a twin, or both do and all four have some length.
+spec fn pair_alike(links: [Link], a: Int, b: Int) -> Bool {
+  if has_twin(links, a) or has_twin(links, b) {
+    is_long_pair(links, a) and is_long_pair(links, b)
+  } else {
+    true
+  }
+}
+
+spec fn is_long_pair(links: [Link], edge: Int) -> Bool {
+  links.get(edge) is some(link)
+    and link.length > 0
+    and link.twin is some(twin)
+    and twin < links.size
+    and links[twin].length > 0
+}
+
+// The step leaves the node by an edge that isn't trimmed, and of twins, by the one that leads away.
+spec fn is_way_out(links: [Link], is_trimmed: [Bool], step: Step, node: Int) -> Bool {
+  leaves(links, step, node)
+    and is_trimmed.get(step.edge) == false
+    and not (step.is_reversed and has_twin(links, step.edge))
+}
+
 // A junction counts as listing every step.
 spec fn lists(meeting: Meeting, edge: Int, is_reversed: Bool) -> Bool {
   match meeting {
@@ -35,24 +127,23 @@ pub spec fn lists_only_exits(links: [Link], is_trimmed: [Bool], meetings: [Meeti
   is_trimmed.size == links.size and every node, meeting in meetings {
     match meeting {
       :isolated | :junction => true
-      :dead_end(a) => leaves(links, a, node) and not is_trimmed[a.edge]
-      :pair(a, b) => leaves(links, a, node)
-        and leaves(links, b, node)
-        and not is_trimmed[a.edge]
-        and not is_trimmed[b.edge]
+      :dead_end(a) => is_way_out(links, is_trimmed, a, node)
+      :pair(a, b) =>
+        is_way_out(links, is_trimmed, a, node) and is_way_out(links, is_trimmed, b, node)
     }
   }
 }
 
+// Where an edge has a twin, that stands for it at its `to`.
 pub spec fn lists_both_ends(meetings: [Meeting], edge: Int, link: Link) -> Bool {
   link.from < meetings.size
     and link.to < meetings.size
     and lists(meetings[link.from], edge, false)
-    and lists(meetings[link.to], edge, true)
+    and (link.twin is not none or lists(meetings[link.to], edge, true))
 }
 
-// Just two edges that aren't trimmed meet at the node, and neither is a loop. Either both are
-// two-way, or one leads in and the other out.
+// Just two roads that aren't trimmed meet at the node, and neither is a loop. Either both are
+// two-way, or both are twins, or one leads in and the other out.
 spec fn passes_through(links: [Link], is_trimmed: [Bool], node: Int, passage: Passage) -> Bool {
   (a, b) = (passage.first, passage.second)
   leaves(links, a, node)
@@ -61,12 +152,17 @@ spec fn passes_through(links: [Link], is_trimmed: [Bool], node: Int, passage: Pa
     and head(links, a) != node
     and head(links, b) != node
     and links[a.edge].direction == links[b.edge].direction
-    and (links[a.edge].direction == :two_way or a.is_reversed != b.is_reversed)
+    and pair_alike(links, a.edge, b.edge)
+    and (if has_twin(links, a.edge) {
+      not a.is_reversed and not b.is_reversed
+    } else {
+      links[a.edge].direction == :two_way or a.is_reversed != b.is_reversed
+    })
     and is_trimmed.size == links.size
     and every edge, link in links {
       is_trimmed[edge]
-        or edge == a.edge
-        or edge == b.edge
+        or same_road(links, a.edge, edge)
+        or same_road(links, b.edge, edge)
         or (link.from != node and link.to != node)
     }
 }
@@ -82,22 +178,27 @@ pub spec fn has_passage(passages: [Passage?], node: Int) -> Bool {
   0 <= node < passages.size and passages[node] is not none
 }
 
-spec fn undoes(a: Step, b: Step) -> Bool { a.edge == b.edge and a.is_reversed != b.is_reversed }
-
 // The node has a passage, which takes someone who came in by `before` out by `after`.
-pub spec fn leads_on(passages: [Passage?], node: Int, before: Step, after: Step) -> Bool {
+pub spec fn leads_on(
+  links: [Link],
+  passages: [Passage?],
+  node: Int,
+  before: Step,
+  after: Step,
+) -> Bool {
   0 <= node < passages.size
     and passages[node] is some(passage)
-    and ((undoes(passage.first, before) and passage.second == after)
-      or (undoes(passage.second, before) and passage.first == after))
+    and ((passage.first == step_back(links, before) and passage.second == after)
+      or (passage.second == step_back(links, before) and passage.first == after))
 }
 
 // The step's edge has this direction, and if that's one-way, the step goes with it or against it as
-// `is_backward` says.
+// `is_backward` says. Nobody goes against a twin, since the way back is the other one.
 spec fn goes(links: [Link], step: Step, direction: Direction, is_backward: Bool) -> Bool {
   step.edge < links.size
     and links[step.edge].direction == direction
-    and (direction == :two_way or step.is_reversed == is_backward)
+    and (direction == :two_way
+      or step.is_reversed == (is_backward and not has_twin(links, step.edge)))
 }
 
 // The steps all go one way, and each leads to the next through a passage.
@@ -106,10 +207,11 @@ pub spec fn is_run(links: [Link], passages: [Passage?], steps: [Step], is_backwa
     and steps[0].edge < links.size
     and (every step in steps {
       goes(links, step, links[steps[0].edge].direction, is_backward)
+        and has_twin(links, step.edge) == has_twin(links, steps[0].edge)
     })
     and every i in 1..steps.size {
       head(links, steps[i - 1]) == tail(links, steps[i])
-        and leads_on(passages, tail(links, steps[i]), steps[i - 1], steps[i])
+        and leads_on(links, passages, tail(links, steps[i]), steps[i - 1], steps[i])
     }
 }
 
@@ -120,6 +222,7 @@ pub spec fn is_route(links: [Link], chain: Chain) -> Bool {
   pieces.size > 0
     and (every piece in pieces {
       goes(links, piece.step, chain.direction, false)
+        and has_twin(links, piece.step.edge) == (chain.twin_length is not none)
         and piece.from == tail(links, piece.step)
         and piece.end == piece.start + links[piece.step.edge].length
     })
@@ -145,15 +248,21 @@ pub spec fn offset_at(chain: Chain, count: Int) -> Int {
 }
 
 // The chain goes through a passage at each node inside it.
-pub spec fn only_passes(passages: [Passage?], chain: Chain) -> Bool {
+pub spec fn only_passes(links: [Link], passages: [Passage?], chain: Chain) -> Bool {
   pieces = chain.pieces
   every i in 1..pieces.size {
-    leads_on(passages, pieces[i].from, pieces[i - 1].step, pieces[i].step)
+    leads_on(links, passages, pieces[i].from, pieces[i - 1].step, pieces[i].step)
   }
 }
 
 pub spec fn uses_in_steps(steps: [Step], edge: Int) -> Int {
   steps.count(step => step.edge == edge)
+}
+
+// How many of the steps are on this edge or its twin.
+pub spec fn road_uses(links: [Link], steps: [Step], edge: Int) -> Int {
+  uses_in_steps(steps, edge)
+    + if has_twin(links, edge) { uses_in_steps(steps, partner(links, edge)) } else { 0 }
 }
 
 pub spec fn uses_in_chain(chain: Chain, edge: Int) -> Int {
@@ -177,20 +286,67 @@ pub spec fn is_division(links: [Link], chains: [Chain], spurs: [SpurChain]) -> B
     and every spur in spurs { is_route(links, spur.chain) }
 }
 
-pub spec fn only_touches(links: [Link], node: Int, only: Int) -> Bool {
-  every edge, link in links { (link.from == node or link.to == node) == (edge == only) }
+// The two chains are made of each other's twins, in opposite order.
+pub spec fn mirrors(links: [Link], a: Chain, b: Chain) -> Bool {
+  opaque
+  a.pieces.size == b.pieces.size
+    and a.from == b.to
+    and a.to == b.from
+    and a.twin_length == b.length
+    and b.twin_length == a.length
+    and every i, piece in a.pieces {
+      partner(links, piece.step.edge) == b.pieces[a.pieces.size - 1 - i].step.edge
+    }
 }
 
-// Just one edge of the original network touches the node, and it isn't a loop.
+pub spec fn has_mirror(links: [Link], chains: [Chain], chain: Chain) -> Bool {
+  any other in chains { mirrors(links, chain, other) }
+}
+
+// Each chain of twins is there with its mirror image.
+pub spec fn chains_are_paired(links: [Link], chains: [Chain]) -> Bool {
+  opaque
+  every chain in chains {
+    chain.twin_length is none or has_mirror(links, chains, chain)
+  }
+}
+
+pub spec fn has_mirror_spur(links: [Link], spurs: [SpurChain], spur: SpurChain) -> Bool {
+  any other in spurs {
+    mirrors(links, spur.chain, other.chain) and other.starts_at_root != spur.starts_at_root
+  }
+}
+
+// So is each spur of twins, and the two have the same root.
+pub spec fn spurs_are_paired(links: [Link], spurs: [SpurChain]) -> Bool {
+  opaque
+  every spur in spurs {
+    spur.chain.twin_length is none or has_mirror_spur(links, spurs, spur)
+  }
+}
+
+// A road's two directions are both fused or both trimmed.
+pub spec fn keeps_roads_whole(links: [Link], chains: [Chain], spurs: [SpurChain]) -> Bool {
+  twins_match(links) and chains_are_paired(links, chains) and spurs_are_paired(links, spurs)
+}
+
+// The edges that touch the node are this one and any twin that it has.
+pub spec fn only_touches(links: [Link], node: Int, only: Int) -> Bool {
+  every edge, link in links {
+    (link.from == node or link.to == node) == same_road(links, only, edge)
+  }
+}
+
+// Just one road of the original network touches the node, and it isn't a loop.
 pub spec fn is_dead_end(links: [Link], node: Int) -> Bool {
   any only in 0..links.size {
     only_touches(links, node, only) and links[only].from != links[only].to
   }
 }
 
-// How many edge ends meet at the node. A loop has both of its ends there.
+// How many roads meet at the node. A pair of twins is one, and so is each other edge end.
 pub spec fn degree(links: [Link], node: Int) -> Int {
-  links.sum(link => Int(link.from == node) + Int(link.to == node))
+  links.sum(link => Int(link.from == node) + Int(link.to == node and link.twin is none))
 }
 
 pub spec fn fewest_ends(meeting: Meeting) -> Int {
@@ -202,8 +358,8 @@ pub spec fn fewest_ends(meeting: Meeting) -> Int {
   }
 }
 
-// `before` leads into the node and `after` leads out. They're two edges of one direction, neither
-// is a loop, and any other edge that touches the node is in one of the `ignored` spurs.
+// `before` leads into the node and `after` leads out. They're on two roads of one direction,
+// neither is a loop, and any other road that touches the node is in the `ignored` spurs.
 pub spec fn only_joins(
   links: [Link],
   ignored: [SpurChain],
@@ -214,14 +370,17 @@ pub spec fn only_joins(
   after.edge < links.size
     and goes(links, before, links[after.edge].direction, false)
     and goes(links, after, links[after.edge].direction, false)
-    and before.edge != after.edge
+    and not same_road(links, before.edge, after.edge)
+    and pair_alike(links, before.edge, after.edge)
     and head(links, before) == node
     and tail(links, after) == node
     and tail(links, before) != node
     and head(links, after) != node
     and every edge, link in links {
       if link.from == node or link.to == node {
-        edge == before.edge or edge == after.edge or uses_in_spurs(ignored, edge) > 0
+        same_road(links, before.edge, edge)
+          or same_road(links, after.edge, edge)
+          or uses_in_spurs(ignored, edge) > 0
       }
     }
 }
@@ -249,7 +408,9 @@ pub spec fn is_approved<E>(
 ) -> Bool {
   (a, b) = (passage.first, passage.second)
   a.edge < links.size
-    and if a.is_reversed {
+    and if has_twin(links, a.edge) {
+      judge(step_back(links, a), b) returns true and judge(step_back(links, b), a) returns true
+    } else if a.is_reversed {
       are_alike(links[a.edge].direction, undone(a), b, judge)
     } else {
       are_alike(links[a.edge].direction, undone(b), a, judge)
@@ -331,10 +492,14 @@ pub spec fn is_inside(chain: Chain, node: Int) -> Bool {
   any i in 1..chain.pieces.size { chain.pieces[i].from == node }
 }
 
-// The node is inside a chain, or is on a spur and isn't its root.
+// The node is on the spur, and isn't its root.
+pub spec fn is_out_on(spur: SpurChain, node: Int) -> Bool {
+  is_inside(spur.chain, node) or node == tip_of(spur)
+}
+
+// The node is inside a chain, or is out on a spur.
 pub spec fn is_swallowed(chains: [Chain], spurs: [SpurChain], node: Int) -> Bool {
-  (any chain in chains { is_inside(chain, node) })
-    or any spur in spurs { is_inside(spur.chain, node) or node == tip_of(spur) }
+  (any chain in chains { is_inside(chain, node) }) or any spur in spurs { is_out_on(spur, node) }
 }
 
 // Chains only meet at their ends, and a spur only meets the rest of the network at its root.

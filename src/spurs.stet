@@ -1,6 +1,7 @@
 // Picks out the chains that are short dead ends.
 
 import ./chains { Chain }
+import ./network { Link }
 import ./passages { Meeting, Step }
 import ./rules
 
@@ -19,7 +20,9 @@ pub fn find_spurs(
   meetings: [Meeting],
   is_protected: [Bool],
   shorter_than: Int,
+  links: ProofOnly<[Link]>,
 ) -> List<SpurChain> {
+  proved require rules.chains_are_paired(links, chains)
   proved require meetings.size == is_protected.size
   proved require every chain in chains { chain.from < meetings.size and chain.to < meetings.size }
   claim never panics
@@ -27,17 +30,32 @@ pub fn find_spurs(
     chains.has(spur.chain) and as_spur(spur.chain, meetings, is_protected, shorter_than) == spur
   }
 
+  claim rules.spurs_are_paired(links, result)
   claim every edge: Int {
     rules.uses_in_spurs(result, edge) <= rules.uses_in_chains(chains, edge)
   }
 
   var spurs = List<SpurChain>()
   for at, chain in chains {
+    invariant every done in chains[..at] {
+      if as_spur(done, meetings, is_protected, shorter_than) is some(spur) { spurs.has(spur) }
+    }
+
     invariant every edge: Int {
       rules.uses_in_spurs(spurs, edge) <= rules.uses_in_chains(chains[..at], edge)
     }
 
     if as_spur(chain, meetings, is_protected, shorter_than) is some(spur) { spurs.push(spur) }
+  }
+
+  // A spur's mirror image has the same ends and the same two lengths, so it's a spur too.
+  prove every spur in spurs {
+    every other in chains {
+      if rules.mirrors(links, spur.chain, other) { rules.has_mirror_spur(links, spurs, spur) }
+    }
+  } by {
+    unfold rules.mirrors(links, spur.chain, other)
+    prove spurs.has(SpurChain { chain: other, starts_at_root: not spur.starts_at_root })
   }
 
   spurs

@@ -1,11 +1,26 @@
 // Finds the pairs of one-way edges that are the two directions of one road.
 
 import ./network { Link }
+import ./rules
 
 // Gives each edge its twin, if it has one.
 pub fn pair_twins(edit links: [Link]) {
+  claim never panics
+  claim every edge, link in links { link == Link { ..(old links)[edge], twin: link.twin } }
+  claim rules.total_length(links) == rules.total_length(old links)
+  claim rules.names_twins(links, true) and rules.twins_match(links)
+
   lone = lone_one_ways(links)
   for edge in 0..links.size {
+    invariant every e, link in links { link == Link { ..(old links)[e], twin: link.twin } }
+    invariant rules.total_length(links) == rules.total_length(old links)
+    invariant every a in 0..edge {
+      match links[a].twin {
+        some(b) => rules.are_twins(old links, a, b)
+        none => every b in 0..links.size { not rules.are_twins(old links, a, b) }
+      }
+    }
+
     (from, to) = (links[edge].from, links[edge].to)
     is_lone = from != to and lone.get((from, to)) is some(some(_))
     links[edge].twin = if is_lone { lone.get((to, from)) else none } else { none }
@@ -15,11 +30,46 @@ pub fn pair_twins(edit links: [Link]) {
 // For each `from` and `to` that some edge has, returns that edge, or none if it's two-way or isn't
 // the only one. Searching a node's edges instead would be quadratic at a large junction.
 fn lone_one_ways(links: [Link]) -> Map<(Size, Size), Size?> {
+  claim never panics
+  claim lists_lone_edges(links, result)
+
   var lone = Map<(Size, Size), Size?>()
   for edge, link in links {
+    invariant lists_lone_edges(links[..edge], lone)
+
     is_lone = link.direction == :one_way and not lone.has((link.from, link.to))
     lone[(link.from, link.to)] = if is_lone { edge } else { none }
   }
 
   lone
+}
+
+// Each link's ends are in the map as `lone_one_ways` says, and nothing else is.
+spec fn lists_lone_edges(links: [Link], lone: Map<(Size, Size), Size?>) -> Bool {
+  (every edge, link in links {
+    lone.get((link.from, link.to)) is some(found)
+      and if found is some(only) {
+        only == edge
+      } else {
+        link.direction == :two_way or has_copy(links, edge)
+      }
+  })
+    and every ends: (Size, Size) {
+      if lone.get(ends) is some(found) {
+        if found is some(edge) {
+          edge < links.size
+            and (links[edge].from, links[edge].to) == ends
+            and links[edge].direction == :one_way
+        } else {
+          any link in links { (link.from, link.to) == ends }
+        }
+      }
+    }
+}
+
+// Another edge has the same `from` and `to`.
+spec fn has_copy(links: [Link], edge: Int) -> Bool {
+  any other, link in links {
+    other != edge and links.get(edge) is some(own) and link.from == own.from and link.to == own.to
+  }
 }

@@ -1,8 +1,9 @@
 // Walks through a network, as the claims speak of them. None of this is compiled.
 
 import ./mapping { Position }
-import ./network { Edge, Network }
+import ./network { Edge, Link, Network }
 import ./passages { Step }
+import ./rules { same_road }
 
 // The step follows an edge from one node to the other, and doesn't go against a one-way edge.
 pub spec fn is_move<Data: Owned>(edges: [Edge<Data>], from: Int, step: Step, to: Int) -> Bool {
@@ -44,26 +45,29 @@ pub spec fn is_within<Data: Owned>(edges: [Edge<Data>], from: Int, to: Int, limi
   }
 }
 
-// The edges have no loose end: each is a loop, or meets another of them at both of its ends. That's
-// so of any ring, whether or not it's isolated, and whichever way its edges point.
-pub spec fn is_ring<Data: Owned>(edges: [Edge<Data>], ring: [Int]) -> Bool {
+// The edges have no loose end: each is a loop, or at both of its ends meets another of them that
+// isn't its twin. That's so of any ring, whether or not it's isolated, and whichever way its edges
+// point.
+pub spec fn is_ring(links: [Link], ring: [Int]) -> Bool {
   every number in ring {
-    0 <= number < edges.size
-      and (edges[number].from == edges[number].to
-        or (meets_another(edges, ring, number, edges[number].from)
-          and meets_another(edges, ring, number, edges[number].to)))
+    0 <= number < links.size
+      and (links[number].from == links[number].to
+        or (meets_another(links, ring, number, links[number].from)
+          and meets_another(links, ring, number, links[number].to)))
   }
 }
 
-spec fn meets_another<Data: Owned>(
-  edges: [Edge<Data>],
-  ring: [Int],
-  number: Int,
-  node: Int,
-) -> Bool {
+spec fn meets_another(links: [Link], ring: [Int], number: Int, node: Int) -> Bool {
   any other in ring {
-    other != number and edges.get(other) is some(edge) and (edge.from == node or edge.to == node)
+    not same_road(links, number, other)
+      and links.get(other) is some(link)
+      and (link.from == node or link.to == node)
   }
+}
+
+// The ring has this edge, or its twin.
+pub spec fn has_road(links: [Link], ring: [Int], edge: Int) -> Bool {
+  any number in ring { same_road(links, edge, number) }
 }
 
 pub spec fn has_point<Data: Owned>(network: Network<Data>, position: Position) -> Bool {
@@ -95,6 +99,26 @@ proof fn walk_is_within<Data: Owned>(
 ) {
   require is_walk(edges, from, walk.steps, to), length_of(edges, walk.steps) <= limit
   claim is_within(edges, from, to, limit)
+}
+
+pub proof fn within_more<Data: Owned>(
+  edges: [Edge<Data>],
+  from: Int,
+  to: Int,
+  limit: Int,
+  higher: Int,
+) {
+  claim if is_within(edges, from, to, limit) and limit <= higher {
+    is_within(edges, from, to, higher)
+  }
+
+  prove every walk: Walk {
+    if is_walk(edges, from, walk.steps, to) and length_of(edges, walk.steps) <= limit <= higher {
+      is_within(edges, from, to, higher)
+    }
+  } by {
+    walk_is_within(edges, from, walk, to, higher)
+  }
 }
 
 pub proof fn within_after_move<Data: Owned>(

@@ -1,6 +1,7 @@
 // Why distances between surviving nodes don't change. A simplified walk is just as long when each
-// edge is replaced by its chain. An original walk may also turn around inside a chain or visit a
-// spur, so it's followed a step at a time, by a simplified walk that's never any longer.
+// edge is replaced by its chain. An original walk may also turn around inside a chain, change to
+// its twin or visit a spur, so it's followed a step at a time, by a simplified walk that's never
+// any longer.
 
 part of mapping
 
@@ -149,6 +150,24 @@ spec fn reaches_offset<Data: Owned>(
       and is_within(edges, from, edge.to, limit - (edge.length - offset)))
 }
 
+// The node that's `at` pieces along a chain can be reached within the limit, on that chain or on
+// its twin.
+spec fn reaches_place<Data: Owned>(
+  map: Mapping,
+  edges: [Edge<Data>],
+  from: Int,
+  number: Int,
+  at: Int,
+  limit: Int,
+) -> Bool {
+  chain = map.chains.get(number) else return false
+  twin = twin_of(map, chain)
+  reaches_offset(edges, from, number, rules.offset_at(chain, at), limit)
+    or (chain.twin_length is not none
+      and map.chains.get(twin) is some(back)
+      and reaches_offset(edges, from, twin, rules.offset_at(back, chain.pieces.size - at), limit))
+}
+
 // The root of the spur that a node is out on, or else the node itself.
 spec fn anchor(map: Mapping, node: Int) -> Int {
   if map.node_homes.get(node) is some(:removed(exit))
@@ -174,13 +193,7 @@ spec fn reaches<Data: Owned>(
     :kept(number) => is_within(edges, from, number, limit)
     :removed(exit) => map.edge_homes.get(exit.edge) is some(home)
       and home.fate is :fused(number)
-      and reaches_offset(
-        edges,
-        from,
-        number,
-        rules.offset_at(map.chains[number], home.index),
-        limit,
-      )
+      and reaches_place(map, edges, from, number, home.index, limit)
   }
 }
 
@@ -230,6 +243,13 @@ proof fn anchor_on_spur(map: Mapping, number: Int, at: Int) {
   require 0 <= at <= spur.chain.pieces.size
 
   claim anchor(map, rules.node_at(spur.chain, at)) == rules.root_of(spur)
+
+  twin_spur(map, number)
+  if at == if spur.starts_at_root { 0 } else { spur.chain.pieces.size } {
+    root_exit(map, number)
+  } else {
+    spur_node_exit(map, number, at)
+  }
 }
 
 // One step of an original walk, on an edge that was fused.
@@ -262,12 +282,104 @@ proof fn move_along_chain<Data: Owned>(
 
     prove via == rules.node_at(chain, start) and to == rules.node_at(chain, end)
 
-    // The step moves the offset by its own length, whichever end the chain was entered by.
+    enter_chain(map, small, from, number, start, limit)
+    move_one_piece(map, small, from, number, home.index, is_forward, limit)
     leave_chain(map, small, from, number, end, further)
   }
 }
 
-// Whoever reaches the offset of one of a chain's nodes reaches that node.
+// A node inside a chain is reached just if its place there is.
+proof fn inner_node_is_its_place<Data: Owned>(
+  map: Mapping,
+  edges: [Edge<Data>],
+  from: Int,
+  number: Int,
+  at: Int,
+  limit: Int,
+) {
+  require 0 <= number < map.chains.size, 0 < at < map.chains[number].pieces.size
+
+  spec node = map.chains[number].pieces[at].from
+  claim anchor(map, node) == node
+  claim reaches(map, edges, from, node, limit) == reaches_place(map, edges, from, number, at, limit)
+
+  inner_node_exit(map, number, at)
+}
+
+// Whoever reaches a node that a chain can be traveled from reaches its place on that chain.
+proof fn enter_chain<Data: Owned>(
+  map: Mapping,
+  small: Network<Data>,
+  from: Int,
+  number: Int,
+  at: Int,
+  limit: Int,
+) {
+  require has_an_edge_for_each_chain(map, small), 0 <= number < map.chains.size
+
+  spec chain = map.chains[number]
+
+  require 0 <= at <= chain.pieces.size, at < chain.pieces.size or chain.direction == :two_way
+  require reaches(map, small.edges, from, anchor(map, rules.node_at(chain, at)), limit)
+
+  claim reaches_place(map, small.edges, from, number, at, limit)
+
+  if 0 < at < chain.pieces.size {
+    inner_node_is_its_place(map, small.edges, from, number, at, limit)
+  }
+}
+
+// A step moves the offset by its own length, whichever end the chain was entered by. Whoever came
+// along the twin has been at the next node already, and sooner.
+proof fn move_one_piece<Data: Owned>(
+  map: Mapping,
+  small: Network<Data>,
+  from: Int,
+  number: Int,
+  index: Int,
+  is_forward: Bool,
+  limit: Int,
+) {
+  require has_an_edge_for_each_chain(map, small), 0 <= number < map.chains.size
+
+  spec chain = map.chains[number]
+
+  require 0 <= index < chain.pieces.size, is_forward or chain.direction == :two_way
+
+  spec start = if is_forward { index } else { index + 1 }
+  spec end = if is_forward { index + 1 } else { index }
+  spec further = limit + chain.pieces[index].end - chain.pieces[index].start
+
+  require reaches_place(map, small.edges, from, number, start, limit)
+
+  claim reaches_place(map, small.edges, from, number, end, further)
+
+  edge = small.edges[number]
+  (before, after) = (rules.offset_at(chain, start), rules.offset_at(chain, end))
+  within_more(small.edges, from, edge.from, limit - before, further - after)
+  within_more(
+    small.edges,
+    from,
+    edge.to,
+    limit - (edge.length - before),
+    further - (edge.length - after),
+  )
+  if chain.twin_length is not none {
+    twin_chain(map, number)
+    twin = twin_of(map, chain)
+    back = map.chains[twin]
+    prove chain.direction == :one_way and back.direction == :one_way
+    within_more(
+      small.edges,
+      from,
+      small.edges[twin].from,
+      limit - rules.offset_at(back, chain.pieces.size - start),
+      further - rules.offset_at(back, chain.pieces.size - end),
+    )
+  }
+}
+
+// Whoever reaches the place of one of a chain's nodes reaches that node.
 proof fn leave_chain<Data: Owned>(
   map: Mapping,
   small: Network<Data>,
@@ -280,10 +392,19 @@ proof fn leave_chain<Data: Owned>(
 
   spec chain = map.chains[number]
 
-  require 0 <= at <= chain.pieces.size
-  require reaches_offset(small.edges, from, number, rules.offset_at(chain, at), limit)
+  require 0 <= at <= chain.pieces.size, at > 0 or chain.direction == :two_way
+  require reaches_place(map, small.edges, from, number, at, limit)
 
   claim reaches(map, small.edges, from, anchor(map, rules.node_at(chain, at)), limit)
+
+  if 0 < at < chain.pieces.size {
+    inner_node_is_its_place(map, small.edges, from, number, at, limit)
+  }
+
+  twin_chain(map, number)
+  if chain.twin_length is not none {
+    prove chain.direction == :one_way and map.chains[twin_of(map, chain)].direction == :one_way
+  }
 
   edge = small.edges[number]
   within_after_move(

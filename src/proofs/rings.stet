@@ -3,31 +3,33 @@
 
 part of mapping
 
-// A ring that has no edge of the ignored spurs has all of a chain's pieces, or none of them.
+// A ring that has no edge of the ignored spurs has the roads of all of a chain's pieces, or none of
+// them.
 proof fn ring_has_all_or_none(
-  edges: [Edge<Int>],
   links: [Link],
   ignored: [SpurChain],
   chain: Chain,
   ring: [Int],
   i: Int,
 ) {
-  require rules.are_links_of(links, edges), is_ring(edges, ring)
+  require rules.twins_match(links), is_ring(links, ring)
   require rules.is_unbranched(links, ignored, chain), 0 <= i < chain.pieces.size
   require every edge in ring { rules.uses_in_spurs(ignored, edge) == 0 }
   decreases i
-  claim ring.has(chain.pieces[i].step.edge) == ring.has(chain.pieces[0].step.edge)
+  claim has_road(links, ring, chain.pieces[i].step.edge)
+    == has_road(links, ring, chain.pieces[0].step.edge)
 
   if i > 0 {
-    ring_has_all_or_none(edges, links, ignored, chain, ring, i - 1)
+    ring_has_all_or_none(links, ignored, chain, ring, i - 1)
     pieces = chain.pieces
     prove rules.only_joins(links, ignored, pieces[i].from, pieces[i - 1].step, pieces[i].step)
-    prove ring.has(pieces[i].step.edge) == ring.has(pieces[i - 1].step.edge)
+    prove has_road(links, ring, pieces[i].step.edge)
+      == has_road(links, ring, pieces[i - 1].step.edge)
   }
 }
 
-proof fn ring_edge_is_fused(map: Mapping, original: Network<Int>, ring: [Int], edge: Int) {
-  require divides(map, original), is_ring(original.edges, ring), ring.has(edge)
+proof fn ring_edge_is_fused(map: Mapping, ring: [Int], edge: Int) {
+  require is_ring(map.links, ring), ring.has(edge)
   claim 0 <= edge < map.links.size and map.edge_homes[edge].fate is :fused(_)
   claim rules.uses_in_spurs(map.spur_chains, edge) == 0
 
@@ -36,8 +38,8 @@ proof fn ring_edge_is_fused(map: Mapping, original: Network<Int>, ring: [Int], e
     :trimmed(number) => {
       spur = map.spur_chains[number]
       outermost = if spur.starts_at_root { spur.chain.pieces.size - 1 } else { 0 }
-      ring_has_all_or_none(original.edges, map.links, [], spur.chain, ring, home.index)
-      ring_has_all_or_none(original.edges, map.links, [], spur.chain, ring, outermost)
+      ring_has_all_or_none(map.links, [], spur.chain, ring, home.index)
+      ring_has_all_or_none(map.links, [], spur.chain, ring, outermost)
     }
     :fused(_) => {}
   }

@@ -34,7 +34,7 @@ proof fn follow_spur(
 // No edge of a spur is a loop.
 proof fn spur_has_no_loop(links: [Link], options: Options, spur: SpurChain, index: Int) {
   require rules.is_route(links, spur.chain), rules.may_be_trimmed(links, options, spur)
-  require 0 <= index < spur.chain.pieces.size
+  require rules.twins_match(links), 0 <= index < spur.chain.pieces.size
 
   spec link = links[spur.chain.pieces[index].step.edge]
   claim link.from != link.to
