@@ -104,7 +104,6 @@ pub proof fn twins_are_fused_together(
   }
 
   twin_chain(map, number)
-  unfold rules.names_twins(map.links, options.pair_twins)
 }
 
 // If an edge is trimmed, its twin is in another spur, which has the same root and tip and is made
@@ -117,8 +116,8 @@ pub proof fn twins_are_trimmed_together(options: Options, map: Mapping, edge: In
       and are_one_road(map.links, map.spurs()[number], map.spurs()[other])
   }
 
-  unfold rules.names_twins(map.links, options.pair_twins)
   prove map.links[edge].twin == twin
+
   if map.edge_homes[edge].fate is :trimmed(number) {
     twin_spur(map, number)
     spur = map.spur_chains[number]
@@ -367,11 +366,9 @@ pub proof fn spur_point_keeps_its_place(
 
   found = map.spur_chains[number]
   at = if found.starts_at_root { index } else { spur.edges.size - 1 - index }
-  prove lists_from_root(found, spur.edges)
   follow_spur(original.edges, map.links, found, spur.edges, index)
   spur_has_no_loop(map.links, options, found, at)
   prove spur.edges[index] == found.chain.pieces[at].step.edge
-  prove is_forward == (found.chain.pieces[at].step.is_reversed != found.starts_at_root)
   root_has_its_position(map, number)
   beyond = if found.starts_at_root { at + 1 } else { at }
   prove rules.node_at(found.chain, beyond) == if is_forward { edge.to } else { edge.from }
@@ -404,8 +401,6 @@ pub proof fn ring_survives(original: Network<Int>, map: Mapping, ring: [Int], ed
   if map.edge_homes[edge].fate is :fused(number) {
     chain = map.chains[number]
     ring_has_all_or_none(map.links, map.spur_chains, chain, ring, map.edge_homes[edge].index)
-    prove every i, piece in chain.pieces { has_road(map.links, ring, piece.step.edge) } by {
-      ring_has_all_or_none(map.links, map.spur_chains, chain, ring, i)
-    }
+    prove every i, piece in chain.pieces { has_road(map.links, ring, piece.step.edge) }
   }
 }

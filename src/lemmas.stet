@@ -60,7 +60,6 @@ proof fn passing_chain_is_unbranched(
     rules.only_joins(links, ignored, pieces[i].from, pieces[i - 1].step, pieces[i].step)
   } by {
     prove rules.leads_on(links, passages, pieces[i].from, pieces[i - 1].step, pieces[i].step)
-    cases chain.twin_length is none
   }
 }
 
@@ -90,7 +89,6 @@ pub proof fn traced_chains_may_be_fused(
     is_unbranched(links, spurs, chain) and inner_nodes_may_go(links, options, ignored, chain)
   } by {
     passing_chain_is_unbranched(links, is_left_out, passages, ignored, chain)
-    passing_chain_is_unbranched(links, is_left_out, passages, spurs, chain)
   }
 }
 
@@ -114,15 +112,12 @@ proof fn twin_is_trimmed_too(links: [Link], spurs: [SpurChain], edge: Int) {
   spec twin = rules.partner(links, edge)
   claim if uses_in_spurs(spurs, edge) > 0 { uses_in_spurs(spurs, twin) > 0 }
 
-  unfold rules.spurs_are_paired(links, spurs)
   prove every spur in spurs {
     every other in spurs {
       if rules.mirrors(links, spur.chain, other.chain) and uses_in_chain(spur.chain, edge) > 0 {
         uses_in_chain(other.chain, twin) > 0
       }
     }
-  } by {
-    unfold rules.mirrors(links, spur.chain, other.chain)
   }
 }
 

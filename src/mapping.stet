@@ -20,7 +20,7 @@ import ./rules
 import ./spurs { Spur, SpurChain }
 import ./walks {
   Walk, is_move, is_ring, is_within, within_after_move, has_point, is_walk, length_along, length_of,
-  node_after, start_of, has_road, within_more,
+  node_after, start_of, has_road,
 }
 
 // What became of an original node: its new number, or if it's gone, a step away from it. If the

@@ -55,7 +55,6 @@ pub fn find_spurs(
     }
   } by {
     unfold rules.mirrors(links, spur.chain, other)
-    prove spurs.has(SpurChain { chain: other, starts_at_root: not spur.starts_at_root })
   }
 
   spurs

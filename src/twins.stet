@@ -12,8 +12,6 @@ pub fn pair_twins(edit links: [Link]) {
 
   lone = lone_one_ways(links)
   for edge in 0..links.size {
-    invariant every e, link in links { link == Link { ..(old links)[e], twin: link.twin } }
-    invariant rules.total_length(links) == rules.total_length(old links)
     invariant every a in 0..edge {
       match links[a].twin {
         some(b) => rules.are_twins(old links, a, b)

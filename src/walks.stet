@@ -101,26 +101,6 @@ proof fn walk_is_within<Data: Owned>(
   claim is_within(edges, from, to, limit)
 }
 
-pub proof fn within_more<Data: Owned>(
-  edges: [Edge<Data>],
-  from: Int,
-  to: Int,
-  limit: Int,
-  higher: Int,
-) {
-  claim if is_within(edges, from, to, limit) and limit <= higher {
-    is_within(edges, from, to, higher)
-  }
-
-  prove every walk: Walk {
-    if is_walk(edges, from, walk.steps, to) and length_of(edges, walk.steps) <= limit <= higher {
-      is_within(edges, from, to, higher)
-    }
-  } by {
-    walk_is_within(edges, from, walk, to, higher)
-  }
-}
-
 pub proof fn within_after_move<Data: Owned>(
   edges: [Edge<Data>],
   from: Int,

@@ -354,28 +354,11 @@ proof fn move_one_piece<Data: Owned>(
 
   claim reaches_place(map, small.edges, from, number, end, further)
 
-  edge = small.edges[number]
-  (before, after) = (rules.offset_at(chain, start), rules.offset_at(chain, end))
-  within_more(small.edges, from, edge.from, limit - before, further - after)
-  within_more(
-    small.edges,
-    from,
-    edge.to,
-    limit - (edge.length - before),
-    further - (edge.length - after),
-  )
   if chain.twin_length is not none {
     twin_chain(map, number)
     twin = twin_of(map, chain)
     back = map.chains[twin]
     prove chain.direction == :one_way and back.direction == :one_way
-    within_more(
-      small.edges,
-      from,
-      small.edges[twin].from,
-      limit - rules.offset_at(back, chain.pieces.size - start),
-      further - rules.offset_at(back, chain.pieces.size - end),
-    )
   }
 }
 
@@ -402,9 +385,6 @@ proof fn leave_chain<Data: Owned>(
   }
 
   twin_chain(map, number)
-  if chain.twin_length is not none {
-    prove chain.direction == :one_way and map.chains[twin_of(map, chain)].direction == :one_way
-  }
 
   edge = small.edges[number]
   within_after_move(

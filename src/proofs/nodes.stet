@@ -176,7 +176,6 @@ proof fn chain_has_its_node(
   prove homes[step.edge].fate == :fused(other) and homes[step.edge].index == index
   counts_chain(division.chains, other, other, step.edge)
   counts_piece(found, index, index)
-  prove rules.uses_in_spurs(division.spurs, step.edge) == 0
   prove rules.only_joins(
     links,
     division.spurs,
@@ -184,8 +183,6 @@ proof fn chain_has_its_node(
     chain.pieces[i - 1].step,
     chain.pieces[i].step,
   )
-  prove rules.same_road(links, chain.pieces[i].step.edge, step.edge)
-    or rules.same_road(links, chain.pieces[i - 1].step.edge, step.edge)
   chain_has_its_twin(links, division.chains, division.spurs, homes, number)
 }
 
@@ -211,7 +208,6 @@ proof fn exit_from_chain(
   claim if is_exit(division, node, exit) { is_right }
 
   step = step_from(chain, at)
-  prove rules.leaves(links, step, node) and homes[step.edge].fate == :fused(number)
   prove every other, spur in division.spurs { not exits_spur_by(spur, node, exit) } by {
     if exits_spur_by(spur, node, exit) {
       spur_has_its_nodes(links, division, homes, other, node, step)
@@ -232,7 +228,6 @@ proof fn exit_from_chain(
     if through.twin_length is not none {
       twin = twin_number(links, homes, through)
       prove division.chains[twin].pieces[through.pieces.size - i].from == node
-      prove rules.is_inside(division.chains[twin], node)
       prove other < twin
     }
   }
@@ -366,9 +361,6 @@ proof fn marks_match_pieces(
         exit_from_chain(links, division, edge_homes, number, at, exit)
       }
     }
-
-    prove is_kept(homes, rules.node_at(chain, 0))
-      and is_kept(homes, rules.node_at(chain, chain.pieces.size))
   }
 
   prove every number, spur in division.spurs {

@@ -19,13 +19,7 @@ proof fn ring_has_all_or_none(
   claim has_road(links, ring, chain.pieces[i].step.edge)
     == has_road(links, ring, chain.pieces[0].step.edge)
 
-  if i > 0 {
-    ring_has_all_or_none(links, ignored, chain, ring, i - 1)
-    pieces = chain.pieces
-    prove rules.only_joins(links, ignored, pieces[i].from, pieces[i - 1].step, pieces[i].step)
-    prove has_road(links, ring, pieces[i].step.edge)
-      == has_road(links, ring, pieces[i - 1].step.edge)
-  }
+  if i > 0 { ring_has_all_or_none(links, ignored, chain, ring, i - 1) }
 }
 
 proof fn ring_edge_is_fused(map: Mapping, ring: [Int], edge: Int) {

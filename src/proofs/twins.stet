@@ -39,11 +39,8 @@ proof fn mirror_runs_back(links: [Link], ignored: [SpurChain], a: Chain, b: Chai
   require rules.mirrors(links, a, b), rules.is_unbranched(links, ignored, a)
   claim runs_back(links, a, b) and a != b
 
-  unfold rules.mirrors(links, a, b)
-
   // A chain that mirrored itself would turn around at its middle.
   size = a.pieces.size
-  prove rules.partner(links, a.pieces[(size - 1) / 2].step.edge) == b.pieces[size / 2].step.edge
   prove a.pieces[size / 2].step.edge != b.pieces[size / 2].step.edge
 }
 
@@ -92,17 +89,12 @@ proof fn chain_has_its_twin(
   claim chain.twin_length is none
     or are_twin_chains(links, homes, chains, number, twin_number(links, homes, chain))
 
-  prove chain.twin_length is none or rules.has_mirror(links, chains, chain) by {
-    unfold rules.chains_are_paired(links, chains)
-  }
+  prove chain.twin_length is none or rules.has_mirror(links, chains, chain)
 
   prove every other, found in chains {
     if rules.mirrors(links, chain, found) { are_twin_chains(links, homes, chains, number, other) }
   } by {
     mirror_runs_back(links, spurs, chain, found)
-    last = chain.pieces.size - 1
-    prove rules.partner(links, chain.pieces[0].step.edge) == found.pieces[last].step.edge
-    prove rules.partner(links, chain.pieces[last].step.edge) == found.pieces[0].step.edge
   }
 }
 
@@ -120,9 +112,7 @@ proof fn spur_has_its_twin(
   claim chain.twin_length is none
     or are_twin_spurs(links, homes, spurs, number, twin_number(links, homes, chain))
 
-  prove chain.twin_length is none or rules.has_mirror_spur(links, spurs, spur) by {
-    unfold rules.spurs_are_paired(links, spurs)
-  }
+  prove chain.twin_length is none or rules.has_mirror_spur(links, spurs, spur)
 
   prove every other, found in spurs {
     if rules.mirrors(links, chain, found.chain) and found.starts_at_root != spur.starts_at_root {
@@ -130,9 +120,6 @@ proof fn spur_has_its_twin(
     }
   } by {
     mirror_runs_back(links, [], chain, found.chain)
-    last = chain.pieces.size - 1
-    prove rules.partner(links, chain.pieces[0].step.edge) == found.chain.pieces[last].step.edge
-    prove rules.partner(links, chain.pieces[last].step.edge) == found.chain.pieces[0].step.edge
   }
 }
 
@@ -202,7 +189,6 @@ proof fn spur_node_exit(map: Mapping, number: Int, at: Int) {
     and first == if is_first { number } else { twin_of(map, chain) }
 
   twin_spur(map, number)
-  cases 0 < at < chain.pieces.size
 }
 
 proof fn inner_node_places(map: Mapping, number: Int, at: Int) {
