@@ -41,7 +41,7 @@ test "a road with a driveway becomes one edge" {
 demo/main.stet is a whole program, which finds a route on a simplified map and follows it on the original.
 
 ## Simplifying
-Nodes are numbered from 0, and an edge's number is its index. An edge is two-way unless it says `direction: :one_way`. Give a two-way road as one edge, since a node between pairs of opposite one-way edges is a junction. Lengths are whole numbers, so scale yours to a unit such as centimeters. `simplify` fails with a `NetworkError` if a node doesn't exist, a length is negative, or the total length doesn't fit in an Int.
+Nodes are numbered from 0, and an edge's number is its index. An edge is two-way unless it says `direction: :one_way`. If your two-way roads are pairs of opposite one-way edges, set `pair_twins`, or the nodes between them will count as junctions. Lengths are whole numbers, so scale yours to a unit such as centimeters. `simplify` fails with a `NetworkError` if a node doesn't exist, a length is negative, or the total length doesn't fit in an Int.
 
 | Your function | What it does |
 |-|-|
@@ -49,15 +49,22 @@ Nodes are numbered from 0, and an edge's number is its index. An edge is two-way
 | `combine(edit fused, next)` | Adds the next edge's data to that of the chain so far. |
 | `reverse(data)` | Returns a two-way edge's data as it's seen from the other end, so that the other two get data that faces the way of travel. If that makes no difference, pass `data => data`. |
 
-A node stays if it's protected, has three or more edge ends or none, is a dead end that isn't trimmed, or joins edges that differ in direction or kind. An isolated ring becomes a loop at one of its nodes.
+A node stays if it's protected, has three or more roads or none, is a dead end that isn't trimmed, or joins edges that differ in direction or kind. Each edge end is a road, except that a pair of twins is one. An isolated ring becomes a loop at one of its nodes.
 
 | Option | What it does |
 |-|-|
 | `protected` | Lists nodes that have to stay. No edge is trimmed off them either. |
 | `trim_shorter_than` | Trims each spur that's shorter than this. A spur is a chain from a junction to a dead end. By default, nothing is trimmed. |
 | `fuse_after_trimming` | Also fuses through a junction that trimming has turned into a pass-through node. By default, every junction stays. |
+| `pair_twins` | Reads opposite one-way edges as one road, as below. By default, no edge has a twin. |
 
 Apart from your functions, time and memory are linear in the number of edges and `node_count`. A million edges take about a second. Unused node numbers count too, so renumber sparse ids first.
+
+### Twins
+Routing data usually gives a two-way road as two one-way edges, each with its own length and data. With `pair_twins`, two one-way edges are twins if they run opposite ways between the same two different nodes, and no other edge joins those nodes.
+- A node with twins is fused away just if it's unprotected, its edges are exactly two pairs of twins, none of the four has length zero, and `can_fuse` accepts both ways straight through it.
+- Each direction becomes its own one-way edge, with its own length, and its data combined in the order of travel and never reversed. These two stay twins, whatever else joins their ends. An isolated ring becomes two loops at one node.
+- A dead end of twins is trimmed only if both directions are shorter than the limit. Each is then a spur, with the same root and tip.
 
 ## Translating
 A `Position` is `:node(node)` or `:edge(edge, offset)`. A path is a list of `Leg`s, each of which covers an edge from offset `low` to `high`, or the other way if it `is_reversed`. So a path can start, end or turn around inside an edge. `network.path_from(start, edges)` makes one from a route finder's edge numbers.
@@ -67,8 +74,10 @@ A `Position` is `:node(node)` or `:edge(edge, offset)`. A path is a list of `Leg
 | `simplified_node(node)`, `original_node(node)` | A node's number in the other network, or none if it's gone. |
 | `edge_fate(edge)` | `:fused(edge)` or `:trimmed(spur)`, for an original edge. |
 | `original_edges(edge)` | The edges that a fused edge is made of, in order, and which way each points. |
+| `twin_edge(edge)` | A simplified edge's twin, or none. |
 | `spurs()` | Each trimmed spur's root, tip, length and edges. Each call builds the whole list, so keep it if you look up many. |
 | `simplified_position(position)` | `:kept(position)`, or `:trimmed(…)` with the spur, the distance along it and its root's position. |
+| `simplified_places(node)` | All the places of an original node, in the same form, lowest-numbered edge or spur first. |
 | `original_position(position)` | The same point in the original network. |
 | `simplified_path(path)` | The same route in the simplified network. It fails if the path uses a spur. |
 | `simplified_path_lossy(path)` | The same, with the legs on spurs left out. |
@@ -76,22 +85,26 @@ A `Position` is `:node(node)` or `:edge(edge, offset)`. A path is a list of `Leg
 
 These fail with a `TranslationError` or a `PathError` if a number or an offset is out of range, or a path is broken or goes against a one-way edge.
 
+A node that was removed from twins has two places, one on each fused edge or spur, and any other node has one. It translates to the first, and so does a spur's root that was fused away, so to route from it in both directions, use `simplified_places`. A point on an original edge stays with its own direction. A simplified path may turn around at such a node, by ending one leg at its place on one twin and beginning the next at its place on the other. Changing over anywhere else inside the edges is a broken path.
+
 Offsets can't tell apart the two ends of an edge of no length. So a path that starts, ends or turns around beside such edges, inside a fused one, may gain or lose some of them. It may then seem to reach a node that's no distance away, even a protected one. If that matters, give every edge some length.
 
 ## What's proved
 `simplify` accepts every valid network and refuses every other. It always ends, and never panics. In its result:
 - The shortest distance from one surviving node to another is the same as it was, and so is whether there's a way at all.
-- Protected nodes, junctions, and nodes that join edges of different directions survive. With `fuse_after_trimming`, a junction goes only if trimming leaves it just two edges, which pass through it in one direction.
+- Protected nodes, junctions, and nodes that join edges of different directions survive. With `fuse_after_trimming`, a junction goes only if trimming leaves it just two roads, which pass through it. Twins are only fused with other twins, and never if one of the four edges has length zero.
 - No fused edge or spur runs through a change of kind. `can_fuse` accepts each two neighbors in it, in every direction that they can be traveled, with their data facing that way.
 - Every original edge is in exactly one fused edge or trimmed spur. `edge_fate` names that one, and `original_edges` or `spurs` lists the edge there and nowhere else.
 - A fused edge is an unbroken route along its `original_edges`, between its two nodes. It has their direction, goes against no one-way edge, and is as long as they add up to.
 - A trimmed spur is shorter than the limit, runs from a junction through pass-through nodes to a dead end, and touches no protected node. `spurs` gives its edges in that order, with its true root, tip and length.
-- A ring survives: none of its edges is trimmed, and it keeps at least one node.
+- A ring survives: none of its edges is trimmed, and it keeps at least one node. A pair of twins doesn't count as a ring.
+- Twins are fused or trimmed together, over the same nodes in opposite order, and never into each other. `twin_edge` gives the other direction just if `pair_twins` is set and the original edges are twins.
 
 In translating:
 - `simplified_node` and `original_node` undo each other, and a surviving node's position is that node.
-- Any other point translates to the offset at which a walk along `original_edges` finds it, or if it's on a spur, to its distance from the root and the root's position. A simplified position comes back unchanged from the original network.
-- A position is refused just if it isn't in its network.
+- Any other point translates to the offset at which a walk along `original_edges` finds it, or if it's on a spur, to its distance from the root and the root's position. A node that was removed from twins has such a place on each, in order, and translates to the first. Both places on fused edges translate back to it.
+- A simplified position comes back unchanged from the original network, except that a node's second place comes back as its first.
+- A position, or a number given to `simplified_places` or `twin_edge`, is refused just if it isn't in its network.
 - If a path is accepted, its translation is just as long, and each new leg fits the edge that it names and doesn't go against a one-way edge. That they're the right edges is only tested. Only `simplified_path_lossy` drops any length, and just that of the legs on spurs.
 - No position or path causes a panic.
 
@@ -102,14 +115,14 @@ src/laws.stet states most of these in terms of the calls above, and src/rules.st
 - They don't cover running out of memory or time.
 - They say that nothing goes that has to stay, and not that anything does go.
 
-Most indexes and sums, and three calls of `panic`, are still checked at run time, though the proofs show that those checks never fail.
+Most indexes and sums, and four calls of `panic`, are still checked at run time, though the proofs show that those checks never fail.
 
 ## What's only tested
-These are compared with slow, plain definitions on thousands of random networks, as the rules above are. The first three are also checked on every way of placing three edges among four nodes.
+These are compared with slow, plain definitions on thousands of random networks, with and without twins, as the rules above are. The first three are also checked on every way of placing three edges among four nodes, and again with twins in place of the two-way edges.
 - Everything that can be fused or trimmed is, and an isolated ring keeps just one node.
 - The data is combined in order, facing the way of travel.
 - Nodes, fused edges and spurs are numbered in the order that NOTES.md gives.
-- A path is accepted just if it can be traveled, and its translation joins up and is the same route.
+- A path is accepted just if it can be traveled, and its translation joins up and is the same route. That includes turning onto a twin, and keeping edges of no length within the limit above.
 - An offset where nodes were fused away translates to the first of those nodes.
 
-Examples alone check `path_from`'s result, which error is given for bad input, and that a failure in one of your functions is passed on. Speed is only tested, by test/large.stet on networks of a million edges.
+Examples alone check `path_from`'s result, which error is given for bad input, and that a failure in one of your functions is passed on. Speed is only tested, by test/large.stet on networks of a million edges, and a junction with a million pairs of twins.
