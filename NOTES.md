@@ -1,18 +1,17 @@
 # Notes
 
 ## Open questions
-- **Can simplifying make new twins?** A one-way detour that's fused may end up opposite another one-way edge, with nothing else between their ends. We say that they aren't twins, since they don't run over the same nodes.
-- **How many places has a spur's root that was fused away, if only its spur had twins?** Fusing judges it by the edges that it has left, so we say one, on the edge that it was fused into.
-- **Is a pause part of a route?** We say no, since answers without twins have to stay as they were. So a leg that covers none of an edge that has some length is left out, and a path that never moves translates to an empty one.
+- **Which nodes does the length limit keep on twins?** The two directions start at opposite ends and have their own lengths, so each by itself would keep different nodes, against rule 7. We say that a node that either one keeps is a surviving node for both, and so it stays just if, in one direction or the other, the next edge would take the length since the last surviving node past the limit. More than one set of nodes can fit that. We follow the lower-numbered direction first, and it keeps the earliest nodes that fit. So if the nodes that it would keep by itself are enough for its twin, just those stay.
 
 ## Rules that must always hold
-1. The distance from one surviving node to another is the same as it was, in either direction, and so is whether there's a way at all.
+1. The distance from one surviving node to another is the same as it was, in either direction, and so is whether there's a way at all. That includes the nodes that the length limit keeps.
 2. A node stays if it's protected, is a junction, or joins edges that differ in direction or kind. A junction has three or more roads, where a pair of twins is one road, and so is each other edge end.
 3. Every original edge belongs to exactly one fused edge or one trimmed spur.
 4. An isolated ring survives.
 5. Only short dead ends are trimmed.
 6. A position or a path means the same place or route after it's translated, and nothing is dropped from it unless the caller asks for that. The only limit is that a path which starts, ends or turns beside edges of no length, inside a fused edge, may gain or lose some of those.
 7. A road's two directions are fused or trimmed together, over the same nodes in opposite order, and never into each other.
+8. No fused edge is longer than the length limit, unless it's a single original edge.
 
 ## Other rules
 - Surviving nodes keep their order. Fused edges and spurs are in the order of their lowest-numbered original edges, and a fused edge points the same way as that edge. So a network with nothing to simplify comes back as it was.
@@ -23,12 +22,21 @@
 - `can_fuse` may be asked about the same pair more than once. If one of the caller's functions fails, `simplify` fails in the same way.
 - A simplified position where a node was fused away translates to that node. If edges of no length put several there, it's the first.
 - Translating a path joins the legs that run on along one fused edge.
+- A pause isn't part of a route. So a leg that covers none of an edge that has some length is left out, and a path that never moves translates to an empty one.
 - `simplified_path` refuses any leg on a spur, even one that stays at the root.
 
 With the option `pair_twins`, which is off by default:
-- Two one-way edges are twins if they run opposite ways between the same two different nodes, and no other edge joins those nodes.
+- Two one-way edges are twins if they run opposite ways between the same two different nodes, and no other edge joins those nodes. Fusing makes no new twins.
 - A node with twins passes through just if it's unprotected, its edges are exactly two pairs of twins, none of the four has length zero, and `can_fuse` accepts both ways straight through it. Fusing after trimming judges a junction by the edges that it has left.
 - Each direction becomes its own one-way edge, and the two stay twins, whatever else joins their ends. So do twins that fused with nothing.
 - A chain of twins from a junction to a dead end is trimmed just if both directions are shorter than the limit and neither end is protected. Each direction is a spur, with the same root and tip.
 - A removed node with twins has a place on each of the two fused edges or spurs. It translates to the lower-numbered one, and so does a spur's root that was fused away. A point on an original edge stays with its own direction.
+- A root that was fused away has one place if only its spur had twins.
 - A simplified path may change from an edge to its twin at a removed node, and nowhere else inside them.
+
+With the option `max_fused_length`, the length limit, of which there's none by default:
+- Each edge that would come back without the limit is followed from its start. A node is kept just if the next original edge would take the length since the last surviving node past the limit. Reaching it exactly is fine.
+- Original edges are never split, and one that's longer than the limit stays by itself, even beside edges of no length. A negative limit fuses nothing.
+- A node that's kept is an ordinary surviving node. Each stretch is a fused edge, which is numbered and points as any other does.
+- An isolated ring is followed from the node that it keeps without the limit, which still stays.
+- Spurs are judged and listed whole. The limit applies to what's left, after any fusing after trimming.
