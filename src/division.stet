@@ -2,6 +2,7 @@
 
 import ./chains { Chain, trace_chains }
 import ./lemmas
+import ./limit { keep_within_limit }
 import ./network { Link, NetworkError, protection_flags }
 import ./passages { Step, meetings, passages }
 import ./rules
@@ -16,6 +17,8 @@ pub data Options {
   fuse_after_trimming: Bool = false,
   // Whether to read two opposite one-way edges as one road, if no other edge joins their nodes.
   pair_twins: Bool = false,
+  // The greatest length of a fused edge. An original edge that's longer stays by itself.
+  max_fused_length: Int? = none,
 }
 
 pub data Division { chains: List<Chain>, spurs: List<SpurChain> }
@@ -50,7 +53,7 @@ pub fn divide<E>(
   is_protected = protection_flags(node_count, options.protected)
   none_trimmed = List.filled(links.size, false)
   var ways_through = passages(links, none_trimmed, is_protected, can_fuse)
-  chains = trace_chains(links, ways_through, none_trimmed)
+  var chains = trace_chains(links, ways_through, none_trimmed)
   at_nodes = meetings(node_count, links, none_trimmed)
   spurs = find_spurs(chains, at_nodes, is_protected, options.trim_shorter_than, proof_only(links))
   prove every node, meeting in at_nodes {
@@ -66,26 +69,33 @@ pub fn divide<E>(
   }
 
   prove every spur in spurs { rules.is_of_one_kind(spur.chain, can_fuse) }
-  if spurs.is_empty() { return Division { chains, spurs } }
 
   is_trimmed = trimmed_flags(links.size, spurs)
   proof lemmas.twins_are_flagged_together(links, spurs, is_trimmed)
-  if options.fuse_after_trimming {
-    ways_through = passages(links, is_trimmed, is_protected, can_fuse)
+  if not spurs.is_empty() {
+    if options.fuse_after_trimming {
+      ways_through = passages(links, is_trimmed, is_protected, can_fuse)
+    }
+
+    chains = trace_chains(links, ways_through, is_trimmed)
   }
 
-  fused = trace_chains(links, ways_through, is_trimmed)
+  if options.max_fused_length is some(limit) {
+    keep_within_limit(chains, limit, edit ways_through)
+    chains = trace_chains(links, ways_through, is_trimmed)
+  }
+
   proof lemmas.traced_chains_may_be_fused(
     links,
     options,
     spurs,
-    if options.fuse_after_trimming { is_trimmed } else { none_trimmed },
+    if options.fuse_after_trimming and not spurs.is_empty() { is_trimmed } else { none_trimmed },
     ways_through,
-    fused,
+    chains,
   )
-  prove every chain in fused { rules.is_of_one_kind(chain, can_fuse) } by {
+  prove every chain in chains { rules.is_of_one_kind(chain, can_fuse) } by {
     lemmas.approved_chain_is_of_one_kind(links, ways_through, chain, can_fuse)
   }
 
-  Division { chains: fused, spurs }
+  Division { chains, spurs }
 }

@@ -15,6 +15,10 @@ pub fn one_way(from: Int, to: Int, length: Int) -> Edge<Road> {
   Edge { ..road(from, to, length), direction: :one_way }
 }
 
+pub fn twins(from: Int, to: Int, length: Int, length_back: Int) -> List<Edge<Road>> {
+  [one_way(from, to, length), one_way(to, from, length_back)]
+}
+
 // Three nodes, in the order that they're passed.
 pub data Turn { from: Int, via: Int, to: Int }
 
@@ -44,4 +48,17 @@ pub fn simplified(
 // Each simplified edge's original nodes, as in "0-1-2".
 pub fn routes(result: Simplified<Road>) -> List<Text> {
   result.network.edges.map(edge => edge.data.nodes.map(node => "{node}").join("-"))
+}
+
+// Each simplified edge, as in "0→1 (10)".
+pub fn arrows(result: Simplified<Road>) -> List<Text> {
+  result.network.edges.map(edge => "{edge.from}→{edge.to} ({edge.length})")
+}
+
+pub fn survivors(result: Simplified<Road>) -> List<Int> {
+  List.filled_by(result.network.node_count, node => result.mapping.original_node(node))
+}
+
+pub fn made_of(result: Simplified<Road>, edge: Int) -> List<Int> {
+  result.mapping.original_edges(edge).map(step => Int(step.edge))
 }

@@ -3,29 +3,12 @@
 import passthrough {
   Edge, Leg, Network, Options, Placement, Position, Simplified, Spur, SpurPosition, simplify,
 }
-import ./roads { Road, Turn, one_way, road, routes, simplified }
+import ./roads { Road, Turn, arrows, made_of, one_way, road, routes, simplified, survivors, twins }
 
 const paired = Options { pair_twins: true }
 
-fn twins(from: Int, to: Int, length: Int, length_back: Int) -> List<Edge<Road>> {
-  [one_way(from, to, length), one_way(to, from, length_back)]
-}
-
 fn street() -> List<Edge<Road>> {
   twins(0, 1, 10, 12) + twins(1, 2, 20, 25) + twins(2, 3, 30, 31)
-}
-
-// Each simplified edge, as in "0→1 (10)".
-fn arrows(result: Simplified<Road>) -> List<Text> {
-  result.network.edges.map(edge => "{edge.from}→{edge.to} ({edge.length})")
-}
-
-fn survivors(result: Simplified<Road>) -> List<Int> {
-  List.filled_by(result.network.node_count, node => result.mapping.original_node(node))
-}
-
-fn made_of(result: Simplified<Road>, edge: Int) -> List<Int> {
-  result.mapping.original_edges(edge).map(step => Int(step.edge))
 }
 
 fn twin_edges(result: Simplified<Road>) -> List<Int?> {
