@@ -34,7 +34,7 @@ pub fn Chain.link(self) -> Link {
   Link { from: @from, to: @to, length: @length, direction: @direction }
 }
 
-fn Chain.lowest_edge(self) -> Size {
+pub fn Chain.lowest_edge(self) -> Size {
   var lowest = @pieces[0].step.edge
   for piece in @pieces { lowest = min(lowest, piece.step.edge) }
   lowest

@@ -81,7 +81,7 @@ pub fn divide<E>(
   }
 
   if options.max_fused_length is some(limit) {
-    keep_within_limit(chains, limit, edit ways_through)
+    keep_within_limit(links, chains, limit, edit ways_through)
     chains = trace_chains(links, ways_through, is_trimmed)
   }
 

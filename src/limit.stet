@@ -1,11 +1,18 @@
 // Keeps enough nodes that no fused edge is longer than the caller's limit.
 
-import ./chains { Chain }
-import ./passages { Passage }
+import ./chains { Chain, Piece }
+import ./network { Length, Link }
+import ./passages { Passage, way_back }
 
-// Closes the passages of the nodes that the limit keeps, so that the edges can be traced again.
-pub fn keep_within_limit(chains: [Chain], limit: Int, edit passages: [Passage?]) {
-  for chain in chains { keep_along(chain, limit, edit passages) }
+// Closes the passages of the nodes that the limit keeps, so that the edges can be traced again. A
+// node that one twin keeps is then a survivor for the other too.
+pub fn keep_within_limit(links: [Link], chains: [Chain], limit: Int, edit passages: [Passage?]) {
+  for chain in chains {
+    if is_first_twin(links, chain) { keep_along_first_twin(links, chain, limit, edit passages) }
+  }
+
+  // In reverse, so that a first twin finds its nodes and its twin's all kept, and adds none.
+  for chain in reverse chains { keep_along(chain, limit, edit passages) }
 }
 
 // Keeps each node where the next piece would take the length since the last survivor past the
@@ -20,4 +27,37 @@ fn keep_along(chain: Chain, limit: Int, edit passages: [Passage?]) {
     if piece.end - last_kept > limit { passages[piece.from] = none }
     if passages[piece.from] is none { last_kept = piece.start }
   }
+}
+
+// The chain has a twin, and is the lower-numbered of the two.
+fn is_first_twin(links: [Link], chain: Chain) -> Bool {
+  lowest = chain.lowest_edge()
+  chain.pieces.all(piece => links[piece.step.edge].twin is some(twin) and lowest < twin)
+}
+
+// The same rule, where the last survivor may be one that the twin has yet to keep. The twin would
+// set out from the node that's being judged, and keep the furthest one back that it can reach.
+// Without counting that one, nodes would stay that neither direction needs.
+fn keep_along_first_twin(links: [Link], chain: Chain, limit: Int, edit passages: [Passage?]) {
+  pieces = chain.pieces
+
+  // The piece that leaves the last survivor, and how far back that node is along the twin.
+  var last: Size = 0, back: i128 = 0
+  for index in 1..pieces.size {
+    back += length_back(links, pieces[index - 1])
+    while back > limit and last < index - 1 {
+      back -= length_back(links, pieces[last])
+      last += 1
+    }
+
+    if pieces[index].end - pieces[last].start > limit {
+      passages[pieces[index].from] = none
+      last = index
+      back = 0
+    }
+  }
+}
+
+fn length_back(links: [Link], piece: Piece) -> Length {
+  links[way_back(links, piece.step).edge].length
 }

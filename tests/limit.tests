@@ -1,7 +1,7 @@
 // Examples of the limit on a fused edge's length.
 
 import passthrough { Edge, Leg, Network, Options, Simplified, Spur, SpurPosition, Step }
-import ./roads { Road, arrows, made_of, one_way, road, routes, simplified, survivors }
+import ./roads { Road, arrows, made_of, one_way, road, routes, simplified, survivors, twins }
 
 fn at_most(limit: Int?) -> Options { Options { max_fused_length: limit } }
 
@@ -124,4 +124,52 @@ test "the limit may keep a spur's root" {
   expect survivors(result) == [0, 2, 4] and arrows(result) == ["0→1 (80)", "1→2 (80)"]
   expect result.mapping.simplified_position(:node(6))
     == :trimmed(SpurPosition { spur: 0, distance: 60, root: :node(1) })
+}
+
+// Twins from each node to the next, with their lengths ahead and back.
+fn street(lengths: [(Int, Int)]) -> List<Edge<Road>> {
+  var edges = List<Edge<Road>>()
+  for n, (ahead, back) in lengths { edges.append(twins(n, n + 1, ahead, back)) }
+  edges
+}
+
+fn paired(limit: Int) -> Options { Options { ..at_most(limit), pair_twins: true } }
+
+test "twins are parted at the same nodes, which the lower-numbered one picks" {
+  var edges = street([(10, 10), (10, 10), (10, 10)])
+  result = simplified(4, edges, paired(20))
+  expect routes(result) == ["0-1-2", "2-1-0", "2-3", "3-2"]
+  expect [0, 1, 2, 3].map(edge => result.mapping.twin_edge(edge)) == [1, 0, 3, 2]
+  expect result.mapping.simplified_places(2) == [:kept(:node(1))]
+  expect result.mapping.simplified_places(1) == [:kept(:edge(0, 10)), :kept(:edge(1, 10))]
+
+  edges.swap(0, 1)
+  expect survivors(simplified(4, edges, paired(20))) == [0, 1, 3]
+}
+
+test "if just one twin is too long, it's followed from its own start" {
+  expect survivors(simplified(4, street([(10, 1), (10, 1), (10, 1)]), paired(20))) == [0, 2, 3]
+  expect survivors(simplified(4, street([(1, 10), (1, 10), (1, 10)]), paired(20))) == [0, 1, 3]
+}
+
+test "each twin counts its length from the nodes that the other keeps" {
+  // By itself, the way ahead would keep node 3. From node 2, it reaches the end.
+  edges = street([(10, 11), (10, 11), (10, 11), (10, 11)])
+  expect routes(simplified(5, edges, paired(30))) == ["0-1-2", "2-1-0", "2-3-4", "4-3-2"]
+}
+
+test "both twins may keep nodes" {
+  edges = street([(10, 1), (10, 1), (10, 1), (1, 10), (1, 10), (1, 10)])
+  expect survivors(simplified(7, edges, paired(20))) == [0, 2, 4, 6]
+}
+
+test "a ring of twins still keeps its own node" {
+  edges = street([(10, 10), (10, 10), (10, 10)]) + twins(3, 0, 10, 10)
+  expect routes(simplified(4, edges, paired(40))) == ["0-1-2-3-0", "0-3-2-1-0"]
+  expect routes(simplified(4, edges, paired(30))) == ["0-1-2-3", "3-2-1-0", "3-0", "0-3"]
+}
+
+test "the two halves of a one-way ring don't become twins" {
+  result = simplified(3, [one_way(0, 1, 10), one_way(1, 2, 10), one_way(2, 0, 10)], paired(20))
+  expect routes(result) == ["0-1-2", "2-0"] and result.mapping.twin_edge(each(0, 1)) is none
 }
