@@ -1,8 +1,8 @@
 // Checks the rules of SPEC.md on many networks, against slow and plain definitions of them.
 
 import passthrough { Edge, EdgeFate, Options, Simplified, Spur }
-import ./roads { Road, Turn, simplified }
-import ./samples { Sample, random_sample, small_samples, small_samples_with_twins }
+import ./roads { Road, Turn, made_of, simplified, survivors }
+import ./samples { Sample, random_sample, small_samples, small_samples_with_twins, small_streets }
 
 test "the rules hold in random networks" {
   set_time_limit(120s)
@@ -30,6 +30,32 @@ test "the rules hold in every small network of twins and one-way edges" {
   for sample in small_samples_with_twins(options) { check_rules(sample) }
 }
 
+test "the rules hold in random networks with a length limit" {
+  set_time_limit(120s)
+  with_twins = each(false, true)
+  for seed in 0..3000 {
+    check_rules(random_sample(u64(seed), with_twins, with_limit: true))
+  }
+}
+
+test "the rules hold in every small network with a length limit" {
+  set_time_limit(120s)
+  options = Options { trim_shorter_than: 2, fuse_after_trimming: true, max_fused_length: 2 }
+  samples = if each(false, true) {
+    small_samples_with_twins(options)
+  } else {
+    small_samples(options)
+  }
+
+  for sample in samples { check_rules(sample) }
+}
+
+test "the rules hold in every small street of twins, whatever the length limit" {
+  set_time_limit(120s)
+  limit = each(1..12)
+  for sample in small_streets() { check_rules(sample.with_limit(limit)) }
+}
+
 test "simplifying again fuses nothing more" (seed: u64) {
   sample = random_sample(seed)
   once = simplified(sample.node_count, sample.edges).network
@@ -41,7 +67,11 @@ fn check_rules(sample: Sample) {
   check_distances(sample, result)
   check_edges(sample, result)
   check_spurs(sample, result)
-  check_survivors(sample, result)
+  match sample.options.max_fused_length {
+    none => check_survivors(sample, result)
+    some(limit) => check_limit(sample, result, limit)
+  }
+
   check_order(sample, result)
   check_twins(sample, result)
 }
@@ -148,7 +178,7 @@ fn spurs_ending_at(sample: Sample, tip: Int) -> List<Spur> {
 fn check_survivors(sample: Sample, result: Simplified<Road>) {
   spurs = result.mapping.spurs()
   counted = counted_edges(sample, result)
-  var on_spurs = List<Int>(), survivors = 0
+  var on_spurs = List<Int>(), count = 0
   for number, edge in sample.edges {
     spur = spurs.first_where(spur => spur.edges.has(number))
     if spur is some(found) {
@@ -163,14 +193,62 @@ fn check_survivors(sample: Sample, result: Simplified<Road>) {
       continue
     }
 
-    expect number == survivors and result.mapping.original_node(number) == node
-    survivors += 1
+    expect number == count and result.mapping.original_node(number) == node
+    count += 1
     touching = result.network.edges.filter(edge => edge.from == number or edge.to == number)
     loops = if counted.any(edge => edge.from == node and sample.has_twin(edge)) { 2 } else { 1 }
     expect stays or (touching.size == loops and touching.all(edge => edge.from == edge.to))
   }
 
-  expect survivors == result.network.node_count
+  expect count == result.network.node_count
+}
+
+// No fused edge is too long, and the only extra nodes are those that the limit asks for.
+fn check_limit(sample: Sample, result: Simplified<Road>, limit: Int) {
+  for number, fused in result.network.edges {
+    expect fused.length <= limit or made_of(result, number).size == 1
+  }
+
+  whole = sample.with_limit(none).result()
+  check_survivors(sample, whole)
+  kept = survivors(result)
+  var expected = survivors(whole)
+  for number, fused in whole.network.edges {
+    expected.append(kept_by_limit(sample, whole, number, limit, kept))
+
+    // The lower-numbered twin has its own way, if that's enough for the other.
+    if whole.mapping.twin_edge(number) is some(twin) and number < twin {
+      own = kept_by_limit(sample, whole, number, limit, [])
+      if kept_by_limit(sample, whole, twin, limit, own).all(node => own.has(node)) {
+        expect fused.data.nodes[1..fused.data.nodes.size - 1].filter(node => kept.has(node)) == own
+      }
+    }
+  }
+
+  expected.sort()
+  expected.dedup()
+  expect kept == expected
+}
+
+// Follows an edge of `whole` from its start, and lists the nodes where the next original edge would
+// take the length since the last survivor past the limit. A survivor is one of those, or of
+// `known`.
+fn kept_by_limit(
+  sample: Sample,
+  whole: Simplified<Road>,
+  edge: Int,
+  limit: Int,
+  known: [Int],
+) -> List<Int> {
+  nodes = whole.network.edges[edge].data.nodes
+  lengths = made_of(whole, edge).map(number => sample.edges[number].length)
+  var kept = List<Int>(), last = 0
+  for at in 1..lengths.size {
+    if lengths[last..at + 1].sum() > limit { kept.push(nodes[at]) }
+    if kept.has(nodes[at]) or known.has(nodes[at]) { last = at }
+  }
+
+  kept
 }
 
 // Each fused edge and spur goes by its lowest-numbered edge, and so does a ring's one node.
@@ -178,14 +256,17 @@ fn check_order(sample: Sample, result: Simplified<Road>) {
   mapping = result.mapping
   counted = counted_edges(sample, result)
   var lowest_edges = List<Int>()
-  for number in 0..result.network.edges.size {
+  for number, fused in result.network.edges {
     steps = mapping.original_edges(number)
     lowest = steps.min_by(step => step.edge) else panic("a fused edge has an original one")
     expect not lowest.is_reversed
     lowest_edges.push(lowest.edge)
-    start = mapping.original_node(result.network.edges[number].from)
+    start = mapping.original_node(fused.from)
     is_second_twin = mapping.twin_edge(number) is some(twin) and twin < number
-    if not has_to_stay(sample, counted, start) and not is_second_twin { expect steps[0] == lowest }
+    is_stretch = sample.options.max_fused_length is not none and fused.from != fused.to
+    if not has_to_stay(sample, counted, start) and not is_second_twin and not is_stretch {
+      expect steps[0] == lowest
+    }
   }
 
   expect lowest_edges.is_sorted()

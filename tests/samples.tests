@@ -28,6 +28,10 @@ pub fn Sample.with_bans(self, seed: u64) -> Sample {
   Sample { ..self, banned }
 }
 
+pub fn Sample.with_limit(self, limit: Int?) -> Sample {
+  Sample { ..self, options: Options { ..@options, max_fused_length: limit } }
+}
+
 // Whether the edge has a twin, in the words of NOTES.md.
 pub fn Sample.has_twin(self, edge: Edge<Road>) -> Bool {
   ends = [(edge.from, edge.to), (edge.to, edge.from)]
@@ -78,7 +82,7 @@ fn Sample.with_twins(self, edit rng: random.Rng) -> Sample {
 
 // Strings of edges between a few hubs, with rings, dead ends and edges of no length among them. A
 // network with independently random edges would be nearly all junctions.
-pub fn random_sample(seed: u64, with_twins: Bool = false) -> Sample {
+pub fn random_sample(seed: u64, with_twins: Bool = false, with_limit: Bool = false) -> Sample {
   var rng = random.new(seed), edges = List<Edge<Road>>()
   hubs = 1 + rng.below(6)
   var node_count = hubs
@@ -103,8 +107,9 @@ pub fn random_sample(seed: u64, with_twins: Bool = false) -> Sample {
     fuse_after_trimming: rng.below(2) == 0,
   }
 
-  sample = Sample { node_count, edges, options }
-  if with_twins { sample.with_twins(edit rng) } else { sample }
+  var sample = Sample { node_count, edges, options }
+  if with_twins { sample = sample.with_twins(edit rng) }
+  if with_limit { sample.with_limit(rng.below(9) - 1) } else { sample }
 }
 
 // Now and then the edge differs from the rest of its string.
@@ -141,5 +146,17 @@ pub fn small_samples_with_twins(options: Options) -> List<Sample> {
     })
 
     Sample { ..sample, edges }
+  })
+}
+
+// Every street of five roads of twins, where each direction of each road has the length 1 or 3.
+pub fn small_streets() -> List<Sample> {
+  List.filled_by(1 << 10, code => {
+    edges = List.filled_by(10, n => {
+      (at, length) = (n / 2, 1 + 2 * ((code >> n) & 1))
+      if n % 2 == 0 { one_way(at, at + 1, length) } else { one_way(at + 1, at, length) }
+    })
+
+    Sample { node_count: 6, edges, options: Options { pair_twins: true } }
   })
 }
