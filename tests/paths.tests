@@ -114,9 +114,9 @@ fn unit_moves(path: [Leg]) -> List<Leg> {
 
 test "a simplified path is as long in the original network, and has the same ends" {
   set_time_limit(120s)
-  with_twins = each(false, true)
+  (with_twins, with_limit) = (each(false, true), each(false, true))
   for seed in 0..1000 {
-    sample = random_sample(u64(seed), with_twins)
+    sample = random_sample(u64(seed), with_twins, with_limit)
     result = sample.result()
     var rng = random.new(u64(seed))
     path = random_path(edit rng, result.network.edges, sample.shared_nodes(result))
@@ -134,9 +134,9 @@ test "a simplified path is as long in the original network, and has the same end
 
 test "an original path comes back as the same route, apart from its spurs" {
   set_time_limit(120s)
-  with_twins = each(false, true)
+  (with_twins, with_limit) = (each(false, true), each(false, true))
   for seed in 0..1000 {
-    sample = random_sample(u64(seed), with_twins)
+    sample = random_sample(u64(seed), with_twins, with_limit)
     result = sample.result()
     var rng = random.new(u64(seed))
     path = random_path(edit rng, sample.edges)
@@ -170,9 +170,9 @@ fn random_trip(edit rng: random.Rng, edges: [Edge<Road>]) -> List<Leg> {
 // `unit_moves` can't see an edge of no length, so this compares the legs themselves.
 test "a trip along whole fused edges translates exactly, even where they have no length" {
   set_time_limit(120s)
-  with_twins = each(false, true)
+  (with_twins, with_limit) = (each(false, true), each(false, true))
   for seed in 0..3000 {
-    sample = random_sample(u64(seed), with_twins)
+    sample = random_sample(u64(seed), with_twins, with_limit)
     result = sample.result()
     var rng = random.new(u64(seed))
     trip = random_trip(edit rng, result.network.edges)
@@ -223,9 +223,9 @@ fn all_moves(path: [Leg]) -> List<Leg> {
 test "a path keeps its edges of no length, unless it stops beside some inside a fused edge" {
   set_time_limit(120s)
   var crossings = 0
-  with_twins = each(false, true)
+  (with_twins, with_limit) = (each(false, true), each(false, true))
   for seed in 0..5000 {
-    sample = random_sample(u64(seed), with_twins)
+    sample = random_sample(u64(seed), with_twins, with_limit)
     mapping = sample.result().mapping
     var rng = random.new(u64(seed))
     path = random_path(edit rng, sample.edges)
@@ -262,9 +262,9 @@ fn can_be_traveled(edges: [Edge<Road>], path: [Leg], shared: [SharedNode] = []) 
 
 test "a path is accepted just if it can be traveled" {
   set_time_limit(120s)
-  with_twins = each(false, true)
+  (with_twins, with_limit) = (each(false, true), each(false, true))
   for seed in 0..1000 {
-    sample = random_sample(u64(seed), with_twins)
+    sample = random_sample(u64(seed), with_twins, with_limit)
     result = sample.result()
     var rng = random.new(u64(seed))
     original = spoiled(edit rng, sample.edges.size, random_path(edit rng, sample.edges))
@@ -281,8 +281,11 @@ test "a path is accepted just if it can be traveled" {
 test "of all the ways to change from an edge to its twin, just those at a node are accepted" {
   set_time_limit(120s)
   var turns = 0
-  for seed in 0..1000 {
-    sample = random_sample(u64(seed), with_twins: true)
+
+  // A limit leaves fewer nodes to turn at, so it takes more networks to find as many.
+  (with_limit, seeds) = each((false, 1000), (true, 3000))
+  for seed in 0..seeds {
+    sample = random_sample(u64(seed), with_twins: true, with_limit: with_limit)
     result = sample.result()
     (edges, shared) = (result.network.edges, sample.shared_nodes(result))
     for number, edge in edges {
@@ -318,9 +321,9 @@ fn with_pauses(path: [Leg]) -> List<Leg> {
 
 test "a pause doesn't change a path's translation" {
   set_time_limit(120s)
-  with_twins = each(false, true)
+  (with_twins, with_limit) = (each(false, true), each(false, true))
   for seed in 0..1000 {
-    sample = random_sample(u64(seed), with_twins)
+    sample = random_sample(u64(seed), with_twins, with_limit)
     result = sample.result()
     mapping = result.mapping
     var rng = random.new(u64(seed))

@@ -66,9 +66,10 @@ fn all_points(node_count: Size, edges: [Edge<Road>]) -> List<Position> {
 }
 
 test "every simplified point comes back from the original network, or as its node's first place" {
-  with_twins = each(false, true)
+  set_time_limit(120s)
+  (with_twins, with_limit) = (each(false, true), each(false, true))
   for seed in 0..1000 {
-    sample = random_sample(u64(seed), with_twins)
+    sample = random_sample(u64(seed), with_twins, with_limit)
     result = sample.result()
     shared = sample.shared_nodes(result)
     for point in all_points(result.network.node_count, result.network.edges) {
@@ -85,9 +86,10 @@ test "every simplified point comes back from the original network, or as its nod
 }
 
 test "every original point is placed as far along its chain as a walk finds it" {
-  with_twins = each(false, true)
+  set_time_limit(120s)
+  (with_twins, with_limit) = (each(false, true), each(false, true))
   for seed in 0..1000 {
-    sample = random_sample(u64(seed), with_twins)
+    sample = random_sample(u64(seed), with_twins, with_limit)
     result = sample.result()
     mapping = result.mapping
     var places = List.filled(sample.node_count, List<Placement>())
@@ -127,9 +129,10 @@ fn expect_places(mapping: Mapping, places: [List<Placement>]) {
 }
 
 test "an offset where nodes were fused away translates to the first of them" {
-  with_twins = each(false, true)
+  set_time_limit(120s)
+  (with_twins, with_limit) = (each(false, true), each(false, true))
   for seed in 0..1000 {
-    sample = random_sample(u64(seed), with_twins)
+    sample = random_sample(u64(seed), with_twins, with_limit)
     result = sample.result()
     for number, fused in result.network.edges {
       steps = result.mapping.original_edges(number)
@@ -147,9 +150,10 @@ test "an offset where nodes were fused away translates to the first of them" {
 }
 
 test "every point on a spur is as far from its root as a walk finds it" {
-  with_twins = each(false, true)
+  set_time_limit(120s)
+  (with_twins, with_limit) = (each(false, true), each(false, true))
   for seed in 0..1000 {
-    sample = random_sample(u64(seed), with_twins)
+    sample = random_sample(u64(seed), with_twins, with_limit)
     mapping = sample.result().mapping
     var places = List.filled(sample.node_count, List<Placement>())
     for number, spur in mapping.spurs() {
