@@ -134,6 +134,29 @@ fn long_and_short() {
   check(result.network.edges.size == 2 * long + 2, "just the long road is fused")
 }
 
+// One long road, with a limit that keeps all of its nodes, a few of them, or none.
+fn limited_road() {
+  original = Network { node_count: size + 1, edges: List.filled_by(size, n => edge(n, n + 1)) }
+  for (limit, stretches) in [(-1, size), (2000, size / 1000), (2 * size, 1)] {
+    result = timed("road within {limit}", original, Options { max_fused_length: limit })
+    check(result.network.edges.size == stretches, "each stretch is as long as it may be")
+  }
+}
+
+// The same for twins, whichever of the two directions is the longer.
+fn limited_street() {
+  roads = size / 2
+  edges = twins(List.filled_by(roads, n => (n, n + 1)))
+  for lengths in [edges, edges.map(edge => Edge { ..edge, length: 5 - edge.length })] {
+    original = Network { node_count: roads + 1, edges: lengths }
+    for (limit, stretches) in [(-1, roads), (3 * roads / 4, 4)] {
+      options = Options { pair_twins: true, max_fused_length: limit }
+      result = timed("street within {limit}", original, options)
+      check(result.network.edges.size == 2 * stretches, "twins are parted at the same nodes")
+    }
+  }
+}
+
 fn main() {
   ring()
   comb()
@@ -142,4 +165,6 @@ fn main() {
   street()
   star_of_twins()
   long_and_short()
+  limited_road()
+  limited_street()
 }
