@@ -50,6 +50,10 @@ pub fn divide<E>(
       and every spur in result.spurs { rules.is_of_one_kind(spur.chain, can_fuse) }
   }
 
+  claim if succeeds {
+    every chain in result.chains { rules.is_short_enough(options, chain) }
+  }
+
   is_protected = protection_flags(node_count, options.protected)
   none_trimmed = List.filled(links.size, false)
   var ways_through = passages(links, none_trimmed, is_protected, can_fuse)
@@ -81,8 +85,15 @@ pub fn divide<E>(
   }
 
   if options.max_fused_length is some(limit) {
+    spec wholes = chains
+    spec open_ways = ways_through
     keep_within_limit(links, chains, limit, edit ways_through)
     chains = trace_chains(links, ways_through, is_trimmed)
+    prove every chain in chains { rules.is_short_enough(options, chain) } by {
+      prove rules.uses_in_chain(chain, chain.pieces[0].step.edge) > 0
+      prove rules.uses_in_chains(chains, chain.pieces[0].step.edge) > 0
+      lemmas.stretch_is_short(links, open_ways, ways_through, wholes, chain, limit)
+    }
   }
 
   proof lemmas.traced_chains_may_be_fused(

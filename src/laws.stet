@@ -71,6 +71,20 @@ pub proof fn fused_edge_is_a_walk(
   lemmas.chain_is_a_walk(original.edges, map.links, chain, chain.pieces.size)
 }
 
+// No fused edge is longer than the limit, unless it's a single original edge.
+pub proof fn fused_edge_is_within_limit(
+  small: Network<Int>,
+  options: Options,
+  map: Mapping,
+  number: Int,
+) {
+  require has_an_edge_for_each_chain(map, small), keeps_edges_short(map, options)
+  require 0 <= number < small.edges.size
+  claim if options.max_fused_length is some(limit) {
+    small.edges[number].length <= limit or map.original_edges(number).size == 1
+  }
+}
+
 // Twins are fused together, over the same nodes in opposite order, and never into each other. A
 // fused edge has a twin just if its original edges do.
 pub proof fn twins_are_fused_together(

@@ -188,3 +188,80 @@ pub proof fn offsets_grow(links: [Link], chain: Chain) {
     every i in 0..j { chain.pieces[i].end <= offset_at(chain, j) }
   }
 }
+
+// Closing more passages does no harm to a chain that's been parted.
+pub proof fn stays_parted(before: [Passage?], after: [Passage?], chain: Chain, limit: Int) {
+  require rules.only_closes(before, after), rules.is_parted(before, chain, limit)
+  claim rules.is_parted(after, chain, limit)
+}
+
+// Once some passages are closed, a chain that sets out along a piece of an earlier one has to go on
+// along that one's pieces, forward or backward, and can't get past a closed passage.
+proof fn stretch_follows(
+  links: [Link],
+  before: [Passage?],
+  after: [Passage?],
+  whole: Chain,
+  stretch: Chain,
+  start: Int,
+  count: Int,
+) {
+  require rules.twins_match(links), rules.only_closes(before, after)
+  require rules.is_route(links, whole), rules.only_passes(links, before, whole)
+  require rules.is_route(links, stretch), rules.only_passes(links, after, stretch)
+  require not rules.has_passage(after, whole.from), not rules.has_passage(after, whole.to)
+  require 0 <= start < whole.pieces.size, 0 <= count < stretch.pieces.size
+  require whole.pieces[start].step.edge == stretch.pieces[0].step.edge
+  decreases count
+
+  spec reached = stretch.pieces[count]
+  claim if whole.pieces[start].step == stretch.pieces[0].step {
+    start + count < whole.pieces.size
+      and reached.step == whole.pieces[start + count].step
+      and reached.end == whole.pieces[start + count].end - whole.pieces[start].start
+      and rules.is_open(after, whole, start, start + count)
+  } else {
+    start - count >= 0
+      and reached.step == rules.undone(whole.pieces[start - count].step)
+      and reached.end == whole.pieces[start].end - whole.pieces[start - count].start
+      and rules.is_open(after, whole, start - count, start)
+  }
+
+  if count > 0 {
+    stretch_follows(links, before, after, whole, stretch, start, count - 1)
+    prove rules.leads_on(links, after, reached.from, stretch.pieces[count - 1].step, reached.step)
+  }
+}
+
+// So a chain that's traced after the others have been parted is within the limit.
+pub proof fn stretch_is_short(
+  links: [Link],
+  before: [Passage?],
+  after: [Passage?],
+  wholes: [Chain],
+  stretch: Chain,
+  limit: Int,
+) {
+  require rules.twins_match(links), rules.only_closes(before, after)
+  require every whole in wholes {
+    rules.is_route(links, whole)
+      and rules.only_passes(links, before, whole)
+      and rules.is_parted(after, whole, limit)
+  }
+
+  require rules.is_route(links, stretch), rules.only_passes(links, after, stretch)
+  require rules.uses_in_chains(wholes, stretch.pieces[0].step.edge) > 0
+  claim stretch.length <= limit or stretch.pieces.size == 1
+
+  edge = stretch.pieces[0].step.edge
+  prove any whole in wholes { rules.uses_in_chain(whole, edge) > 0 }
+  prove every whole in wholes {
+    every start, piece in whole.pieces {
+      if piece.step.edge == edge { stretch.length <= limit or stretch.pieces.size == 1 }
+    }
+  } by {
+    if piece.step.edge == edge {
+      stretch_follows(links, before, after, whole, stretch, start, stretch.pieces.size - 1)
+    }
+  }
+}

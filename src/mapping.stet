@@ -321,6 +321,10 @@ pub spec fn only_removes_what_it_may(mapping: Mapping, options: Options) -> Bool
   }) and every spur in mapping.spur_chains { rules.may_be_trimmed(mapping.links, options, spur) }
 }
 
+pub spec fn keeps_edges_short(mapping: Mapping, options: Options) -> Bool {
+  every chain in mapping.chains { rules.is_short_enough(options, chain) }
+}
+
 // No chain or spur runs through a change of kind.
 pub spec fn keeps_kinds_apart<E>(mapping: Mapping, judge: fn(Step, Step) -> Bool fails E) -> Bool {
   (every chain in mapping.chains { rules.is_of_one_kind(chain, judge) })

@@ -255,6 +255,36 @@ pub spec fn only_passes(links: [Link], passages: [Passage?], chain: Chain) -> Bo
   }
 }
 
+// The passages are the same, except that some may have been closed.
+pub spec fn only_closes(before: [Passage?], after: [Passage?]) -> Bool {
+  after.size == before.size
+    and every node, found in after { found is none or found == before[node] }
+}
+
+// The chain has no passage at its ends, and any run of two or more of its pieces that's longer than
+// the limit has a node inside it with none.
+pub spec fn is_parted(passages: [Passage?], chain: Chain, limit: Int) -> Bool {
+  pieces = chain.pieces
+  not has_passage(passages, chain.from)
+    and not has_passage(passages, chain.to)
+    and every last in 1..pieces.size {
+      every first in 0..last {
+        pieces[last].end - pieces[first].start <= limit or not is_open(passages, chain, first, last)
+      }
+    }
+}
+
+// Each node between these two of the chain's pieces has a passage.
+pub spec fn is_open(passages: [Passage?], chain: Chain, first: Int, last: Int) -> Bool {
+  every i in first + 1..last + 1 { has_passage(passages, node_at(chain, i)) }
+}
+
+// The chain is no longer than any limit that the options set, or else is a single edge.
+pub spec fn is_short_enough(options: Options, chain: Chain) -> Bool {
+  limit = options.max_fused_length else return true
+  chain.length <= limit or chain.pieces.size == 1
+}
+
 pub spec fn uses_in_steps(steps: [Step], edge: Int) -> Int {
   steps.count(step => step.edge == edge)
 }
