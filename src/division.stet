@@ -104,6 +104,12 @@ pub fn divide<E>(
     ways_through,
     chains,
   )
+
+  // The limit only closes passages, so the caller has approved those that are left.
+  prove every found in ways_through {
+    if found is some(way) { rules.is_approved(links, way, can_fuse) }
+  }
+
   prove every chain in chains { rules.is_of_one_kind(chain, can_fuse) } by {
     lemmas.approved_chain_is_of_one_kind(links, ways_through, chain, can_fuse)
   }

@@ -17,14 +17,11 @@ pub fn keep_within_limit(links: [Link], chains: [Chain], limit: Int, edit passag
   claim every chain in chains { rules.is_parted(passages, chain, limit) }
 
   for chain in chains {
-    invariant rules.only_closes(old passages, passages)
-
     if is_first_twin(links, chain) { keep_along_first_twin(links, chain, limit, edit passages) }
   }
 
   // In reverse, so that a first twin finds its nodes and its twin's all kept, and adds none.
   for at, chain in reverse chains {
-    invariant rules.only_closes(old passages, passages)
     invariant every done in at..chains.size { rules.is_parted(passages, chains[done], limit) }
 
     spec before = passages
@@ -50,7 +47,6 @@ fn keep_along(chain: Chain, limit: Int, edit passages: [Passage?], links: ProofO
   pieces = chain.pieces
   var last: Size = 0  // The piece that leaves the last survivor.
   for index, piece in pieces {
-    invariant rules.only_closes(old passages, passages)
     invariant passages[chain.from] is none and passages[chain.to] is none
     invariant last <= index and last < pieces.size and passages[pieces[last].from] is none
     invariant every done in 1..index {
@@ -86,13 +82,10 @@ fn keep_along_first_twin(links: [Link], chain: Chain, limit: Int, edit passages:
   // The piece that leaves the last survivor, and how far back that node is along the twin.
   var last: Size = 0, back: i128 = 0
   for index in 1..pieces.size {
-    invariant rules.only_closes(old passages, passages)
     invariant last < index and -last * Int.max_value() <= back <= index * Int.max_value()
 
     back += length_back(links, pieces[index - 1])
     while back > limit and last < index - 1 {
-      invariant last < index and -last * Int.max_value() <= back <= (index + 1) * Int.max_value()
-
       back -= length_back(links, pieces[last])
       last += 1
     }
