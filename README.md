@@ -49,7 +49,7 @@ Nodes are numbered from 0, and an edge's number is its index. An edge is two-way
 | `combine(edit fused, next)` | Adds the next edge's data to that of the chain so far. |
 | `reverse(data)` | Returns a two-way edge's data as it's seen from the other end, so that the other two get data that faces the way of travel. If that makes no difference, pass `data => data`. |
 
-A node stays if it's protected, has three or more roads or none, is a dead end that isn't trimmed, or joins edges that differ in direction or kind. Each edge end is a road, except that a pair of twins is one. An isolated ring becomes a loop at one of its nodes.
+A node stays if it's protected, has three or more roads or none, is a dead end that isn't trimmed, or joins edges that differ in direction or kind. Each edge end is a road, except that a pair of twins is one. An isolated ring becomes a loop at one of its nodes. A length limit may keep more nodes, on rings and twins too.
 
 | Option | What it does |
 |-|-|
@@ -57,14 +57,23 @@ A node stays if it's protected, has three or more roads or none, is a dead end t
 | `trim_shorter_than` | Trims each spur that's shorter than this. A spur is a chain from a junction to a dead end. By default, nothing is trimmed. |
 | `fuse_after_trimming` | Also fuses through a junction that trimming has turned into a pass-through node. By default, every junction stays. |
 | `pair_twins` | Reads opposite one-way edges as one road, as below. By default, no edge has a twin. |
+| `max_fused_length` | Keeps enough nodes that no fused edge is longer than this, as below. By default, there's no limit. |
 
 Apart from your functions, time and memory are linear in the number of edges and `node_count`. A million edges take about a second. Unused node numbers count too, so renumber sparse ids first.
 
 ### Twins
-Routing data usually gives a two-way road as two one-way edges, each with its own length and data. With `pair_twins`, two one-way edges are twins if they run opposite ways between the same two different nodes, and no other edge joins those nodes.
+Routing data usually gives a two-way road as two one-way edges, each with its own length and data. With `pair_twins`, two one-way edges are twins if they run opposite ways between the same two different nodes, and no other edge joins those nodes. Fusing makes no new twins.
 - A node with twins is fused away just if it's unprotected, its edges are exactly two pairs of twins, none of the four has length zero, and `can_fuse` accepts both ways straight through it.
 - Each direction becomes its own one-way edge, with its own length, and its data combined in the order of travel and never reversed. These two stay twins, whatever else joins their ends. An isolated ring becomes two loops at one node.
 - A dead end of twins is trimmed only if both directions are shorter than the limit. Each is then a spur, with the same root and tip.
+
+### A length limit
+With `max_fused_length`, each edge that would come back without it is followed from its start. A node is kept just if the next original edge would take the length since the last surviving node past the limit. Reaching it exactly is fine.
+- A node that's kept is an ordinary surviving node, and each stretch between two is a fused edge with its own data.
+- Original edges are never split, so one that's longer than the limit stays by itself, and a negative limit fuses nothing.
+- An isolated ring is followed from the node that it keeps anyway, which still stays.
+- Spurs are judged and listed whole. The limit applies to what's left, after any fusing after trimming.
+- Twins stay twins, so a node that either direction keeps is a surviving node for both. Where that leaves a choice of nodes, the lower-numbered direction goes first.
 
 ## Translating
 A `Position` is `:node(node)` or `:edge(edge, offset)`. A path is a list of `Leg`s, each of which covers an edge from offset `low` to `high`, or the other way if it `is_reversed`. So a path can start, end or turn around inside an edge. `network.path_from(start, edges)` makes one from a route finder's edge numbers.
@@ -85,13 +94,16 @@ A `Position` is `:node(node)` or `:edge(edge, offset)`. A path is a list of `Leg
 
 These fail with a `TranslationError` or a `PathError` if a number or an offset is out of range, or a path is broken or goes against a one-way edge.
 
+A pause isn't part of a route. So a leg that covers none of an edge that has some length is left out of a translated path, and a path that never moves translates to an empty one.
+
 A node that was removed from twins has two places, one on each fused edge or spur, and any other node has one. It translates to the first, and so does a spur's root that was fused away, so to route from it in both directions, use `simplified_places`. A point on an original edge stays with its own direction. A simplified path may turn around at such a node, by ending one leg at its place on one twin and beginning the next at its place on the other. Changing over anywhere else inside the edges is a broken path.
 
 Offsets can't tell apart the two ends of an edge of no length. So a path that starts, ends or turns around beside such edges, inside a fused one, may gain or lose some of them. It may then seem to reach a node that's no distance away, even a protected one. If that matters, give every edge some length.
 
 ## What's proved
 `simplify` accepts every valid network and refuses every other. It always ends, and never panics. In its result:
-- The shortest distance from one surviving node to another is the same as it was, and so is whether there's a way at all.
+- The shortest distance from one surviving node to another is the same as it was, and so is whether there's a way at all. That includes the nodes that a length limit keeps.
+- No fused edge is longer than `max_fused_length`, unless it's a single original edge. Which nodes are kept for that is only tested.
 - Protected nodes, junctions, and nodes that join edges of different directions survive. With `fuse_after_trimming`, a junction goes only if trimming leaves it just two roads, which pass through it. Twins are only fused with other twins, and never if one of the four edges has length zero.
 - No fused edge or spur runs through a change of kind. `can_fuse` accepts each two neighbors in it, in every direction that they can be traveled, with their data facing that way.
 - Every original edge is in exactly one fused edge or trimmed spur. `edge_fate` names that one, and `original_edges` or `spurs` lists the edge there and nowhere else.
@@ -118,11 +130,12 @@ src/laws.stet states most of these in terms of the calls above, and src/rules.st
 Most indexes and sums, and four calls of `panic`, are still checked at run time, though the proofs show that those checks never fail.
 
 ## What's only tested
-These are compared with slow, plain definitions on thousands of random networks, with and without twins, as the rules above are. The first three are also checked on every way of placing three edges among four nodes, and again with twins in place of the two-way edges.
-- Everything that can be fused or trimmed is, and an isolated ring keeps just one node.
+These are compared with slow, plain definitions on thousands of random networks, with and without twins and a length limit, as the rules above are. The first four are also checked on every way of placing three edges among four nodes, and again with twins in place of the two-way edges.
+- Without a length limit, everything that can be fused or trimmed is, and an isolated ring keeps just one node.
+- A length limit keeps just the nodes that its rule asks for, and doesn't change the spurs.
 - The data is combined in order, facing the way of travel.
 - Nodes, fused edges and spurs are numbered in the order that NOTES.md gives.
-- A path is accepted just if it can be traveled, and its translation joins up and is the same route. That includes turning onto a twin, and keeping edges of no length within the limit above.
+- A path is accepted just if it can be traveled, and its translation joins up and is the same route. That includes turning onto a twin, leaving out pauses, and keeping edges of no length as far as described above.
 - An offset where nodes were fused away translates to the first of those nodes.
 
 Examples alone check `path_from`'s result, which error is given for bad input, and that a failure in one of your functions is passed on. Speed is only tested, by test/large.stet on networks of a million edges, and a junction with a million pairs of twins.
