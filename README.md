@@ -65,7 +65,7 @@ Apart from your functions, time and memory are linear in the number of edges and
 Routing data usually gives a two-way road as two one-way edges, each with its own length and data. With `pair_twins`, two one-way edges are twins if they run opposite ways between the same two different nodes, and no other edge joins those nodes. Fusing makes no new twins.
 - A node with twins is fused away just if it's unprotected, its edges are exactly two pairs of twins, none of the four has length zero, and `can_fuse` accepts both ways straight through it.
 - Each direction becomes its own one-way edge, with its own length, and its data combined in the order of travel and never reversed. These two stay twins, whatever else joins their ends. An isolated ring becomes two loops at one node.
-- A dead end of twins is trimmed only if both directions are shorter than the limit. Each is then a spur, with the same root and tip.
+- A dead end of twins is trimmed only if both directions are shorter than `trim_shorter_than`. Each is then a spur, with the same root and tip.
 
 ### A length limit
 With `max_fused_length`, each edge that would come back without it is followed from its start. A node is kept just if the next original edge would take the length since the last surviving node past the limit. Reaching it exactly is fine.
@@ -101,23 +101,24 @@ A node that was removed from twins has two places, one on each fused edge or spu
 Offsets can't tell apart the two ends of an edge of no length. So a path that starts, ends or turns around beside such edges, inside a fused one, may gain or lose some of them. It may then seem to reach a node that's no distance away, even a protected one. If that matters, give every edge some length.
 
 ## What's proved
-`simplify` accepts every valid network and refuses every other. It always ends, and never panics. In its result:
+`simplify` accepts every valid network whose protected nodes exist, and refuses every other. It always ends, and never panics. In its result:
 - The shortest distance from one surviving node to another is the same as it was, and so is whether there's a way at all. That includes the nodes that a length limit keeps.
 - No fused edge is longer than `max_fused_length`, unless it's a single original edge. Which nodes are kept for that is only tested.
 - Protected nodes, junctions, and nodes that join edges of different directions survive. With `fuse_after_trimming`, a junction goes only if trimming leaves it just two roads, which pass through it. Twins are only fused with other twins, and never if one of the four edges has length zero.
 - No fused edge or spur runs through a change of kind. `can_fuse` accepts each two neighbors in it, in every direction that they can be traveled, with their data facing that way.
 - Every original edge is in exactly one fused edge or trimmed spur. `edge_fate` names that one, and `original_edges` or `spurs` lists the edge there and nowhere else.
 - A fused edge is an unbroken route along its `original_edges`, between its two nodes. It has their direction, goes against no one-way edge, and is as long as they add up to.
-- A trimmed spur is shorter than the limit, runs from a junction through pass-through nodes to a dead end, and touches no protected node. `spurs` gives its edges in that order, with its true root, tip and length.
+- A trimmed spur is shorter than `trim_shorter_than`, runs from a junction through pass-through nodes to a dead end, and touches no protected node. `spurs` gives its edges in that order, with its true root, tip and length.
 - A ring survives: none of its edges is trimmed, and it keeps at least one node. A pair of twins doesn't count as a ring.
 - Twins are fused or trimmed together, over the same nodes in opposite order, and never into each other. `twin_edge` gives the other direction just if `pair_twins` is set and the original edges are twins.
 
 In translating:
 - `simplified_node` and `original_node` undo each other, and a surviving node's position is that node.
-- Any other point translates to the offset at which a walk along `original_edges` finds it, or if it's on a spur, to its distance from the root and the root's position. A node that was removed from twins has such a place on each, in order, and translates to the first. Both places on fused edges translate back to it.
+- Any other point translates to its true distance along its fused edge. A point on a spur translates to its true distance from the root, and the root's position.
+- A node that was removed from twins has such a place on each direction, the lower-numbered first, and translates to the first. If the twins weren't trimmed, both places translate back to the node.
 - A simplified position comes back unchanged from the original network, except that a node's second place comes back as its first.
 - A position, or a number given to `simplified_places` or `twin_edge`, is refused just if it isn't in its network.
-- If a path is accepted, its translation is just as long, and each new leg fits the edge that it names and doesn't go against a one-way edge. That they're the right edges is only tested. Only `simplified_path_lossy` drops any length, and just that of the legs on spurs.
+- If a path is accepted, its translation is just as long, and each new leg fits the edge that it names and doesn't go against a one-way edge. Only `simplified_path_lossy` drops any length, and just that of the legs on spurs. Which paths are accepted, and that a translation joins up and follows the same route, are only tested.
 - No position or path causes a panic.
 
 src/laws.stet states most of these in terms of the calls above, and src/rules.stet and src/walks.stet define their words.
@@ -125,7 +126,7 @@ src/laws.stet states most of these in terms of the calls above, and src/rules.st
 ### Where the proofs stop
 - They're checked for edges that hold an Int, with any `can_fuse` and `reverse` that depend only on their arguments and can't fail, and one `combine` (proved.stet). The package never looks inside your data, but your own functions can still fail, panic or run forever.
 - They don't cover running out of memory or time.
-- They say that nothing goes that has to stay, and not that anything does go.
+- They don't say that anything gets fused or trimmed, or what data a fused edge has. Both are only tested.
 
 Most indexes and sums, and four calls of `panic`, are still checked at run time, though the proofs show that those checks never fail.
 
