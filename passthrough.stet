@@ -57,6 +57,7 @@ pub fn simplify<Data: Owned + Copy, E>(
 
   claim if succeeds { mapping.only_removes_what_it_may(result.mapping, options) }
   claim if succeeds { mapping.keeps_edges_short(result.mapping, options) }
+  claim if succeeds { mapping.keeps_ends_clear(result.mapping) }
   claim if succeeds {
     mapping.keeps_kinds_apart(
       result.mapping,

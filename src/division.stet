@@ -54,6 +54,10 @@ pub fn divide<E>(
     every chain in result.chains { rules.is_short_enough(options, chain) }
   }
 
+  claim if succeeds {
+    every chain in result.chains { rules.has_clear_ends(chain) }
+  }
+
   is_protected = protection_flags(node_count, options.protected)
   none_trimmed = List.filled(links.size, false)
   var ways_through = passages(links, none_trimmed, is_protected, can_fuse)

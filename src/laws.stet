@@ -276,6 +276,27 @@ pub proof fn fused_node_keeps_its_places(
   prove twin is none or chain.pieces[index - 1].start < chain.pieces[index - 1].end
 }
 
+// A path reads either end of a fused edge as the surviving node there, so a node that was fused
+// away is never placed at one.
+pub proof fn fused_node_is_at_neither_end(
+  original: Network<Int>,
+  small: Network<Int>,
+  map: Mapping,
+  number: Int,
+  index: Int,
+) {
+  require divides(map, original), has_an_edge_for_each_chain(map, small), keeps_ends_clear(map)
+  require 0 <= number < small.edges.size
+
+  spec steps = map.original_edges(number)
+
+  require 0 < index < steps.size
+
+  claim 0 < length_of(original.edges, steps[..index]) < small.edges[number].length
+
+  lemmas.chain_is_a_walk(original.edges, map.links, map.chains[number], index)
+}
+
 // A simplified point comes back from the original network unchanged, unless it's a node's second
 // place.
 pub proof fn point_comes_back(map: Mapping, point: Position) {

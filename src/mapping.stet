@@ -325,6 +325,10 @@ pub spec fn keeps_edges_short(mapping: Mapping, options: Options) -> Bool {
   every chain in mapping.chains { rules.is_short_enough(options, chain) }
 }
 
+pub spec fn keeps_ends_clear(mapping: Mapping) -> Bool {
+  every chain in mapping.chains { rules.has_clear_ends(chain) }
+}
+
 // No chain or spur runs through a change of kind.
 pub spec fn keeps_kinds_apart<E>(mapping: Mapping, judge: fn(Step, Step) -> Bool fails E) -> Bool {
   (every chain in mapping.chains { rules.is_of_one_kind(chain, judge) })

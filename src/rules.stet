@@ -285,6 +285,11 @@ pub spec fn is_short_enough(options: Options, chain: Chain) -> Bool {
   chain.length <= limit or chain.pieces.size == 1
 }
 
+// Each node inside the chain is some way from both of its ends.
+pub spec fn has_clear_ends(chain: Chain) -> Bool {
+  every i in 1..chain.pieces.size { 0 < chain.pieces[i].start < chain.length }
+}
+
 pub spec fn uses_in_steps(steps: [Step], edge: Int) -> Int {
   steps.count(step => step.edge == edge)
 }

@@ -240,6 +240,33 @@ test "a path keeps its edges of no length, unless it stops beside some inside a 
   expect crossings > 100
 }
 
+// The nodes that a path starts at or gets to, in order.
+fn nodes_reached(edges: [Edge<Road>], path: [Leg]) -> List<Int> {
+  var points = path.first_items(1).map(leg => end_of(edges, leg, true))
+  for leg in path { points.push(end_of(edges, leg, false)) }
+  points.filter_map(point => if point is :node(node) { node } else { none })
+}
+
+test "a translated route reaches just the surviving nodes that it reached before" {
+  set_time_limit(120s)
+  (with_twins, with_limit) = (each(false, true), each(false, true))
+  for seed in 0..1000 {
+    sample = random_sample(u64(seed), with_twins, with_limit)
+    result = sample.result()
+    (edges, mapping) = (result.network.edges, result.mapping)
+    var rng = random.new(u64(seed))
+
+    path = random_path(edit rng, sample.edges)
+    kept = path.filter(leg => mapping.edge_fate(leg.edge) is :fused(_))
+    expect nodes_reached(edges, mapping.simplified_path_lossy(path))
+      == nodes_reached(sample.edges, kept).filter_map(node => mapping.simplified_node(node))
+
+    simple = random_path(edit rng, edges, sample.shared_nodes(result))
+    passed = nodes_reached(sample.edges, mapping.original_path(simple))
+    expect passed.filter_map(node => mapping.simplified_node(node)) == nodes_reached(edges, simple)
+  }
+}
+
 // The path with one leg replaced by another, which may be off the network or not join up.
 fn spoiled(edit rng: random.Rng, edge_count: Size, take path: List<Leg>) -> List<Leg> {
   if path.is_empty() { return [ahead(rng.below(edge_count + 1), 0, 0)] }

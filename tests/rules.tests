@@ -1,6 +1,6 @@
 // Checks the rules of SPEC.md on many networks, against slow and plain definitions of them.
 
-import passthrough { Edge, EdgeFate, Options, Simplified, Spur }
+import passthrough { Edge, EdgeFate, Options, Placement, Simplified, Spur }
 import ./roads { Road, Turn, made_of, simplified, survivors }
 import ./samples { Sample, random_sample, small_samples, small_samples_with_twins, small_streets }
 
@@ -84,6 +84,35 @@ fn check_distances(sample: Sample, result: Simplified<Road>) {
       expect after[a][b] == before[result.mapping.original_node(a)][result.mapping.original_node(b)]
     }
   }
+
+  // A node that was fused away is as far from each surviving one as it was, in either direction.
+  for node in 0..sample.node_count {
+    places = result.mapping.simplified_places(node)
+    if places[0] is not :kept(:edge(_, _)) { continue }
+    for number, survivor in survivors(result) {
+      var there: Int? = none, back: Int? = none
+      for (end, length) in places.flat_map(place => ends_in_reach(result, place, true)) {
+        if after[end][number] is some(rest) { improve(edit there, length + rest) }
+      }
+
+      for (end, length) in places.flat_map(place => ends_in_reach(result, place, false)) {
+        if after[number][end] is some(rest) { improve(edit back, length + rest) }
+      }
+
+      expect there == before[node][survivor] and back == before[survivor][node]
+    }
+  }
+}
+
+// The ends of its edge by which a path can leave a place, or else get to it, and how far away each
+// is. A path that's at the very end of an edge is at the node there, whichever way the edge goes.
+fn ends_in_reach(result: Simplified<Road>, place: Placement, is_leaving: Bool) -> List<(Int, Int)> {
+  :kept(:edge(number, offset)) = place else panic("the node was fused away")
+  edge = result.network.edges[number]
+  behind = (edge.from, offset)
+  ahead = (edge.to, edge.length - offset)
+  (along, against) = if is_leaving { (ahead, behind) } else { (behind, ahead) }
+  if edge.direction == :two_way or against.1 == 0 { [along, against] } else { [along] }
 }
 
 // The Floyd-Warshall algorithm.
