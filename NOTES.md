@@ -12,11 +12,13 @@
 6. A position or a path means the same place or route after it's translated, and nothing is dropped from it unless the caller asks for that. The only limit is that a path which starts, ends or turns beside edges of no length, inside a fused edge, may gain or lose some of those.
 7. A road's two directions are fused or trimmed together, over the same nodes in opposite order, and never into each other.
 8. No fused edge is longer than the length limit, unless it's a single original edge.
+9. A translated route reaches just the surviving nodes that it reached before, even across edges of no length.
 
 ## Other rules
 - Surviving nodes keep their order. Fused edges and spurs are in the order of their lowest-numbered original edges, and a fused edge points the same way as that edge. So a network with nothing to simplify comes back as it was.
 - An isolated ring with no node that has to stay keeps the `from` node of its lowest-numbered edge. A ring of twins becomes two loops there.
-- Loops, parallel edges and edges of no length are allowed. A loop counts as two edge ends at its node. Edges of no length are fused like any others, unless they have twins.
+- Loops, parallel edges and edges of no length are allowed. A loop counts as two edge ends at its node. Edges of no length are fused like any others, unless they have twins or would be at the very end of a fused edge.
+- A node that would lie at offset 0 or the whole length of its fused edge stays. That's judged last, after trimming, fusing after trimming and the length limit, and not on spurs. Each part is numbered and points as any other fused edge does, and an isolated ring still keeps its own node.
 - Trimming is one round: a stem that becomes a dead end when its fork is trimmed stays. A junction whose edges are all trimmed stays, alone.
 - A chain with two dead ends, or a loop, is never trimmed, however short it is. Nor is any part of a dead end whose kind or direction changes partway.
 - `can_fuse` may be asked about the same pair more than once. If one of the caller's functions fails, `simplify` fails in the same way.
@@ -35,7 +37,7 @@ With the option `pair_twins`, which is off by default:
 - A simplified path may change from an edge to its twin at a removed node, and nowhere else inside them.
 
 With the option `max_fused_length`, the length limit, of which there's none by default:
-- Each edge that would come back without the limit is followed from its start. A node is kept just if the next original edge would take the length since the last surviving node past the limit. Reaching it exactly is fine.
+- Each fused edge is followed from its start, as it is before the nodes at its very ends are kept. A node is kept just if the next original edge would take the length since the last surviving node past the limit. Reaching it exactly is fine.
 - Original edges are never split, and one that's longer than the limit stays by itself, even beside edges of no length. A negative limit fuses nothing.
 - A node that's kept is an ordinary surviving node. Each stretch is a fused edge, which is numbered and points as any other does.
 - An isolated ring is followed from the node that it keeps without the limit, which still stays.

@@ -51,6 +51,8 @@ Nodes are numbered from 0, and an edge's number is its index. An edge is two-way
 
 A node stays if it's protected, has three or more roads or none, is a dead end that isn't trimmed, or joins edges that differ in direction or kind. Each edge end is a road, except that a pair of twins is one. An isolated ring becomes a loop at one of its nodes. A length limit may keep more nodes, on rings and twins too.
 
+Last of all, a node stays if edges of no length would put it at the very end of its fused edge, at offset 0 or the whole length. Edges of no length further inside are fused, and spurs are judged and listed whole.
+
 | Option | What it does |
 |-|-|
 | `protected` | Lists nodes that have to stay. No edge is trimmed off them either. |
@@ -68,7 +70,7 @@ Routing data usually gives a two-way road as two one-way edges, each with its ow
 - A dead end of twins is trimmed only if both directions are shorter than `trim_shorter_than`. Each is then a spur, with the same root and tip.
 
 ### A length limit
-With `max_fused_length`, each edge that would come back without it is followed from its start. A node is kept just if the next original edge would take the length since the last surviving node past the limit. Reaching it exactly is fine.
+With `max_fused_length`, each fused edge is followed from its start, as it is before the nodes at its very ends are kept. A node is kept just if the next original edge would take the length since the last surviving node past the limit. Reaching it exactly is fine.
 - A node that's kept is an ordinary surviving node, and each stretch between two is a fused edge with its own data.
 - Original edges are never split, so one that's longer than the limit stays by itself, and a negative limit fuses nothing.
 - An isolated ring is followed from the node that it keeps anyway, which still stays.
@@ -98,12 +100,13 @@ A pause isn't part of a route. So a leg that covers none of an edge that has som
 
 A node that was removed from twins has two places, one on each fused edge or spur, and any other node has one. It translates to the first, and so does a spur's root that was fused away, so to route from it in both directions, use `simplified_places`. A point on an original edge stays with its own direction. A simplified path may turn around at such a node, by ending one leg at its place on one twin and beginning the next at its place on the other. Changing over anywhere else inside the edges is a broken path.
 
-Offsets can't tell apart the two ends of an edge of no length. So a path that starts, ends or turns around beside such edges, inside a fused one, may gain or lose some of them. It may then seem to reach a node that's no distance away, even a protected one. If that matters, give every edge some length.
+A translated route reaches just the surviving nodes that it reached before. But further inside a fused edge, offsets can't tell apart the two ends of an edge of no length. So a path that starts, ends or turns around beside such edges may gain or lose some of them. The removed nodes there share one place, so each seems to reach the others, and any spurs rooted at them, even against a one-way edge. If that matters for a node, protect it.
 
 ## What's proved
 `simplify` accepts every valid network whose protected nodes exist, and refuses every other. It always ends, and never panics. In its result:
 - The shortest distance from one surviving node to another is the same as it was, and so is whether there's a way at all. That includes the nodes that a length limit keeps.
 - No fused edge is longer than `max_fused_length`, unless it's a single original edge. Which nodes are kept for that is only tested.
+- No node that was fused away lies at offset 0 or the whole length of its fused edge.
 - Protected nodes, junctions, and nodes that join edges of different directions survive. With `fuse_after_trimming`, a junction goes only if trimming leaves it just two roads, which pass through it. Twins are only fused with other twins, and never if one of the four edges has length zero.
 - No fused edge or spur runs through a change of kind. `can_fuse` accepts each two neighbors in it, in every direction that they can be traveled, with their data facing that way.
 - Every original edge is in exactly one fused edge or trimmed spur. `edge_fate` names that one, and `original_edges` or `spurs` lists the edge there and nowhere else.
@@ -132,11 +135,12 @@ Most indexes and sums, and four calls of `panic`, are still checked at run time,
 
 ## What's only tested
 These are compared with slow, plain definitions on thousands of random networks, with and without twins and a length limit, as the rules above are. The first four are also checked on every way of placing three edges among four nodes, and again with twins in place of the two-way edges.
-- Without a length limit, everything that can be fused or trimmed is, and an isolated ring keeps just one node.
-- A length limit keeps just the nodes that its rule asks for, and doesn't change the spurs.
+- Everything that can be fused or trimmed is, and an isolated ring keeps just one node, apart from what the next line keeps.
+- A length limit, and then the rule about an edge's very ends, keep just the nodes that they ask for, and don't change the spurs.
 - The data is combined in order, facing the way of travel.
 - Nodes, fused edges and spurs are numbered in the order that NOTES.md gives.
 - A path is accepted just if it can be traveled, and its translation joins up and is the same route. That includes turning onto a twin, leaving out pauses, and keeping edges of no length as far as described above.
+- A translated route reaches just the surviving nodes that it reached before, and a node that was fused away is as far from each of them as it was.
 - An offset where nodes were fused away translates to the first of those nodes.
 
 Examples alone check `path_from`'s result, which error is given for bad input, and that a failure in one of your functions is passed on. Speed is only tested, by test/large.stet on networks of a million edges, and a junction with a million pairs of twins.

@@ -1,10 +1,11 @@
 // Divides a network's edges between the chains that are fused and the spurs that are trimmed.
 
 import ./chains { Chain, trace_chains }
+import ./ends { keep_nodes_at_ends }
 import ./lemmas
 import ./limit { keep_within_limit }
 import ./network { Link, NetworkError, protection_flags }
-import ./passages { Step, meetings, passages }
+import ./passages { Passage, Step, meetings, passages }
 import ./rules
 import ./spurs { SpurChain, find_spurs, trimmed_flags }
 
@@ -88,35 +89,67 @@ pub fn divide<E>(
     chains = trace_chains(links, ways_through, is_trimmed)
   }
 
-  if options.max_fused_length is some(limit) {
-    spec wholes = chains
-    spec open_ways = ways_through
-    keep_within_limit(links, chains, limit, edit ways_through)
-    chains = trace_chains(links, ways_through, is_trimmed)
-    prove every chain in chains { rules.is_short_enough(options, chain) } by {
-      prove rules.uses_in_chain(chain, chain.pieces[0].step.edge) > 0
-      prove rules.uses_in_chains(chains, chain.pieces[0].step.edge) > 0
-      lemmas.stretch_is_short(links, open_ways, ways_through, wholes, chain, limit)
-    }
+  spec is_left_out = if options.fuse_after_trimming and not spurs.is_empty() {
+    is_trimmed
+  } else {
+    none_trimmed
   }
 
-  proof lemmas.traced_chains_may_be_fused(
-    links,
-    options,
-    spurs,
-    if options.fuse_after_trimming and not spurs.is_empty() { is_trimmed } else { none_trimmed },
-    ways_through,
-    chains,
-  )
-
-  // The limit only closes passages, so the caller has approved those that are left.
+  prove rules.are_passages(links, is_left_out, ways_through)
+  prove every node in options.protected { not rules.has_passage(ways_through, node) }
   prove every found in ways_through {
     if found is some(way) { rules.is_approved(links, way, can_fuse) }
   }
 
+  spec open_ways = ways_through
+  keep_more_nodes(links, is_trimmed, options, edit ways_through, edit chains)
+  proof lemmas.closing_keeps_the_rest(
+    links, options, is_left_out, open_ways, ways_through, can_fuse,
+  )
+  proof lemmas.traced_chains_may_be_fused(links, options, spurs, is_left_out, ways_through, chains)
   prove every chain in chains { rules.is_of_one_kind(chain, can_fuse) } by {
     lemmas.approved_chain_is_of_one_kind(links, ways_through, chain, can_fuse)
   }
 
   Division { chains, spurs }
+}
+
+// Parts the chains where the length limit asks, and then at the very ends of what that leaves.
+fn keep_more_nodes(
+  links: [Link],
+  is_trimmed: [Bool],
+  options: Options,
+  edit ways_through: [Passage?],
+  edit chains: List<Chain>,
+) {
+  proved require rules.ends_within(links, ways_through.size)
+  proved require rules.total_length(links) <= Int.max_value()
+  proved require rules.twins_match(links) and rules.flags_whole_roads(links, is_trimmed)
+  proved require rules.are_passages(links, is_trimmed, ways_through)
+  proved require rules.is_tracing(links, ways_through, is_trimmed, chains)
+  claim never panics
+  claim terminates
+  claim rules.only_closes(old ways_through, ways_through)
+  claim rules.is_tracing(links, ways_through, is_trimmed, chains)
+  claim every chain in chains { rules.is_short_enough(options, chain) }
+  claim every chain in chains { rules.has_clear_ends(chain) }
+
+  if options.max_fused_length is some(limit) {
+    keep_within_limit(links, chains, limit, edit ways_through)
+    chains = trace_chains(links, ways_through, is_trimmed)
+  }
+
+  spec limited_ways = ways_through
+  keep_nodes_at_ends(links, is_trimmed, edit ways_through, edit chains)
+  prove every chain in chains { rules.is_short_enough(options, chain) } by {
+    if options.max_fused_length is some(limit) {
+      prove every whole in old chains { rules.is_parted(ways_through, whole, limit) } by {
+        lemmas.stays_parted(limited_ways, ways_through, whole, limit)
+      }
+
+      prove rules.uses_in_chain(chain, chain.pieces[0].step.edge) > 0
+      prove rules.uses_in_chains(chains, chain.pieces[0].step.edge) > 0
+      lemmas.stretch_is_short(links, old ways_through, ways_through, old chains, chain, limit)
+    }
+  }
 }

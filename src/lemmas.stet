@@ -189,6 +189,40 @@ pub proof fn offsets_grow(links: [Link], chain: Chain) {
   }
 }
 
+// What's known of all passages is still so once some are closed.
+pub proof fn closing_keeps_the_rest<E>(
+  links: [Link],
+  options: Options,
+  is_left_out: [Bool],
+  before: [Passage?],
+  after: [Passage?],
+  judge: fn(Step, Step) -> Bool fails E,
+) {
+  require rules.only_closes(before, after), rules.are_passages(links, is_left_out, before)
+  require every node in options.protected { not rules.has_passage(before, node) }
+  require every found in before {
+    if found is some(way) { is_approved(links, way, judge) }
+  }
+
+  claim rules.are_passages(links, is_left_out, after)
+  claim every node in options.protected { not rules.has_passage(after, node) }
+  claim every found in after {
+    if found is some(way) { is_approved(links, way, judge) }
+  }
+}
+
+// Passages can't go on being closed forever.
+pub proof fn fewer_are_open(before: [Passage?], after: [Passage?]) {
+  require rules.only_closes(before, after)
+  claim after.count(found => found is not none) + Int(after != before)
+    <= before.count(found => found is not none)
+  decreases before.size
+
+  if before.size > 0 {
+    fewer_are_open(before[..before.size - 1], after[..after.size - 1])
+  }
+}
+
 // Closing more passages does no harm to a chain that's been parted.
 pub proof fn stays_parted(before: [Passage?], after: [Passage?], chain: Chain, limit: Int) {
   require rules.only_closes(before, after), rules.is_parted(before, chain, limit)

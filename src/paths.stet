@@ -51,8 +51,8 @@ fn add_original_legs(edit original: List<Leg>, chain: Chain, leg: Leg, links: Pr
     // Each piece after the first adds a leg, so the work is in proportion to the answer.
     invariant original.size - (old original).size >= at - 1
 
-    // Pieces of no length belong to the stretch that follows them, or at the chain's end, to the
-    // one before. So of two legs that meet at their offset, just one covers them.
+    // Pieces of no length belong to the stretch that follows them, so of two legs that meet at
+    // their offset, just one covers them. One at the chain's end is the whole chain.
     if piece.start >= leg.high and leg.high < chain.length { break }
     (low, high) = (max(leg.low, piece.start), min(leg.high, piece.end))
 
@@ -129,9 +129,8 @@ fn Mapping.simplified_leg(self, leg: Leg) -> Leg? {
   piece = chain.pieces[home.index]
   proof lemmas.offsets_grow(@links, chain)
 
-  // Offsets can't say how much of a chain of no length is covered, so its last piece stands for it.
-  moves = if chain.length == 0 { home.index == chain.pieces.size - 1 } else { leg.low < leg.high }
-  if not moves { return none }
+  // A chain of no length is a single edge, which any leg on it covers.
+  if leg.low == leg.high and chain.length > 0 { return none }
   (a, b) = (piece.chain_offset(leg.low), piece.chain_offset(leg.high))
   is_reversed = piece.step.is_reversed != leg.is_reversed
   Leg { edge, low: min(a, b), high: max(a, b), is_reversed }

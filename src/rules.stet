@@ -255,6 +255,21 @@ pub spec fn only_passes(links: [Link], passages: [Passage?], chain: Chain) -> Bo
   }
 }
 
+// The chains are routes through these passages, and have each edge that isn't trimmed just once.
+pub spec fn is_tracing(
+  links: [Link],
+  passages: [Passage?],
+  is_trimmed: [Bool],
+  chains: [Chain],
+) -> Bool {
+  chains_are_paired(links, chains)
+    and (every chain in chains {
+      is_route(links, chain) and only_passes(links, passages, chain)
+    })
+    and is_trimmed.size == links.size
+    and every edge in 0..links.size { uses_in_chains(chains, edge) == Int(not is_trimmed[edge]) }
+}
+
 // The passages are the same, except that some may have been closed.
 pub spec fn only_closes(before: [Passage?], after: [Passage?]) -> Bool {
   after.size == before.size

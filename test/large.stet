@@ -88,6 +88,15 @@ fn standstill() {
   }
 }
 
+// A trace that stands still at both ends, so that all of those nodes stay.
+fn standstills_at_ends() {
+  moves = size / 2
+  edges =
+    List.filled_by(size, n => Edge { ..edge(n, n + 1), length: Int(moves <= 2 * n < 3 * moves) })
+  result = timed("standstills at the ends", Network { node_count: size + 1, edges }, Options {})
+  check(result.network.edges.size == size - moves + 1, "just the middle is fused")
+}
+
 // Both directions of each road, as one-way edges in a random order.
 fn twins(roads: [(Int, Int)]) -> List<Edge<Line>> {
   var rng = random.new(1), edges = List<Edge<Line>>()
@@ -162,6 +171,7 @@ fn main() {
   comb()
   star()
   standstill()
+  standstills_at_ends()
   street()
   star_of_twins()
   long_and_short()

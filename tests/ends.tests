@@ -39,6 +39,12 @@ test "a ring keeps its own node, and one that's no distance from it" {
   expect survivors(result) == [0, 2] and arrows(result) == ["0→1 (20)", "1→0 (0)"]
 }
 
+test "a spur's root stays if fusing after trimming would put it at the very end" {
+  edges = [one_way(0, 1, 0), one_way(1, 2, 100), road(1, 3, 2)]
+  options = Options { protected: [0], trim_shorter_than: 10, fuse_after_trimming: true }
+  expect simplified(4, edges, options).network == Network { node_count: 3, edges: edges[..2] }
+}
+
 test "a spur that ends in an edge of no length is judged and listed whole" {
   edges = [road(0, 1, 100), road(1, 2, 100), road(1, 3, 2), road(3, 4, 0)]
   expect simplified(5, edges, Options { trim_shorter_than: 10 }).mapping.spurs()

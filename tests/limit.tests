@@ -69,14 +69,17 @@ test "a road is followed from its start, and each stretch points as its own lowe
     == [1, 2, 3, 4].map(edge => Step { edge, is_reversed: false })
 }
 
-test "an edge of no length joins a full stretch, but not one that's over the limit" {
-  result = simplified(5, line([10, 0, 40, 0]), at_most(10))
-  expect survivors(result) == [0, 2, 3, 4]
-  expect arrows(result) == ["0→1 (10)", "1→2 (40)", "2→3 (0)"]
+test "the nodes at the very ends of a stretch stay, even where the limit would fuse them" {
+  edges = each(line([10, 0, 40, 0]), line([10, 0, 10, 0]), line([0, 0, 1, 0]))
+  result = simplified(5, edges, at_most(each(0, 10)))
+  expect result.network == Network { node_count: 5, edges }
 }
 
-test "a limit of zero fuses just the edges of no length" {
-  expect routes(simplified(5, line([0, 0, 1, 0]), at_most(0))) == ["0-1-2", "2-3", "3-4"]
+test "the limit is applied before the nodes at the very ends are kept" {
+  // Without the limit, the middle comes back as 4-3-2-1, and from its start that would keep node 2.
+  edges = [road(0, 1, 0), road(2, 1, 10), road(3, 2, 10), road(4, 3, 10)]
+  expect routes(simplified(5, edges)) == ["0-1", "4-3-2-1"]
+  expect routes(simplified(5, edges, at_most(20))) == ["0-1", "3-2-1", "4-3"]
 }
 
 test "lengths and the limit can be as large as an Int" {

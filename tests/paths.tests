@@ -31,18 +31,20 @@ test "a path can start, turn around and end inside a fused edge" {
 }
 
 test "each lap of a ring is a leg" {
-  length = each(0, 1)
-  ring = simplified(2, [one_way(0, 1, length), one_way(1, 0, length)]).mapping
-  lap = [ahead(0, 0, length), ahead(1, 0, length)]
-  expect_same_route(ring, [ahead(0, 0, 2 * length), ahead(0, 0, 2 * length)], lap[..] + lap)
+  ring = simplified(2, [one_way(0, 1, 1), one_way(1, 0, 1)]).mapping
+  lap = [ahead(0, 0, 1), ahead(1, 0, 1)]
+  expect_same_route(ring, [ahead(0, 0, 2), ahead(0, 0, 2)], lap[..] + lap)
+
+  laps = [ahead(0, 0, 0), ahead(0, 0, 0)]
+  expect_same_route(simplified(1, [one_way(0, 0, 0)]).mapping, laps, laps)
 }
 
 test "edges of no length are covered once" {
   edges = [road(0, 1, 0), road(1, 2, 5), road(2, 3, 0), road(3, 4, 5), road(4, 5, 0)]
   mapping = simplified(6, edges).mapping
   whole = Network { node_count: 6, edges }.path_from(0, [0, 1, 2, 3, 4])
-  expect_same_route(mapping, [ahead(0, 0, 10)], whole)
-  expect mapping.original_path([ahead(0, 0, 5), ahead(0, 5, 5), ahead(0, 5, 10)]) == whole
+  expect_same_route(mapping, [ahead(0, 0, 0), ahead(1, 0, 10), ahead(2, 0, 0)], whole)
+  expect mapping.original_path([ahead(1, 0, 5), ahead(1, 5, 5), ahead(1, 5, 10)]) == whole[1..4]
 }
 
 test "a visit to a spur is only left out on request" {
@@ -223,8 +225,11 @@ fn all_moves(path: [Leg]) -> List<Leg> {
 test "a path keeps its edges of no length, unless it stops beside some inside a fused edge" {
   set_time_limit(120s)
   var crossings = 0
-  (with_twins, with_limit) = (each(false, true), each(false, true))
-  for seed in 0..5000 {
+  with_twins = each(false, true)
+
+  // A limit leaves fewer such edges inside, so it takes more networks to find as many.
+  (with_limit, seeds) = each((false, 10_000), (true, 25_000))
+  for seed in 0..seeds {
     sample = random_sample(u64(seed), with_twins, with_limit)
     mapping = sample.result().mapping
     var rng = random.new(u64(seed))

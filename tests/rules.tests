@@ -67,11 +67,7 @@ fn check_rules(sample: Sample) {
   check_distances(sample, result)
   check_edges(sample, result)
   check_spurs(sample, result)
-  match sample.options.max_fused_length {
-    none => check_survivors(sample, result)
-    some(limit) => check_limit(sample, result, limit)
-  }
-
+  check_kept_nodes(sample, result)
   check_order(sample, result)
   check_twins(sample, result)
 }
@@ -232,18 +228,24 @@ fn check_survivors(sample: Sample, result: Simplified<Road>) {
   expect count == result.network.node_count
 }
 
-// No fused edge is too long, and the only extra nodes are those that the limit asks for.
-fn check_limit(sample: Sample, result: Simplified<Road>, limit: Int) {
+// No fused edge is too long. The only extra nodes are those that the limit asks for, and then those
+// that would be at the very end of an edge.
+fn check_kept_nodes(sample: Sample, result: Simplified<Road>) {
+  limit = sample.options.max_fused_length else Int.max_value()
   for number, fused in result.network.edges {
     expect fused.length <= limit or made_of(result, number).size == 1
   }
 
-  whole = sample.with_limit(none).result()
-  check_survivors(sample, whole)
+  padded = sample.padded()
+  whole = padded.result()
+  check_survivors(padded, whole)
+  check_order(padded, whole)
   kept = survivors(result)
   var expected = survivors(whole)
   for number, fused in whole.network.edges {
-    expected.append(kept_by_limit(sample, whole, number, limit, kept))
+    has_twin = whole.mapping.twin_edge(number) is not none
+    by_limit = kept_by_limit(sample, whole, number, limit, kept.filter(_ => has_twin))
+    expected.append(by_limit + kept_at_ends(sample, whole, number, by_limit))
 
     // The lower-numbered twin has its own way, if that's enough for the other.
     if whole.mapping.twin_edge(number) is some(twin) and number < twin {
@@ -257,6 +259,22 @@ fn check_limit(sample: Sample, result: Simplified<Road>, limit: Int) {
   expected.sort()
   expected.dedup()
   expect kept == expected
+}
+
+// The nodes inside an edge of `whole` that are no distance from its ends, or from one of `cuts`.
+fn kept_at_ends(sample: Sample, whole: Simplified<Road>, edge: Int, cuts: [Int]) -> List<Int> {
+  nodes = whole.network.edges[edge].data.nodes
+  lengths = made_of(whole, edge).map(number => sample.edges[number].length)
+  var ends: List<Int> = [0, lengths.sum()], kept = List<Int>()
+  for at in 1..lengths.size {
+    if cuts.has(nodes[at]) { ends.push(lengths[..at].sum()) }
+  }
+
+  for at in 1..lengths.size {
+    if ends.has(lengths[..at].sum()) { kept.push(nodes[at]) }
+  }
+
+  kept
 }
 
 // Follows an edge of `whole` from its start, and lists the nodes where the next original edge would
@@ -292,7 +310,7 @@ fn check_order(sample: Sample, result: Simplified<Road>) {
     lowest_edges.push(lowest.edge)
     start = mapping.original_node(fused.from)
     is_second_twin = mapping.twin_edge(number) is some(twin) and twin < number
-    is_stretch = sample.options.max_fused_length is not none and fused.from != fused.to
+    is_stretch = fused.from != fused.to
     if not has_to_stay(sample, counted, start) and not is_second_twin and not is_stretch {
       expect steps[0] == lowest
     }

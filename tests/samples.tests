@@ -32,6 +32,23 @@ pub fn Sample.with_limit(self, limit: Int?) -> Sample {
   Sample { ..self, options: Options { ..@options, max_fused_length: limit } }
 }
 
+// The same network with no length limit, and in units so small that an edge of no length can have
+// one without changing what's trimmed. Twins of no length have their own rule, and don't get one.
+pub fn Sample.padded(self) -> Sample {
+  scale = @edges.size + 1
+  edges = @edges.map(edge => Edge {
+    ..edge,
+    length: scale * edge.length + Int(edge.length == 0 and not @has_twin(edge)),
+  })
+
+  trim_shorter_than = scale * @options.trim_shorter_than
+  Sample {
+    ..self,
+    edges,
+    options: Options { ..@options, trim_shorter_than, max_fused_length: none },
+  }
+}
+
 // Whether the edge has a twin, in the words of NOTES.md.
 pub fn Sample.has_twin(self, edge: Edge<Road>) -> Bool {
   ends = [(edge.from, edge.to), (edge.to, edge.from)]
