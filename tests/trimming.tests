@@ -1,9 +1,14 @@
-import passthrough { Edge, Options, Spur }
+import passthrough { Edge, Mapping, Options, Spur }
 import ./roads { Road, one_way, road, routes, simplified }
 
 // A long road, 0-1-2, with a dead end of length 5 that goes 1-3-4.
 fn lane() -> List<Edge<Road>> {
   [road(0, 1, 50), road(1, 2, 50), road(4, 3, 2), road(1, 3, 3)]
+}
+
+// A long road, 0-1-2, with this edge trimmed off it.
+fn with_spur(edge: Edge<Road>) -> Mapping {
+  simplified(4, [road(0, 1, 100), road(1, 2, 100), edge], Options { trim_shorter_than: 10 }).mapping
 }
 
 const trimming = Options { trim_shorter_than: 6 }
@@ -44,6 +49,17 @@ test "a one-way dead end is trimmed, whichever way it goes" {
   edges = [road(0, 1, 50), road(1, 2, 50), each(one_way(1, 3, 1), one_way(3, 1, 1))]
   spurs = simplified(4, edges, trimming).mapping.spurs()
   expect spurs == [Spur { root: 1, tip: 3, length: 1, edges: [2] }]
+}
+
+test "spurs that can be traveled in different ways don't look alike" {
+  (a, b) = each(
+    (one_way(1, 3, 5), one_way(3, 1, 5)),
+    (one_way(1, 3, 5), road(1, 3, 5)),
+    (one_way(3, 1, 5), road(1, 3, 5)),
+  )
+
+  expect with_spur(a).simplified_position(:node(3)) != with_spur(b).simplified_position(:node(3))
+  expect with_spur(a).spurs() != with_spur(b).spurs()
 }
 
 test "a short island isn't a spur, and nor is a short loop" {
