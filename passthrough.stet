@@ -20,6 +20,7 @@ pub type Direction = network.Direction
 pub type NetworkError = network.NetworkError
 pub type Options = division.Options
 pub type Spur = spurs.Spur
+pub type SpurDirection = spurs.SpurDirection
 pub type EdgeFate = mapping.EdgeFate
 pub type Step = passages.Step
 pub type Mapping = mapping.Mapping

@@ -358,6 +358,46 @@ pub proof fn spur_is_a_short_dead_end(
   }
 }
 
+// A spur says that it can be traveled just the ways that each of its edges allows.
+pub proof fn spur_goes_as_its_edges_do(
+  original: Network<Int>,
+  options: Options,
+  map: Mapping,
+  number: Int,
+  index: Int,
+) {
+  require divides(map, original), only_removes_what_it_may(map, options)
+  require 0 <= number < map.spurs().size
+
+  spec spur = map.spurs()[number]
+
+  require 0 <= index < spur.edges.size
+
+  spec edge = original.edges[spur.edges[index]]
+  spec nearer = node_after(original.edges, spur.root, spur.edges[..index])
+  claim (spur.direction != :toward_root) == (edge.direction == :two_way or edge.from == nearer)
+  claim (spur.direction != :away_from_root) == (edge.direction == :two_way or edge.to == nearer)
+
+  found = map.spur_chains[number]
+  at = if found.starts_at_root { index } else { spur.edges.size - 1 - index }
+  follow_spur(original.edges, map.links, found, spur.edges, index)
+  spur_has_no_loop(map.links, options, found, at)
+  prove spur.edges[index] == found.chain.pieces[at].step.edge
+}
+
+// Each place on a spur says what the spur does.
+pub proof fn place_goes_as_its_spur_does(map: Mapping, point: Position, node: Int) {
+  claim if map.simplified_position(point) returns :trimmed(found) {
+    found.direction == map.spurs()[found.spur].direction
+  }
+
+  claim if map.simplified_places(node) returns places {
+    every place in places {
+      if place is :trimmed(found) { found.direction == map.spurs()[found.spur].direction }
+    }
+  }
+}
+
 // A point on a spur is as far from the root as a walk along the spur's edges finds it. So is a
 // node, which has a place on the spur's twin too if there's one, and the lower-numbered is first.
 pub proof fn spur_point_keeps_its_place(

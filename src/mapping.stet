@@ -17,7 +17,7 @@ import ./legs { Leg, PathError, check_path }
 import ./network { Edge, Length, Link, Network }
 import ./passages { Step }
 import ./rules
-import ./spurs { Spur, SpurChain }
+import ./spurs { Spur, SpurChain, SpurDirection }
 import ./walks {
   Walk, is_move, is_ring, is_within, within_after_move, has_point, is_walk, length_along, length_of,
   node_after, start_of, has_road,

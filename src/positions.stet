@@ -9,8 +9,13 @@ pub type Position = node(Int) | edge(Int, Int)
 pub type Placement = kept(Position) | trimmed(SpurPosition)
 
 // A point that's `distance` along a spur from its root. `root` is in the simplified network, and is
-// the nearest point there.
-pub data SpurPosition { spur: Int, distance: Int, root: Position }
+// the nearest point there. `direction` is the spur's, and says whether it leads there or back.
+pub data SpurPosition {
+  spur: Int,
+  distance: Int,
+  root: Position,
+  direction: SpurDirection = :both_ways,
+}
 
 // Finds a point of the original network in the simplified one. A node that survived is still a
 // node, and any other point is on an edge or a spur. A node with two places gets the first.

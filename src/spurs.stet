@@ -5,9 +5,18 @@ import ./network { Link }
 import ./passages { Meeting, Step }
 import ./rules
 
+// How a spur can be traveled. Each of two twin spurs only goes one way.
+pub type SpurDirection = both_ways | away_from_root | toward_root
+
 // A dead end that was trimmed. It led from the junction `root` to `tip`, along `edges` in that
 // order. All of these numbers are the original network's.
-pub data Spur { root: Int, tip: Int, length: Int, edges: List<Int> }
+pub data Spur {
+  root: Int,
+  tip: Int,
+  length: Int,
+  edges: List<Int>,
+  direction: SpurDirection = :both_ways,
+}
 
 // A spur's chain, which may point either way.
 pub data SpurChain { chain: Chain, starts_at_root: Bool }

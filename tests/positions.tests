@@ -149,7 +149,7 @@ test "an offset where nodes were fused away translates to the first of them" {
   }
 }
 
-test "every point on a spur is as far from its root as a walk finds it" {
+test "every point on a spur is as far from its root as a walk finds it, and has its direction" {
   set_time_limit(120s)
   (with_twins, with_limit) = (each(false, true), each(false, true))
   for seed in 0..1000 {
@@ -158,19 +158,20 @@ test "every point on a spur is as far from its root as a walk finds it" {
     var places = List.filled(sample.node_count, List<Placement>())
     for number, spur in mapping.spurs() {
       :kept(root) = mapping.simplified_position(:node(spur.root)) else panic("the root is gone")
+      at_root = SpurPosition { spur: number, distance: 0, root, direction: spur.direction }
       var at = spur.root, walked = 0
       for edge_number in spur.edges {
         edge = sample.edges[edge_number]
         for gone in 0..=edge.length {
           point =
             Position.edge(edge_number, if edge.from == at { gone } else { edge.length - gone })
-          on_spur = SpurPosition { spur: number, distance: walked + gone, root }
-          expect mapping.simplified_position(point) == :trimmed(on_spur)
+          expect mapping.simplified_position(point)
+            == :trimmed(SpurPosition { ..at_root, distance: walked + gone })
         }
 
         at = if edge.from == at { edge.to } else { edge.from }
         walked += edge.length
-        places[at].push(:trimmed(SpurPosition { spur: number, distance: walked, root }))
+        places[at].push(:trimmed(SpurPosition { ..at_root, distance: walked }))
       }
     }
 

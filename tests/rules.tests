@@ -194,6 +194,13 @@ fn spurs_ending_at(sample: Sample, tip: Int) -> List<Spur> {
     tip,
     length: way.sum(edge => sample.edges[edge].length),
     edges: way,
+    direction: if sample.edges[way[0]].direction == :two_way {
+      :both_ways
+    } else if way == outward {
+      :away_from_root
+    } else {
+      :toward_root
+    },
   })
 
   if spurs.all(spur => spur.length < sample.options.trim_shorter_than) { spurs } else { [] }
