@@ -13,6 +13,7 @@
 7. A road's two directions are fused or trimmed together, over the same nodes in opposite order, and never into each other.
 8. No fused edge is longer than the length limit, unless it's a single original edge.
 9. A translated route reaches just the surviving nodes that it reached before, even across edges of no length.
+10. A spur says that it can be traveled just the ways that its original edges allow.
 
 ## Other rules
 - Surviving nodes keep their order. Fused edges and spurs are in the order of their lowest-numbered original edges, and a fused edge points the same way as that edge. So a network with nothing to simplify comes back as it was.

@@ -67,7 +67,7 @@ Apart from your functions, time and memory are linear in the number of edges and
 Routing data usually gives a two-way road as two one-way edges, each with its own length and data. With `pair_twins`, two one-way edges are twins if they run opposite ways between the same two different nodes, and no other edge joins those nodes. Fusing makes no new twins.
 - A node with twins is fused away just if it's unprotected, its edges are exactly two pairs of twins, none of the four has length zero, and `can_fuse` accepts both ways straight through it.
 - Each direction becomes its own one-way edge, with its own length, and its data combined in the order of travel and never reversed. These two stay twins, whatever else joins their ends. An isolated ring becomes two loops at one node.
-- A dead end of twins is trimmed only if both directions are shorter than `trim_shorter_than`. Each is then a spur, with the same root and tip.
+- A dead end of twins is trimmed only if both directions are shorter than `trim_shorter_than`. Each is then a spur, with the same root and tip, and its own direction.
 
 ### A length limit
 With `max_fused_length`, each fused edge is followed from its start, as it is before the nodes at its very ends are kept. A node is kept just if the next original edge would take the length since the last surviving node past the limit. Reaching it exactly is fine.
@@ -86,8 +86,8 @@ A `Position` is `:node(node)` or `:edge(edge, offset)`. A path is a list of `Leg
 | `edge_fate(edge)` | `:fused(edge)` or `:trimmed(spur)`, for an original edge. |
 | `original_edges(edge)` | The edges that a fused edge is made of, in order, and which way each points. |
 | `twin_edge(edge)` | A simplified edge's twin, or none. |
-| `spurs()` | Each trimmed spur's root, tip, length and edges. Each call builds the whole list, so keep it if you look up many. |
-| `simplified_position(position)` | `:kept(position)`, or `:trimmed(…)` with the spur, the distance along it and its root's position. |
+| `spurs()` | Each trimmed spur's root, tip, length, edges and direction. Each call builds the whole list, so keep it if you look up many. |
+| `simplified_position(position)` | `:kept(position)`, or `:trimmed(…)` with the spur, the distance along it, its root's position and its direction. |
 | `simplified_places(node)` | All the places of an original node, in the same form, lowest-numbered edge or spur first. |
 | `original_position(position)` | The same point in the original network. |
 | `simplified_path(path)` | The same route in the simplified network. It fails if the path uses a spur. |
@@ -95,6 +95,8 @@ A `Position` is `:node(node)` or `:edge(edge, offset)`. A path is a list of `Leg
 | `original_path(path)` | The same route in the original network. |
 
 These fail with a `TranslationError` or a `PathError` if a number or an offset is out of range, or a path is broken or goes against a one-way edge.
+
+A spur's `direction` is `:both_ways`, `:away_from_root` or `:toward_root`, and each place on it says the same. Check it before you route from the root and add the distance.
 
 A pause isn't part of a route. So a leg that covers none of an edge that has some length is left out of a translated path, and a path that never moves translates to an empty one.
 
@@ -112,6 +114,7 @@ A translated route reaches just the surviving nodes that it reached before. But 
 - Every original edge is in exactly one fused edge or trimmed spur. `edge_fate` names that one, and `original_edges` or `spurs` lists the edge there and nowhere else.
 - A fused edge is an unbroken route along its `original_edges`, between its two nodes. It has their direction, goes against no one-way edge, and is as long as they add up to.
 - A trimmed spur is shorter than `trim_shorter_than`, runs from a junction through pass-through nodes to a dead end, and touches no protected node. `spurs` gives its edges in that order, with its true root, tip and length.
+- A spur, and each place on it, says that it can be traveled just the ways that its edges allow.
 - A ring survives: none of its edges is trimmed, and it keeps at least one node. A pair of twins doesn't count as a ring.
 - Twins are fused or trimmed together, over the same nodes in opposite order, and never into each other. `twin_edge` gives the other direction just if `pair_twins` is set and the original edges are twins.
 

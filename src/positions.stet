@@ -63,7 +63,8 @@ fn Mapping.placement(self, edge: Size, offset: Length) -> Placement {
       spur = @spur_chains[number]
       along = spur.chain.pieces[home.index].chain_offset(offset)
       distance = if spur.starts_at_root { along } else { spur.chain.length - along }
-      :trimmed(SpurPosition { spur: number, distance, root: @root_position(spur) })
+      root = @root_position(spur)
+      :trimmed(SpurPosition { spur: number, distance, root, direction: spur.direction() })
     }
   }
 }

@@ -122,6 +122,14 @@ pub fn SpurChain.tip(self) -> Size {
   if @starts_at_root { @chain.to } else { @chain.from }
 }
 
+// A one-way chain always points the way that it's traveled.
+pub fn SpurChain.direction(self) -> SpurDirection {
+  match @chain.direction {
+    :two_way => :both_ways
+    :one_way => if @starts_at_root { :away_from_root } else { :toward_root }
+  }
+}
+
 pub fn SpurChain.step_from_tip(self) -> Step {
   pieces = @chain.pieces
   if @starts_at_root { pieces[pieces.size - 1].step.flipped() } else { pieces[0].step }
@@ -131,6 +139,7 @@ pub fn SpurChain.spur(self) -> Spur {
   claim result.root == rules.root_of(self)
     and result.tip == rules.tip_of(self)
     and result.length == @chain.length
+    and result.direction == @direction()
   claim result.edges.size == @chain.pieces.size and every i, edge in result.edges {
     edge == @chain.pieces[if @starts_at_root { i } else { @chain.pieces.size - 1 - i }].step.edge
   }
@@ -141,5 +150,5 @@ pub fn SpurChain.spur(self) -> Spur {
 
   var edges: List<Int> = @chain.pieces.map(piece => Int(piece.step.edge))
   if not @starts_at_root { edges.reverse() }
-  Spur { root: @root(), tip: @tip(), length: @chain.length, edges }
+  Spur { root: @root(), tip: @tip(), length: @chain.length, edges, direction: @direction() }
 }

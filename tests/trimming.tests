@@ -1,4 +1,4 @@
-import passthrough { Edge, Mapping, Options, Spur }
+import passthrough { Edge, Mapping, Options, Spur, SpurDirection, SpurPosition }
 import ./roads { Road, one_way, road, routes, simplified }
 
 // A long road, 0-1-2, with a dead end of length 5 that goes 1-3-4.
@@ -45,10 +45,18 @@ test "a dead end isn't trimmed if its kind changes" {
   expect routes(simplified(5, edges, trimming)) == ["0-1", "1-2", "1-3", "3-4"]
 }
 
-test "a one-way dead end is trimmed, whichever way it goes" {
-  edges = [road(0, 1, 50), road(1, 2, 50), each(one_way(1, 3, 1), one_way(3, 1, 1))]
-  spurs = simplified(4, edges, trimming).mapping.spurs()
-  expect spurs == [Spur { root: 1, tip: 3, length: 1, edges: [2] }]
+test "a dead end is trimmed whichever way it goes, and the spur and its places say which" {
+  (edge, direction) = each(
+    (one_way(1, 3, 5), SpurDirection.away_from_root),
+    (one_way(3, 1, 5), SpurDirection.toward_root),
+    (road(1, 3, 5), SpurDirection.both_ways),
+    (road(3, 1, 5), SpurDirection.both_ways),
+  )
+
+  mapping = with_spur(edge)
+  expect mapping.spurs() == [Spur { root: 1, tip: 3, length: 5, edges: [2], direction }]
+  expect mapping.simplified_position(:node(3))
+    == :trimmed(SpurPosition { spur: 0, distance: 5, root: :node(1), direction })
 }
 
 test "spurs that can be traveled in different ways don't look alike" {

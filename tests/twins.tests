@@ -1,7 +1,8 @@
 // Examples of networks that give a two-way road as two one-way edges.
 
 import passthrough {
-  Edge, Leg, Network, Options, Placement, Position, Simplified, Spur, SpurPosition, simplify,
+  Edge, Leg, Network, Options, Placement, Position, Simplified, Spur, SpurDirection, SpurPosition,
+  simplify,
 }
 import ./roads { Road, Turn, arrows, made_of, one_way, road, routes, simplified, survivors, twins }
 
@@ -140,16 +141,16 @@ test "each direction of a short dead end is a spur" {
   expect survivors(result) == [0, 1, 3]
   expect arrows(result) == ["0→1 (10)", "1→0 (12)", "1→2 (50)", "2→1 (56)"]
   expect result.mapping.spurs() == [
-    Spur { root: 1, tip: 4, length: 3, edges: [6] },
-    Spur { root: 1, tip: 4, length: 7, edges: [7] },
+    Spur { root: 1, tip: 4, length: 3, edges: [6], direction: :away_from_root },
+    Spur { root: 1, tip: 4, length: 7, edges: [7], direction: :toward_root },
   ]
 }
 
 test "both spurs list their edges from the root" {
   edges = street() + twins(5, 4, 1, 2) + twins(1, 4, 3, 4)
   expect simplified(6, edges, trimming).mapping.spurs() == [
-    Spur { root: 1, tip: 5, length: 5, edges: [9, 6] },
-    Spur { root: 1, tip: 5, length: 5, edges: [8, 7] },
+    Spur { root: 1, tip: 5, length: 5, edges: [9, 6], direction: :toward_root },
+    Spur { root: 1, tip: 5, length: 5, edges: [8, 7], direction: :away_from_root },
   ]
 }
 
@@ -198,14 +199,15 @@ test "a point on an edge stays with its own direction" {
   expect mapping.simplified_position(:edge(3, 25)) == :kept(:edge(1, 56))
 }
 
-fn on_spur(spur: Int, distance: Int, root: Position) -> Placement {
-  :trimmed(SpurPosition { spur, distance, root })
+fn on_spur(spur: Int, distance: Int, root: Position, direction: SpurDirection) -> Placement {
+  :trimmed(SpurPosition { spur, distance, root, direction })
 }
 
 test "a trimmed node has a place on each spur, and both give the root's first place" {
   mapping = with_driveway(trimming_and_fusing).mapping
-  expect mapping.simplified_position(:node(4)) == on_spur(0, 3, :edge(0, 10))
-  expect mapping.simplified_places(4) == [on_spur(0, 3, :edge(0, 10)), on_spur(1, 7, :edge(0, 10))]
+  first = on_spur(0, 3, :edge(0, 10), :away_from_root)
+  expect mapping.simplified_position(:node(4)) == first
+  expect mapping.simplified_places(4) == [first, on_spur(1, 7, :edge(0, 10), :toward_root)]
 }
 
 test "a root has one place if only its spur had twins" {
