@@ -166,6 +166,24 @@ test "both twins may keep nodes" {
   expect survivors(simplified(7, edges, paired(20))) == [0, 2, 4, 6]
 }
 
+test "twins of different lengths aren't cut into slivers" {
+  result = simplified(5, street([(20, 20), (20, 25), (20, 20), (30, 35)]), paired(60))
+  expect survivors(result) == [0, 2, 4]
+  expect arrows(result) == ["0→1 (40)", "1→0 (45)", "1→2 (50)", "2→1 (55)"]
+}
+
+test "the lower-numbered twin is followed from its start, even if just the other is too long" {
+  var edges = street([(10, 12), (20, 25), (30, 31)])
+  result = simplified(4, edges, paired(65))
+  expect survivors(result) == [0, 2, 3]
+  expect arrows(result) == ["0→1 (30)", "1→0 (37)", "1→2 (30)", "2→1 (31)"]
+
+  edges.swap(0, 1)
+  swapped = simplified(4, edges, paired(65))
+  expect survivors(swapped) == [0, 1, 3]
+  expect arrows(swapped) == ["1→0 (12)", "0→1 (10)", "1→2 (50)", "2→1 (56)"]
+}
+
 test "a ring of twins still keeps its own node" {
   edges = street([(10, 10), (10, 10), (10, 10)]) + twins(3, 0, 10, 10)
   expect routes(simplified(4, edges, paired(40))) == ["0-1-2-3-0", "0-3-2-1-0"]
