@@ -56,6 +56,31 @@ test "the rules hold in every small street of twins, whatever the length limit" 
   for sample in small_streets() { check_rules(sample.with_limit(limit)) }
 }
 
+test "no choice of nodes parts a street of twins into fewer stretches" {
+  set_time_limit(120s)
+  limit = each(1..12)
+  for sample in small_streets() {
+    kept = sample.with_limit(limit).result().network.node_count
+    for choice in 0..16 {
+      nodes = [0, 1, 2, 3, 4, 5].filter(n => n == 0 or n == 5 or ((choice >> (n - 1)) & 1) == 1)
+      expect nodes.size >= kept or not are_close_enough(sample.edges, nodes, limit)
+    }
+  }
+}
+
+// In a street whose nodes are numbered in order, each of these nodes is next to the one before it,
+// or within the limit of it in both directions.
+fn are_close_enough(edges: [Edge<Road>], nodes: [Int], limit: Int) -> Bool {
+  for at in 1..nodes.size {
+    (low, high) = (nodes[at - 1], nodes[at])
+    ahead = edges.filter(edge => low <= edge.from < edge.to <= high).sum(edge => edge.length)
+    back = edges.filter(edge => low <= edge.to < edge.from <= high).sum(edge => edge.length)
+    if high > low + 1 and max(ahead, back) > limit { return false }
+  }
+
+  true
+}
+
 test "simplifying again fuses nothing more" (seed: u64) {
   sample = random_sample(seed)
   once = simplified(sample.node_count, sample.edges).network
@@ -247,25 +272,16 @@ fn check_kept_nodes(sample: Sample, result: Simplified<Road>) {
   whole = padded.result()
   check_survivors(padded, whole)
   check_order(padded, whole)
-  kept = survivors(result)
   var expected = survivors(whole)
-  for number, fused in whole.network.edges {
-    has_twin = whole.mapping.twin_edge(number) is not none
-    by_limit = kept_by_limit(sample, whole, number, limit, kept.filter(_ => has_twin))
+  for number in 0..whole.network.edges.size {
+    if whole.mapping.twin_edge(number) is some(twin) and twin < number { continue }
+    by_limit = kept_by_limit(sample, whole, number, limit)
     expected.append(by_limit + kept_at_ends(sample, whole, number, by_limit))
-
-    // The lower-numbered twin has its own way, if that's enough for the other.
-    if whole.mapping.twin_edge(number) is some(twin) and number < twin {
-      own = kept_by_limit(sample, whole, number, limit, [])
-      if kept_by_limit(sample, whole, twin, limit, own).all(node => own.has(node)) {
-        expect fused.data.nodes[1..fused.data.nodes.size - 1].filter(node => kept.has(node)) == own
-      }
-    }
   }
 
   expected.sort()
   expected.dedup()
-  expect kept == expected
+  expect survivors(result) == expected
 }
 
 // The nodes inside an edge of `whole` that are no distance from its ends, or from one of `cuts`.
@@ -284,22 +300,21 @@ fn kept_at_ends(sample: Sample, whole: Simplified<Road>, edge: Int, cuts: [Int])
   kept
 }
 
-// Follows an edge of `whole` from its start, and lists the nodes where the next original edge would
-// take the length since the last survivor past the limit. A survivor is one of those, or of
-// `known`.
-fn kept_by_limit(
-  sample: Sample,
-  whole: Simplified<Road>,
-  edge: Int,
-  limit: Int,
-  known: [Int],
-) -> List<Int> {
+// Follows an edge of `whole` from its start, and lists the nodes where the next original edge, or
+// its twin, would take that direction's length since the last survivor past the limit.
+fn kept_by_limit(sample: Sample, whole: Simplified<Road>, edge: Int, limit: Int) -> List<Int> {
   nodes = whole.network.edges[edge].data.nodes
-  lengths = made_of(whole, edge).map(number => sample.edges[number].length)
+  var directions: List<List<Int>> = [made_of(whole, edge)]
+  if whole.mapping.twin_edge(edge) is some(twin) {
+    directions.push(made_of(whole, twin).reversed())
+  }
+
   var kept = List<Int>(), last = 0
-  for at in 1..lengths.size {
-    if lengths[last..at + 1].sum() > limit { kept.push(nodes[at]) }
-    if kept.has(nodes[at]) or known.has(nodes[at]) { last = at }
+  for at in 1..nodes.size - 1 {
+    if directions.any(way => way[last..at + 1].sum(number => sample.edges[number].length) > limit) {
+      kept.push(nodes[at])
+      last = at
+    }
   }
 
   kept
