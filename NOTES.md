@@ -1,7 +1,7 @@
 # Notes
 
 ## Open questions
-- **Which nodes does the length limit keep on twins?** The two directions start at opposite ends and have their own lengths, so each by itself would keep different nodes, against rule 7. We say that a node that either one keeps is a surviving node for both, and so it stays just if, in one direction or the other, the next edge would take the length since the last surviving node past the limit. More than one set of nodes can fit that. We follow the lower-numbered direction first, and it keeps the earliest nodes that fit. So if the nodes that it would keep by itself are enough for its twin, just those stay.
+None.
 
 ## Rules that must always hold
 1. The distance from one surviving node to another is the same as it was, in either direction, and so is whether there's a way at all. That includes the nodes that the length limit keeps.
@@ -39,6 +39,7 @@ With the option `pair_twins`, which is off by default:
 
 With the option `max_fused_length`, the length limit, of which there's none by default:
 - Each fused edge is followed from its start, as it is before the nodes at its very ends are kept. A node is kept just if the next original edge would take the length since the last surviving node past the limit. Reaching it exactly is fine.
+- Of two twins, the lower-numbered is followed, and a node is kept just if the next pair of twins would take either direction's length since the last surviving node past the limit. So the nodes may depend on the order of the edges.
 - Original edges are never split, and one that's longer than the limit stays by itself, even beside edges of no length. A negative limit fuses nothing.
 - A node that's kept is an ordinary surviving node. Each stretch is a fused edge, which is numbered and points as any other does.
 - An isolated ring is followed from the node that it keeps without the limit, which still stays.

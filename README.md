@@ -75,7 +75,7 @@ With `max_fused_length`, each fused edge is followed from its start, as it is be
 - Original edges are never split, so one that's longer than the limit stays by itself, and a negative limit fuses nothing.
 - An isolated ring is followed from the node that it keeps anyway, which still stays.
 - Spurs are judged and listed whole. The limit applies to what's left, after any fusing after trimming.
-- Twins stay twins, so a node that either direction keeps is a surviving node for both. Where that leaves a choice of nodes, the lower-numbered direction goes first.
+- Twins stay twins. The lower-numbered direction is followed from its start, and a node is kept just if the next pair of twins would take either direction's length past the limit.
 
 ## Translating
 A `Position` is `:node(node)` or `:edge(edge, offset)`. A path is a list of `Leg`s, each of which covers an edge from offset `low` to `high`, or the other way if it `is_reversed`. So a path can start, end or turn around inside an edge. `network.path_from(start, edges)` makes one from a route finder's edge numbers.
@@ -139,7 +139,7 @@ Most indexes and sums, and four calls of `panic`, are still checked at run time,
 ## What's only tested
 These are compared with slow, plain definitions on thousands of random networks, with and without twins and a length limit, as the rules above are. The first four are also checked on every way of placing three edges among four nodes, and again with twins in place of the two-way edges.
 - Everything that can be fused or trimmed is, and an isolated ring keeps just one node, apart from what the next line keeps.
-- A length limit, and then the rule about an edge's very ends, keep just the nodes that they ask for, and don't change the spurs.
+- A length limit, and then the rule about an edge's very ends, keep just the nodes that they ask for, and don't change the spurs. On small streets of twins, no other choice of nodes gives fewer stretches.
 - The data is combined in order, facing the way of travel.
 - Nodes, fused edges and spurs are numbered in the order that NOTES.md gives.
 - A path is accepted just if it can be traveled, and its translation joins up and is the same route. That includes turning onto a twin, leaving out pauses, and keeping edges of no length as far as described above.

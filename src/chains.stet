@@ -35,6 +35,9 @@ pub fn Chain.link(self) -> Link {
 }
 
 pub fn Chain.lowest_edge(self) -> Size {
+  claim every piece in @pieces { result <= piece.step.edge }
+  claim any piece in @pieces { result == piece.step.edge }
+
   var lowest = @pieces[0].step.edge
   for piece in @pieces { lowest = min(lowest, piece.step.edge) }
   lowest

@@ -229,6 +229,86 @@ pub proof fn stays_parted(before: [Passage?], after: [Passage?], chain: Chain, l
   claim rules.is_parted(after, chain, limit)
 }
 
+pub proof fn stays_parted_both_ways(
+  links: [Link],
+  before: [Passage?],
+  after: [Passage?],
+  chain: Chain,
+  limit: Int,
+) {
+  require rules.only_closes(before, after)
+  claim if rules.is_parted_both_ways(links, before, chain, limit) {
+    rules.is_parted_both_ways(links, after, chain, limit)
+  }
+}
+
+// The way back along a chain's first few pieces is the end of its mirror image.
+proof fn way_back_is_the_mirror(links: [Link], a: Chain, b: Chain, count: Int) {
+  require is_route(links, b), rules.mirrors(links, a, b), 0 <= count <= a.pieces.size
+  decreases count
+  claim rules.length_back(links, a, count) == b.length - offset_at(b, b.pieces.size - count)
+
+  if count > 0 { way_back_is_the_mirror(links, a, b, count - 1) }
+}
+
+proof fn mirror_is_parted(links: [Link], passages: [Passage?], a: Chain, b: Chain, limit: Int) {
+  require rules.twins_match(links), is_route(links, a), is_route(links, b)
+  require rules.mirrors(links, b, a)
+  claim not (rules.has_lower_twin(links, a) and rules.has_lower_twin(links, b))
+  claim if rules.is_parted_both_ways(links, passages, a, limit) {
+    rules.is_parted(passages, b, limit)
+  }
+
+  size = a.pieces.size
+  prove b.pieces.size == size and every i in 0..size {
+    rules.partner(links, b.pieces[size - 1 - i].step.edge) == a.pieces[i].step.edge
+      and rules.partner(links, a.pieces[i].step.edge) == b.pieces[size - 1 - i].step.edge
+  }
+
+  prove rules.mirrors(links, a, b)
+  prove every i in 1..size { node_at(a, i) == node_at(b, size - i) }
+  if rules.is_parted_both_ways(links, passages, a, limit) {
+    prove every last in 1..size {
+      every first in 0..last {
+        b.pieces[last].end - b.pieces[first].start <= limit
+          or not rules.is_open(passages, b, first, last)
+      }
+    } by {
+      way_back_is_the_mirror(links, a, b, size - first)
+      way_back_is_the_mirror(links, a, b, size - 1 - last)
+      prove rules.length_back(links, a, size - first) - rules.length_back(links, a, size - 1 - last)
+          <= limit
+        or not rules.is_open(passages, a, size - 1 - last, size - 1 - first)
+    }
+  }
+}
+
+// Parting the lower-numbered twin both ways parts the other.
+pub proof fn both_twins_are_parted(
+  links: [Link],
+  passages: [Passage?],
+  chains: [Chain],
+  chain: Chain,
+  limit: Int,
+) {
+  require rules.twins_match(links), rules.chains_are_paired(links, chains), chains.has(chain)
+  require every other in chains { is_route(links, other) }
+  require every other in chains {
+    rules.has_lower_twin(links, other) or rules.is_parted_both_ways(links, passages, other, limit)
+  }
+
+  claim rules.is_parted(passages, chain, limit)
+
+  if rules.has_lower_twin(links, chain) {
+    prove rules.has_mirror(links, chains, chain)
+    prove every other in chains {
+      if rules.mirrors(links, chain, other) { rules.is_parted(passages, chain, limit) }
+    } by {
+      mirror_is_parted(links, passages, other, chain, limit)
+    }
+  }
+}
+
 // Once some passages are closed, a chain that sets out along a piece of an earlier one has to go on
 // along that one's pieces, forward or backward, and can't get past a closed passage.
 proof fn stretch_follows(

@@ -289,6 +289,39 @@ pub spec fn is_parted(passages: [Passage?], chain: Chain, limit: Int) -> Bool {
     }
 }
 
+// How long the way back is along the chain's first few pieces, which is by their twins if any.
+pub spec fn length_back(links: [Link], chain: Chain, count: Int) -> Int {
+  claim every fewer in 0..count { length_back(links, chain, fewer) <= result }
+
+  if count <= 0 { return 0 }
+  before = length_back(links, chain, count - 1)
+  piece = chain.pieces.get(count - 1) else return before
+  link = links.get(partner(links, piece.step.edge)) else return before
+  before + link.length
+}
+
+// The chain is parted by the lengths of the way back too.
+pub spec fn is_parted_both_ways(
+  links: [Link],
+  passages: [Passage?],
+  chain: Chain,
+  limit: Int,
+) -> Bool {
+  is_parted(passages, chain, limit) and every last in 1..chain.pieces.size {
+    every first in 0..last {
+      length_back(links, chain, last + 1) - length_back(links, chain, first) <= limit
+        or not is_open(passages, chain, first, last)
+    }
+  }
+}
+
+// One of the chain's edges has a twin that's lower-numbered than any of them.
+pub spec fn has_lower_twin(links: [Link], chain: Chain) -> Bool {
+  any piece in chain.pieces {
+    every other in chain.pieces { partner(links, piece.step.edge) < other.step.edge }
+  }
+}
+
 // Each node between these two of the chain's pieces has a passage.
 pub spec fn is_open(passages: [Passage?], chain: Chain, first: Int, last: Int) -> Bool {
   every i in first + 1..last + 1 { has_passage(passages, node_at(chain, i)) }

@@ -150,12 +150,12 @@ test "twins are parted at the same nodes, which the lower-numbered one picks" {
   expect survivors(simplified(4, edges, paired(20))) == [0, 1, 3]
 }
 
-test "if just one twin is too long, it's followed from its own start" {
-  expect survivors(simplified(4, street([(10, 1), (10, 1), (10, 1)]), paired(20))) == [0, 2, 3]
-  expect survivors(simplified(4, street([(1, 10), (1, 10), (1, 10)]), paired(20))) == [0, 1, 3]
+test "either twin's length keeps a node" {
+  edges = each(street([(10, 1), (10, 1), (10, 1)]), street([(1, 10), (1, 10), (1, 10)]))
+  expect survivors(simplified(4, edges, paired(20))) == [0, 2, 3]
 }
 
-test "each twin counts its length from the nodes that the other keeps" {
+test "both lengths are counted afresh from a node that either one keeps" {
   // By itself, the way ahead would keep node 3. From node 2, it reaches the end.
   edges = street([(10, 11), (10, 11), (10, 11), (10, 11)])
   expect routes(simplified(5, edges, paired(30))) == ["0-1-2", "2-1-0", "2-3-4", "4-3-2"]
