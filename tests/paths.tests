@@ -53,6 +53,28 @@ test "a visit to a spur is only left out on request" {
   expect lane().simplified_path_lossy(path) == [ahead(0, 10, 60)]
 }
 
+// A road 0-1-2, with a spur of this length from node 1.
+fn forked(length: Int) -> Mapping {
+  edges = [road(0, 1, 100), road(1, 2, 100), road(1, 3, length)]
+  simplified(4, edges, Options { trim_shorter_than: 10 }).mapping
+}
+
+test "a pause on a spur is left out, wherever on it that is" {
+  expect forked(5).simplified_path([ahead(2, 0, 0), ahead(1, 0, 100)]) == [ahead(1, 0, 100)]
+  offset = each(0, 2, 5)
+  expect forked(5).simplified_path([ahead(2, offset, offset)]) == []
+}
+
+test "any other leg on a spur is refused, and the first is named" {
+  expect forked(5).simplified_path([ahead(2, 0, 0), ahead(2, 0, 2)]) fails :on_spur(1)
+  expect forked(0).simplified_path([ahead(2, 0, 0), back(2, 0, 0)]) fails :on_spur(0)
+}
+
+test "a pause on a spur doesn't mend a broken path" {
+  expect forked(5).simplified_path([ahead(2, 2, 2), ahead(1, 0, 100)]) fails :not_joined(1)
+  expect forked(5).simplified_path([ahead(2, 6, 6)]) fails :outside_edge(0)
+}
+
 test "a path is checked against its own network" {
   expect lane().original_path([ahead(1, 0, 1)]) fails :unknown_edge(0)
   expect lane().original_path([ahead(0, 0, 5), ahead(0, 6, 9)]) fails :not_joined(1)
