@@ -73,8 +73,8 @@ pub fn Mapping.simplified_path(self, path: [Leg]) -> List<Leg> fails PathError {
   }
 
   claim if succeeds { rules.path_length(result) == rules.path_length(path) }
-  claim if succeeds {
-    every leg in path { @edge_fate(leg.edge) is :fused(_) }
+  claim if @simplified_path_lossy(path) succeeds {
+    succeeds == every leg in path { not travels_on_spur(self, leg) }
   }
 
   simplified = @simplified_path_lossy(path)
@@ -149,6 +149,13 @@ fn carries_on(last: Leg, next: Leg) -> Bool {
   if last.edge != next.edge or last.is_reversed != next.is_reversed { return false }
   next.low < next.high
     and if next.is_reversed { last.low == next.high } else { last.high == next.low }
+}
+
+// The leg covers some of a trimmed edge, or all of one that has no length.
+spec fn travels_on_spur(map: Mapping, leg: Leg) -> Bool {
+  map.edge_homes.get(leg.edge) is some(home)
+    and home.fate is :trimmed(_)
+    and (leg.low < leg.high or map.links[leg.edge].length == 0)
 }
 
 spec fn length_off_spurs(homes: [EdgeHome], path: [Leg]) -> Int {

@@ -388,3 +388,44 @@ test "a pause doesn't change a path's translation" {
     expect mapping.original_path(with_pauses(simple)) == mapping.original_path(simple)
   }
 }
+
+// The path with a pause before each leg and after the last, on any edge that has some length and
+// touches the path there. If the path is empty, the pause may be anywhere.
+fn with_random_pauses(edit rng: random.Rng, edges: [Edge<Road>], path: [Leg]) -> List<Leg> {
+  var pauses = List<Leg>(), paused = List<Leg>()
+  for number, edge in edges {
+    if edge.length > 0 {
+      pauses.append(List.filled_by(edge.length + 1, at => ahead(number, at, at)))
+    }
+  }
+
+  for at in 0..=path.size {
+    fitting = pauses.filter(pause => joins(edges, path[..at] + [pause] + path[at..]))
+    if rng.choice(fitting) is some(pause) { paused.push(pause) }
+    if path.get(at) is some(leg) { paused.push(leg) }
+  }
+
+  paused
+}
+
+test "pauses on any edge are left out, and the first move on a spur is refused" {
+  set_time_limit(120s)
+  var pauses_on_spurs = 0
+  with_twins = each(false, true)
+  for seed in 0..3000 {
+    sample = random_sample(u64(seed), with_twins)
+    mapping = sample.result().mapping
+    var rng = random.new(u64(seed))
+    path = copy random_path(edit rng, sample.edges).first_items(rng.below(5))
+    paused = with_random_pauses(edit rng, sample.edges, path)
+    on_spurs = paused.filter(leg => mapping.edge_fate(leg.edge) is :trimmed(_))
+    if paused.find_where(leg => on_spurs.has(leg) and path.has(leg)) is some(first) {
+      expect mapping.simplified_path(paused) fails :on_spur(first)
+    } else {
+      expect mapping.simplified_path(paused) == mapping.simplified_path(path)
+      pauses_on_spurs += on_spurs.size
+    }
+  }
+
+  expect pauses_on_spurs > 100
+}
