@@ -26,7 +26,7 @@ None.
 - A simplified position where a node was fused away translates to that node. If edges of no length put several there, it's the first.
 - Translating a path joins the legs that run on along one fused edge.
 - A pause isn't part of a route. So a leg that covers none of an edge that has some length is left out, and a path that never moves translates to an empty one.
-- `simplified_path` refuses any leg on a spur, even one that stays at the root.
+- `simplified_path` leaves out a pause anywhere on a spur too. It refuses any other leg on a spur, even over an edge of no length, and names the first. A path that's also broken is refused as broken.
 
 With the option `pair_twins`, which is off by default:
 - Two one-way edges are twins if they run opposite ways between the same two different nodes, and no other edge joins those nodes. Fusing makes no new twins.

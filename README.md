@@ -90,7 +90,7 @@ A `Position` is `:node(node)` or `:edge(edge, offset)`. A path is a list of `Leg
 | `simplified_position(position)` | `:kept(position)`, or `:trimmed(…)` with the spur, the distance along it, its root's position and its direction. |
 | `simplified_places(node)` | All the places of an original node, in the same form, lowest-numbered edge or spur first. |
 | `original_position(position)` | The same point in the original network. |
-| `simplified_path(path)` | The same route in the simplified network. It fails if the path uses a spur. |
+| `simplified_path(path)` | The same route in the simplified network. It fails at the first leg on a spur that isn't a pause. |
 | `simplified_path_lossy(path)` | The same, with the legs on spurs left out. |
 | `original_path(path)` | The same route in the original network. |
 
@@ -98,7 +98,7 @@ These fail with a `TranslationError` or a `PathError` if a number or an offset i
 
 A spur's `direction` is `:both_ways`, `:away_from_root` or `:toward_root`, and each place on it says the same. Check it before you route from the root and add the distance.
 
-A pause isn't part of a route. So a leg that covers none of an edge that has some length is left out of a translated path, and a path that never moves translates to an empty one.
+A pause isn't part of a route. So a leg that covers none of an edge that has some length is left out of a translated path, even on a spur, and a path that never moves translates to an empty one.
 
 A node that was removed from twins has two places, one on each fused edge or spur, and any other node has one. It translates to the first, and so does a spur's root that was fused away, so to route from it in both directions, use `simplified_places`. A point on an original edge stays with its own direction. A simplified path may turn around at such a node, by ending one leg at its place on one twin and beginning the next at its place on the other. Changing over anywhere else inside the edges is a broken path.
 
@@ -124,7 +124,8 @@ In translating:
 - A node that was removed from twins has such a place on each direction, the lower-numbered first, and translates to the first. If the twins weren't trimmed, both places translate back to the node.
 - A simplified position comes back unchanged from the original network, except that a node's second place comes back as its first.
 - A position, or a number given to `simplified_places` or `twin_edge`, is refused just if it isn't in its network.
-- If a path is accepted, its translation is just as long, and each new leg fits the edge that it names and doesn't go against a one-way edge. Only `simplified_path_lossy` drops any length, and just that of the legs on spurs. Which paths are accepted, and that a translation joins up and follows the same route, are only tested.
+- If a path is accepted, its translation is just as long, and each new leg fits the edge that it names and doesn't go against a one-way edge. Only `simplified_path_lossy` drops any length, and just that of the legs on spurs. Which paths count as broken, and that a translation joins up and follows the same route, are only tested.
+- Of the paths that `simplified_path_lossy` accepts, `simplified_path` refuses just those that do more than pause on a spur.
 - No position or path causes a panic.
 
 src/laws.stet states most of these in terms of the calls above, and src/rules.stet and src/walks.stet define their words.
@@ -142,7 +143,7 @@ These are compared with slow, plain definitions on thousands of random networks,
 - A length limit, and then the rule about an edge's very ends, keep just the nodes that they ask for, and don't change the spurs. On small streets of twins, no other choice of nodes gives fewer stretches.
 - The data is combined in order, facing the way of travel.
 - Nodes, fused edges and spurs are numbered in the order that NOTES.md gives.
-- A path is accepted just if it can be traveled, and its translation joins up and is the same route. That includes turning onto a twin, leaving out pauses, and keeping edges of no length as far as described above.
+- A path is accepted just if it can be traveled, and its translation joins up and is the same route. That includes turning onto a twin, leaving out pauses, naming the first leg on a spur, and keeping edges of no length as far as described above.
 - A translated route reaches just the surviving nodes that it reached before, and a node that was fused away is as far from each of them as it was.
 - An offset where nodes were fused away translates to the first of those nodes.
 

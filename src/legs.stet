@@ -6,6 +6,10 @@ import ./network { Link }
 // It goes from `low` to `high`, or if it's reversed, from `high` to `low`.
 pub data Leg { edge: Int, low: Int, high: Int, is_reversed: Bool = false }
 
+// The leg covers none of its edge, which has this length. One on an edge of no length covers it
+// all.
+pub fn is_pause(leg: Leg, length: Int) -> Bool { leg.low == leg.high and length > 0 }
+
 // Each case holds the index of the leg that's at fault.
 pub type PathError =
   | unknown_edge(Int)

@@ -13,7 +13,7 @@ part proofs/twins
 import ./chains { Chain }
 import ./division { Division, Options }
 import ./lemmas
-import ./legs { Leg, PathError, check_path }
+import ./legs { Leg, PathError, check_path, is_pause }
 import ./network { Edge, Length, Link, Network }
 import ./passages { Step }
 import ./rules

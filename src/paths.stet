@@ -41,7 +41,7 @@ fn add_original_legs(edit original: List<Leg>, chain: Chain, leg: Leg, links: Pr
     and every added in original { rules.fits_links(links, added) }
   claim rules.path_length(original) == rules.path_length(old original) + leg.high - leg.low
 
-  if leg.low == leg.high and chain.length > 0 { return }
+  if is_pause(leg, chain.length) { return }
   proof lemmas.offsets_grow(links, chain)
   first = chain.first_piece_reaching(leg.low)
   for at, piece in chain.pieces[first..] {
@@ -65,7 +65,7 @@ fn add_original_legs(edit original: List<Leg>, chain: Chain, leg: Leg, links: Pr
 }
 
 // Returns the same route in the simplified network, with one leg for each run along a fused edge.
-// It fails with `:on_spur` if the path uses an edge that was trimmed.
+// It fails with `:on_spur` if the path does more than pause on an edge that was trimmed.
 pub fn Mapping.simplified_path(self, path: [Leg]) -> List<Leg> fails PathError {
   claim never panics
   claim if succeeds {
@@ -78,7 +78,10 @@ pub fn Mapping.simplified_path(self, path: [Leg]) -> List<Leg> fails PathError {
   }
 
   simplified = @simplified_path_lossy(path)
-  on_spur = path.find_where(leg => @edge_homes[leg.edge].fate is :trimmed(_))
+  on_spur = path.find_where(leg => {
+    @edge_homes[leg.edge].fate is :trimmed(_) and not is_pause(leg, @links[leg.edge].length)
+  })
+
   if on_spur is some(index) { fail :on_spur(index) }
   simplified
 }
@@ -129,8 +132,8 @@ fn Mapping.simplified_leg(self, leg: Leg) -> Leg? {
   piece = chain.pieces[home.index]
   proof lemmas.offsets_grow(@links, chain)
 
-  // A chain of no length is a single edge, which any leg on it covers.
-  if leg.low == leg.high and chain.length > 0 { return none }
+  // An edge of no length is a pause in the simplified network, unless it's a chain by itself.
+  if is_pause(leg, chain.length) { return none }
   (a, b) = (piece.chain_offset(leg.low), piece.chain_offset(leg.high))
   is_reversed = piece.step.is_reversed != leg.is_reversed
   Leg { edge, low: min(a, b), high: max(a, b), is_reversed }

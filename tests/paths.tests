@@ -412,7 +412,7 @@ test "pauses on any edge are left out, and the first move on a spur is refused" 
   set_time_limit(120s)
   var pauses_on_spurs = 0
   with_twins = each(false, true)
-  for seed in 0..3000 {
+  for seed in 0..12_000 {
     sample = random_sample(u64(seed), with_twins)
     mapping = sample.result().mapping
     var rng = random.new(u64(seed))
