@@ -216,6 +216,36 @@ test "a root has one place if only its spur had twins" {
     == [:kept(:edge(0, 50))]
 }
 
+// A road 0-1-2, with a dead end 1-3-4 whose last point is repeated.
+fn repeated_point() -> List<Edge<Road>> {
+  twins(0, 1, 100, 100) + twins(1, 2, 100, 100) + twins(1, 3, 2, 2) + twins(3, 4, 0, 0)
+}
+
+test "a repeated point doesn't stop a dead end of twins from being trimmed" {
+  options = Options { ..paired, trim_shorter_than: 10 }
+  result = simplified(5, repeated_point(), options)
+  expect survivors(result) == [0, 1, 2]
+  expect result.mapping.spurs() == [
+    Spur { root: 1, tip: 4, length: 2, edges: [4, 6], direction: :away_from_root },
+    Spur { root: 1, tip: 4, length: 2, edges: [5, 7], direction: :toward_root },
+  ]
+
+  expect result.mapping.simplified_places(each(3, 4))
+    == [on_spur(0, 2, :node(1), :away_from_root), on_spur(1, 2, :node(1), :toward_root)]
+
+  fused = simplified(5, repeated_point(), Options { ..options, fuse_after_trimming: true })
+  expect arrows(fused) == ["0→1 (200)", "1→0 (200)"]
+}
+
+test "in what isn't trimmed, twins of no length keep the nodes at both their ends" {
+  options = Options { ..paired, trim_shorter_than: 2, fuse_after_trimming: each(false, true) }
+  expect simplified(5, repeated_point(), options).network
+    == Network { node_count: 5, edges: repeated_point() }
+
+  ring = street() + twins(3, 4, 0, 0) + twins(4, 0, 5, 5)
+  expect survivors(simplified(5, ring, options)) == [3, 4]
+}
+
 fn leg(edge: Int, low: Int, high: Int) -> Leg { Leg { edge, low, high } }
 
 test "a path may turn around at a node that was fused away" {
