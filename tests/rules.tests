@@ -1,7 +1,7 @@
 // Checks the rules of SPEC.md on many networks, against slow and plain definitions of them.
 
 import passthrough { Edge, EdgeFate, Options, Placement, Simplified, Spur }
-import ./roads { Road, Turn, made_of, simplified, survivors }
+import ./roads { Road, Turn, made_of, road, simplified, survivors }
 import ./samples { Sample, random_sample, small_samples, small_samples_with_twins, small_streets }
 
 test "the rules hold in random networks" {
@@ -79,6 +79,37 @@ fn are_close_enough(edges: [Edge<Road>], nodes: [Int], limit: Int) -> Bool {
   }
 
   true
+}
+
+test "the same dead ends are trimmed, whether roads are two-way edges or twins" {
+  set_time_limit(120s)
+  var trimmed = 0
+  for seed in 0..3000 {
+    drawn = random_sample(u64(seed))
+    sample = Sample { ..drawn, options: Options { ..drawn.options, pair_twins: true } }
+    doubled = Sample { ..sample, edges: sample.edges.flat_map(as_one_ways) }
+
+    // A loop, or a road with another beside it, doesn't become twins.
+    if not sample.edges.all(edge => edge.direction == :one_way or doubled.has_twin(edge)) {
+      continue
+    }
+
+    expect dead_ends(doubled) == dead_ends(sample)
+    trimmed += dead_ends(sample).size
+  }
+
+  expect trimmed > 100
+}
+
+fn as_one_ways(edge: Edge<Road>) -> List<Edge<Road>> {
+  if edge.direction == :one_way { return [edge] }
+  back = road(edge.to, edge.from, edge.length, edge.data.surface)
+  [Edge { ..edge, direction: :one_way }, Edge { ..back, direction: :one_way }]
+}
+
+// The root and tip of each dead end that's trimmed.
+fn dead_ends(sample: Sample) -> Set<(Int, Int)> {
+  Set.of(sample.result().mapping.spurs().map(spur => (spur.root, spur.tip)))
 }
 
 test "simplifying again fuses nothing more" (seed: u64) {
@@ -197,7 +228,10 @@ fn check_spurs(sample: Sample, result: Simplified<Road>) {
 fn spurs_ending_at(sample: Sample, tip: Int) -> List<Spur> {
   if roads(sample, tip) != 1 or sample.options.protected.has(tip) { return [] }
   var at = tip, edges = List<Int>(), inward = List<Int>(), outward = List<Int>()
-  while edges.is_empty() or not has_to_stay(sample, sample.edges, at) {
+
+  // An edge's length has no say in where a dead end begins.
+  unmeasured = sample.edges.map(edge => Edge { ..edge, length: 1 })
+  while edges.is_empty() or not has_to_stay(sample, unmeasured, at) {
     node = at
     for number, edge in sample.edges {
       if edges.has(number) or (edge.from != node and edge.to != node) { continue }
