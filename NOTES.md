@@ -33,6 +33,7 @@ With the option `pair_twins`, which is off by default:
 - A node with twins passes through just if it's unprotected, its edges are exactly two pairs of twins, none of the four has length zero, and `can_fuse` accepts both ways straight through it. Fusing after trimming judges a junction by the edges that it has left.
 - Each direction becomes its own one-way edge, and the two stay twins, whatever else joins their ends. So do twins that fused with nothing.
 - A chain of twins from a junction to a dead end is trimmed just if both directions are shorter than the limit and neither end is protected. Each direction is a spur, with the same root and tip.
+- When spurs are judged, an edge of no length doesn't stop a chain of twins, so with trimming on, `can_fuse` may be asked about such twins anywhere. In what isn't trimmed, they keep the nodes at both their ends.
 - A removed node with twins has a place on each of the two fused edges or spurs. It translates to the lower-numbered one, and so does a spur's root that was fused away. A point on an original edge stays with its own direction.
 - A root that was fused away has one place if only its spur had twins.
 - A simplified path may change from an edge to its twin at a removed node, and nowhere else inside them.

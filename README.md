@@ -67,7 +67,7 @@ Apart from your functions, time and memory are linear in the number of edges and
 Routing data usually gives a two-way road as two one-way edges, each with its own length and data. With `pair_twins`, two one-way edges are twins if they run opposite ways between the same two different nodes, and no other edge joins those nodes. Fusing makes no new twins.
 - A node with twins is fused away just if it's unprotected, its edges are exactly two pairs of twins, none of the four has length zero, and `can_fuse` accepts both ways straight through it.
 - Each direction becomes its own one-way edge, with its own length, and its data combined in the order of travel and never reversed. These two stay twins, whatever else joins their ends. An isolated ring becomes two loops at one node.
-- A dead end of twins is trimmed only if both directions are shorter than `trim_shorter_than`. Each is then a spur, with the same root and tip, and its own direction.
+- A dead end of twins is trimmed only if both directions are shorter than `trim_shorter_than`. Each is then a spur, with the same root and tip, and its own direction. Twins of no length don't stop a dead end from being trimmed, but in what isn't trimmed, they keep the nodes at both their ends.
 
 ### A length limit
 With `max_fused_length`, each fused edge is followed from its start, as it is before the nodes at its very ends are kept. A node is kept just if the next original edge would take the length since the last surviving node past the limit. Reaching it exactly is fine.
@@ -109,7 +109,7 @@ A translated route reaches just the surviving nodes that it reached before. But 
 - The shortest distance from one surviving node to another is the same as it was, and so is whether there's a way at all. That includes the nodes that a length limit keeps.
 - No fused edge is longer than `max_fused_length`, unless it's a single original edge. Which nodes are kept for that is only tested.
 - No node that was fused away lies at offset 0 or the whole length of its fused edge.
-- Protected nodes, junctions, and nodes that join edges of different directions survive. With `fuse_after_trimming`, a junction goes only if trimming leaves it just two roads, which pass through it. Twins are only fused with other twins, and never if one of the four edges has length zero.
+- Protected nodes, junctions, and nodes that join edges of different directions survive. With `fuse_after_trimming`, a junction goes only if trimming leaves it just two roads, which pass through it. Twins are only joined to other twins, and in a fused edge, never if one of the four edges has length zero.
 - No fused edge or spur runs through a change of kind. `can_fuse` accepts each two neighbors in it, in every direction that they can be traveled, with their data facing that way.
 - Every original edge is in exactly one fused edge or trimmed spur. `edge_fate` names that one, and `original_edges` or `spurs` lists the edge there and nowhere else.
 - A fused edge is an unbroken route along its `original_edges`, between its two nodes. It has their direction, goes against no one-way edge, and is as long as they add up to.

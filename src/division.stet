@@ -35,6 +35,7 @@ pub fn divide<E>(
   proved require rules.total_length(links) <= Int.max_value()
   proved require rules.twins_match(links)
   claim if succeeds { rules.keeps_roads_whole(links, result.chains, result.spurs) }
+  claim if succeeds { rules.only_fuse_long_twins(links, result.chains) }
   claim if succeeds { rules.is_division(links, result.chains, result.spurs) }
   claim if succeeds { rules.meet_only_at_ends(links, result.chains, result.spurs) }
   claim if succeeds {
@@ -61,7 +62,12 @@ pub fn divide<E>(
 
   is_protected = protection_flags(node_count, options.protected)
   none_trimmed = List.filled(links.size, false)
-  var ways_through = passages(links, none_trimmed, is_protected, can_fuse)
+
+  // Twins of no length don't stop a spur, but do stop a fused edge. So if there are any, the
+  // passages that spurs are judged by are no good for what's left.
+  is_for_spurs =
+    options.trim_shorter_than > 0 and links.any(link => link.twin is not none and link.length == 0)
+  var ways_through = passages(links, none_trimmed, is_protected, can_fuse, is_for_spurs)
   var chains = trace_chains(links, ways_through, none_trimmed)
   at_nodes = meetings(node_count, links, none_trimmed)
   spurs = find_spurs(chains, at_nodes, is_protected, options.trim_shorter_than, proof_only(links))
@@ -81,20 +87,15 @@ pub fn divide<E>(
 
   is_trimmed = trimmed_flags(links.size, spurs)
   proof lemmas.twins_are_flagged_together(links, spurs, is_trimmed)
-  if not spurs.is_empty() {
-    if options.fuse_after_trimming {
-      ways_through = passages(links, is_trimmed, is_protected, can_fuse)
-    }
-
-    chains = trace_chains(links, ways_through, is_trimmed)
+  frees_roots = options.fuse_after_trimming and not spurs.is_empty()
+  is_left_out = if frees_roots { is_trimmed[..] } else { none_trimmed[..] }
+  if frees_roots or is_for_spurs {
+    ways_through = passages(links, is_left_out, is_protected, can_fuse)
   }
 
-  spec is_left_out = if options.fuse_after_trimming and not spurs.is_empty() {
-    is_trimmed
-  } else {
-    none_trimmed
-  }
+  if not spurs.is_empty() or is_for_spurs { chains = trace_chains(links, ways_through, is_trimmed) }
 
+  prove rules.only_join_long_twins(links, ways_through)
   prove rules.are_passages(links, is_left_out, ways_through)
   prove every node in options.protected { not rules.has_passage(ways_through, node) }
   prove every found in ways_through {
@@ -111,6 +112,7 @@ pub fn divide<E>(
     lemmas.approved_chain_is_of_one_kind(links, ways_through, chain, can_fuse)
   }
 
+  proof lemmas.fused_twins_are_long(links, open_ways, ways_through, chains)
   Division { chains, spurs }
 }
 

@@ -120,6 +120,14 @@ pub proof fn twins_are_fused_together(
   twin_chain(map, number)
 }
 
+// Twins are never fused with others if either has no length.
+pub proof fn fused_twins_have_length(original: Network<Int>, map: Mapping, number: Int) {
+  require divides(map, original)
+  claim if map.twin_edge(number) returns some(_) and map.original_edges(number).size > 1 {
+    every step in map.original_edges(number) { original.edges[step.edge].length > 0 }
+  }
+}
+
 // If an edge is trimmed, its twin is in another spur, which has the same root and tip and is made
 // of the twins of the first.
 pub proof fn twins_are_trimmed_together(options: Options, map: Mapping, edge: Int, twin: Int) {

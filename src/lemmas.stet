@@ -106,6 +106,36 @@ pub proof fn approved_chain_is_of_one_kind<E>(
   claim is_of_one_kind(chain, judge)
 }
 
+pub proof fn fused_twins_are_long(
+  links: [Link],
+  before: [Passage?],
+  after: [Passage?],
+  chains: [Chain],
+) {
+  require rules.twins_match(links), rules.only_join_long_twins(links, before)
+  require rules.only_closes(before, after)
+  require every chain in chains { is_route(links, chain) and only_passes(links, after, chain) }
+  claim rules.only_fuse_long_twins(links, chains)
+
+  prove every chain in chains {
+    every i, piece in chain.pieces {
+      chain.twin_length is none
+        or chain.pieces.size == 1
+        or rules.is_long_pair(links, piece.step.edge)
+    }
+  } by {
+    at = max(i, 1)
+    prove at == chain.pieces.size
+      or rules.leads_on(
+        links,
+        after,
+        chain.pieces[at].from,
+        chain.pieces[at - 1].step,
+        chain.pieces[at].step,
+      )
+  }
+}
+
 proof fn twin_is_trimmed_too(links: [Link], spurs: [SpurChain], edge: Int) {
   require rules.spurs_are_paired(links, spurs), every spur in spurs { is_route(links, spur.chain) }
 

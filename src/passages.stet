@@ -3,7 +3,7 @@
 import ./network { Link }
 import ./rules {
   are_passages, degree, ends_within, fewest_ends, has_passage, is_approved, lists_both_ends,
-  lists_only_exits, flags_whole_roads, twins_match,
+  lists_only_exits, flags_whole_roads, only_join_long_twins, twins_match,
 }
 
 // An edge, and which way it's followed. A reversed step goes from the edge's `to` to its `from`.
@@ -66,17 +66,19 @@ pub fn Passage.after(self, links: [Link], arriving: Step) -> Step {
 }
 
 // Returns each node's passage, or none if the node has to stay. `can_fuse` is given a step into a
-// node and the step out of it.
+// node and the step out of it. Twins of no length only have passages if they're for judging spurs.
 pub fn passages<E>(
   links: [Link],
   is_trimmed: [Bool],
   is_protected: [Bool],
   can_fuse: fn(Step, Step) -> Bool fails E,
+  is_for_spurs: Bool = false,
 ) -> List<Passage?> fails E {
   proved require ends_within(links, is_protected.size)
   proved require twins_match(links) and flags_whole_roads(links, is_trimmed)
   claim if succeeds { result.size == is_protected.size }
   claim if succeeds { are_passages(links, is_trimmed, result) }
+  claim if succeeds { is_for_spurs or only_join_long_twins(links, result) }
   claim if succeeds {
     every node, protected in is_protected { not (protected and has_passage(result, node)) }
   }
@@ -90,14 +92,22 @@ pub fn passages<E>(
   at_nodes = meetings(is_protected.size, links, is_trimmed)
   var passages = List<Passage?>()
   for node, meeting in at_nodes {
-    passages.push(if is_protected[node] { none } else { passage(links, meeting, can_fuse) })
+    invariant is_for_spurs or only_join_long_twins(links, passages)
+
+    passages.push(
+      if is_protected[node] { none } else { passage(links, meeting, can_fuse, is_for_spurs) }
+    )
   }
 
   passages
 }
 
-fn passage<E>(links: [Link], meeting: Meeting, can_fuse: fn(Step, Step) -> Bool fails E) -> Passage?
-    fails E {
+fn passage<E>(
+  links: [Link],
+  meeting: Meeting,
+  can_fuse: fn(Step, Step) -> Bool fails E,
+  is_for_spurs: Bool = false,
+) -> Passage? fails E {
   :pair(first, second) = meeting else return none
 
   // A lone loop is a ring that can't get any smaller.
@@ -105,7 +115,10 @@ fn passage<E>(links: [Link], meeting: Meeting, can_fuse: fn(Step, Step) -> Bool 
 
   // The caller is asked about each way that the node can be passed. Asking about only one way
   // would make the result depend on the order of the edges.
-  passes = match (form_of(links, first.edge), form_of(links, second.edge)) {
+  passes = match (
+    form_of(links, first.edge, is_for_spurs),
+    form_of(links, second.edge, is_for_spurs),
+  ) {
     (:two_way, :two_way) | (:twins, :twins) =>
       can_fuse(way_back(links, first), second) and can_fuse(way_back(links, second), first)
     (:one_way, :one_way) => match (first.is_reversed, second.is_reversed) {
@@ -120,11 +133,13 @@ fn passage<E>(links: [Link], meeting: Meeting, can_fuse: fn(Step, Step) -> Bool 
 }
 
 // How a road is given. Twins aren't fused if either has no length, so that no two nodes share an
-// offset at which a path may turn around.
+// offset at which a path may turn around. That doesn't matter on a spur, which no simplified path
+// uses.
 type Form = two_way | one_way | twins | twins_without_length
 
-fn form_of(links: [Link], edge: Size) -> Form {
+fn form_of(links: [Link], edge: Size, is_for_spurs: Bool) -> Form {
   link = links[edge]
   twin = link.twin else return if link.direction == :two_way { :two_way } else { :one_way }
-  if link.length > 0 and links[twin].length > 0 { :twins } else { :twins_without_length }
+  has_length = link.length > 0 and links[twin].length > 0
+  if has_length or is_for_spurs { :twins } else { :twins_without_length }
 }

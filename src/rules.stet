@@ -88,21 +88,31 @@ pub spec fn step_back(links: [Link], step: Step) -> Step {
   }
 }
 
-// Neither edge has a twin, or both do and all four have some length.
-spec fn pair_alike(links: [Link], a: Int, b: Int) -> Bool {
-  if has_twin(links, a) or has_twin(links, b) {
-    is_long_pair(links, a) and is_long_pair(links, b)
-  } else {
-    true
-  }
-}
-
-spec fn is_long_pair(links: [Link], edge: Int) -> Bool {
+// The edge has a twin, and both have some length.
+pub spec fn is_long_pair(links: [Link], edge: Int) -> Bool {
   links.get(edge) is some(link)
     and link.length > 0
     and link.twin is some(twin)
     and twin < links.size
     and links[twin].length > 0
+}
+
+// No passage leads onto twins of which either has no length.
+pub spec fn only_join_long_twins(links: [Link], passages: [Passage?]) -> Bool {
+  every found in passages {
+    if found is some(passage) and has_twin(links, passage.first.edge) {
+      is_long_pair(links, passage.first.edge) and is_long_pair(links, passage.second.edge)
+    }
+  }
+}
+
+// Where a chain has two pieces of twins in a row, all four edges have some length.
+pub spec fn only_fuse_long_twins(links: [Link], chains: [Chain]) -> Bool {
+  every chain in chains {
+    if chain.twin_length is not none and chain.pieces.size > 1 {
+      every piece in chain.pieces { is_long_pair(links, piece.step.edge) }
+    }
+  }
 }
 
 // The step leaves the node by an edge that isn't trimmed, and of twins, by the one that leads away.
@@ -152,7 +162,7 @@ spec fn passes_through(links: [Link], is_trimmed: [Bool], node: Int, passage: Pa
     and head(links, a) != node
     and head(links, b) != node
     and links[a.edge].direction == links[b.edge].direction
-    and pair_alike(links, a.edge, b.edge)
+    and has_twin(links, a.edge) == has_twin(links, b.edge)
     and (if has_twin(links, a.edge) {
       not a.is_reversed and not b.is_reversed
     } else {
@@ -454,7 +464,7 @@ pub spec fn only_joins(
     and goes(links, before, links[after.edge].direction, false)
     and goes(links, after, links[after.edge].direction, false)
     and not same_road(links, before.edge, after.edge)
-    and pair_alike(links, before.edge, after.edge)
+    and has_twin(links, before.edge) == has_twin(links, after.edge)
     and head(links, before) == node
     and tail(links, after) == node
     and tail(links, before) != node

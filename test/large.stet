@@ -134,6 +134,18 @@ fn star_of_twins() {
   check(result.mapping.spurs().size == 2 * size, "each direction is a spur")
 }
 
+// Three long roads of twins from one junction, where every other point is repeated. The shortest
+// is trimmed.
+fn repeated_points() {
+  (roads, short) = (size / 2, size / 10)
+  ends = List.filled_by(roads, n => (if n == short or n == 3 * short { 0 } else { n }, n + 1))
+  edges = twins(ends).map(edge => Edge { ..edge, length: max(edge.from, edge.to) % 2 })
+  options = Options { pair_twins: true, trim_shorter_than: short }
+  result = timed("repeated points", Network { node_count: roads + 1, edges }, options)
+  check(result.mapping.spurs().size == 2, "each direction of the short road is a spur")
+  check(result.network.edges.size == 2 * (roads - short), "the other roads keep their nodes")
+}
+
 // One very long road among many short ones, which all have to be put in order.
 fn long_and_short() {
   long = size / 4
@@ -174,6 +186,7 @@ fn main() {
   standstills_at_ends()
   street()
   star_of_twins()
+  repeated_points()
   long_and_short()
   limited_road()
   limited_street()

@@ -89,11 +89,9 @@ test "the same dead ends are trimmed, whether roads are two-way edges or twins" 
     sample = Sample { ..drawn, options: Options { ..drawn.options, pair_twins: true } }
     doubled = Sample { ..sample, edges: sample.edges.flat_map(as_one_ways) }
 
-    // A loop, or a road with another beside it, doesn't become twins.
-    if not sample.edges.all(edge => edge.direction == :one_way or doubled.has_twin(edge)) {
-      continue
-    }
-
+    // Twins have to stand for the two-way edges and no others. A loop, or a road with another
+    // beside it, doesn't become twins, and a pair of one-way edges may be twins already.
+    if sample.edges.any(edge => doubled.has_twin(edge) != (edge.direction == :two_way)) { continue }
     expect dead_ends(doubled) == dead_ends(sample)
     trimmed += dead_ends(sample).size
   }
