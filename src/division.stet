@@ -149,7 +149,6 @@ fn keep_more_nodes(
         lemmas.stays_parted(limited_ways, ways_through, whole, limit)
       }
 
-      prove rules.uses_in_chain(chain, chain.pieces[0].step.edge) > 0
       prove rules.uses_in_chains(chains, chain.pieces[0].step.edge) > 0
       lemmas.stretch_is_short(links, old ways_through, ways_through, old chains, chain, limit)
     }

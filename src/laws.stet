@@ -46,8 +46,6 @@ pub proof fn each_edge_has_one_owner(
 
   prove every number, spur in map.spur_chains {
     rules.uses_in_chain(spur.chain, edge) == Int(map.edge_homes[edge].fate == :trimmed(number))
-  } by {
-    counts_spur(map.spur_chains, number, number, edge)
   }
 }
 

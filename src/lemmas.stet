@@ -295,7 +295,6 @@ proof fn mirror_is_parted(links: [Link], passages: [Passage?], a: Chain, b: Chai
       and rules.partner(links, a.pieces[i].step.edge) == b.pieces[size - 1 - i].step.edge
   }
 
-  prove rules.mirrors(links, a, b)
   prove every i in 1..size { node_at(a, i) == node_at(b, size - i) }
   if rules.is_parted_both_ways(links, passages, a, limit) {
     prove every last in 1..size {
@@ -330,7 +329,6 @@ pub proof fn both_twins_are_parted(
   claim rules.is_parted(passages, chain, limit)
 
   if rules.has_lower_twin(links, chain) {
-    prove rules.has_mirror(links, chains, chain)
     prove every other in chains {
       if rules.mirrors(links, chain, other) { rules.is_parted(passages, chain, limit) }
     } by {

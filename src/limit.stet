@@ -69,7 +69,6 @@ fn keep_along(links: [Link], chain: Chain, limit: Int, edit passages: [Passage?]
   for index, piece in pieces {
     invariant passages[chain.from] is none and passages[chain.to] is none
     invariant last <= index and last < pieces.size and passages[pieces[last].from] is none
-    invariant 0 <= back <= index * Int.max_value()
     invariant back == rules.length_back(links, chain, index) - rules.length_back(links, chain, last)
     invariant every done in 1..index {
       every first in 0..done {

@@ -50,10 +50,6 @@ pub fn find_spurs(
       if as_spur(done, meetings, is_protected, shorter_than) is some(spur) { spurs.has(spur) }
     }
 
-    invariant every edge: Int {
-      rules.uses_in_spurs(spurs, edge) <= rules.uses_in_chains(chains[..at], edge)
-    }
-
     if as_spur(chain, meetings, is_protected, shorter_than) is some(spur) { spurs.push(spur) }
   }
 
@@ -62,8 +58,6 @@ pub fn find_spurs(
     every other in chains {
       if rules.mirrors(links, spur.chain, other) { rules.has_mirror_spur(links, spurs, spur) }
     }
-  } by {
-    unfold rules.mirrors(links, spur.chain, other)
   }
 
   spurs

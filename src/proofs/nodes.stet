@@ -227,7 +227,6 @@ proof fn exit_from_chain(
     chain_has_its_twin(links, division.chains, division.spurs, homes, other)
     if through.twin_length is not none {
       twin = twin_number(links, homes, through)
-      prove division.chains[twin].pieces[through.pieces.size - i].from == node
       prove other < twin
     }
   }
