@@ -102,7 +102,7 @@ A pause isn't part of a route. So a leg that covers none of an edge that has som
 
 A node that was removed from twins has two places, one on each fused edge or spur, and any other node has one. It translates to the first, and so does a spur's root that was fused away, so to route from it in both directions, use `simplified_places`. A point on an original edge stays with its own direction. A simplified path may turn around at such a node, by ending one leg at its place on one twin and beginning the next at its place on the other. Changing over anywhere else inside the edges is a broken path.
 
-A translated route reaches just the surviving nodes that it reached before. But further inside a fused edge, offsets can't tell apart the two ends of an edge of no length. So a path that starts, ends or turns around beside such edges may gain or lose some of them. The removed nodes there share one place, so each seems to reach the others, and any spurs rooted at them, even against a one-way edge. If that matters for a node, protect it.
+A translated route reaches just the surviving nodes that it reached before, even across edges of no length. But inside a fused edge, offsets can't tell apart the two ends of an edge of no length. So a path that starts, ends or turns around beside such edges may gain or lose some of them. The removed nodes there share one place, so each seems to reach the others, and any spurs rooted at them, even against a one-way edge. If that matters, protect those nodes, or give every edge some length.
 
 ## What's proved
 `simplify` accepts every valid network whose protected nodes exist, and refuses every other. It always ends, and never panics. In its result:
