@@ -65,6 +65,17 @@ test "a bad network is refused" {
   expect simplified(1, [], Options { protected: [1] }) fails :unknown_protected_node(1)
 }
 
+fn refusal_with_node_7_protected(edges: [Edge<Road>]) -> Text {
+  _ = simplified(2, edges, Options { protected: [7] }) catch error { return "{error}" }
+  panic("the network was accepted")
+}
+
+test refusal_with_node_7_protected {
+  [road(0, 1, -1), road(0, 5, 1)] => "edge 0 has a negative length"
+  [road(0, 1, 1), road(0, 5, -1)] => "edge 1 ends at a node that isn't in the network"
+  [road(0, 1, 1)]                 => "protected node 7 isn't in the network"
+}
+
 // The data is the edge's climb, from its `from` to its `to`.
 fn slopes(climbs: [(Int, Int, Int)]) -> Network<Int> {
   edges = climbs.map(((from, to, data)) => Edge { from, to, length: 1, data })

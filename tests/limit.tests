@@ -190,6 +190,14 @@ test "a ring of twins still keeps its own node" {
   expect routes(simplified(4, edges, paired(30))) == ["0-1-2-3", "3-2-1-0", "3-0", "0-3"]
 }
 
+test "a ring of twins is parted where its longer direction would pass the limit" {
+  edges = street([(10, 10), (10, 25), (10, 10)]) + twins(3, 0, 10, 10)
+  result = simplified(4, edges, paired(40))
+  expect survivors(result) == [0, 2]
+  expect arrows(result) == ["0→1 (20)", "1→0 (35)", "1→0 (20)", "0→1 (20)"]
+  expect [0, 1, 2, 3].map(edge => result.mapping.twin_edge(edge)) == [1, 0, 3, 2]
+}
+
 test "the two halves of a one-way ring don't become twins" {
   result = simplified(3, [one_way(0, 1, 10), one_way(1, 2, 10), one_way(2, 0, 10)], paired(20))
   expect routes(result) == ["0-1-2", "2-0"] and result.mapping.twin_edge(each(0, 1)) is none

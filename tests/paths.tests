@@ -1,6 +1,6 @@
 import passthrough { Edge, Leg, Mapping, Network, Options, Position }
 import random
-import ./roads { Road, one_way, road, simplified }
+import ./roads { Road, arrows, one_way, road, simplified }
 import ./samples { SharedNode, random_sample }
 
 fn ahead(edge: Int, low: Int, high: Int) -> Leg { Leg { edge, low, high } }
@@ -39,12 +39,45 @@ test "each lap of a ring is a leg" {
   expect_same_route(simplified(1, [one_way(0, 0, 0)]).mapping, laps, laps)
 }
 
+test "a trip around a fused ring keeps its way as legs, but not as edge numbers" {
+  edges = [road(0, 1, 10), road(1, 2, 1), road(2, 3, 2), road(3, 1, 3)]
+  result = simplified(4, edges)
+  expect arrows(result) == ["0→1 (10)", "1→1 (6)"]
+
+  trip = Network { node_count: 4, edges }.path_from(0, [0, 3, 2, 1])
+  expect_same_route(result.mapping, [ahead(0, 0, 10), back(1, 0, 6)], trip)
+
+  from_numbers = result.network.path_from(0, [0, 1])
+  expect result.mapping.original_path(from_numbers).map(leg => leg.edge) == [0, 1, 2, 3]
+}
+
+test "legs that run on are joined in the simplified network, but not in the original" {
+  mapping = simplified(3, [road(0, 1, 10), road(1, 2, 20)]).mapping
+  path = [ahead(0, 0, 3), ahead(0, 3, 5)]
+  expect mapping.simplified_path(path) == [ahead(0, 0, 5)]
+  expect mapping.simplified_path_lossy(path) == [ahead(0, 0, 5)]
+  expect mapping.original_path(path) == path
+}
+
 test "edges of no length are covered once" {
   edges = [road(0, 1, 0), road(1, 2, 5), road(2, 3, 0), road(3, 4, 5), road(4, 5, 0)]
   mapping = simplified(6, edges).mapping
   whole = Network { node_count: 6, edges }.path_from(0, [0, 1, 2, 3, 4])
   expect_same_route(mapping, [ahead(0, 0, 0), ahead(1, 0, 10), ahead(2, 0, 0)], whole)
   expect mapping.original_path([ahead(1, 0, 5), ahead(1, 5, 5), ahead(1, 5, 10)]) == whole[1..4]
+}
+
+test "a path loses the edge of no length that it ends on, unless its last node is protected" {
+  edges = [one_way(0, 1, 5), one_way(1, 2, 0), one_way(2, 3, 5)]
+  path = [ahead(0, 0, 5), ahead(1, 0, 0)]
+  fused = simplified(4, edges)
+  expect arrows(fused) == ["0→1 (10)"]
+  expect fused.mapping.simplified_path(path) == [ahead(0, 0, 5)]
+  expect fused.mapping.original_path([ahead(0, 0, 5)]) == [ahead(0, 0, 5)]
+
+  kept = simplified(4, edges, Options { protected: [2] })
+  expect kept.network == Network { node_count: 4, edges }
+  expect_same_route(kept.mapping, path, path)
 }
 
 test "a visit to a spur is only left out on request" {
@@ -73,6 +106,18 @@ test "any other leg on a spur is refused, and the first is named" {
 test "a pause on a spur doesn't mend a broken path" {
   expect forked(5).simplified_path([ahead(2, 2, 2), ahead(1, 0, 100)]) fails :not_joined(1)
   expect forked(5).simplified_path([ahead(2, 6, 6)]) fails :outside_edge(0)
+}
+
+fn refusal(mapping: Mapping, path: [Leg]) -> Text {
+  _ = mapping.simplified_path(path) catch error { return "{error}" }
+  panic("the path was accepted")
+}
+
+test "a broken path is refused as broken, even if an earlier leg is on a spur" {
+  expect refusal(forked(5), [ahead(2, 0, 5), ahead(1, 0, 100)])
+    == "leg 1 doesn't start where the path has got to"
+  expect refusal(forked(5), [ahead(2, 0, 5), back(2, 0, 5), ahead(1, 0, 100)])
+    == "leg 0 is on a spur that was trimmed"
 }
 
 test "a path is checked against its own network" {

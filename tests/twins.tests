@@ -116,6 +116,16 @@ test "a detour doesn't become the twin of an edge that it ends up opposite" {
   expect routes(result) == ["0-1", "1-2-0"] and twin_edges(result) == [none, none]
 }
 
+test "simplifying a result again can pair streets that weren't twins" {
+  streets = [one_way(1, 4, 2), one_way(4, 2, 2), one_way(2, 5, 2), one_way(5, 1, 2)]
+  once = simplified(6, twins(0, 1, 2, 2) + twins(2, 3, 2, 2) + streets, paired)
+  expect survivors(once) == [0, 1, 2, 3] and arrows(once)[4..] == ["1→2 (4)", "2→1 (4)"]
+  expect twin_edges(once) == [1, 0, 3, 2, none, none]
+
+  twice = simplified(4, once.network.edges, paired)
+  expect arrows(twice) == ["0→1 (8)", "1→0 (8)"] and twin_edges(twice) == [1, 0]
+}
+
 test "each direction is numbered by its own lowest edge" {
   edges = [one_way(0, 1, 1), road(3, 4, 1), one_way(1, 2, 1), one_way(2, 1, 1), one_way(1, 0, 1)]
   result = simplified(5, edges, paired)
@@ -235,6 +245,33 @@ test "a repeated point doesn't stop a dead end of twins from being trimmed" {
 
   fused = simplified(5, repeated_point(), Options { ..options, fuse_after_trimming: true })
   expect arrows(fused) == ["0→1 (200)", "1→0 (200)"]
+}
+
+test "a dead end whose twins have no length one way is judged by each direction's total" {
+  edges = twins(0, 1, 100, 100) + twins(1, 2, 100, 100) + twins(1, 3, 0, 4) + twins(3, 4, 3, 0)
+  mapping = simplified(5, edges, Options { ..paired, trim_shorter_than: 5 }).mapping
+  expect mapping.spurs() == [
+    Spur { root: 1, tip: 4, length: 3, edges: [4, 6], direction: :away_from_root },
+    Spur { root: 1, tip: 4, length: 4, edges: [5, 7], direction: :toward_root },
+  ]
+
+  expect mapping.simplified_places(3)
+    == [on_spur(0, 0, :node(1), :away_from_root), on_spur(1, 4, :node(1), :toward_root)]
+  expect simplified(5, edges, Options { ..paired, trim_shorter_than: 4 }).network
+    == Network { node_count: 5, edges }
+}
+
+test "without trimming, the caller isn't asked about twins of no length" {
+  original = Network { node_count: 3, edges: twins(0, 1, 5, 5) + twins(1, 2, 5, 0) }
+  result = simplify(
+    original,
+    can_fuse: (_, _) => panic("nothing is asked"),
+    combine: (edit _fused, _next) => {},
+    reverse: data => data,
+    options: paired,
+  )
+
+  expect result.network == original
 }
 
 test "in what isn't trimmed, twins of no length keep the nodes at both their ends" {
