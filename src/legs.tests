@@ -1,4 +1,5 @@
 import ./network { Edge, Network, links_of }
+import /tests/support/legs { ahead, back }
 
 // 0 <-10-> 1 -20-> 2 <-0-> 3, with a loop at 0.
 fn town() -> Network<Bool> {
@@ -17,10 +18,6 @@ fn checked(path: [Leg]) -> Bool {
   check_path(path, edge => links.get(edge), (_, _) => none)
   true
 }
-
-fn ahead(edge: Int, low: Int, high: Int) -> Leg { Leg { edge, low, high } }
-
-fn back(edge: Int, low: Int, high: Int) -> Leg { Leg { edge, low, high, is_reversed: true } }
 
 test "a path of whole edges gets its directions from its start" {
   path = town().path_from(1, [0, 3, 0, 1, 2])

@@ -98,7 +98,7 @@ fn standstills_at_ends() {
 }
 
 // Both directions of each road, as one-way edges in a random order.
-fn twins(roads: [(Int, Int)]) -> List<Edge<Line>> {
+fn shuffled_twins(roads: [(Int, Int)]) -> List<Edge<Line>> {
   var rng = random.new(1), edges = List<Edge<Line>>()
   for (a, b) in roads {
     edges.push(Edge { ..edge(a, b), direction: :one_way })
@@ -110,9 +110,13 @@ fn twins(roads: [(Int, Int)]) -> List<Edge<Line>> {
 }
 
 // One street of twins, with a trip that turns around at each of its nodes.
-fn street() {
+fn long_street() {
   roads = size / 2
-  original = Network { node_count: roads + 1, edges: twins(List.filled_by(roads, n => (n, n + 1))) }
+  original = Network {
+    node_count: roads + 1,
+    edges: shuffled_twins(List.filled_by(roads, n => (n, n + 1))),
+  }
+
   result = timed("street", original, Options { pair_twins: true })
   mapping = result.mapping
   check(result.network.edges.size == 2 and mapping.twin_edge(0) == 1, "a street is two twins")
@@ -127,7 +131,7 @@ fn street() {
 
 // One junction with a million roads of twins, which are all trimmed.
 fn star_of_twins() {
-  edges = twins(List.filled_by(size, n => (0, n + 1)))
+  edges = shuffled_twins(List.filled_by(size, n => (0, n + 1)))
   options = Options { pair_twins: true, trim_shorter_than: 4, fuse_after_trimming: true }
   result = timed("star of twins", Network { node_count: size + 1, edges }, options)
   check(result.network.node_count == 1, "a star of short roads is trimmed to its center")
@@ -139,7 +143,7 @@ fn star_of_twins() {
 fn repeated_points() {
   (roads, short) = (size / 2, size / 10)
   ends = List.filled_by(roads, n => (if n == short or n == 3 * short { 0 } else { n }, n + 1))
-  edges = twins(ends).map(edge => Edge { ..edge, length: max(edge.from, edge.to) % 2 })
+  edges = shuffled_twins(ends).map(edge => Edge { ..edge, length: max(edge.from, edge.to) % 2 })
   options = Options { pair_twins: true, trim_shorter_than: short }
   result = timed("repeated points", Network { node_count: roads + 1, edges }, options)
   check(result.mapping.spurs().size == 2, "each direction of the short road is a spur")
@@ -149,7 +153,7 @@ fn repeated_points() {
 // One very long road among many short ones, which all have to be put in order.
 fn long_and_short() {
   long = size / 4
-  edges = twins(List.filled_by(2 * long, n => (if n < long { n } else { 0 }, n + 1)))
+  edges = shuffled_twins(List.filled_by(2 * long, n => (if n < long { n } else { 0 }, n + 1)))
   original = Network { node_count: 2 * long + 1, edges }
   result = timed("long and short", original, Options { pair_twins: true })
   check(result.network.edges.size == 2 * long + 2, "just the long road is fused")
@@ -167,7 +171,7 @@ fn limited_road() {
 // The same for twins, whichever of the two directions is the longer.
 fn limited_street() {
   roads = size / 2
-  edges = twins(List.filled_by(roads, n => (n, n + 1)))
+  edges = shuffled_twins(List.filled_by(roads, n => (n, n + 1)))
   for lengths in [edges, edges.map(edge => Edge { ..edge, length: 5 - edge.length })] {
     original = Network { node_count: roads + 1, edges: lengths }
     for (limit, stretches) in [(-1, roads), (3 * roads / 4, 4)] {
@@ -184,7 +188,7 @@ fn main() {
   star()
   standstill()
   standstills_at_ends()
-  street()
+  long_street()
   star_of_twins()
   repeated_points()
   long_and_short()

@@ -1,7 +1,7 @@
 // Examples of edges of no length at the ends of what would be one fused edge.
 
 import passthrough { Leg, Network, Options, Spur }
-import ./roads { arrows, made_of, one_way, road, simplified, survivors }
+import ./support/roads { arrows, made_of, one_way, road, simplified, survivors }
 
 test "an edge of no length doesn't open a way back along itself" {
   edges = [one_way(0, 1, 0), one_way(1, 2, 10), one_way(0, 3, 5)]

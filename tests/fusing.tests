@@ -1,5 +1,5 @@
 import passthrough { Edge, Network, Options, Step, simplify }
-import ./roads { Road, Turn, one_way, road, routes, simplified }
+import ./support/roads { Road, Turn, one_way, road, routes, simplified }
 
 test "a chain becomes one edge, with its data in order" {
   result = simplified(4, [road(1, 2, 5), road(3, 2, 7), road(1, 0, 1)])

@@ -1,7 +1,9 @@
 // Examples of the limit on a fused edge's length.
 
 import passthrough { Edge, Leg, Network, Options, Simplified, Spur, SpurPosition, Step }
-import ./roads { Road, arrows, made_of, one_way, road, routes, simplified, survivors, twins }
+import ./support/roads {
+  Road, arrows, made_of, one_way, road, routes, simplified, survivors, twins,
+}
 
 fn at_most(limit: Int?) -> Options { Options { max_fused_length: limit } }
 
@@ -99,20 +101,22 @@ test "a ring is followed from the node that it keeps anyway" {
 }
 
 // A road of five nodes, with a dead end from the middle one.
-fn forked() -> List<Edge<Road>> { line([40, 40, 40, 40]) + [road(2, 5, 30), road(5, 6, 30)] }
+fn road_with_branch() -> List<Edge<Road>> {
+  line([40, 40, 40, 40]) + [road(2, 5, 30), road(5, 6, 30)]
+}
 
 test "a spur is judged and listed whole" {
-  untrimmed = simplified(7, forked(), Options { ..at_most(50), trim_shorter_than: 60 })
-  expect untrimmed.network == Network { node_count: 7, edges: forked() }
+  untrimmed = simplified(7, road_with_branch(), Options { ..at_most(50), trim_shorter_than: 60 })
+  expect untrimmed.network == Network { node_count: 7, edges: road_with_branch() }
 
-  result = simplified(7, forked(), Options { ..at_most(50), trim_shorter_than: 61 })
+  result = simplified(7, road_with_branch(), Options { ..at_most(50), trim_shorter_than: 61 })
   expect result.mapping.spurs() == [Spur { root: 2, tip: 6, length: 60, edges: [4, 5] }]
-  expect result.network == Network { node_count: 5, edges: forked()[..4] }
+  expect result.network == Network { node_count: 5, edges: road_with_branch()[..4] }
 }
 
 fn trimmed_and_fused(limit: Int) -> Simplified<Road> {
   options = Options { ..at_most(limit), trim_shorter_than: 61, fuse_after_trimming: true }
-  simplified(7, forked(), options)
+  simplified(7, road_with_branch(), options)
 }
 
 test "the limit applies after fusing through a spur's root" {
@@ -130,75 +134,76 @@ test "the limit may keep a spur's root" {
 }
 
 // Twins from each node to the next, with their lengths ahead and back.
-fn street(lengths: [(Int, Int)]) -> List<Edge<Road>> {
+fn street_of(lengths: [(Int, Int)]) -> List<Edge<Road>> {
   var edges = List<Edge<Road>>()
   for n, (ahead, back) in lengths { edges.append(twins(n, n + 1, ahead, back)) }
   edges
 }
 
-fn paired(limit: Int) -> Options { Options { ..at_most(limit), pair_twins: true } }
+fn paired_within(limit: Int) -> Options { Options { ..at_most(limit), pair_twins: true } }
 
 test "twins are parted at the same nodes, which the lower-numbered one picks" {
-  var edges = street([(10, 10), (10, 10), (10, 10)])
-  result = simplified(4, edges, paired(20))
+  var edges = street_of([(10, 10), (10, 10), (10, 10)])
+  result = simplified(4, edges, paired_within(20))
   expect routes(result) == ["0-1-2", "2-1-0", "2-3", "3-2"]
   expect [0, 1, 2, 3].map(edge => result.mapping.twin_edge(edge)) == [1, 0, 3, 2]
   expect result.mapping.simplified_places(2) == [:kept(:node(1))]
   expect result.mapping.simplified_places(1) == [:kept(:edge(0, 10)), :kept(:edge(1, 10))]
 
   edges.swap(0, 1)
-  expect survivors(simplified(4, edges, paired(20))) == [0, 1, 3]
+  expect survivors(simplified(4, edges, paired_within(20))) == [0, 1, 3]
 }
 
 test "either twin's length keeps a node" {
-  edges = each(street([(10, 1), (10, 1), (10, 1)]), street([(1, 10), (1, 10), (1, 10)]))
-  expect survivors(simplified(4, edges, paired(20))) == [0, 2, 3]
+  edges = each(street_of([(10, 1), (10, 1), (10, 1)]), street_of([(1, 10), (1, 10), (1, 10)]))
+  expect survivors(simplified(4, edges, paired_within(20))) == [0, 2, 3]
 }
 
 test "both lengths are counted afresh from a node that either one keeps" {
   // By itself, the way ahead would keep node 3. From node 2, it reaches the end.
-  edges = street([(10, 11), (10, 11), (10, 11), (10, 11)])
-  expect routes(simplified(5, edges, paired(30))) == ["0-1-2", "2-1-0", "2-3-4", "4-3-2"]
+  edges = street_of([(10, 11), (10, 11), (10, 11), (10, 11)])
+  expect routes(simplified(5, edges, paired_within(30))) == ["0-1-2", "2-1-0", "2-3-4", "4-3-2"]
 }
 
 test "both twins may keep nodes" {
-  edges = street([(10, 1), (10, 1), (10, 1), (1, 10), (1, 10), (1, 10)])
-  expect survivors(simplified(7, edges, paired(20))) == [0, 2, 4, 6]
+  edges = street_of([(10, 1), (10, 1), (10, 1), (1, 10), (1, 10), (1, 10)])
+  expect survivors(simplified(7, edges, paired_within(20))) == [0, 2, 4, 6]
 }
 
 test "twins of different lengths aren't cut into slivers" {
-  result = simplified(5, street([(20, 20), (20, 25), (20, 20), (30, 35)]), paired(60))
+  result = simplified(5, street_of([(20, 20), (20, 25), (20, 20), (30, 35)]), paired_within(60))
   expect survivors(result) == [0, 2, 4]
   expect arrows(result) == ["0→1 (40)", "1→0 (45)", "1→2 (50)", "2→1 (55)"]
 }
 
 test "the lower-numbered twin is followed from its start, even if just the other is too long" {
-  var edges = street([(10, 12), (20, 25), (30, 31)])
-  result = simplified(4, edges, paired(65))
+  var edges = street_of([(10, 12), (20, 25), (30, 31)])
+  result = simplified(4, edges, paired_within(65))
   expect survivors(result) == [0, 2, 3]
   expect arrows(result) == ["0→1 (30)", "1→0 (37)", "1→2 (30)", "2→1 (31)"]
 
   edges.swap(0, 1)
-  swapped = simplified(4, edges, paired(65))
+  swapped = simplified(4, edges, paired_within(65))
   expect survivors(swapped) == [0, 1, 3]
   expect arrows(swapped) == ["1→0 (12)", "0→1 (10)", "1→2 (50)", "2→1 (56)"]
 }
 
 test "a ring of twins still keeps its own node" {
-  edges = street([(10, 10), (10, 10), (10, 10)]) + twins(3, 0, 10, 10)
-  expect routes(simplified(4, edges, paired(40))) == ["0-1-2-3-0", "0-3-2-1-0"]
-  expect routes(simplified(4, edges, paired(30))) == ["0-1-2-3", "3-2-1-0", "3-0", "0-3"]
+  edges = street_of([(10, 10), (10, 10), (10, 10)]) + twins(3, 0, 10, 10)
+  expect routes(simplified(4, edges, paired_within(40))) == ["0-1-2-3-0", "0-3-2-1-0"]
+  expect routes(simplified(4, edges, paired_within(30))) == ["0-1-2-3", "3-2-1-0", "3-0", "0-3"]
 }
 
 test "a ring of twins is parted where its longer direction would pass the limit" {
-  edges = street([(10, 10), (10, 25), (10, 10)]) + twins(3, 0, 10, 10)
-  result = simplified(4, edges, paired(40))
+  edges = street_of([(10, 10), (10, 25), (10, 10)]) + twins(3, 0, 10, 10)
+  result = simplified(4, edges, paired_within(40))
   expect survivors(result) == [0, 2]
   expect arrows(result) == ["0→1 (20)", "1→0 (35)", "1→0 (20)", "0→1 (20)"]
   expect [0, 1, 2, 3].map(edge => result.mapping.twin_edge(edge)) == [1, 0, 3, 2]
 }
 
 test "the two halves of a one-way ring don't become twins" {
-  result = simplified(3, [one_way(0, 1, 10), one_way(1, 2, 10), one_way(2, 0, 10)], paired(20))
+  result =
+    simplified(3, [one_way(0, 1, 10), one_way(1, 2, 10), one_way(2, 0, 10)], paired_within(20))
   expect routes(result) == ["0-1-2", "2-0"] and result.mapping.twin_edge(each(0, 1)) is none
 }

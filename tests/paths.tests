@@ -1,14 +1,11 @@
 import passthrough { Edge, Leg, Mapping, Network, Options, Position }
 import random
-import ./roads { Road, arrows, one_way, road, simplified }
-import ./samples { SharedNode, random_sample }
-
-fn ahead(edge: Int, low: Int, high: Int) -> Leg { Leg { edge, low, high } }
-
-fn back(edge: Int, low: Int, high: Int) -> Leg { Leg { edge, low, high, is_reversed: true } }
+import ./support/legs { ahead, back }
+import ./support/roads { Road, arrows, one_way, road, simplified, with_spur }
+import ./support/samples { SharedNode, random_sample }
 
 // 0 -10-> 1 <-20- 2 -30-> 3, with a spur 2 -3-> 4. It's fused into one edge.
-fn lane() -> Mapping {
+fn fused_lane() -> Mapping {
   edges = [road(0, 1, 10), road(2, 1, 20), road(2, 3, 30), road(2, 4, 3)]
   simplified(5, edges, Options { trim_shorter_than: 6, fuse_after_trimming: true }).mapping
 }
@@ -19,15 +16,17 @@ fn expect_same_route(mapping: Mapping, simple: [Leg], original: [Leg]) {
 }
 
 test "a whole fused edge is all of its original edges, in either direction" {
-  expect_same_route(lane(), [], [])
-  expect_same_route(lane(), [ahead(0, 0, 60)], [ahead(0, 0, 10), back(1, 0, 20), ahead(2, 0, 30)])
-  expect_same_route(lane(), [back(0, 0, 60)], [back(2, 0, 30), ahead(1, 0, 20), back(0, 0, 10)])
+  mapping = fused_lane()
+  expect_same_route(mapping, [], [])
+  expect_same_route(mapping, [ahead(0, 0, 60)], [ahead(0, 0, 10), back(1, 0, 20), ahead(2, 0, 30)])
+  expect_same_route(mapping, [back(0, 0, 60)], [back(2, 0, 30), ahead(1, 0, 20), back(0, 0, 10)])
 }
 
 test "a path can start, turn around and end inside a fused edge" {
-  expect_same_route(lane(), [ahead(0, 10, 30)], [back(1, 0, 20)])
+  mapping = fused_lane()
+  expect_same_route(mapping, [ahead(0, 10, 30)], [back(1, 0, 20)])
   original = [ahead(0, 4, 10), back(1, 5, 20), ahead(1, 5, 8)]
-  expect_same_route(lane(), [ahead(0, 4, 25), back(0, 22, 25)], original)
+  expect_same_route(mapping, [ahead(0, 4, 25), back(0, 22, 25)], original)
 }
 
 test "each lap of a ring is a leg" {
@@ -81,31 +80,29 @@ test "a path loses the edge of no length that it ends on, unless its last node i
 }
 
 test "a visit to a spur is only left out on request" {
+  mapping = fused_lane()
   path = [back(1, 0, 20), ahead(3, 0, 3), back(3, 0, 3), ahead(2, 0, 30)]
-  expect lane().simplified_path(path) fails :on_spur(1)
-  expect lane().simplified_path_lossy(path) == [ahead(0, 10, 60)]
-}
-
-// A road 0-1-2, with a spur of this length from node 1.
-fn forked(length: Int) -> Mapping {
-  edges = [road(0, 1, 100), road(1, 2, 100), road(1, 3, length)]
-  simplified(4, edges, Options { trim_shorter_than: 10 }).mapping
+  expect mapping.simplified_path(path) fails :on_spur(1)
+  expect mapping.simplified_path_lossy(path) == [ahead(0, 10, 60)]
 }
 
 test "a pause on a spur is left out, wherever on it that is" {
-  expect forked(5).simplified_path([ahead(2, 0, 0), ahead(1, 0, 100)]) == [ahead(1, 0, 100)]
+  mapping = with_spur(road(1, 3, 5))
+  expect mapping.simplified_path([ahead(2, 0, 0), ahead(1, 0, 100)]) == [ahead(1, 0, 100)]
   offset = each(0, 2, 5)
-  expect forked(5).simplified_path([ahead(2, offset, offset)]) == []
+  expect mapping.simplified_path([ahead(2, offset, offset)]) == []
 }
 
 test "any other leg on a spur is refused, and the first is named" {
-  expect forked(5).simplified_path([ahead(2, 0, 0), ahead(2, 0, 2)]) fails :on_spur(1)
-  expect forked(0).simplified_path([ahead(2, 0, 0), back(2, 0, 0)]) fails :on_spur(0)
+  mapping = with_spur(road(1, 3, 5))
+  expect mapping.simplified_path([ahead(2, 0, 0), ahead(2, 0, 2)]) fails :on_spur(1)
+  expect with_spur(road(1, 3, 0)).simplified_path([ahead(2, 0, 0), back(2, 0, 0)]) fails :on_spur(0)
 }
 
 test "a pause on a spur doesn't mend a broken path" {
-  expect forked(5).simplified_path([ahead(2, 2, 2), ahead(1, 0, 100)]) fails :not_joined(1)
-  expect forked(5).simplified_path([ahead(2, 6, 6)]) fails :outside_edge(0)
+  mapping = with_spur(road(1, 3, 5))
+  expect mapping.simplified_path([ahead(2, 2, 2), ahead(1, 0, 100)]) fails :not_joined(1)
+  expect mapping.simplified_path([ahead(2, 6, 6)]) fails :outside_edge(0)
 }
 
 fn refusal(mapping: Mapping, path: [Leg]) -> Text {
@@ -114,17 +111,19 @@ fn refusal(mapping: Mapping, path: [Leg]) -> Text {
 }
 
 test "a broken path is refused as broken, even if an earlier leg is on a spur" {
-  expect refusal(forked(5), [ahead(2, 0, 5), ahead(1, 0, 100)])
+  mapping = with_spur(road(1, 3, 5))
+  expect refusal(mapping, [ahead(2, 0, 5), ahead(1, 0, 100)])
     == "leg 1 doesn't start where the path has got to"
-  expect refusal(forked(5), [ahead(2, 0, 5), back(2, 0, 5), ahead(1, 0, 100)])
+  expect refusal(mapping, [ahead(2, 0, 5), back(2, 0, 5), ahead(1, 0, 100)])
     == "leg 0 is on a spur that was trimmed"
 }
 
 test "a path is checked against its own network" {
-  expect lane().original_path([ahead(1, 0, 1)]) fails :unknown_edge(0)
-  expect lane().original_path([ahead(0, 0, 5), ahead(0, 6, 9)]) fails :not_joined(1)
-  expect lane().simplified_path([ahead(0, 0, 60)]) fails :outside_edge(0)
-  expect lane().simplified_path_lossy([ahead(0, 0, 10), ahead(2, 0, 30)]) fails :not_joined(1)
+  mapping = fused_lane()
+  expect mapping.original_path([ahead(1, 0, 1)]) fails :unknown_edge(0)
+  expect mapping.original_path([ahead(0, 0, 5), ahead(0, 6, 9)]) fails :not_joined(1)
+  expect mapping.simplified_path([ahead(0, 0, 60)]) fails :outside_edge(0)
+  expect mapping.simplified_path_lossy([ahead(0, 0, 10), ahead(2, 0, 30)]) fails :not_joined(1)
 }
 
 // A wander that may stop or turn around inside an edge.

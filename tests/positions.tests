@@ -1,9 +1,9 @@
 import passthrough { Edge, Mapping, Options, Placement, Position, SpurPosition }
-import ./roads { Road, road, simplified }
-import ./samples { random_sample }
+import ./support/roads { Road, road, simplified }
+import ./support/samples { random_sample }
 
 // 0 -10-> 1 <-20- 2 -30-> 3, with a spur 2 <-3- 4 <-2- 5.
-fn lane(fuse_after_trimming: Bool) -> Mapping {
+fn lane_with_spur(fuse_after_trimming: Bool) -> Mapping {
   edges = [road(0, 1, 10), road(2, 1, 20), road(2, 3, 30), road(4, 2, 3), road(5, 4, 2)]
   simplified(6, edges, Options { trim_shorter_than: 6, fuse_after_trimming }).mapping
 }
@@ -18,21 +18,21 @@ test "a point keeps its place, even on an edge that was turned around" {
     (Position.edge(2, 30), Position.edge(1, 30)),
   )
 
-  expect lane(false).simplified_position(original) == :kept(simple)
-  expect lane(false).original_position(simple) == original
+  expect lane_with_spur(false).simplified_position(original) == :kept(simple)
+  expect lane_with_spur(false).original_position(simple) == original
 }
 
 test "a point on a spur says how far it is from what's left" {
   (original, distance) =
     each((Position.node(5), 5), (Position.node(4), 3), (Position.edge(3, 1), 2))
   on_spur = SpurPosition { spur: 0, distance, root: :node(1) }
-  expect lane(false).simplified_position(original) == :trimmed(on_spur)
+  expect lane_with_spur(false).simplified_position(original) == :trimmed(on_spur)
   fused = SpurPosition { ..on_spur, root: :edge(0, 30) }
-  expect lane(true).simplified_position(original) == :trimmed(fused)
+  expect lane_with_spur(true).simplified_position(original) == :trimmed(fused)
 }
 
 test "a point that isn't in the network is refused" {
-  mapping = lane(false)
+  mapping = lane_with_spur(false)
   expect mapping.simplified_position(:node(6)) fails :unknown_node(6)
   expect mapping.simplified_position(:edge(5, 0)) fails :unknown_edge(5)
   expect mapping.simplified_position(:edge(0, 11)) fails :outside_edge(0, 11)

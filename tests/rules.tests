@@ -1,8 +1,10 @@
 // Checks the rules of SPEC.md on many networks, against slow and plain definitions of them.
 
 import passthrough { Edge, EdgeFate, Options, Placement, Simplified, Spur }
-import ./roads { Road, Turn, made_of, road, simplified, survivors }
-import ./samples { Sample, random_sample, small_samples, small_samples_with_twins, small_streets }
+import ./support/roads { Road, Turn, made_of, road, simplified, survivors }
+import ./support/samples {
+  Sample, random_sample, small_samples, small_samples_with_twins, small_streets,
+}
 
 test "the rules hold in random networks" {
   set_time_limit(120s)

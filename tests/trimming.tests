@@ -1,21 +1,16 @@
-import passthrough { Edge, Mapping, Options, Spur, SpurDirection, SpurPosition }
-import ./roads { Road, one_way, road, routes, simplified }
+import passthrough { Edge, Options, Spur, SpurDirection, SpurPosition }
+import ./support/roads { Road, one_way, road, routes, simplified, with_spur }
 
 // A long road, 0-1-2, with a dead end of length 5 that goes 1-3-4.
-fn lane() -> List<Edge<Road>> {
+fn road_with_dead_end() -> List<Edge<Road>> {
   [road(0, 1, 50), road(1, 2, 50), road(4, 3, 2), road(1, 3, 3)]
-}
-
-// A long road, 0-1-2, with this edge trimmed off it.
-fn with_spur(edge: Edge<Road>) -> Mapping {
-  simplified(4, [road(0, 1, 100), road(1, 2, 100), edge], Options { trim_shorter_than: 10 }).mapping
 }
 
 const trimming = Options { trim_shorter_than: 6 }
 const trimming_and_fusing = Options { trim_shorter_than: 6, fuse_after_trimming: true }
 
 test "a short dead end is trimmed, and its junction stays" {
-  result = simplified(5, lane(), trimming)
+  result = simplified(5, road_with_dead_end(), trimming)
   expect routes(result) == ["0-1", "1-2"] and result.network.node_count == 3
   expect result.mapping.spurs() == [Spur { root: 1, tip: 4, length: 5, edges: [3, 2] }]
   expect result.mapping.edge_fate(2) == :trimmed(0) and result.mapping.edge_fate(1) == :fused(1)
@@ -23,11 +18,12 @@ test "a short dead end is trimmed, and its junction stays" {
 
 test "the limit is on the whole dead end, and one that's just that long stays" {
   limit = each(-1, 0, 3, 5)
-  expect simplified(5, lane(), Options { trim_shorter_than: limit }).mapping.spurs() == []
+  expect simplified(5, road_with_dead_end(), Options { trim_shorter_than: limit }).mapping.spurs()
+    == []
 }
 
 test "the caller can have the former junction fused" {
-  expect routes(simplified(5, lane(), trimming_and_fusing)) == ["0-1-2"]
+  expect routes(simplified(5, road_with_dead_end(), trimming_and_fusing)) == ["0-1-2"]
 }
 
 test "a former junction stays if the edges that are left differ" {
@@ -37,7 +33,7 @@ test "a former junction stays if the edges that are left differ" {
 
 test "a dead end isn't trimmed if any of its nodes is protected" {
   options = Options { ..trimming, protected: [each(1, 3, 4)] }
-  expect simplified(5, lane(), options).mapping.spurs() == []
+  expect simplified(5, road_with_dead_end(), options).mapping.spurs() == []
 }
 
 test "a dead end isn't trimmed if its kind changes" {
@@ -57,17 +53,6 @@ test "a dead end is trimmed whichever way it goes, and the spur and its places s
   expect mapping.spurs() == [Spur { root: 1, tip: 3, length: 5, edges: [2], direction }]
   expect mapping.simplified_position(:node(3))
     == :trimmed(SpurPosition { spur: 0, distance: 5, root: :node(1), direction })
-}
-
-test "spurs that can be traveled in different ways don't look alike" {
-  (a, b) = each(
-    (one_way(1, 3, 5), one_way(3, 1, 5)),
-    (one_way(1, 3, 5), road(1, 3, 5)),
-    (one_way(3, 1, 5), road(1, 3, 5)),
-  )
-
-  expect with_spur(a).simplified_position(:node(3)) != with_spur(b).simplified_position(:node(3))
-  expect with_spur(a).spurs() != with_spur(b).spurs()
 }
 
 test "a short island isn't a spur, and nor is a short loop" {

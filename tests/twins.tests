@@ -1,10 +1,13 @@
 // Examples of networks that give a two-way road as two one-way edges.
 
 import passthrough {
-  Edge, Leg, Network, Options, Placement, Position, Simplified, Spur, SpurDirection, SpurPosition,
+  Edge, Network, Options, Placement, Position, Simplified, Spur, SpurDirection, SpurPosition,
   simplify,
 }
-import ./roads { Road, Turn, arrows, made_of, one_way, road, routes, simplified, survivors, twins }
+import ./support/legs { ahead }
+import ./support/roads {
+  Road, Turn, arrows, made_of, one_way, road, routes, simplified, survivors, twins,
+}
 
 const paired = Options { pair_twins: true }
 
@@ -137,8 +140,8 @@ fn with_driveway(options: Options) -> Simplified<Road> {
   simplified(5, street() + twins(1, 4, 3, 7), options)
 }
 
-const trimming = Options { ..paired, trim_shorter_than: 8 }
-const trimming_and_fusing = Options { ..trimming, fuse_after_trimming: true }
+const paired_trimming = Options { ..paired, trim_shorter_than: 8 }
+const paired_trimming_and_fusing = Options { ..paired_trimming, fuse_after_trimming: true }
 
 test "twins aren't trimmed if just one of them is short" {
   edges = street() + each(twins(1, 4, 3, 7), twins(1, 4, 7, 3))
@@ -147,7 +150,7 @@ test "twins aren't trimmed if just one of them is short" {
 }
 
 test "each direction of a short dead end is a spur" {
-  result = with_driveway(trimming)
+  result = with_driveway(paired_trimming)
   expect survivors(result) == [0, 1, 3]
   expect arrows(result) == ["0→1 (10)", "1→0 (12)", "1→2 (50)", "2→1 (56)"]
   expect result.mapping.spurs() == [
@@ -158,27 +161,28 @@ test "each direction of a short dead end is a spur" {
 
 test "both spurs list their edges from the root" {
   edges = street() + twins(5, 4, 1, 2) + twins(1, 4, 3, 4)
-  expect simplified(6, edges, trimming).mapping.spurs() == [
+  expect simplified(6, edges, paired_trimming).mapping.spurs() == [
     Spur { root: 1, tip: 5, length: 5, edges: [9, 6], direction: :toward_root },
     Spur { root: 1, tip: 5, length: 5, edges: [8, 7], direction: :away_from_root },
   ]
 }
 
 test "twins aren't trimmed if either end is protected" {
-  expect with_driveway(Options { ..trimming, protected: [each(1, 4)] }).mapping.spurs() == []
+  expect with_driveway(Options { ..paired_trimming, protected: [each(1, 4)] }).mapping.spurs() == []
 }
 
 test "a junction is fused by the edges that trimming leaves it" {
-  expect with_driveway(trimming_and_fusing).network == simplified(4, street(), paired).network
-  expect routes(simplified(5, street() + [road(1, 4, 1)], trimming_and_fusing))
+  expect with_driveway(paired_trimming_and_fusing).network
+    == simplified(4, street(), paired).network
+  expect routes(simplified(5, street() + [road(1, 4, 1)], paired_trimming_and_fusing))
     == ["0-1-2-3", "3-2-1-0"]
   edges = twins(1, 3, 1, 1) + [road(0, 1, 50), road(1, 2, 50)]
-  expect routes(simplified(4, edges, trimming_and_fusing)) == ["0-1-2"]
+  expect routes(simplified(4, edges, paired_trimming_and_fusing)) == ["0-1-2"]
 }
 
 test "twins that trimming leaves as a dead end aren't fused into each other" {
   edges = twins(0, 1, 50, 50) + twins(1, 2, 1, 1) + twins(1, 3, 1, 1)
-  expect routes(simplified(4, edges, trimming_and_fusing)) == ["0-1", "1-0"]
+  expect routes(simplified(4, edges, paired_trimming_and_fusing)) == ["0-1", "1-0"]
 }
 
 test "twins and one other edge don't make a junction" {
@@ -214,7 +218,7 @@ fn on_spur(spur: Int, distance: Int, root: Position, direction: SpurDirection) -
 }
 
 test "a trimmed node has a place on each spur, and both give the root's first place" {
-  mapping = with_driveway(trimming_and_fusing).mapping
+  mapping = with_driveway(paired_trimming_and_fusing).mapping
   first = on_spur(0, 3, :edge(0, 10), :away_from_root)
   expect mapping.simplified_position(:node(4)) == first
   expect mapping.simplified_places(4) == [first, on_spur(1, 7, :edge(0, 10), :toward_root)]
@@ -222,7 +226,7 @@ test "a trimmed node has a place on each spur, and both give the root's first pl
 
 test "a root has one place if only its spur had twins" {
   edges = twins(1, 3, 1, 1) + [road(0, 1, 50), road(1, 2, 50)]
-  expect simplified(4, edges, trimming_and_fusing).mapping.simplified_places(1)
+  expect simplified(4, edges, paired_trimming_and_fusing).mapping.simplified_places(1)
     == [:kept(:edge(0, 50))]
 }
 
@@ -283,34 +287,33 @@ test "in what isn't trimmed, twins of no length keep the nodes at both their end
   expect survivors(simplified(5, ring, options)) == [3, 4]
 }
 
-fn leg(edge: Int, low: Int, high: Int) -> Leg { Leg { edge, low, high } }
-
 test "a path may turn around at a node that was fused away" {
   mapping = simplified(4, street(), paired).mapping
   trip = Network { node_count: 4, edges: street() }.path_from(0, [0, 2, 3, 1])
-  expect mapping.simplified_path(trip) == [leg(0, 0, 30), leg(1, 31, 68)]
-  expect mapping.original_path([leg(0, 0, 30), leg(1, 31, 68)]) == trip
-  expect mapping.original_path([leg(1, 0, 56), leg(0, 10, 15)])
-    == [leg(5, 0, 31), leg(3, 0, 25), leg(2, 0, 5)]
+  expect mapping.simplified_path(trip) == [ahead(0, 0, 30), ahead(1, 31, 68)]
+  expect mapping.original_path([ahead(0, 0, 30), ahead(1, 31, 68)]) == trip
+  expect mapping.original_path([ahead(1, 0, 56), ahead(0, 10, 15)])
+    == [ahead(5, 0, 31), ahead(3, 0, 25), ahead(2, 0, 5)]
 }
 
 test "changing to the twin anywhere else is a broken path" {
   mapping = simplified(4, street(), paired).mapping
   (end, start) = each((30, 38), (30, 56), (30, 30), (30, 0), (29, 32), (29, 31), (60, 31))
-  expect mapping.original_path([leg(0, 0, end), leg(1, start, 68)]) fails :not_joined(1)
+  expect mapping.original_path([ahead(0, 0, end), ahead(1, start, 68)]) fails :not_joined(1)
 }
 
 test "a path can't change to another road, or skip along its own" {
   edges = street() + twins(4, 5, 10, 12) + twins(5, 6, 20, 25) + twins(6, 7, 30, 31)
   mapping = simplified(8, edges, paired).mapping
-  next = each(leg(3, 31, 68), leg(2, 30, 60), leg(0, 10, 60))
-  expect mapping.original_path([leg(0, 0, 30), next]) fails :not_joined(1)
+  next = each(ahead(3, 31, 68), ahead(2, 30, 60), ahead(0, 10, 60))
+  expect mapping.original_path([ahead(0, 0, 30), next]) fails :not_joined(1)
 }
 
 test "a path that turns around in a spur turns at its root, if the spur is left out" {
-  mapping = with_driveway(trimming_and_fusing).mapping
-  trip = [leg(0, 0, 10), leg(6, 0, 3), leg(7, 0, 7), leg(1, 0, 12)]
+  mapping = with_driveway(paired_trimming_and_fusing).mapping
+  trip = [ahead(0, 0, 10), ahead(6, 0, 3), ahead(7, 0, 7), ahead(1, 0, 12)]
   expect mapping.simplified_path(trip) fails :on_spur(1)
-  expect mapping.simplified_path_lossy(trip) == [leg(0, 0, 10), leg(1, 56, 68)]
-  expect mapping.original_path([leg(0, 0, 10), leg(1, 56, 68)]) == [leg(0, 0, 10), leg(1, 0, 12)]
+  expect mapping.simplified_path_lossy(trip) == [ahead(0, 0, 10), ahead(1, 56, 68)]
+  expect mapping.original_path([ahead(0, 0, 10), ahead(1, 56, 68)])
+    == [ahead(0, 0, 10), ahead(1, 0, 12)]
 }

@@ -1,6 +1,6 @@
 // A small kind of network for the other tests to share.
 
-import passthrough { Edge, Network, Options, Simplified, simplify }
+import passthrough { Edge, Mapping, Network, Options, Simplified, simplify }
 
 pub type Surface = paved | gravel
 
@@ -43,6 +43,11 @@ pub fn simplified(
     reverse: data => Road { ..data, nodes: data.nodes.reversed() },
     options: options,
   )
+}
+
+// A long road, 0-1-2, with this edge trimmed off it.
+pub fn with_spur(edge: Edge<Road>) -> Mapping {
+  simplified(4, [road(0, 1, 100), road(1, 2, 100), edge], Options { trim_shorter_than: 10 }).mapping
 }
 
 // Each simplified edge's original nodes, as in "0-1-2".
