@@ -64,6 +64,11 @@ pub fn survivors(result: Simplified<Road>) -> List<Int> {
   List.filled_by(result.network.node_count, node => result.mapping.original_node(node))
 }
 
+// The root and tip of each dead end that was trimmed.
+pub fn dead_ends(result: Simplified<Road>) -> Set<(Int, Int)> {
+  Set.of(result.mapping.spurs().map(spur => (spur.root, spur.tip)))
+}
+
 pub fn made_of(result: Simplified<Road>, edge: Int) -> List<Int> {
   result.mapping.original_edges(edge).map(step => Int(step.edge))
 }

@@ -77,6 +77,13 @@ pub fn Sample.shared_nodes(self, result: Simplified<Road>) -> List<SharedNode> {
   found
 }
 
+// The edge as a one-way edge for each way that it can be traveled.
+pub fn as_one_ways(edge: Edge<Road>) -> List<Edge<Road>> {
+  if edge.direction == :one_way { return [edge] }
+  back = road(edge.to, edge.from, edge.length, edge.data.surface)
+  [Edge { ..edge, direction: :one_way }, Edge { ..back, direction: :one_way }]
+}
+
 // Gives most two-way roads as two one-way edges, which are nearly always read as twins.
 fn Sample.with_twins(self, edit rng: random.Rng) -> Sample {
   var edges = List<Edge<Road>>()
