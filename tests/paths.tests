@@ -1,8 +1,13 @@
-import passthrough { Edge, Leg, Mapping, Network, Options, Position }
+import passthrough { Leg, Mapping, Network, Options }
 import random
 import ./support/legs { ahead, back }
-import ./support/roads { Road, arrows, one_way, road, simplified, with_spur }
-import ./support/samples { SharedNode, random_sample }
+import ./support/path_model {
+  all_moves, can_be_traveled, end_of, hidden_edges, joins, nodes_reached, off_spurs, stops,
+  unit_moves,
+}
+import ./support/random_paths { random_path, random_trip, spoiled, with_pauses, with_random_pauses }
+import ./support/roads { arrows, one_way, road, simplified, with_spur }
+import ./support/samples { random_sample }
 
 // 0 -10-> 1 <-20- 2 -30-> 3, with a spur 2 -3-> 4. It's fused into one edge.
 fn fused_lane() -> Mapping {
@@ -126,60 +131,6 @@ test "a path is checked against its own network" {
   expect mapping.simplified_path_lossy([ahead(0, 0, 10), ahead(2, 0, 30)]) fails :not_joined(1)
 }
 
-// A wander that may stop or turn around inside an edge.
-fn random_path(edit rng: random.Rng, edges: [Edge<Road>], shared: [SharedNode] = []) -> List<Leg> {
-  var choices = List<Leg>(), path = List<Leg>()
-  for number, edge in edges {
-    for high in 0..=edge.length {
-      for low in 0..max(high, Int(edge.length == 0)) {
-        choices.push(ahead(number, low, high))
-        if edge.direction == :two_way { choices.push(back(number, low, high)) }
-      }
-    }
-  }
-
-  for _ in 0..10 {
-    next = rng.choice(choices.filter(leg => joins(edges, path + [leg], shared))) else break
-    path.push(next)
-  }
-
-  path
-}
-
-fn end_of(edges: [Edge<Road>], leg: Leg, is_start: Bool) -> Position {
-  edge = edges[leg.edge]
-  is_low = is_start != leg.is_reversed
-  offset = if is_low { leg.low } else { leg.high }
-  if 0 < offset < edge.length { return :edge(leg.edge, offset) }
-  :node(if offset == 0 and (edge.length > 0 or is_low) { edge.from } else { edge.to })
-}
-
-fn is_one_point(a: Position, b: Position, shared: [SharedNode]) -> Bool {
-  a == b or shared.any(x => x.place == a and shared.has(SharedNode { node: x.node, place: b }))
-}
-
-fn joins(edges: [Edge<Road>], path: [Leg], shared: [SharedNode] = []) -> Bool {
-  for at in 1..path.size {
-    (reached, start) = (end_of(edges, path[at - 1], false), end_of(edges, path[at], true))
-    if not is_one_point(reached, start, shared) { return false }
-  }
-
-  path.all(leg => not leg.is_reversed or edges[leg.edge].direction == :two_way)
-}
-
-// The path as moves of one unit, so that two ways of writing a route can be compared.
-fn unit_moves(path: [Leg]) -> List<Leg> {
-  path.flat_map(leg => {
-    moves = List.filled_by(leg.high - leg.low, n => Leg {
-      ..leg,
-      low: leg.low + n,
-      high: leg.low + n + 1,
-    })
-
-    if leg.is_reversed { moves.reversed() } else { moves }
-  })
-}
-
 test "a simplified path is as long in the original network, and has the same ends" {
   set_time_limit(120s)
   (with_twins, with_limit) = (each(false, true), each(false, true))
@@ -208,7 +159,7 @@ test "an original path comes back as the same route, apart from its spurs" {
     result = sample.result()
     var rng = random.new(u64(seed))
     path = random_path(edit rng, sample.edges)
-    kept = path.filter(leg => result.mapping.edge_fate(leg.edge) is :fused(_))
+    kept = off_spurs(result.mapping, path)
     simple = result.mapping.simplified_path_lossy(path)
     expect joins(result.network.edges, simple, sample.shared_nodes(result))
     expect unit_moves(result.mapping.original_path(simple)) == unit_moves(kept)
@@ -218,21 +169,6 @@ test "an original path comes back as the same route, apart from its spurs" {
       expect result.mapping.simplified_path(path) fails :on_spur(_)
     }
   }
-}
-
-// A wander along whole edges.
-fn random_trip(edit rng: random.Rng, edges: [Edge<Road>]) -> List<Leg> {
-  var choices = List<Leg>(), path = List<Leg>()
-  for number, edge in edges {
-    choices.extend([ahead(number, 0, edge.length), back(number, 0, edge.length)])
-  }
-
-  for _ in 0..6 {
-    next = rng.choice(choices.filter(leg => joins(edges, path + [leg]))) else break
-    path.push(next)
-  }
-
-  path
 }
 
 // `unit_moves` can't see an edge of no length, so this compares the legs themselves.
@@ -259,35 +195,6 @@ test "a trip along whole fused edges translates exactly, even where they have no
   }
 }
 
-// The original edges of no length that were fused with others.
-fn hidden_edges(edges: [Edge<Road>], mapping: Mapping) -> List<Edge<Road>> {
-  var hidden = List<Edge<Road>>()
-  for number, edge in edges {
-    :fused(fused) = mapping.edge_fate(number) else continue
-    if edge.length == 0 and mapping.original_edges(fused).size > 1 { hidden.push(edge) }
-  }
-
-  hidden
-}
-
-// The points at which a path starts, ends or turns around.
-fn stops(edges: [Edge<Road>], path: [Leg]) -> List<Position> {
-  var found = List<Position>()
-  for at, leg in path {
-    is_turn =
-      at > 0 and path[at - 1].edge == leg.edge and path[at - 1].is_reversed != leg.is_reversed
-    if at == 0 or is_turn { found.push(end_of(edges, leg, true)) }
-    if at == path.size - 1 { found.push(end_of(edges, leg, false)) }
-  }
-
-  found
-}
-
-// Like `unit_moves`, but a leg on an edge of no length is a move too.
-fn all_moves(path: [Leg]) -> List<Leg> {
-  path.flat_map(leg => if leg.low == leg.high { [leg] } else { unit_moves([leg]) })
-}
-
 test "a path keeps its edges of no length, unless it stops beside some inside a fused edge" {
   set_time_limit(120s)
   var crossings = 0
@@ -300,7 +207,7 @@ test "a path keeps its edges of no length, unless it stops beside some inside a 
     mapping = sample.result().mapping
     var rng = random.new(u64(seed))
     path = random_path(edit rng, sample.edges)
-    kept = path.filter(leg => mapping.edge_fate(leg.edge) is :fused(_))
+    kept = off_spurs(mapping, path)
     ends = stops(sample.edges, kept)
     hidden = hidden_edges(sample.edges, mapping)
     if hidden.any(edge => ends.has(:node(edge.from)) or ends.has(:node(edge.to))) { continue }
@@ -309,13 +216,6 @@ test "a path keeps its edges of no length, unless it stops beside some inside a 
   }
 
   expect crossings > 100
-}
-
-// The nodes that a path starts at or gets to, in order.
-fn nodes_reached(edges: [Edge<Road>], path: [Leg]) -> List<Int> {
-  var points = path.first_items(1).map(leg => end_of(edges, leg, true))
-  for leg in path { points.push(end_of(edges, leg, false)) }
-  points.filter_map(point => if point is :node(node) { node } else { none })
 }
 
 test "a translated route reaches just the surviving nodes that it reached before" {
@@ -328,7 +228,7 @@ test "a translated route reaches just the surviving nodes that it reached before
     var rng = random.new(u64(seed))
 
     path = random_path(edit rng, sample.edges)
-    kept = path.filter(leg => mapping.edge_fate(leg.edge) is :fused(_))
+    kept = off_spurs(mapping, path)
     expect nodes_reached(edges, mapping.simplified_path_lossy(path))
       == nodes_reached(sample.edges, kept).filter_map(node => mapping.simplified_node(node))
 
@@ -336,26 +236,6 @@ test "a translated route reaches just the surviving nodes that it reached before
     passed = nodes_reached(sample.edges, mapping.original_path(simple))
     expect passed.filter_map(node => mapping.simplified_node(node)) == nodes_reached(edges, simple)
   }
-}
-
-// The path with one leg replaced by another, which may be off the network or not join up.
-fn spoiled(edit rng: random.Rng, edge_count: Size, take path: List<Leg>) -> List<Leg> {
-  if path.is_empty() { return [ahead(rng.below(edge_count + 1), 0, 0)] }
-  edit leg = path[rng.below(path.size)]
-  nudge = 2 * rng.below(2) - 1
-  match rng.below(4) {
-    0 => leg.edge += nudge
-    1 => leg.low += nudge
-    2 => leg.high += nudge
-    else => leg.is_reversed = not leg.is_reversed
-  }
-
-  path
-}
-
-fn can_be_traveled(edges: [Edge<Road>], path: [Leg], shared: [SharedNode] = []) -> Bool {
-  path.all(leg => edges.get(leg.edge) is some(edge) and 0 <= leg.low <= leg.high <= edge.length)
-    and joins(edges, path, shared)
 }
 
 test "a path is accepted just if it can be traveled" {
@@ -405,18 +285,6 @@ test "of all the ways to change from an edge to its twin, just those at a node a
   expect turns > 1000
 }
 
-// The path with a leg that goes nowhere after each one that moves.
-fn with_pauses(path: [Leg]) -> List<Leg> {
-  var paused = List<Leg>()
-  for leg in path {
-    paused.push(leg)
-    reached = if leg.is_reversed { leg.low } else { leg.high }
-    if leg.low < leg.high { paused.push(ahead(leg.edge, reached, reached)) }
-  }
-
-  paused
-}
-
 test "a pause doesn't change a path's translation" {
   set_time_limit(120s)
   (with_twins, with_limit) = (each(false, true), each(false, true))
@@ -431,25 +299,6 @@ test "a pause doesn't change a path's translation" {
     simple = random_path(edit rng, result.network.edges, sample.shared_nodes(result))
     expect mapping.original_path(with_pauses(simple)) == mapping.original_path(simple)
   }
-}
-
-// The path with a pause before each leg and after the last, on any edge that has some length and
-// touches the path there. If the path is empty, the pause may be anywhere.
-fn with_random_pauses(edit rng: random.Rng, edges: [Edge<Road>], path: [Leg]) -> List<Leg> {
-  var pauses = List<Leg>(), paused = List<Leg>()
-  for number, edge in edges {
-    if edge.length > 0 {
-      pauses.append(List.filled_by(edge.length + 1, at => ahead(number, at, at)))
-    }
-  }
-
-  for at in 0..=path.size {
-    fitting = pauses.filter(pause => joins(edges, path[..at] + [pause] + path[at..]))
-    if rng.choice(fitting) is some(pause) { paused.push(pause) }
-    if path.get(at) is some(leg) { paused.push(leg) }
-  }
-
-  paused
 }
 
 test "pauses on any edge are left out, and the first move on a spur is refused" {
