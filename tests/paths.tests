@@ -1,5 +1,4 @@
 import passthrough { Leg, Mapping, Network, Options }
-import random
 import ./support/legs { ahead, back }
 import ./support/path_model {
   all_moves, can_be_traveled, end_of, hidden_edges, joins, nodes_reached, off_spurs, stops,
@@ -7,7 +6,7 @@ import ./support/path_model {
 }
 import ./support/random_paths { random_path, random_trip, spoiled, with_pauses, with_random_pauses }
 import ./support/roads { arrows, one_way, road, simplified, with_spur }
-import ./support/samples { random_sample }
+import ./support/samples { on_random_samples }
 
 // 0 -10-> 1 <-20- 2 -30-> 3, with a spur 2 -3-> 4. It's fused into one edge.
 fn fused_lane() -> Mapping {
@@ -133,31 +132,23 @@ test "a path is checked against its own network" {
 
 test "a simplified path is as long in the original network, and has the same ends" {
   set_time_limit(120s)
-  (with_twins, with_limit) = (each(false, true), each(false, true))
-  for seed in 0..1000 {
-    sample = random_sample(u64(seed), with_twins, with_limit)
-    result = sample.result()
-    var rng = random.new(u64(seed))
+  on_random_samples(1000, (sample, result, edit rng) => {
     path = random_path(edit rng, result.network.edges, sample.shared_nodes(result))
     original = result.mapping.original_path(path)
     expect joins(sample.edges, original) and unit_moves(original).size == unit_moves(path).size
     expect unit_moves(result.mapping.simplified_path(original)) == unit_moves(path)
-    if path.is_empty() { continue }
+    if path.is_empty() { return }
 
     start = result.mapping.original_position(end_of(result.network.edges, path[0], true))
     expect end_of(sample.edges, original[0], true) == start
     end = result.mapping.original_position(end_of(result.network.edges, path[path.size - 1], false))
     expect end_of(sample.edges, original[original.size - 1], false) == end
-  }
+  })
 }
 
 test "an original path comes back as the same route, apart from its spurs" {
   set_time_limit(120s)
-  (with_twins, with_limit) = (each(false, true), each(false, true))
-  for seed in 0..1000 {
-    sample = random_sample(u64(seed), with_twins, with_limit)
-    result = sample.result()
-    var rng = random.new(u64(seed))
+  on_random_samples(1000, (sample, result, edit rng) => {
     path = random_path(edit rng, sample.edges)
     kept = off_spurs(result.mapping, path)
     simple = result.mapping.simplified_path_lossy(path)
@@ -168,17 +159,13 @@ test "an original path comes back as the same route, apart from its spurs" {
     } else {
       expect result.mapping.simplified_path(path) fails :on_spur(_)
     }
-  }
+  })
 }
 
 // `unit_moves` can't see an edge of no length, so this compares the legs themselves.
 test "a trip along whole fused edges translates exactly, even where they have no length" {
   set_time_limit(120s)
-  (with_twins, with_limit) = (each(false, true), each(false, true))
-  for seed in 0..3000 {
-    sample = random_sample(u64(seed), with_twins, with_limit)
-    result = sample.result()
-    var rng = random.new(u64(seed))
+  on_random_samples(3000, (sample, result, edit rng) => {
     trip = random_trip(edit rng, result.network.edges)
     original = trip.flat_map(leg => {
       legs = result.mapping.original_edges(leg.edge).map(step => Leg {
@@ -192,40 +179,33 @@ test "a trip along whole fused edges translates exactly, even where they have no
     })
 
     expect_same_route(result.mapping, trip, original)
-  }
+  })
 }
 
 test "a path keeps its edges of no length, unless it stops beside some inside a fused edge" {
   set_time_limit(120s)
   var crossings = 0
-  with_twins = each(false, true)
 
   // A limit leaves fewer such edges inside, so it takes more networks to find as many.
   (with_limit, seeds) = each((false, 10_000), (true, 25_000))
-  for seed in 0..seeds {
-    sample = random_sample(u64(seed), with_twins, with_limit)
-    mapping = sample.result().mapping
-    var rng = random.new(u64(seed))
+  on_random_samples(seeds, (sample, result, edit rng) => {
+    mapping = result.mapping
     path = random_path(edit rng, sample.edges)
     kept = off_spurs(mapping, path)
     ends = stops(sample.edges, kept)
     hidden = hidden_edges(sample.edges, mapping)
-    if hidden.any(edge => ends.has(:node(edge.from)) or ends.has(:node(edge.to))) { continue }
+    if hidden.any(edge => ends.has(:node(edge.from)) or ends.has(:node(edge.to))) { return }
     expect all_moves(mapping.original_path(mapping.simplified_path_lossy(path))) == all_moves(kept)
     crossings += kept.count(leg => hidden.has(sample.edges[leg.edge]))
-  }
+  }, with_limit: with_limit)
 
   expect crossings > 100
 }
 
 test "a translated route reaches just the surviving nodes that it reached before" {
   set_time_limit(120s)
-  (with_twins, with_limit) = (each(false, true), each(false, true))
-  for seed in 0..1000 {
-    sample = random_sample(u64(seed), with_twins, with_limit)
-    result = sample.result()
+  on_random_samples(1000, (sample, result, edit rng) => {
     (edges, mapping) = (result.network.edges, result.mapping)
-    var rng = random.new(u64(seed))
 
     path = random_path(edit rng, sample.edges)
     kept = off_spurs(mapping, path)
@@ -235,16 +215,12 @@ test "a translated route reaches just the surviving nodes that it reached before
     simple = random_path(edit rng, edges, sample.shared_nodes(result))
     passed = nodes_reached(sample.edges, mapping.original_path(simple))
     expect passed.filter_map(node => mapping.simplified_node(node)) == nodes_reached(edges, simple)
-  }
+  })
 }
 
 test "a path is accepted just if it can be traveled" {
   set_time_limit(120s)
-  (with_twins, with_limit) = (each(false, true), each(false, true))
-  for seed in 0..1000 {
-    sample = random_sample(u64(seed), with_twins, with_limit)
-    result = sample.result()
-    var rng = random.new(u64(seed))
+  on_random_samples(1000, (sample, result, edit rng) => {
     original = spoiled(edit rng, sample.edges.size, random_path(edit rng, sample.edges))
     expect (result.mapping.simplified_path_lossy(original) succeeds)
       == can_be_traveled(sample.edges, original)
@@ -253,7 +229,7 @@ test "a path is accepted just if it can be traveled" {
     shared = sample.shared_nodes(result)
     simple = spoiled(edit rng, edges.size, random_path(edit rng, edges, shared))
     expect (result.mapping.original_path(simple) succeeds) == can_be_traveled(edges, simple, shared)
-  }
+  })
 }
 
 test "of all the ways to change from an edge to its twin, just those at a node are accepted" {
@@ -262,53 +238,49 @@ test "of all the ways to change from an edge to its twin, just those at a node a
 
   // A limit leaves fewer nodes to turn at, so it takes more networks to find as many.
   (with_limit, seeds) = each((false, 1000), (true, 3000))
-  for seed in 0..seeds {
-    sample = random_sample(u64(seed), with_twins: true, with_limit: with_limit)
-    result = sample.result()
-    (edges, shared) = (result.network.edges, sample.shared_nodes(result))
-    for number, edge in edges {
-      twin = result.mapping.twin_edge(number) else continue
-      for high in 1..edge.length {
-        for low in 0..edges[twin].length {
-          path = [ahead(number, 0, high), ahead(twin, low, edges[twin].length)]
-          if joins(edges, path, shared) {
-            expect result.mapping.simplified_path(result.mapping.original_path(path)) == path
-            turns += 1
-          } else {
-            expect result.mapping.original_path(path) fails :not_joined(1)
+  on_random_samples(
+    seeds,
+    (sample, result, edit _) => {
+      (edges, shared) = (result.network.edges, sample.shared_nodes(result))
+      for number, edge in edges {
+        twin = result.mapping.twin_edge(number) else continue
+        for high in 1..edge.length {
+          for low in 0..edges[twin].length {
+            path = [ahead(number, 0, high), ahead(twin, low, edges[twin].length)]
+            if joins(edges, path, shared) {
+              expect result.mapping.simplified_path(result.mapping.original_path(path)) == path
+              turns += 1
+            } else {
+              expect result.mapping.original_path(path) fails :not_joined(1)
+            }
           }
         }
       }
-    }
-  }
+    },
+    with_twins: true,
+    with_limit: with_limit,
+  )
 
   expect turns > 1000
 }
 
 test "a pause doesn't change a path's translation" {
   set_time_limit(120s)
-  (with_twins, with_limit) = (each(false, true), each(false, true))
-  for seed in 0..1000 {
-    sample = random_sample(u64(seed), with_twins, with_limit)
-    result = sample.result()
+  on_random_samples(1000, (sample, result, edit rng) => {
     mapping = result.mapping
-    var rng = random.new(u64(seed))
     original = random_path(edit rng, sample.edges)
     expect mapping.simplified_path_lossy(with_pauses(original))
       == mapping.simplified_path_lossy(original)
     simple = random_path(edit rng, result.network.edges, sample.shared_nodes(result))
     expect mapping.original_path(with_pauses(simple)) == mapping.original_path(simple)
-  }
+  })
 }
 
 test "pauses on any edge are left out, and the first move on a spur is refused" {
   set_time_limit(120s)
   var pauses_on_spurs = 0
-  with_twins = each(false, true)
-  for seed in 0..12_000 {
-    sample = random_sample(u64(seed), with_twins)
-    mapping = sample.result().mapping
-    var rng = random.new(u64(seed))
+  on_random_samples(12_000, (sample, result, edit rng) => {
+    mapping = result.mapping
     path = copy random_path(edit rng, sample.edges).first_items(rng.below(5))
     paused = with_random_pauses(edit rng, sample.edges, path)
     on_spurs = paused.filter(leg => mapping.edge_fate(leg.edge) is :trimmed(_))
@@ -318,7 +290,7 @@ test "pauses on any edge are left out, and the first move on a spur is refused" 
       expect mapping.simplified_path(paused) == mapping.simplified_path(path)
       pauses_on_spurs += on_spurs.size
     }
-  }
+  }, with_limit: false)
 
   expect pauses_on_spurs > 100
 }

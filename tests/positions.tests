@@ -1,6 +1,6 @@
 import passthrough { Edge, Mapping, Options, Placement, Position, SpurPosition }
 import ./support/roads { Road, road, simplified }
-import ./support/samples { random_sample }
+import ./support/samples { on_random_samples }
 
 // 0 -10-> 1 <-20- 2 -30-> 3, with a spur 2 <-3- 4 <-2- 5.
 fn lane_with_spur(fuse_after_trimming: Bool) -> Mapping {
@@ -67,10 +67,7 @@ fn all_points(node_count: Size, edges: [Edge<Road>]) -> List<Position> {
 
 test "every simplified point comes back from the original network, or as its node's first place" {
   set_time_limit(120s)
-  (with_twins, with_limit) = (each(false, true), each(false, true))
-  for seed in 0..1000 {
-    sample = random_sample(u64(seed), with_twins, with_limit)
-    result = sample.result()
+  on_random_samples(1000, (sample, result, edit _) => {
     shared = sample.shared_nodes(result)
     for point in all_points(result.network.node_count, result.network.edges) {
       original = result.mapping.original_position(point)
@@ -82,15 +79,12 @@ test "every simplified point comes back from the original network, or as its nod
 
       expect result.mapping.simplified_position(original) == :kept(first)
     }
-  }
+  })
 }
 
 test "every original point is placed as far along its chain as a walk finds it" {
   set_time_limit(120s)
-  (with_twins, with_limit) = (each(false, true), each(false, true))
-  for seed in 0..1000 {
-    sample = random_sample(u64(seed), with_twins, with_limit)
-    result = sample.result()
+  on_random_samples(1000, (sample, result, edit _) => {
     mapping = result.mapping
     var places = List.filled(sample.node_count, List<Placement>())
     for number in 0..result.network.edges.size {
@@ -116,7 +110,7 @@ test "every original point is placed as far along its chain as a walk finds it" 
     }
 
     expect_places(mapping, places)
-  }
+  })
 }
 
 // Each node for which any places were found has just those, and translates to the first.
@@ -130,10 +124,7 @@ fn expect_places(mapping: Mapping, places: [List<Placement>]) {
 
 test "an offset where nodes were fused away translates to the first of them" {
   set_time_limit(120s)
-  (with_twins, with_limit) = (each(false, true), each(false, true))
-  for seed in 0..1000 {
-    sample = random_sample(u64(seed), with_twins, with_limit)
-    result = sample.result()
+  on_random_samples(1000, (sample, result, edit _) => {
     for number, fused in result.network.edges {
       steps = result.mapping.original_edges(number)
       offsets = List.filled_by(steps.size - 1, last => {
@@ -146,15 +137,13 @@ test "an offset where nodes were fused away translates to the first of them" {
           == :node(fused.data.nodes[first + 1])
       }
     }
-  }
+  })
 }
 
 test "every point on a spur is as far from its root as a walk finds it, and has its direction" {
   set_time_limit(120s)
-  (with_twins, with_limit) = (each(false, true), each(false, true))
-  for seed in 0..1000 {
-    sample = random_sample(u64(seed), with_twins, with_limit)
-    mapping = sample.result().mapping
+  on_random_samples(1000, (sample, result, edit _) => {
+    mapping = result.mapping
     var places = List.filled(sample.node_count, List<Placement>())
     for number, spur in mapping.spurs() {
       :kept(root) = mapping.simplified_position(:node(spur.root)) else panic("the root is gone")
@@ -176,5 +165,5 @@ test "every point on a spur is as far from its root as a walk finds it, and has 
     }
 
     expect_places(mapping, places)
-  }
+  })
 }

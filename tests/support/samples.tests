@@ -136,6 +136,23 @@ pub fn random_sample(seed: u64, with_twins: Bool = false, with_limit: Bool = fal
   if with_limit { sample.with_limit(rng.below(9) - 1) } else { sample }
 }
 
+// Calls `check` with this many random samples, the result of each, and random numbers that are the
+// same on every run. The test runs both with and without twins and a length limit, unless it says.
+pub fn on_random_samples(
+  count: Size,
+  check: fn(Sample, Simplified<Road>, edit random.Rng),
+  with_twins: Bool? = none,
+  with_limit: Bool? = none,
+) {
+  has_twins = with_twins else each(false, true)
+  has_limit = with_limit else each(false, true)
+  for seed in 0..count {
+    sample = random_sample(u64(seed), has_twins, has_limit)
+    var rng = random.new(u64(seed))
+    check(sample, sample.result(), edit rng)
+  }
+}
+
 // Now and then the edge differs from the rest of its string.
 fn random_edge(edit rng: random.Rng, from: Int, to: Int, is_one_way: Bool) -> Edge<Road> {
   length = rng.below(4)
