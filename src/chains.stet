@@ -61,18 +61,11 @@ pub fn trace_chains(links: [Link], passages: [Passage?], is_trimmed: [Bool]) -> 
   require is_trimmed.size == links.size
   proved require rules.ends_within(links, passages.size)
   proved require rules.total_length(links) <= Int.max_value()
-  claim never panics
-  claim terminates
   proved require rules.are_passages(links, is_trimmed, passages)
   proved require rules.twins_match(links) and rules.flags_whole_roads(links, is_trimmed)
-  claim rules.chains_are_paired(links, result)
-  claim every chain in result {
-    rules.is_route(links, chain) and rules.only_passes(links, passages, chain)
-  }
-
-  claim every edge in 0..links.size {
-    rules.uses_in_chains(result, edge) == Int(not is_trimmed[edge])
-  }
+  claim never panics
+  claim terminates
+  claim rules.is_tracing(links, passages, is_trimmed, result)
 
   var chains = List<Chain>(), is_taken = copy is_trimmed, has_twins = false
   for edge in 0..links.size {
@@ -245,7 +238,7 @@ fn twin_chains(links: [Link], steps: [Step], passages: ProofOnly<[Passage?]>) ->
 fn chain_of(links: [Link], steps: [Step]) -> Chain {
   require not steps.is_empty()
   proved require every step in steps { step.edge < links.size }
-  proved require rules.length_along(links, steps) <= Int.max_value()
+  proved require rules.steps_length(links, steps) <= Int.max_value()
   claim never panics
   claim result.pieces.size == steps.size and every i, piece in result.pieces {
     piece.step == steps[i]
@@ -265,7 +258,7 @@ fn chain_of(links: [Link], steps: [Step]) -> Chain {
 
   var pieces = List<Piece>(), length: Length = 0
   for at, step in steps {
-    invariant length == rules.length_along(links, steps[..at])
+    invariant length == rules.steps_length(links, steps[..at])
     invariant every i, piece in pieces {
       piece.step == steps[i]
         and steps[i].edge < links.size
@@ -274,7 +267,7 @@ fn chain_of(links: [Link], steps: [Step]) -> Chain {
         and piece.start == if i == 0 { 0 } else { pieces[i - 1].end }
     }
 
-    prove rules.length_along(links, steps[..at + 1]) <= rules.length_along(links, steps)
+    prove rules.steps_length(links, steps[..at + 1]) <= rules.steps_length(links, steps)
     end = length + links[step.edge].length
     pieces.push(Piece { step, from: source(links, step), start: length, end })
     length = end

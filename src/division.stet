@@ -35,7 +35,7 @@ pub fn divide<E>(
   proved require rules.total_length(links) <= Int.max_value()
   proved require rules.twins_match(links)
   claim if succeeds { rules.keeps_roads_whole(links, result.chains, result.spurs) }
-  claim if succeeds { rules.only_fuse_long_twins(links, result.chains) }
+  claim if succeeds { rules.only_fuse_twins_with_length(links, result.chains) }
   claim if succeeds { rules.is_division(links, result.chains, result.spurs) }
   claim if succeeds { rules.meet_only_at_ends(links, result.chains, result.spurs) }
   claim if succeeds {
@@ -95,7 +95,7 @@ pub fn divide<E>(
 
   if not spurs.is_empty() or is_for_spurs { chains = trace_chains(links, ways_through, is_trimmed) }
 
-  prove rules.only_join_long_twins(links, ways_through)
+  prove rules.only_join_twins_with_length(links, ways_through)
   prove rules.are_passages(links, is_left_out, ways_through)
   prove every node in options.protected { not rules.has_passage(ways_through, node) }
   prove every found in ways_through {
@@ -112,7 +112,7 @@ pub fn divide<E>(
     lemmas.approved_chain_is_of_one_kind(links, ways_through, chain, can_fuse)
   }
 
-  proof lemmas.fused_twins_are_long(links, open_ways, ways_through, chains)
+  proof lemmas.traced_twins_have_length(links, open_ways, ways_through, chains)
   Division { chains, spurs }
 }
 

@@ -5,7 +5,7 @@ import ./division { Division, Options }
 import ./network { Edge, Link }
 import ./passages { Passage, Step }
 import ./rules {
-  are_links_of, length_along, total_length, uses_in_steps, steps_of, node_at, offset_at, are_alike,
+  are_links_of, steps_length, total_length, uses_in_steps, steps_of, node_at, offset_at, are_alike,
   is_approved, is_of_one_kind, is_route, only_passes, ignored_spurs, inner_nodes_may_go,
   is_division, is_inside, is_pass_through, is_swallowed, is_unbranched, may_be_trimmed, may_go,
   uses_in_chain, uses_in_chains, uses_in_spurs,
@@ -106,22 +106,22 @@ pub proof fn approved_chain_is_of_one_kind<E>(
   claim is_of_one_kind(chain, judge)
 }
 
-pub proof fn fused_twins_are_long(
+pub proof fn traced_twins_have_length(
   links: [Link],
   before: [Passage?],
   after: [Passage?],
   chains: [Chain],
 ) {
-  require rules.twins_match(links), rules.only_join_long_twins(links, before)
+  require rules.twins_match(links), rules.only_join_twins_with_length(links, before)
   require rules.only_closes(before, after)
   require every chain in chains { is_route(links, chain) and only_passes(links, after, chain) }
-  claim rules.only_fuse_long_twins(links, chains)
+  claim rules.only_fuse_twins_with_length(links, chains)
 
   prove every chain in chains {
     every i, piece in chain.pieces {
       chain.twin_length is none
         or chain.pieces.size == 1
-        or rules.is_long_pair(links, piece.step.edge)
+        or rules.is_pair_with_length(links, piece.step.edge)
     }
   } by {
     at = max(i, 1)
@@ -185,7 +185,7 @@ pub proof fn chain_is_a_walk<Data: Owned>(
 // Steps that use no edge twice are no longer than all the edges together.
 pub proof fn distinct_steps_fit(links: [Link], steps: [Step]) {
   require every edge in 0..links.size { uses_in_steps(steps, edge) <= 1 }
-  claim length_along(links, steps) <= total_length(links)
+  claim steps_length(links, steps) <= total_length(links)
   decreases links.size
 
   if links.size > 0 {
@@ -199,8 +199,8 @@ proof fn last_link_adds(links: [Link], steps: [Step]) {
   require links.size > 0
 
   spec last = links.size - 1
-  claim length_along(links, steps)
-    == length_along(links[..last], steps) + uses_in_steps(steps, last) * links[last].length
+  claim steps_length(links, steps)
+    == steps_length(links[..last], steps) + uses_in_steps(steps, last) * links[last].length
 
   decreases steps.size
 

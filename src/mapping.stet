@@ -45,7 +45,7 @@ pub type Mapping {
   claim rules.meet_only_at_ends(@links, @chains, @spur_chains)
   claim @edge_homes.size == @links.size and edges_are_housed(@edge_homes, @chains, @spur_chains)
   claim rules.keeps_roads_whole(@links, @chains, @spur_chains)
-  claim rules.only_fuse_long_twins(@links, @chains)
+  claim rules.only_fuse_twins_with_length(@links, @chains)
   claim nodes_are_housed(@links, @edge_homes, @node_homes, @chains, @spur_chains)
   claim nodes_are_numbered(@node_homes, @original_nodes)
 
@@ -66,7 +66,7 @@ pub fn mapping_of(node_count: Size, take links: List<Link>, take division: Divis
   proved require rules.is_division(links, division.chains, division.spurs)
   proved require rules.meet_only_at_ends(links, division.chains, division.spurs)
   proved require rules.keeps_roads_whole(links, division.chains, division.spurs)
-  proved require rules.only_fuse_long_twins(links, division.chains)
+  proved require rules.only_fuse_twins_with_length(links, division.chains)
   proved require rules.ends_within(links, node_count)
   claim never panics
   claim terminates

@@ -2,8 +2,8 @@
 
 import ./network { Link }
 import ./rules {
-  are_passages, degree, ends_within, fewest_ends, has_passage, is_approved, lists_both_ends,
-  lists_only_exits, flags_whole_roads, only_join_long_twins, twins_match,
+  are_passages, degree, ends_within, fewest_roads, has_passage, is_approved, lists_both_ends,
+  lists_only_exits, flags_whole_roads, only_join_twins_with_length, twins_match,
 }
 
 // An edge, and which way it's followed. A reversed step goes from the edge's `to` to its `from`.
@@ -35,7 +35,7 @@ pub fn meetings(node_count: Size, links: [Link], is_trimmed: [Bool]) -> List<Mee
   claim never panics
   claim result.size == node_count and lists_only_exits(links, is_trimmed, result)
   claim every edge, link in links { is_trimmed[edge] or lists_both_ends(result, edge, link) }
-  claim every node, meeting in result { fewest_ends(meeting) <= degree(links, node) }
+  claim every node, meeting in result { fewest_roads(meeting) <= degree(links, node) }
 
   var meetings = List.filled(node_count, Meeting.isolated)
   for edge, link in links {
@@ -78,7 +78,7 @@ pub fn passages<E>(
   proved require twins_match(links) and flags_whole_roads(links, is_trimmed)
   claim if succeeds { result.size == is_protected.size }
   claim if succeeds { are_passages(links, is_trimmed, result) }
-  claim if succeeds { is_for_spurs or only_join_long_twins(links, result) }
+  claim if succeeds { is_for_spurs or only_join_twins_with_length(links, result) }
   claim if succeeds {
     every node, protected in is_protected { not (protected and has_passage(result, node)) }
   }
@@ -92,7 +92,7 @@ pub fn passages<E>(
   at_nodes = meetings(is_protected.size, links, is_trimmed)
   var passages = List<Passage?>()
   for node, meeting in at_nodes {
-    invariant is_for_spurs or only_join_long_twins(links, passages)
+    invariant is_for_spurs or only_join_twins_with_length(links, passages)
 
     passages.push(
       if is_protected[node] { none } else { passage(links, meeting, can_fuse, is_for_spurs) }

@@ -89,7 +89,7 @@ pub spec fn step_back(links: [Link], step: Step) -> Step {
 }
 
 // The edge has a twin, and both have some length.
-pub spec fn is_long_pair(links: [Link], edge: Int) -> Bool {
+pub spec fn is_pair_with_length(links: [Link], edge: Int) -> Bool {
   links.get(edge) is some(link)
     and link.length > 0
     and link.twin is some(twin)
@@ -98,19 +98,20 @@ pub spec fn is_long_pair(links: [Link], edge: Int) -> Bool {
 }
 
 // No passage leads onto twins of which either has no length.
-pub spec fn only_join_long_twins(links: [Link], passages: [Passage?]) -> Bool {
+pub spec fn only_join_twins_with_length(links: [Link], passages: [Passage?]) -> Bool {
   every found in passages {
     if found is some(passage) and has_twin(links, passage.first.edge) {
-      is_long_pair(links, passage.first.edge) and is_long_pair(links, passage.second.edge)
+      is_pair_with_length(links, passage.first.edge)
+        and is_pair_with_length(links, passage.second.edge)
     }
   }
 }
 
 // Where a chain has two pieces of twins in a row, all four edges have some length.
-pub spec fn only_fuse_long_twins(links: [Link], chains: [Chain]) -> Bool {
+pub spec fn only_fuse_twins_with_length(links: [Link], chains: [Chain]) -> Bool {
   every chain in chains {
     if chain.twin_length is not none and chain.pieces.size > 1 {
-      every piece in chain.pieces { is_long_pair(links, piece.step.edge) }
+      every piece in chain.pieces { is_pair_with_length(links, piece.step.edge) }
     }
   }
 }
@@ -442,7 +443,8 @@ pub spec fn degree(links: [Link], node: Int) -> Int {
   links.sum(link => Int(link.from == node) + Int(link.to == node and link.twin is none))
 }
 
-pub spec fn fewest_ends(meeting: Meeting) -> Int {
+// How many roads it takes to make this meeting.
+pub spec fn fewest_roads(meeting: Meeting) -> Int {
   match meeting {
     :isolated => 0
     :dead_end(_) => 1
@@ -618,7 +620,7 @@ pub spec fn are_links_of<Data: Owned>(links: [Link], edges: [Edge<Data>]) -> Boo
 
 pub spec fn total_length(links: [Link]) -> Int { links.sum(link => link.length) }
 
-pub spec fn length_along(links: [Link], steps: [Step]) -> Int {
+pub spec fn steps_length(links: [Link], steps: [Step]) -> Int {
   steps.sum(step => if step.edge < links.size { links[step.edge].length } else { 0 })
 }
 
