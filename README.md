@@ -128,7 +128,7 @@ In translating:
 - Of the paths that `simplified_path_lossy` accepts, `simplified_path` refuses just those that do more than pause on a spur.
 - No position or path causes a panic.
 
-src/laws.stet states most of these in terms of the calls above, and src/rules.stet and src/walks.stet define their words.
+src/laws.stet states most of these in terms of the calls above, and src/rules.stet, src/promises.stet and src/walks.stet define their words.
 
 ### Where the proofs stop
 - They're checked for edges that hold an Int, with any `can_fuse` and `reverse` that depend only on their arguments and can't fail, and one `combine` (proved.stet). The package never looks inside your data, but your own functions can still fail, panic or run forever.

@@ -5,6 +5,7 @@ pub module
 
 import ./src/chains { Chain }
 import ./src/division { divide }
+import ./src/invariants
 import ./src/legs
 import ./src/lemmas
 import ./src/mapping { mapping_of, simplified_network }
@@ -72,14 +73,14 @@ pub fn simplify<Data: Owned + Copy, E>(
   var links = links_of(original)
   if options.pair_twins { pair_twins(edit links) }
   prove rules.names_twins(links, options.pair_twins) by { unfold rules.names_twins(links, false) }
-  prove rules.are_links_of(links, original.edges) and rules.twins_match(links)
+  prove rules.are_links_of(links, original.edges) and invariants.twins_match(links)
   divided = divide(original.node_count, links, options, (before, after) => {
     prove before.edge < original.edges.size and after.edge < original.edges.size
     can_fuse(facing(original, before, reverse), facing(original, after, reverse))
   })
 
   prove every node in 0..original.node_count {
-    if rules.is_swallowed(divided.chains, divided.spurs, node) {
+    if invariants.is_swallowed(divided.chains, divided.spurs, node) {
       rules.may_go(links, options, divided.spurs, node)
     }
   } by {

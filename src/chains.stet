@@ -1,5 +1,6 @@
 // Divides a network's edges into chains, each of which runs between nodes that stay.
 
+import ./invariants
 import ./lemmas
 import ./network { Direction, Length, Link }
 import ./passages { Passage, Step, source, target, way_back }
@@ -59,22 +60,23 @@ pub fn Chain.shared_node(self, offset: Int) -> Size? {
 // lowest-numbered edges, and each points the same way as that edge.
 pub fn trace_chains(links: [Link], passages: [Passage?], is_trimmed: [Bool]) -> List<Chain> {
   require is_trimmed.size == links.size
-  proved require rules.ends_within(links, passages.size)
-  proved require rules.total_length(links) <= Int.max_value()
-  proved require rules.are_passages(links, is_trimmed, passages)
-  proved require rules.twins_match(links) and rules.flags_whole_roads(links, is_trimmed)
+  proved require invariants.ends_within(links, passages.size)
+  proved require invariants.total_length(links) <= Int.max_value()
+  proved require invariants.are_passages(links, is_trimmed, passages)
+  proved require invariants.twins_match(links) and invariants.flags_whole_roads(links, is_trimmed)
   claim never panics
   claim terminates
-  claim rules.is_tracing(links, passages, is_trimmed, result)
+  claim invariants.is_tracing(links, passages, is_trimmed, result)
 
   var chains = List<Chain>(), is_taken = copy is_trimmed, has_twins = false
   for edge in 0..links.size {
     invariant every chain in chains {
-      rules.is_route(links, chain) and rules.only_passes(links, passages, chain)
+      rules.is_route(links, chain) and invariants.only_passes(links, passages, chain)
     }
 
     invariant every e in 0..edge { is_taken[e] }
-    invariant rules.chains_are_paired(links, chains) and rules.flags_whole_roads(links, is_taken)
+    invariant invariants.chains_are_paired(links, chains)
+      and invariants.flags_whole_roads(links, is_taken)
 
     invariant every e in 0..links.size {
       Int(is_taken[e]) == Int(is_trimmed[e]) + rules.uses_in_chains(chains, e)
@@ -121,17 +123,17 @@ fn run_through(
     and is_trimmed.size == links.size
     and edge < links.size
     and not is_taken[edge]
-  proved require rules.are_passages(links, is_trimmed, passages)
+  proved require invariants.are_passages(links, is_trimmed, passages)
   proved require every e in 0..links.size { is_taken[e] or not is_trimmed[e] }
-  proved require rules.ends_within(links, passages.size)
-  proved require rules.twins_match(links) and rules.flags_whole_roads(links, is_taken)
-  proved require rules.flags_whole_roads(links, is_trimmed)
+  proved require invariants.ends_within(links, passages.size)
+  proved require invariants.twins_match(links) and invariants.flags_whole_roads(links, is_taken)
+  proved require invariants.flags_whole_roads(links, is_trimmed)
   claim never panics
-  claim rules.flags_whole_roads(links, is_taken)
-  claim rules.is_run(links, passages, result, false) and is_taken[edge]
+  claim invariants.flags_whole_roads(links, is_taken)
+  claim invariants.is_run(links, passages, result, false) and is_taken[edge]
   claim rules.has_twin(links, result[0].edge) == rules.has_twin(links, edge)
   claim every e in 0..links.size {
-    Int(is_taken[e]) == Int((old is_taken)[e]) + rules.road_uses(links, result, e)
+    Int(is_taken[e]) == Int((old is_taken)[e]) + invariants.road_uses(links, result, e)
   }
 
   take_road(links, edge, edit is_taken)
@@ -155,21 +157,21 @@ fn walk_on(
   is_backward: ProofOnly<Bool>,
 ) {
   proved require is_taken.size == links.size and is_trimmed.size == links.size
-  proved require rules.are_passages(links, is_trimmed, passages)
-  proved require rules.is_run(links, passages, steps, is_backward)
+  proved require invariants.are_passages(links, is_trimmed, passages)
+  proved require invariants.is_run(links, passages, steps, is_backward)
   proved require every e in 0..links.size { is_taken[e] or not is_trimmed[e] }
   proved require every step in steps { not is_trimmed[step.edge] }
-  proved require rules.ends_within(links, passages.size)
-  proved require rules.twins_match(links) and rules.flags_whole_roads(links, is_taken)
+  proved require invariants.ends_within(links, passages.size)
+  proved require invariants.twins_match(links) and invariants.flags_whole_roads(links, is_taken)
   claim never panics
   claim terminates
-  claim rules.flags_whole_roads(links, is_taken)
-  claim rules.is_run(links, passages, steps, is_backward) and steps[0] == (old steps)[0]
+  claim invariants.flags_whole_roads(links, is_taken)
+  claim invariants.is_run(links, passages, steps, is_backward) and steps[0] == (old steps)[0]
   claim every step in steps { not is_trimmed[step.edge] }
   claim every e in 0..links.size { is_taken[e] or not (old is_taken)[e] }
   claim every e in 0..links.size {
-    Int(is_taken[e]) - rules.road_uses(links, steps, e)
-      == Int((old is_taken)[e]) - rules.road_uses(links, old steps, e)
+    Int(is_taken[e]) - invariants.road_uses(links, steps, e)
+      == Int((old is_taken)[e]) - invariants.road_uses(links, old steps, e)
   }
 
   while passages[target(links, steps[steps.size - 1])] is some(passage) {
@@ -197,13 +199,17 @@ fn turned_around(
   passages: ProofOnly<[Passage?]>,
   is_backward: ProofOnly<Bool>,
 ) -> List<Step> {
-  proved require rules.twins_match(links) and rules.is_run(links, passages, steps, is_backward)
+  proved require invariants.twins_match(links)
+    and invariants.is_run(links, passages, steps, is_backward)
   claim never panics
-  claim result.size == steps.size
-    and every i, step in result { step == rules.step_back(links, steps[steps.size - 1 - i]) }
-  claim rules.is_run(links, passages, result, not is_backward)
+  claim result.size == steps.size and every i, step in result {
+    step == invariants.step_back(links, steps[steps.size - 1 - i])
+  }
+
+  claim invariants.is_run(links, passages, result, not is_backward)
   claim every edge in 0..links.size {
-    rules.uses_in_steps(result, edge) == rules.uses_in_steps(steps, rules.partner(links, edge))
+    invariants.uses_in_steps(result, edge)
+      == invariants.uses_in_steps(steps, rules.partner(links, edge))
   }
 
   // A run has twins throughout or not at all, and it's slow to look up each edge for nothing.
@@ -213,17 +219,18 @@ fn turned_around(
 
 // The two directions of a run of twins.
 fn twin_chains(links: [Link], steps: [Step], passages: ProofOnly<[Passage?]>) -> (Chain, Chain) {
-  proved require rules.twins_match(links) and rules.total_length(links) <= Int.max_value()
-  proved require rules.is_run(links, passages, steps, false)
+  proved require invariants.twins_match(links) and invariants.total_length(links) <= Int.max_value()
+  proved require invariants.is_run(links, passages, steps, false)
     and rules.has_twin(links, steps[0].edge)
-  proved require every edge in 0..links.size { rules.road_uses(links, steps, edge) <= 1 }
+  proved require every edge in 0..links.size { invariants.road_uses(links, steps, edge) <= 1 }
   claim never panics
-  claim rules.is_route(links, result.0) and rules.only_passes(links, passages, result.0)
-  claim rules.is_route(links, result.1) and rules.only_passes(links, passages, result.1)
-  claim rules.mirrors(links, result.0, result.1) and rules.mirrors(links, result.1, result.0)
+  claim rules.is_route(links, result.0) and invariants.only_passes(links, passages, result.0)
+  claim rules.is_route(links, result.1) and invariants.only_passes(links, passages, result.1)
+  claim invariants.mirrors(links, result.0, result.1)
+    and invariants.mirrors(links, result.1, result.0)
   claim every edge in 0..links.size {
     rules.uses_in_chain(result.0, edge) + rules.uses_in_chain(result.1, edge)
-      == rules.road_uses(links, steps, edge)
+      == invariants.road_uses(links, steps, edge)
   }
 
   steps_back = turned_around(links, steps, passages, proof_only(false))
@@ -238,7 +245,7 @@ fn twin_chains(links: [Link], steps: [Step], passages: ProofOnly<[Passage?]>) ->
 fn chain_of(links: [Link], steps: [Step]) -> Chain {
   require not steps.is_empty()
   proved require every step in steps { step.edge < links.size }
-  proved require rules.steps_length(links, steps) <= Int.max_value()
+  proved require invariants.steps_length(links, steps) <= Int.max_value()
   claim never panics
   claim result.pieces.size == steps.size and every i, piece in result.pieces {
     piece.step == steps[i]
@@ -253,12 +260,12 @@ fn chain_of(links: [Link], steps: [Step]) -> Chain {
     and result.direction == links[steps[0].edge].direction
     and result.twin_length is none
   claim every edge: Int {
-    rules.uses_in_chain(result, edge) == rules.uses_in_steps(steps, edge)
+    rules.uses_in_chain(result, edge) == invariants.uses_in_steps(steps, edge)
   }
 
   var pieces = List<Piece>(), length: Length = 0
   for at, step in steps {
-    invariant length == rules.steps_length(links, steps[..at])
+    invariant length == invariants.steps_length(links, steps[..at])
     invariant every i, piece in pieces {
       piece.step == steps[i]
         and steps[i].edge < links.size
@@ -267,7 +274,7 @@ fn chain_of(links: [Link], steps: [Step]) -> Chain {
         and piece.start == if i == 0 { 0 } else { pieces[i - 1].end }
     }
 
-    prove rules.steps_length(links, steps[..at + 1]) <= rules.steps_length(links, steps)
+    prove invariants.steps_length(links, steps[..at + 1]) <= invariants.steps_length(links, steps)
     end = length + links[step.edge].length
     pieces.push(Piece { step, from: source(links, step), start: length, end })
     length = end

@@ -2,6 +2,7 @@
 
 import ./chains { Chain, trace_chains }
 import ./ends { keep_nodes_at_ends }
+import ./invariants
 import ./lemmas
 import ./limit { keep_within_limit }
 import ./network { Link, NetworkError, protection_flags }
@@ -31,13 +32,19 @@ pub fn divide<E>(
   options: Options,
   can_fuse: fn(Step, Step) -> Bool fails E,
 ) -> Division fails NetworkError | E {
-  proved require rules.ends_within(links, node_count)
-  proved require rules.total_length(links) <= Int.max_value()
-  proved require rules.twins_match(links)
-  claim if succeeds { rules.keeps_roads_whole(links, result.chains, result.spurs) }
-  claim if succeeds { rules.only_fuse_twins_with_length(links, result.chains) }
+  proved require invariants.ends_within(links, node_count)
+  proved require invariants.total_length(links) <= Int.max_value()
+  proved require invariants.twins_match(links)
+  claim if succeeds {
+    invariants.keeps_roads_whole(links, result.chains, result.spurs)
+  }
+
+  claim if succeeds { invariants.only_fuse_twins_with_length(links, result.chains) }
   claim if succeeds { rules.is_division(links, result.chains, result.spurs) }
-  claim if succeeds { rules.meet_only_at_ends(links, result.chains, result.spurs) }
+  claim if succeeds {
+    invariants.meet_only_at_ends(links, result.chains, result.spurs)
+  }
+
   claim if succeeds {
     ignored = rules.ignored_spurs(options, result.spurs)
     every chain in result.chains { rules.inner_nodes_may_go(links, options, ignored, chain) }
@@ -95,11 +102,11 @@ pub fn divide<E>(
 
   if not spurs.is_empty() or is_for_spurs { chains = trace_chains(links, ways_through, is_trimmed) }
 
-  prove rules.only_join_twins_with_length(links, ways_through)
-  prove rules.are_passages(links, is_left_out, ways_through)
-  prove every node in options.protected { not rules.has_passage(ways_through, node) }
+  prove invariants.only_join_twins_with_length(links, ways_through)
+  prove invariants.are_passages(links, is_left_out, ways_through)
+  prove every node in options.protected { not invariants.has_passage(ways_through, node) }
   prove every found in ways_through {
-    if found is some(way) { rules.is_approved(links, way, can_fuse) }
+    if found is some(way) { invariants.is_approved(links, way, can_fuse) }
   }
 
   spec open_ways = ways_through
@@ -124,15 +131,15 @@ fn keep_more_nodes(
   edit ways_through: [Passage?],
   edit chains: List<Chain>,
 ) {
-  proved require rules.ends_within(links, ways_through.size)
-  proved require rules.total_length(links) <= Int.max_value()
-  proved require rules.twins_match(links) and rules.flags_whole_roads(links, is_trimmed)
-  proved require rules.are_passages(links, is_trimmed, ways_through)
-  proved require rules.is_tracing(links, ways_through, is_trimmed, chains)
+  proved require invariants.ends_within(links, ways_through.size)
+  proved require invariants.total_length(links) <= Int.max_value()
+  proved require invariants.twins_match(links) and invariants.flags_whole_roads(links, is_trimmed)
+  proved require invariants.are_passages(links, is_trimmed, ways_through)
+  proved require invariants.is_tracing(links, ways_through, is_trimmed, chains)
   claim never panics
   claim terminates
-  claim rules.only_closes(old ways_through, ways_through)
-  claim rules.is_tracing(links, ways_through, is_trimmed, chains)
+  claim invariants.only_closes(old ways_through, ways_through)
+  claim invariants.is_tracing(links, ways_through, is_trimmed, chains)
   claim every chain in chains { rules.is_short_enough(options, chain) }
   claim every chain in chains { rules.has_clear_ends(chain) }
 
@@ -145,7 +152,7 @@ fn keep_more_nodes(
   keep_nodes_at_ends(links, is_trimmed, edit ways_through, edit chains)
   prove every chain in chains { rules.is_short_enough(options, chain) } by {
     if options.max_fused_length is some(limit) {
-      prove every whole in old chains { rules.is_parted(ways_through, whole, limit) } by {
+      prove every whole in old chains { invariants.is_parted(ways_through, whole, limit) } by {
         lemmas.stays_parted(limited_ways, ways_through, whole, limit)
       }
 

@@ -2,6 +2,7 @@
 // couldn't tell such a node from the surviving one there.
 
 import ./chains { Chain, Piece, trace_chains }
+import ./invariants
 import ./lemmas
 import ./network { Link }
 import ./passages { Passage }
@@ -15,20 +16,20 @@ pub fn keep_nodes_at_ends(
   edit passages: [Passage?],
   edit chains: List<Chain>,
 ) {
-  proved require rules.ends_within(links, passages.size)
-  proved require rules.total_length(links) <= Int.max_value()
-  proved require rules.twins_match(links) and rules.flags_whole_roads(links, is_trimmed)
-  proved require rules.are_passages(links, is_trimmed, passages)
-  proved require rules.is_tracing(links, passages, is_trimmed, chains)
+  proved require invariants.ends_within(links, passages.size)
+  proved require invariants.total_length(links) <= Int.max_value()
+  proved require invariants.twins_match(links) and invariants.flags_whole_roads(links, is_trimmed)
+  proved require invariants.are_passages(links, is_trimmed, passages)
+  proved require invariants.is_tracing(links, passages, is_trimmed, chains)
   claim never panics
   claim terminates
-  claim rules.only_closes(old passages, passages)
-  claim rules.is_tracing(links, passages, is_trimmed, chains)
+  claim invariants.only_closes(old passages, passages)
+  claim invariants.is_tracing(links, passages, is_trimmed, chains)
   claim every chain in chains { rules.has_clear_ends(chain) }
 
   while chains.any(has_node_at_end) {
-    invariant rules.only_closes(old passages, passages)
-    invariant rules.is_tracing(links, passages, is_trimmed, chains)
+    invariant invariants.only_closes(old passages, passages)
+    invariant invariants.is_tracing(links, passages, is_trimmed, chains)
 
     decreases passages.count(found => found is not none)
 
@@ -48,13 +49,13 @@ fn is_at_end(chain: Chain, piece: Piece) -> Bool { piece.start == 0 or piece.sta
 fn has_node_at_end(chain: Chain) -> Bool { chain.pieces[1..].any(piece => is_at_end(chain, piece)) }
 
 fn close_ends(chains: [Chain], edit passages: [Passage?], links: ProofOnly<[Link]>) {
-  proved require rules.ends_within(links, passages.size)
+  proved require invariants.ends_within(links, passages.size)
   proved require every chain in chains { rules.is_route(links, chain) }
   claim never panics
-  claim rules.only_closes(old passages, passages)
+  claim invariants.only_closes(old passages, passages)
   claim every chain in chains {
     every piece in chain.pieces[1..] {
-      not (is_at_end(chain, piece) and rules.has_passage(passages, piece.from))
+      not (is_at_end(chain, piece) and invariants.has_passage(passages, piece.from))
     }
   }
 

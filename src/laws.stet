@@ -148,13 +148,6 @@ pub proof fn twins_are_trimmed_together(options: Options, map: Mapping, edge: In
   }
 }
 
-spec fn are_one_road(links: [Link], a: Spur, b: Spur) -> Bool {
-  a.root == b.root
-    and a.tip == b.tip
-    and a.edges.size == b.edges.size
-    and every i, edge in a.edges { rules.are_twins(links, edge, b.edges[i]) }
-}
-
 // The surviving nodes and the simplified ones match one to one.
 pub proof fn node_numbers_lead_back(original: Network<Int>, small: Network<Int>, map: Mapping) {
   require divides(map, original), has_an_edge_for_each_chain(map, small)
@@ -452,19 +445,12 @@ pub proof fn spur_point_keeps_its_place(
   prove spur.edges[index] == found.chain.pieces[at].step.edge
   root_has_its_position(map, number)
   beyond = if found.starts_at_root { at + 1 } else { at }
-  prove rules.node_at(found.chain, beyond) == if is_forward { edge.to } else { edge.from }
+  prove invariants.node_at(found.chain, beyond) == if is_forward { edge.to } else { edge.from }
   spur_node_places(map, number, beyond)
   twin_spur(map, number)
   prove if twin is some(other) {
     map.edge_homes[other].fate == :trimmed(twin_of(map, found.chain))
   }
-}
-
-spec fn is_on_spur(placed: Placement, spur: Int, distance: Int, root: Placement) -> Bool {
-  placed is :trimmed(found)
-    and found.spur == spur
-    and found.distance == distance
-    and root == :kept(found.root)
 }
 
 // No edge of a ring is trimmed. Each is part of a fused edge that has only roads of the ring, so

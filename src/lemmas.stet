@@ -2,13 +2,15 @@
 
 import ./chains { Chain }
 import ./division { Division, Options }
+import ./invariants {
+  is_approved, is_inside, is_swallowed, node_at, offset_at, only_passes, steps_length, steps_of,
+  total_length, uses_in_steps,
+}
 import ./network { Edge, Link }
 import ./passages { Passage, Step }
 import ./rules {
-  are_links_of, steps_length, total_length, uses_in_steps, steps_of, node_at, offset_at, are_alike,
-  is_approved, is_of_one_kind, is_route, only_passes, ignored_spurs, inner_nodes_may_go,
-  is_division, is_inside, is_pass_through, is_swallowed, is_unbranched, may_be_trimmed, may_go,
-  uses_in_chain, uses_in_chains, uses_in_spurs,
+  are_links_of, ignored_spurs, inner_nodes_may_go, is_division, is_of_one_kind, is_pass_through,
+  is_route, is_unbranched, may_be_trimmed, may_go, uses_in_chain, uses_in_spurs,
 }
 import ./spurs { SpurChain }
 import ./walks { is_walk, length_of }
@@ -47,7 +49,7 @@ proof fn passing_chain_is_unbranched(
   ignored: [SpurChain],
   chain: Chain,
 ) {
-  require rules.twins_match(links), rules.are_passages(links, is_trimmed, passages)
+  require invariants.twins_match(links), invariants.are_passages(links, is_trimmed, passages)
   require is_route(links, chain), only_passes(links, passages, chain)
   require every edge, flag in is_trimmed {
     if flag { uses_in_spurs(ignored, edge) > 0 }
@@ -59,7 +61,7 @@ proof fn passing_chain_is_unbranched(
   prove every i in 1..pieces.size {
     rules.only_joins(links, ignored, pieces[i].from, pieces[i - 1].step, pieces[i].step)
   } by {
-    prove rules.leads_on(links, passages, pieces[i].from, pieces[i - 1].step, pieces[i].step)
+    prove invariants.leads_on(links, passages, pieces[i].from, pieces[i - 1].step, pieces[i].step)
   }
 }
 
@@ -74,7 +76,7 @@ pub proof fn traced_chains_may_be_fused(
 ) {
   spec ignored = ignored_spurs(options, spurs)
 
-  require rules.twins_match(links), rules.are_passages(links, is_left_out, passages)
+  require invariants.twins_match(links), invariants.are_passages(links, is_left_out, passages)
   require every chain in chains {
     is_route(links, chain) and only_passes(links, passages, chain)
   }
@@ -83,7 +85,7 @@ pub proof fn traced_chains_may_be_fused(
     if flag { uses_in_spurs(ignored, edge) > 0 }
   }
 
-  require every node in options.protected { not rules.has_passage(passages, node) }
+  require every node in options.protected { not invariants.has_passage(passages, node) }
 
   claim every chain in chains {
     is_unbranched(links, spurs, chain) and inner_nodes_may_go(links, options, ignored, chain)
@@ -98,7 +100,7 @@ pub proof fn approved_chain_is_of_one_kind<E>(
   chain: Chain,
   judge: fn(Step, Step) -> Bool fails E,
 ) {
-  require is_route(links, chain), only_passes(links, passages, chain), rules.twins_match(links)
+  require is_route(links, chain), only_passes(links, passages, chain), invariants.twins_match(links)
   require every found in passages {
     if found is some(way) { is_approved(links, way, judge) }
   }
@@ -112,21 +114,21 @@ pub proof fn traced_twins_have_length(
   after: [Passage?],
   chains: [Chain],
 ) {
-  require rules.twins_match(links), rules.only_join_twins_with_length(links, before)
-  require rules.only_closes(before, after)
+  require invariants.twins_match(links), invariants.only_join_twins_with_length(links, before)
+  require invariants.only_closes(before, after)
   require every chain in chains { is_route(links, chain) and only_passes(links, after, chain) }
-  claim rules.only_fuse_twins_with_length(links, chains)
+  claim invariants.only_fuse_twins_with_length(links, chains)
 
   prove every chain in chains {
     every i, piece in chain.pieces {
       chain.twin_length is none
         or chain.pieces.size == 1
-        or rules.is_pair_with_length(links, piece.step.edge)
+        or invariants.is_pair_with_length(links, piece.step.edge)
     }
   } by {
     at = max(i, 1)
     prove at == chain.pieces.size
-      or rules.leads_on(
+      or invariants.leads_on(
         links,
         after,
         chain.pieces[at].from,
@@ -137,14 +139,16 @@ pub proof fn traced_twins_have_length(
 }
 
 proof fn twin_is_trimmed_too(links: [Link], spurs: [SpurChain], edge: Int) {
-  require rules.spurs_are_paired(links, spurs), every spur in spurs { is_route(links, spur.chain) }
+  require invariants.spurs_are_paired(links, spurs),
+    every spur in spurs { is_route(links, spur.chain) }
 
   spec twin = rules.partner(links, edge)
   claim if uses_in_spurs(spurs, edge) > 0 { uses_in_spurs(spurs, twin) > 0 }
 
   prove every spur in spurs {
     every other in spurs {
-      if rules.mirrors(links, spur.chain, other.chain) and uses_in_chain(spur.chain, edge) > 0 {
+      if invariants.mirrors(links, spur.chain, other.chain)
+          and uses_in_chain(spur.chain, edge) > 0 {
         uses_in_chain(other.chain, twin) > 0
       }
     }
@@ -152,11 +156,11 @@ proof fn twin_is_trimmed_too(links: [Link], spurs: [SpurChain], edge: Int) {
 }
 
 pub proof fn twins_are_flagged_together(links: [Link], spurs: [SpurChain], is_trimmed: [Bool]) {
-  require rules.twins_match(links), rules.spurs_are_paired(links, spurs)
+  require invariants.twins_match(links), invariants.spurs_are_paired(links, spurs)
   require every spur in spurs { is_route(links, spur.chain) }
   require is_trimmed.size == links.size
   require every edge, flag in is_trimmed { flag == (uses_in_spurs(spurs, edge) > 0) }
-  claim rules.flags_whole_roads(links, is_trimmed)
+  claim invariants.flags_whole_roads(links, is_trimmed)
 
   prove every edge, flag in is_trimmed {
     if flag { uses_in_spurs(spurs, rules.partner(links, edge)) > 0 }
@@ -228,14 +232,14 @@ pub proof fn closing_keeps_the_rest<E>(
   after: [Passage?],
   judge: fn(Step, Step) -> Bool fails E,
 ) {
-  require rules.only_closes(before, after), rules.are_passages(links, is_left_out, before)
-  require every node in options.protected { not rules.has_passage(before, node) }
+  require invariants.only_closes(before, after), invariants.are_passages(links, is_left_out, before)
+  require every node in options.protected { not invariants.has_passage(before, node) }
   require every found in before {
     if found is some(way) { is_approved(links, way, judge) }
   }
 
-  claim rules.are_passages(links, is_left_out, after)
-  claim every node in options.protected { not rules.has_passage(after, node) }
+  claim invariants.are_passages(links, is_left_out, after)
+  claim every node in options.protected { not invariants.has_passage(after, node) }
   claim every found in after {
     if found is some(way) { is_approved(links, way, judge) }
   }
@@ -243,7 +247,7 @@ pub proof fn closing_keeps_the_rest<E>(
 
 // Passages can't go on being closed forever.
 pub proof fn fewer_are_open(before: [Passage?], after: [Passage?]) {
-  require rules.only_closes(before, after)
+  require invariants.only_closes(before, after)
   claim after.count(found => found is not none) + Int(after != before)
     <= before.count(found => found is not none)
   decreases before.size
@@ -255,8 +259,8 @@ pub proof fn fewer_are_open(before: [Passage?], after: [Passage?]) {
 
 // Closing more passages does no harm to a chain that's been parted.
 pub proof fn stays_parted(before: [Passage?], after: [Passage?], chain: Chain, limit: Int) {
-  require rules.only_closes(before, after), rules.is_parted(before, chain, limit)
-  claim rules.is_parted(after, chain, limit)
+  require invariants.only_closes(before, after), invariants.is_parted(before, chain, limit)
+  claim invariants.is_parted(after, chain, limit)
 }
 
 pub proof fn stays_parted_both_ways(
@@ -266,27 +270,27 @@ pub proof fn stays_parted_both_ways(
   chain: Chain,
   limit: Int,
 ) {
-  require rules.only_closes(before, after)
-  claim if rules.is_parted_both_ways(links, before, chain, limit) {
-    rules.is_parted_both_ways(links, after, chain, limit)
+  require invariants.only_closes(before, after)
+  claim if invariants.is_parted_both_ways(links, before, chain, limit) {
+    invariants.is_parted_both_ways(links, after, chain, limit)
   }
 }
 
 // The way back along a chain's first few pieces is the end of its mirror image.
 proof fn way_back_is_the_mirror(links: [Link], a: Chain, b: Chain, count: Int) {
-  require is_route(links, b), rules.mirrors(links, a, b), 0 <= count <= a.pieces.size
+  require is_route(links, b), invariants.mirrors(links, a, b), 0 <= count <= a.pieces.size
   decreases count
-  claim rules.length_back(links, a, count) == b.length - offset_at(b, b.pieces.size - count)
+  claim invariants.length_back(links, a, count) == b.length - offset_at(b, b.pieces.size - count)
 
   if count > 0 { way_back_is_the_mirror(links, a, b, count - 1) }
 }
 
 proof fn mirror_is_parted(links: [Link], passages: [Passage?], a: Chain, b: Chain, limit: Int) {
-  require rules.twins_match(links), is_route(links, a), is_route(links, b)
-  require rules.mirrors(links, b, a)
-  claim not (rules.has_lower_twin(links, a) and rules.has_lower_twin(links, b))
-  claim if rules.is_parted_both_ways(links, passages, a, limit) {
-    rules.is_parted(passages, b, limit)
+  require invariants.twins_match(links), is_route(links, a), is_route(links, b)
+  require invariants.mirrors(links, b, a)
+  claim not (invariants.has_lower_twin(links, a) and invariants.has_lower_twin(links, b))
+  claim if invariants.is_parted_both_ways(links, passages, a, limit) {
+    invariants.is_parted(passages, b, limit)
   }
 
   size = a.pieces.size
@@ -296,18 +300,19 @@ proof fn mirror_is_parted(links: [Link], passages: [Passage?], a: Chain, b: Chai
   }
 
   prove every i in 1..size { node_at(a, i) == node_at(b, size - i) }
-  if rules.is_parted_both_ways(links, passages, a, limit) {
+  if invariants.is_parted_both_ways(links, passages, a, limit) {
     prove every last in 1..size {
       every first in 0..last {
         b.pieces[last].end - b.pieces[first].start <= limit
-          or not rules.is_open(passages, b, first, last)
+          or not invariants.is_open(passages, b, first, last)
       }
     } by {
       way_back_is_the_mirror(links, a, b, size - first)
       way_back_is_the_mirror(links, a, b, size - 1 - last)
-      prove rules.length_back(links, a, size - first) - rules.length_back(links, a, size - 1 - last)
+      prove invariants.length_back(links, a, size - first)
+            - invariants.length_back(links, a, size - 1 - last)
           <= limit
-        or not rules.is_open(passages, a, size - 1 - last, size - 1 - first)
+        or not invariants.is_open(passages, a, size - 1 - last, size - 1 - first)
     }
   }
 }
@@ -320,17 +325,20 @@ pub proof fn both_twins_are_parted(
   chain: Chain,
   limit: Int,
 ) {
-  require rules.twins_match(links), rules.chains_are_paired(links, chains), chains.has(chain)
+  require invariants.twins_match(links),
+    invariants.chains_are_paired(links, chains),
+    chains.has(chain)
   require every other in chains { is_route(links, other) }
   require every other in chains {
-    rules.has_lower_twin(links, other) or rules.is_parted_both_ways(links, passages, other, limit)
+    invariants.has_lower_twin(links, other)
+      or invariants.is_parted_both_ways(links, passages, other, limit)
   }
 
-  claim rules.is_parted(passages, chain, limit)
+  claim invariants.is_parted(passages, chain, limit)
 
-  if rules.has_lower_twin(links, chain) {
+  if invariants.has_lower_twin(links, chain) {
     prove every other in chains {
-      if rules.mirrors(links, chain, other) { rules.is_parted(passages, chain, limit) }
+      if invariants.mirrors(links, chain, other) { invariants.is_parted(passages, chain, limit) }
     } by {
       mirror_is_parted(links, passages, other, chain, limit)
     }
@@ -348,10 +356,10 @@ proof fn stretch_follows(
   start: Int,
   count: Int,
 ) {
-  require rules.twins_match(links), rules.only_closes(before, after)
-  require rules.is_route(links, whole), rules.only_passes(links, before, whole)
-  require rules.is_route(links, stretch), rules.only_passes(links, after, stretch)
-  require not rules.has_passage(after, whole.from), not rules.has_passage(after, whole.to)
+  require invariants.twins_match(links), invariants.only_closes(before, after)
+  require rules.is_route(links, whole), invariants.only_passes(links, before, whole)
+  require rules.is_route(links, stretch), invariants.only_passes(links, after, stretch)
+  require not invariants.has_passage(after, whole.from), not invariants.has_passage(after, whole.to)
   require 0 <= start < whole.pieces.size, 0 <= count < stretch.pieces.size
   require whole.pieces[start].step.edge == stretch.pieces[0].step.edge
   decreases count
@@ -361,17 +369,23 @@ proof fn stretch_follows(
     start + count < whole.pieces.size
       and reached.step == whole.pieces[start + count].step
       and reached.end == whole.pieces[start + count].end - whole.pieces[start].start
-      and rules.is_open(after, whole, start, start + count)
+      and invariants.is_open(after, whole, start, start + count)
   } else {
     start - count >= 0
       and reached.step == rules.undone(whole.pieces[start - count].step)
       and reached.end == whole.pieces[start].end - whole.pieces[start - count].start
-      and rules.is_open(after, whole, start - count, start)
+      and invariants.is_open(after, whole, start - count, start)
   }
 
   if count > 0 {
     stretch_follows(links, before, after, whole, stretch, start, count - 1)
-    prove rules.leads_on(links, after, reached.from, stretch.pieces[count - 1].step, reached.step)
+    prove invariants.leads_on(
+      links,
+      after,
+      reached.from,
+      stretch.pieces[count - 1].step,
+      reached.step,
+    )
   }
 }
 
@@ -384,14 +398,14 @@ pub proof fn stretch_is_short(
   stretch: Chain,
   limit: Int,
 ) {
-  require rules.twins_match(links), rules.only_closes(before, after)
+  require invariants.twins_match(links), invariants.only_closes(before, after)
   require every whole in wholes {
     rules.is_route(links, whole)
-      and rules.only_passes(links, before, whole)
-      and rules.is_parted(after, whole, limit)
+      and invariants.only_passes(links, before, whole)
+      and invariants.is_parted(after, whole, limit)
   }
 
-  require rules.is_route(links, stretch), rules.only_passes(links, after, stretch)
+  require rules.is_route(links, stretch), invariants.only_passes(links, after, stretch)
   require rules.uses_in_chains(wholes, stretch.pieces[0].step.edge) > 0
   claim stretch.length <= limit or stretch.pieces.size == 1
 

@@ -1,6 +1,7 @@
 // Keeps enough nodes that no fused edge is longer than the caller's limit.
 
 import ./chains { Chain }
+import ./invariants
 import ./lemmas
 import ./network { Link }
 import ./passages { Passage, way_back }
@@ -9,30 +10,32 @@ import ./rules
 // Closes the passages of the nodes that the limit keeps, so that the edges can be traced again. Of
 // two twins, just the lower-numbered is followed, and it keeps nodes for both.
 pub fn keep_within_limit(links: [Link], chains: [Chain], limit: Int, edit passages: [Passage?]) {
-  proved require rules.ends_within(links, passages.size) and rules.twins_match(links)
+  proved require invariants.ends_within(links, passages.size) and invariants.twins_match(links)
   proved require every chain in chains { rules.is_route(links, chain) }
-  proved require rules.chains_are_paired(links, chains)
+  proved require invariants.chains_are_paired(links, chains)
   claim never panics
   claim terminates
-  claim rules.only_closes(old passages, passages)
-  claim every chain in chains { rules.is_parted(passages, chain, limit) }
+  claim invariants.only_closes(old passages, passages)
+  claim every chain in chains { invariants.is_parted(passages, chain, limit) }
 
   for at, chain in chains {
     invariant every done in chains[..at] {
-      rules.has_lower_twin(links, done) or rules.is_parted_both_ways(links, passages, done, limit)
+      invariants.has_lower_twin(links, done)
+        or invariants.is_parted_both_ways(links, passages, done, limit)
     }
 
     if is_second_twin(links, chain) { continue }
     spec before = passages
     keep_along(links, chain, limit, edit passages)
     prove every done in chains[..at] {
-      rules.has_lower_twin(links, done) or rules.is_parted_both_ways(links, passages, done, limit)
+      invariants.has_lower_twin(links, done)
+        or invariants.is_parted_both_ways(links, passages, done, limit)
     } by {
       lemmas.stays_parted_both_ways(links, before, passages, done, limit)
     }
   }
 
-  prove every chain in chains { rules.is_parted(passages, chain, limit) } by {
+  prove every chain in chains { invariants.is_parted(passages, chain, limit) } by {
     lemmas.both_twins_are_parted(links, passages, chains, chain, limit)
   }
 }
@@ -41,7 +44,7 @@ pub fn keep_within_limit(links: [Link], chains: [Chain], limit: Int, edit passag
 fn is_second_twin(links: [Link], chain: Chain) -> Bool {
   proved require rules.is_route(links, chain)
   claim never panics
-  claim result == rules.has_lower_twin(links, chain)
+  claim result == invariants.has_lower_twin(links, chain)
 
   if chain.twin_length is none { return false }
   lowest = chain.lowest_edge()
@@ -51,11 +54,11 @@ fn is_second_twin(links: [Link], chain: Chain) -> Bool {
 // Keeps each node where the next piece would take the length since the last survivor past the
 // limit, in either direction.
 fn keep_along(links: [Link], chain: Chain, limit: Int, edit passages: [Passage?]) {
-  proved require rules.ends_within(links, passages.size) and rules.twins_match(links)
+  proved require invariants.ends_within(links, passages.size) and invariants.twins_match(links)
   proved require rules.is_route(links, chain)
   claim never panics
-  claim rules.only_closes(old passages, passages)
-  claim rules.is_parted_both_ways(links, passages, chain, limit)
+  claim invariants.only_closes(old passages, passages)
+  claim invariants.is_parted_both_ways(links, passages, chain, limit)
 
   // The ends stay, though in an isolated ring they have a passage.
   passages[chain.from] = none
@@ -69,18 +72,20 @@ fn keep_along(links: [Link], chain: Chain, limit: Int, edit passages: [Passage?]
   for index, piece in pieces {
     invariant passages[chain.from] is none and passages[chain.to] is none
     invariant last <= index and last < pieces.size and passages[pieces[last].from] is none
-    invariant back == rules.length_back(links, chain, index) - rules.length_back(links, chain, last)
+    invariant back
+      == invariants.length_back(links, chain, index) - invariants.length_back(links, chain, last)
     invariant every done in 1..index {
       every first in 0..done {
         pieces[done].end - pieces[first].start <= limit
-          or not rules.is_open(passages, chain, first, done)
+          or not invariants.is_open(passages, chain, first, done)
       }
     }
 
     invariant every done in 1..index {
       every first in 0..done {
-        rules.length_back(links, chain, done + 1) - rules.length_back(links, chain, first) <= limit
-          or not rules.is_open(passages, chain, first, done)
+        invariants.length_back(links, chain, done + 1) - invariants.length_back(links, chain, first)
+            <= limit
+          or not invariants.is_open(passages, chain, first, done)
       }
     }
 

@@ -3,6 +3,7 @@
 part laws
 part paths
 part positions
+part promises
 part proofs/distances
 part proofs/edges
 part proofs/nodes
@@ -12,6 +13,7 @@ part proofs/twins
 
 import ./chains { Chain }
 import ./division { Division, Options }
+import ./invariants
 import ./lemmas
 import ./legs { Leg, PathError, check_path, is_pause }
 import ./network { Edge, Length, Link, Network }
@@ -42,10 +44,10 @@ pub type Mapping {
   spur_chains: List<SpurChain>,
 }
   claim rules.is_division(@links, @chains, @spur_chains)
-  claim rules.meet_only_at_ends(@links, @chains, @spur_chains)
+  claim invariants.meet_only_at_ends(@links, @chains, @spur_chains)
   claim @edge_homes.size == @links.size and edges_are_housed(@edge_homes, @chains, @spur_chains)
-  claim rules.keeps_roads_whole(@links, @chains, @spur_chains)
-  claim rules.only_fuse_twins_with_length(@links, @chains)
+  claim invariants.keeps_roads_whole(@links, @chains, @spur_chains)
+  claim invariants.only_fuse_twins_with_length(@links, @chains)
   claim nodes_are_housed(@links, @edge_homes, @node_homes, @chains, @spur_chains)
   claim nodes_are_numbered(@node_homes, @original_nodes)
 
@@ -64,10 +66,10 @@ TranslationError is Shown {
 // Each chain becomes the simplified edge of the same number.
 pub fn mapping_of(node_count: Size, take links: List<Link>, take division: Division) -> Mapping {
   proved require rules.is_division(links, division.chains, division.spurs)
-  proved require rules.meet_only_at_ends(links, division.chains, division.spurs)
-  proved require rules.keeps_roads_whole(links, division.chains, division.spurs)
-  proved require rules.only_fuse_twins_with_length(links, division.chains)
-  proved require rules.ends_within(links, node_count)
+  proved require invariants.meet_only_at_ends(links, division.chains, division.spurs)
+  proved require invariants.keeps_roads_whole(links, division.chains, division.spurs)
+  proved require invariants.only_fuse_twins_with_length(links, division.chains)
+  proved require invariants.ends_within(links, node_count)
   claim never panics
   claim terminates
   claim result.links == old links
@@ -87,7 +89,7 @@ pub fn mapping_of(node_count: Size, take links: List<Link>, take division: Divis
 // Marks the nodes that are inside a chain or at the tip of a spur. The rest aren't numbered yet.
 fn removed_nodes(node_count: Size, division: Division, links: ProofOnly<[Link]>) -> List<NodeHome> {
   proved require rules.is_division(links, division.chains, division.spurs)
-  proved require rules.ends_within(links, node_count)
+  proved require invariants.ends_within(links, node_count)
   claim never panics
   claim result.size == node_count
   claim every node, home in result { is_marked(division, node, home) }
@@ -96,7 +98,7 @@ fn removed_nodes(node_count: Size, division: Division, links: ProofOnly<[Link]>)
   for at, chain in division.chains {
     invariant every node, home in homes {
       match home {
-        :kept(_) => every done in 0..at { not rules.is_inside(division.chains[done], node) }
+        :kept(_) => every done in 0..at { not invariants.is_inside(division.chains[done], node) }
         :removed(exit) => is_exit(division, node, exit)
       }
     }
@@ -107,8 +109,8 @@ fn removed_nodes(node_count: Size, division: Division, links: ProofOnly<[Link]>)
   for at, spur in division.spurs {
     invariant every node, home in homes {
       match home {
-        :kept(_) => (every chain in division.chains { not rules.is_inside(chain, node) })
-          and every done in 0..at { not rules.is_out_on(division.spurs[done], node) }
+        :kept(_) => (every chain in division.chains { not invariants.is_inside(chain, node) })
+          and every done in 0..at { not invariants.is_out_on(division.spurs[done], node) }
         :removed(exit) => is_exit(division, node, exit)
       }
     }
@@ -124,7 +126,7 @@ fn remove_inner_nodes(edit homes: [NodeHome], chain: Chain) {
   proved require every piece in chain.pieces { piece.from < homes.size }
   claim never panics
   claim every node, home in homes {
-    if rules.is_inside(chain, node) and (old homes)[node] is :kept(_) {
+    if invariants.is_inside(chain, node) and (old homes)[node] is :kept(_) {
       home is :removed(exit) and exits_by(chain, node, exit)
     } else {
       home == (old homes)[node]
@@ -269,70 +271,4 @@ pub fn Mapping.spurs(self) -> List<Spur> {
   claim never panics
 
   @spur_chains.map(spur => spur.spur())
-}
-
-// The claims on `simplify` are written in these terms.
-
-// Each original edge is in exactly one chain or spur, and each of those is an unbroken route.
-pub spec fn divides<Data: Owned>(mapping: Mapping, original: Network<Data>) -> Bool {
-  rules.are_links_of(mapping.links, original.edges)
-    and mapping.node_homes.size == original.node_count
-    and rules.is_division(mapping.links, mapping.chains, mapping.spur_chains)
-}
-
-// The mapping pairs just the edges that are twins, and none unless the caller asked it to.
-pub spec fn knows_twins(mapping: Mapping, options: Options) -> Bool {
-  rules.names_twins(mapping.links, options.pair_twins)
-}
-
-// Each simplified edge has its chain's ends, length and direction.
-pub spec fn has_an_edge_for_each_chain<Data: Owned>(
-  mapping: Mapping,
-  simplified: Network<Data>,
-) -> Bool {
-  simplified.node_count == mapping.original_nodes.size
-    and simplified.edges.size == mapping.chains.size
-    and every number, chain in mapping.chains {
-      edge = simplified.edges[number]
-      mapping.original_nodes.get(edge.from) == chain.from
-        and mapping.original_nodes.get(edge.to) == chain.to
-        and edge.length == chain.length
-        and edge.direction == chain.direction
-    }
-}
-
-// Between any two surviving nodes, there's a way within a limit just if there was one before.
-pub spec fn keeps_distances<Data: Owned>(
-  mapping: Mapping,
-  original: Network<Data>,
-  simplified: Network<Data>,
-) -> Bool {
-  every from, was_from in mapping.original_nodes {
-    every to, was_to in mapping.original_nodes {
-      every limit: Int {
-        is_within(simplified.edges, from, to, limit)
-          == is_within(original.edges, was_from, was_to, limit)
-      }
-    }
-  }
-}
-
-pub spec fn only_removes_what_it_may(mapping: Mapping, options: Options) -> Bool {
-  (every node, home in mapping.node_homes {
-    home is :kept(_) or rules.may_go(mapping.links, options, mapping.spur_chains, node)
-  }) and every spur in mapping.spur_chains { rules.may_be_trimmed(mapping.links, options, spur) }
-}
-
-pub spec fn keeps_edges_short(mapping: Mapping, options: Options) -> Bool {
-  every chain in mapping.chains { rules.is_short_enough(options, chain) }
-}
-
-pub spec fn keeps_ends_clear(mapping: Mapping) -> Bool {
-  every chain in mapping.chains { rules.has_clear_ends(chain) }
-}
-
-// No chain or spur runs through a change of kind.
-pub spec fn keeps_kinds_apart<E>(mapping: Mapping, judge: fn(Step, Step) -> Bool fails E) -> Bool {
-  (every chain in mapping.chains { rules.is_of_one_kind(chain, judge) })
-    and every spur in mapping.spur_chains { rules.is_of_one_kind(spur.chain, judge) }
 }

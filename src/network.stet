@@ -1,5 +1,6 @@
 // Networks as callers give them and get them back, and what makes one acceptable.
 
+import ./invariants
 import ./legs { Leg, PathError }
 import ./rules
 
@@ -67,8 +68,8 @@ pub fn links_of<Data: Owned>(network: Network<Data>) -> List<Link> fails Network
     every link in result { link.twin is none }
   }
 
-  claim if succeeds { rules.ends_within(result, network.node_count) }
-  claim if succeeds { rules.total_length(result) <= Int.max_value() }
+  claim if succeeds { invariants.ends_within(result, network.node_count) }
+  claim if succeeds { invariants.total_length(result) <= Int.max_value() }
   claim succeeds == rules.is_valid(network)
   claim never panics
 

@@ -1,10 +1,11 @@
 // Decides which nodes only pass traffic through, from one edge to the next.
 
-import ./network { Link }
-import ./rules {
-  are_passages, degree, ends_within, fewest_roads, has_passage, is_approved, lists_both_ends,
-  lists_only_exits, flags_whole_roads, only_join_twins_with_length, twins_match,
+import ./invariants {
+  are_passages, ends_within, fewest_roads, flags_whole_roads, has_passage, is_approved,
+  lists_both_ends, lists_only_exits, only_join_twins_with_length, twins_match,
 }
+import ./network { Link }
+import ./rules { degree }
 
 // An edge, and which way it's followed. A reversed step goes from the edge's `to` to its `from`.
 pub data Step { edge: Size, is_reversed: Bool }

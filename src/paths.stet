@@ -46,7 +46,7 @@ fn add_original_legs(edit original: List<Leg>, chain: Chain, leg: Leg, links: Pr
   first = chain.first_piece_reaching(leg.low)
   for at, piece in chain.pieces[first..] {
     invariant rules.path_length(original) - rules.path_length(old original)
-      == min(max(rules.offset_at(chain, first + at), leg.low), leg.high) - leg.low
+      == min(max(invariants.offset_at(chain, first + at), leg.low), leg.high) - leg.low
 
     // Each piece after the first adds a leg, so the work is in proportion to the answer.
     invariant original.size - (old original).size >= at - 1
@@ -152,19 +152,4 @@ fn carries_on(last: Leg, next: Leg) -> Bool {
   if last.edge != next.edge or last.is_reversed != next.is_reversed { return false }
   next.low < next.high
     and if next.is_reversed { last.low == next.high } else { last.high == next.low }
-}
-
-// The leg covers some of a trimmed edge, or all of one that has no length.
-spec fn travels_on_spur(map: Mapping, leg: Leg) -> Bool {
-  map.edge_homes.get(leg.edge) is some(home)
-    and home.fate is :trimmed(_)
-    and (leg.low < leg.high or map.links[leg.edge].length == 0)
-}
-
-spec fn length_off_spurs(homes: [EdgeHome], path: [Leg]) -> Int {
-  path.sum(leg => if homes.get(leg.edge) is some(home) and home.fate is :fused(_) {
-    leg.high - leg.low
-  } else {
-    0
-  })
 }

@@ -1,6 +1,7 @@
 // Picks out the chains that are short dead ends.
 
 import ./chains { Chain }
+import ./invariants
 import ./network { Link }
 import ./passages { Meeting, Step }
 import ./rules
@@ -31,7 +32,7 @@ pub fn find_spurs(
   shorter_than: Int,
   links: ProofOnly<[Link]>,
 ) -> List<SpurChain> {
-  proved require rules.chains_are_paired(links, chains)
+  proved require invariants.chains_are_paired(links, chains)
   proved require meetings.size == is_protected.size
   proved require every chain in chains { chain.from < meetings.size and chain.to < meetings.size }
   claim never panics
@@ -39,7 +40,7 @@ pub fn find_spurs(
     chains.has(spur.chain) and as_spur(spur.chain, meetings, is_protected, shorter_than) == spur
   }
 
-  claim rules.spurs_are_paired(links, result)
+  claim invariants.spurs_are_paired(links, result)
   claim every edge: Int {
     rules.uses_in_spurs(result, edge) <= rules.uses_in_chains(chains, edge)
   }
@@ -56,7 +57,9 @@ pub fn find_spurs(
   // A spur's mirror image has the same ends and the same two lengths, so it's a spur too.
   prove every spur in spurs {
     every other in chains {
-      if rules.mirrors(links, spur.chain, other) { rules.has_mirror_spur(links, spurs, spur) }
+      if invariants.mirrors(links, spur.chain, other) {
+        invariants.has_mirror_spur(links, spurs, spur)
+      }
     }
   }
 

@@ -1,5 +1,6 @@
 // Finds the pairs of one-way edges that are the two directions of one road.
 
+import ./invariants
 import ./network { Link }
 import ./rules
 
@@ -7,8 +8,8 @@ import ./rules
 pub fn pair_twins(edit links: [Link]) {
   claim never panics
   claim every edge, link in links { link == Link { ..(old links)[edge], twin: link.twin } }
-  claim rules.total_length(links) == rules.total_length(old links)
-  claim rules.names_twins(links, true) and rules.twins_match(links)
+  claim invariants.total_length(links) == invariants.total_length(old links)
+  claim rules.names_twins(links, true) and invariants.twins_match(links)
 
   lone = lone_one_ways(links)
   for edge in 0..links.size {

@@ -113,23 +113,23 @@ proof fn cross_chain<Data: Owned>(
 
   spec at = if is_reversed { chain.pieces.size - count } else { count }
   spec gone = if is_reversed {
-    chain.length - rules.offset_at(chain, at)
+    chain.length - invariants.offset_at(chain, at)
   } else {
-    rules.offset_at(chain, at)
+    invariants.offset_at(chain, at)
   }
 
-  claim is_within(edges, from, rules.node_at(chain, at), limit + gone)
+  claim is_within(edges, from, invariants.node_at(chain, at), limit + gone)
 
   if count > 0 {
     cross_chain(edges, links, chain, is_reversed, from, limit, count - 1)
     step = if is_reversed { rules.undone(chain.pieces[at].step) } else { chain.pieces[at - 1].step }
-    via = rules.node_at(chain, if is_reversed { at + 1 } else { at - 1 })
+    via = invariants.node_at(chain, if is_reversed { at + 1 } else { at - 1 })
     within_after_move(
       edges,
       from,
       via,
       step,
-      rules.node_at(chain, at),
+      invariants.node_at(chain, at),
       limit + gone - edges[step.edge].length,
     )
   }
@@ -162,10 +162,16 @@ spec fn reaches_place<Data: Owned>(
 ) -> Bool {
   chain = map.chains.get(number) else return false
   twin = twin_of(map, chain)
-  reaches_offset(edges, from, number, rules.offset_at(chain, at), limit)
+  reaches_offset(edges, from, number, invariants.offset_at(chain, at), limit)
     or (chain.twin_length is not none
       and map.chains.get(twin) is some(back)
-      and reaches_offset(edges, from, twin, rules.offset_at(back, chain.pieces.size - at), limit))
+      and reaches_offset(
+        edges,
+        from,
+        twin,
+        invariants.offset_at(back, chain.pieces.size - at),
+        limit,
+      ))
 }
 
 // The root of the spur that a node is out on, or else the node itself.
@@ -242,7 +248,7 @@ proof fn anchor_on_spur(map: Mapping, number: Int, at: Int) {
 
   require 0 <= at <= spur.chain.pieces.size
 
-  claim anchor(map, rules.node_at(spur.chain, at)) == rules.root_of(spur)
+  claim anchor(map, invariants.node_at(spur.chain, at)) == rules.root_of(spur)
 
   twin_spur(map, number)
   if at == if spur.starts_at_root { 0 } else { spur.chain.pieces.size } {
@@ -280,7 +286,7 @@ proof fn move_along_chain<Data: Owned>(
       (home.index + 1, home.index)
     }
 
-    prove via == rules.node_at(chain, start) and to == rules.node_at(chain, end)
+    prove via == invariants.node_at(chain, start) and to == invariants.node_at(chain, end)
 
     enter_chain(map, small, from, number, start, limit)
     move_one_piece(map, small, from, number, home.index, is_forward, limit)
@@ -320,7 +326,7 @@ proof fn enter_chain<Data: Owned>(
   spec chain = map.chains[number]
 
   require 0 <= at <= chain.pieces.size, at < chain.pieces.size or chain.direction == :two_way
-  require reaches(map, small.edges, from, anchor(map, rules.node_at(chain, at)), limit)
+  require reaches(map, small.edges, from, anchor(map, invariants.node_at(chain, at)), limit)
 
   claim reaches_place(map, small.edges, from, number, at, limit)
 
@@ -378,7 +384,7 @@ proof fn leave_chain<Data: Owned>(
   require 0 <= at <= chain.pieces.size, at > 0 or chain.direction == :two_way
   require reaches_place(map, small.edges, from, number, at, limit)
 
-  claim reaches(map, small.edges, from, anchor(map, rules.node_at(chain, at)), limit)
+  claim reaches(map, small.edges, from, anchor(map, invariants.node_at(chain, at)), limit)
 
   if 0 < at < chain.pieces.size {
     inner_node_is_its_place(map, small.edges, from, number, at, limit)

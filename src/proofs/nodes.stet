@@ -14,7 +14,11 @@ spec fn is_removed(homes: [NodeHome], node: Int, exit: Step) -> Bool {
 // The step by which the chain, or else its lower-numbered twin, leaves a node inside it.
 spec fn exit_at(links: [Link], chain: Chain, is_first: Bool, i: Int) -> Step {
   if not 1 <= i < chain.pieces.size { return Step { edge: 0, is_reversed: false } }
-  if is_first { chain.pieces[i].step } else { rules.step_back(links, chain.pieces[i - 1].step) }
+  if is_first {
+    chain.pieces[i].step
+  } else {
+    invariants.step_back(links, chain.pieces[i - 1].step)
+  }
 }
 
 // Likewise for a spur's tip.
@@ -22,7 +26,7 @@ spec fn exit_at_tip(links: [Link], spur: SpurChain, is_first: Bool) -> Step {
   if is_first {
     step_from_tip(spur)
   } else {
-    rules.undone(rules.step_back(links, step_from_tip(spur)))
+    rules.undone(invariants.step_back(links, step_from_tip(spur)))
   }
 }
 
@@ -55,9 +59,11 @@ spec fn nodes_are_housed(
       is_first = comes_first(links, edge_homes, spur.chain, number)
       inner_nodes_are_removed(links, homes, spur.chain, is_first)
         and is_removed(homes, rules.tip_of(spur), exit_at_tip(links, spur, is_first))
-        and (is_kept(homes, root) or any chain in chains { rules.is_inside(chain, root) })
+        and (is_kept(homes, root) or any chain in chains { invariants.is_inside(chain, root) })
     })
-    and every node, home in homes { home is :kept(_) or rules.is_swallowed(chains, spurs, node) }
+    and every node, home in homes {
+      home is :kept(_) or invariants.is_swallowed(chains, spurs, node)
+    }
 }
 
 // The nodes that are kept and their new numbers match one to one.
@@ -96,20 +102,20 @@ spec fn is_exit(division: Division, node: Int, step: Step) -> Bool {
 spec fn is_chain_exit(chains: [Chain], number: Int, node: Int, step: Step) -> Bool {
   0 <= number < chains.size
     and exits_by(chains[number], node, step)
-    and every lower in 0..number { not rules.is_inside(chains[lower], node) }
+    and every lower in 0..number { not invariants.is_inside(chains[lower], node) }
 }
 
 spec fn is_spur_exit(spurs: [SpurChain], number: Int, node: Int, step: Step) -> Bool {
   0 <= number < spurs.size
     and exits_spur_by(spurs[number], node, step)
-    and every lower in 0..number { not rules.is_out_on(spurs[lower], node) }
+    and every lower in 0..number { not invariants.is_out_on(spurs[lower], node) }
 }
 
 // All that the lemmas below know.
 spec fn is_laid_out(links: [Link], chains: [Chain], spurs: [SpurChain], homes: [EdgeHome]) -> Bool {
   rules.is_division(links, chains, spurs)
-    and rules.meet_only_at_ends(links, chains, spurs)
-    and rules.keeps_roads_whole(links, chains, spurs)
+    and invariants.meet_only_at_ends(links, chains, spurs)
+    and invariants.keeps_roads_whole(links, chains, spurs)
     and homes.size == links.size
     and edges_are_housed(homes, chains, spurs)
 }
@@ -132,11 +138,11 @@ proof fn spur_has_its_nodes(
 ) {
   require is_laid_out(links, division.chains, division.spurs, homes),
     0 <= number < division.spurs.size
-  require rules.leaves(links, step, node)
+  require invariants.leaves(links, step, node)
 
   spec spur = division.spurs[number]
 
-  require rules.is_out_on(spur, node)
+  require invariants.is_out_on(spur, node)
 
   claim homes[step.edge].fate is :trimmed(found)
     and (found == number
@@ -163,7 +169,7 @@ proof fn chain_has_its_node(
   spec found = division.chains[other]
 
   require 1 <= i < chain.pieces.size, 0 <= at <= found.pieces.size
-  require rules.node_at(found, at) == chain.pieces[i].from
+  require invariants.node_at(found, at) == chain.pieces[i].from
 
   claim (other == number and at == i)
     or (chain.twin_length is not none
@@ -172,7 +178,7 @@ proof fn chain_has_its_node(
 
   index = min(at, found.pieces.size - 1)
   step = step_from(found, at)
-  prove rules.leaves(links, step, chain.pieces[i].from)
+  prove invariants.leaves(links, step, chain.pieces[i].from)
   prove homes[step.edge].fate == :fused(other) and homes[step.edge].index == index
   counts_chain(division.chains, other, other, step.edge)
   counts_piece(found, index, index)
@@ -202,7 +208,7 @@ proof fn exit_from_chain(
 
   require 0 <= at <= chain.pieces.size
 
-  spec node = rules.node_at(chain, at)
+  spec node = invariants.node_at(chain, at)
   spec is_right = 0 < at < chain.pieces.size
     and exit == exit_at(links, chain, comes_first(links, homes, chain, number), at)
   claim if is_exit(division, node, exit) { is_right }
@@ -248,7 +254,7 @@ proof fn spur_has_no_repeat(
 
   require 0 <= at <= chain.pieces.size
 
-  spec node = rules.node_at(chain, at)
+  spec node = invariants.node_at(chain, at)
   claim every i in 1..chain.pieces.size {
     if chain.pieces[i].from == node { i == at }
   }
@@ -258,7 +264,7 @@ proof fn spur_has_no_repeat(
   }
 
   step = step_from(chain, at)
-  prove rules.leaves(links, step, node)
+  prove invariants.leaves(links, step, node)
     and homes[step.edge].fate == :trimmed(number)
     and homes[step.edge].index == min(at, chain.pieces.size - 1)
   spur_has_its_twin(links, division.chains, division.spurs, homes, number)
@@ -284,7 +290,7 @@ proof fn exit_from_spur(
 
   require 0 <= at <= chain.pieces.size
 
-  spec node = rules.node_at(chain, at)
+  spec node = invariants.node_at(chain, at)
   spec is_first = comes_first(links, homes, chain, number)
 
   require is_exit(division, node, exit)
@@ -292,7 +298,7 @@ proof fn exit_from_spur(
   spec is_right = if 0 < at < chain.pieces.size {
     exit == exit_at(links, chain, is_first, at)
   } else if (at == 0) == spur.starts_at_root {
-    any through in division.chains { rules.is_inside(through, node) }
+    any through in division.chains { invariants.is_inside(through, node) }
   } else {
     exit == exit_at_tip(links, spur, is_first)
   }
@@ -300,7 +306,7 @@ proof fn exit_from_spur(
   claim is_right
 
   step = step_from(chain, at)
-  prove rules.leaves(links, step, node) and homes[step.edge].fate == :trimmed(number)
+  prove invariants.leaves(links, step, node) and homes[step.edge].fate == :trimmed(number)
   spur_has_no_repeat(links, division, homes, number, at)
   spur_has_its_twin(links, division.chains, division.spurs, homes, number)
   prove every other in 0..division.spurs.size {
@@ -311,14 +317,14 @@ proof fn exit_from_spur(
     if chain.twin_length is not none {
       twin = twin_number(links, homes, chain)
       prove other == number or other == twin
-      prove rules.node_at(division.spurs[twin].chain, chain.pieces.size - at) == node
+      prove invariants.node_at(division.spurs[twin].chain, chain.pieces.size - at) == node
       spur_has_no_repeat(links, division, homes, twin, chain.pieces.size - at)
-      prove rules.is_out_on(spur, node) and rules.is_out_on(division.spurs[twin], node)
+      prove invariants.is_out_on(spur, node) and invariants.is_out_on(division.spurs[twin], node)
       prove other == min(number, twin)
     }
   }
 
-  if rules.is_out_on(spur, node) {
+  if invariants.is_out_on(spur, node) {
     prove every other, through in division.chains { not exits_by(through, node, exit) } by {
       if exits_by(through, node, exit) {
         spur_has_its_nodes(links, division, homes, number, node, exit)
@@ -335,7 +341,7 @@ proof fn marks_match_pieces(
   homes: [NodeHome],
 ) {
   require is_laid_out(links, division.chains, division.spurs, edge_homes),
-    rules.ends_within(links, homes.size)
+    invariants.ends_within(links, homes.size)
   require every node, home in homes { is_marked(division, node, home) }
   claim nodes_are_housed(links, edge_homes, homes, division.chains, division.spurs)
 
@@ -345,7 +351,7 @@ proof fn marks_match_pieces(
       and is_kept(homes, chain.to)
   } by {
     prove every at in 0..=chain.pieces.size {
-      node = rules.node_at(chain, at)
+      node = invariants.node_at(chain, at)
       if 0 < at < chain.pieces.size {
         is_removed(
           homes,
@@ -356,7 +362,7 @@ proof fn marks_match_pieces(
         is_kept(homes, node)
       }
     } by {
-      if homes[rules.node_at(chain, at)] is :removed(exit) {
+      if homes[invariants.node_at(chain, at)] is :removed(exit) {
         exit_from_chain(links, division, edge_homes, number, at, exit)
       }
     }
@@ -398,7 +404,7 @@ proof fn marks_match_pieces(
 
   prove every number, spur in division.spurs {
     is_kept(homes, rules.root_of(spur))
-      or any chain in division.chains { rules.is_inside(chain, rules.root_of(spur)) }
+      or any chain in division.chains { invariants.is_inside(chain, rules.root_of(spur)) }
   } by {
     at = if spur.starts_at_root { 0 } else { spur.chain.pieces.size }
     if homes[rules.root_of(spur)] is :removed(exit) {
@@ -410,11 +416,13 @@ proof fn marks_match_pieces(
 // A node is marked as removed just if it's swallowed, and then with a step that leaves it.
 spec fn is_marked(division: Division, node: Int, home: NodeHome) -> Bool {
   match home {
-    :kept(_) => not rules.is_swallowed(division.chains, division.spurs, node)
+    :kept(_) => not invariants.is_swallowed(division.chains, division.spurs, node)
     :removed(exit) => is_exit(division, node, exit)
   }
 }
 
 proof fn removed_node_has_an_exit(map: Mapping, node: Int) {
-  claim if map.node_homes.get(node) is some(:removed(exit)) { rules.leaves(map.links, exit, node) }
+  claim if map.node_homes.get(node) is some(:removed(exit)) {
+    invariants.leaves(map.links, exit, node)
+  }
 }

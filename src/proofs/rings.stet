@@ -12,7 +12,7 @@ proof fn ring_has_all_or_none(
   ring: [Int],
   i: Int,
 ) {
-  require rules.twins_match(links), is_ring(links, ring)
+  require invariants.twins_match(links), is_ring(links, ring)
   require rules.is_unbranched(links, ignored, chain), 0 <= i < chain.pieces.size
   require every edge in ring { rules.uses_in_spurs(ignored, edge) == 0 }
   decreases i

@@ -23,8 +23,9 @@ proof fn follow_spur(
   decreases count
 
   spec at = if spur.starts_at_root { count } else { numbers.size - count }
-  spec offset = rules.offset_at(spur.chain, at)
-  claim node_after(edges, rules.root_of(spur), numbers[..count]) == rules.node_at(spur.chain, at)
+  spec offset = invariants.offset_at(spur.chain, at)
+  claim node_after(edges, rules.root_of(spur), numbers[..count])
+    == invariants.node_at(spur.chain, at)
   claim length_along(edges, numbers[..count])
     == if spur.starts_at_root { offset } else { spur.chain.length - offset }
 
@@ -34,7 +35,7 @@ proof fn follow_spur(
 // No edge of a spur is a loop.
 proof fn spur_has_no_loop(links: [Link], options: Options, spur: SpurChain, index: Int) {
   require rules.is_route(links, spur.chain), rules.may_be_trimmed(links, options, spur)
-  require rules.twins_match(links), 0 <= index < spur.chain.pieces.size
+  require invariants.twins_match(links), 0 <= index < spur.chain.pieces.size
 
   spec link = links[spur.chain.pieces[index].step.edge]
   claim link.from != link.to
@@ -48,7 +49,7 @@ proof fn spur_node_is_gone(map: Mapping, options: Options, number: Int, at: Int)
 
   require rules.may_be_trimmed(map.links, options, spur), 0 <= at <= spur.chain.pieces.size
 
-  spec node = rules.node_at(spur.chain, at)
+  spec node = invariants.node_at(spur.chain, at)
   claim 0 <= node < map.node_homes.size and not options.protected.has(node)
   claim map.node_homes[node] is :removed(_)
     or at == if spur.starts_at_root { 0 } else { spur.chain.pieces.size }

@@ -35,8 +35,8 @@ spec fn runs_back(links: [Link], a: Chain, b: Chain) -> Bool {
 }
 
 proof fn mirror_runs_back(links: [Link], ignored: [SpurChain], a: Chain, b: Chain) {
-  require rules.twins_match(links), rules.is_route(links, a), rules.is_route(links, b)
-  require rules.mirrors(links, a, b), rules.is_unbranched(links, ignored, a)
+  require invariants.twins_match(links), rules.is_route(links, a), rules.is_route(links, b)
+  require invariants.mirrors(links, a, b), rules.is_unbranched(links, ignored, a)
   claim runs_back(links, a, b) and a != b
 
   // A chain that mirrored itself would turn around at its middle.
@@ -89,10 +89,12 @@ proof fn chain_has_its_twin(
   claim chain.twin_length is none
     or are_twin_chains(links, homes, chains, number, twin_number(links, homes, chain))
 
-  prove chain.twin_length is none or rules.has_mirror(links, chains, chain)
+  prove chain.twin_length is none or invariants.has_mirror(links, chains, chain)
 
   prove every other, found in chains {
-    if rules.mirrors(links, chain, found) { are_twin_chains(links, homes, chains, number, other) }
+    if invariants.mirrors(links, chain, found) {
+      are_twin_chains(links, homes, chains, number, other)
+    }
   } by {
     mirror_runs_back(links, spurs, chain, found)
   }
@@ -112,10 +114,11 @@ proof fn spur_has_its_twin(
   claim chain.twin_length is none
     or are_twin_spurs(links, homes, spurs, number, twin_number(links, homes, chain))
 
-  prove chain.twin_length is none or rules.has_mirror_spur(links, spurs, spur)
+  prove chain.twin_length is none or invariants.has_mirror_spur(links, spurs, spur)
 
   prove every other, found in spurs {
-    if rules.mirrors(links, chain, found.chain) and found.starts_at_root != spur.starts_at_root {
+    if invariants.mirrors(links, chain, found.chain)
+        and found.starts_at_root != spur.starts_at_root {
       are_twin_spurs(links, homes, spurs, number, other)
     }
   } by {
@@ -183,7 +186,7 @@ proof fn spur_node_exit(map: Mapping, number: Int, at: Int) {
     exit_at_tip(map.links, spur, is_first)
   }
 
-  claim is_removed(map.node_homes, rules.node_at(chain, at), exit)
+  claim is_removed(map.node_homes, invariants.node_at(chain, at), exit)
   claim map.edge_homes.get(exit.edge) is some(home)
     and home.fate is :trimmed(first)
     and first == if is_first { number } else { twin_of(map, chain) }
@@ -217,8 +220,8 @@ proof fn spur_node_places(map: Mapping, number: Int, at: Int) {
   require 0 <= at <= chain.pieces.size,
     at != if spur.starts_at_root { 0 } else { chain.pieces.size }
 
-  spec places = map.simplified_places(rules.node_at(chain, at))
-  spec along = rules.offset_at(chain, at)
+  spec places = map.simplified_places(invariants.node_at(chain, at))
+  spec along = invariants.offset_at(chain, at)
   claim places.size == if chain.twin_length is none { 1 } else { 2 }
   claim is_on_spur(
     places[Int(not comes_first(map.links, map.edge_homes, chain, number))],
