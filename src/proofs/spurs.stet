@@ -1,4 +1,5 @@
-// A spur's chain may point either way, but a user sees its edges in order from the root.
+// Where a spur's edges and its root are. Its chain may point either way, but a user sees its edges
+// in order from the root.
 
 part of mapping
 
@@ -53,4 +54,36 @@ proof fn spur_node_is_gone(map: Mapping, options: Options, number: Int, at: Int)
   claim 0 <= node < map.node_homes.size and not options.protected.has(node)
   claim map.node_homes[node] is :removed(_)
     or at == if spur.starts_at_root { 0 } else { spur.chain.pieces.size }
+}
+
+// A root that was fused away is where its exit begins.
+proof fn root_has_its_position(map: Mapping, number: Int) {
+  require 0 <= number < map.spur_chains.size
+
+  spec spur = map.spur_chains[number]
+  spec root = rules.root_of(spur)
+  claim map.simplified_position(:node(root)) == :kept(map.root_position(spur))
+
+  root_exit(map, number)
+}
+
+proof fn root_exit(map: Mapping, number: Int) {
+  require 0 <= number < map.spur_chains.size
+
+  spec root = rules.root_of(map.spur_chains[number])
+  spec is_piece = if map.node_homes.get(root) is some(:removed(exit)) {
+    map.edge_homes.get(exit.edge) is some(home)
+      and home.fate is :fused(fused)
+      and map.chains[fused].pieces[home.index].step == exit
+  }
+
+  claim is_piece
+
+  prove every fused, chain in map.chains {
+    every at in 1..chain.pieces.size {
+      if chain.pieces[at].from == root { is_piece }
+    }
+  } by {
+    inner_node_exit(map, fused, at)
+  }
 }

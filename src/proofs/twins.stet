@@ -232,35 +232,3 @@ proof fn spur_node_places(map: Mapping, number: Int, at: Int) {
 
   twin_spur(map, number)
 }
-
-// A root that was fused away is where its exit begins.
-proof fn root_has_its_position(map: Mapping, number: Int) {
-  require 0 <= number < map.spur_chains.size
-
-  spec spur = map.spur_chains[number]
-  spec root = rules.root_of(spur)
-  claim map.simplified_position(:node(root)) == :kept(map.root_position(spur))
-
-  root_exit(map, number)
-}
-
-proof fn root_exit(map: Mapping, number: Int) {
-  require 0 <= number < map.spur_chains.size
-
-  spec root = rules.root_of(map.spur_chains[number])
-  spec is_piece = if map.node_homes.get(root) is some(:removed(exit)) {
-    map.edge_homes.get(exit.edge) is some(home)
-      and home.fate is :fused(fused)
-      and map.chains[fused].pieces[home.index].step == exit
-  }
-
-  claim is_piece
-
-  prove every fused, chain in map.chains {
-    every at in 1..chain.pieces.size {
-      if chain.pieces[at].from == root { is_piece }
-    }
-  } by {
-    inner_node_exit(map, fused, at)
-  }
-}

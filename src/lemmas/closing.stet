@@ -1,0 +1,56 @@
+// What's still so, and what has changed, once some passages are closed.
+
+part of lemmas
+
+// What's known of all passages is still so once some are closed.
+pub proof fn closing_keeps_the_rest<E>(
+  links: [Link],
+  options: Options,
+  is_left_out: [Bool],
+  before: [Passage?],
+  after: [Passage?],
+  judge: fn(Step, Step) -> Bool fails E,
+) {
+  require invariants.only_closes(before, after), invariants.are_passages(links, is_left_out, before)
+  require every node in options.protected { not invariants.has_passage(before, node) }
+  require every found in before {
+    if found is some(way) { is_approved(links, way, judge) }
+  }
+
+  claim invariants.are_passages(links, is_left_out, after)
+  claim every node in options.protected { not invariants.has_passage(after, node) }
+  claim every found in after {
+    if found is some(way) { is_approved(links, way, judge) }
+  }
+}
+
+// Passages can't go on being closed forever.
+pub proof fn fewer_are_open(before: [Passage?], after: [Passage?]) {
+  require invariants.only_closes(before, after)
+  claim after.count(found => found is not none) + Int(after != before)
+    <= before.count(found => found is not none)
+  decreases before.size
+
+  if before.size > 0 {
+    fewer_are_open(before[..before.size - 1], after[..after.size - 1])
+  }
+}
+
+// Closing more passages does no harm to a chain that's been parted.
+pub proof fn stays_parted(before: [Passage?], after: [Passage?], chain: Chain, limit: Int) {
+  require invariants.only_closes(before, after), invariants.is_parted(before, chain, limit)
+  claim invariants.is_parted(after, chain, limit)
+}
+
+pub proof fn stays_parted_both_ways(
+  links: [Link],
+  before: [Passage?],
+  after: [Passage?],
+  chain: Chain,
+  limit: Int,
+) {
+  require invariants.only_closes(before, after)
+  claim if invariants.is_parted_both_ways(links, before, chain, limit) {
+    invariants.is_parted_both_ways(links, after, chain, limit)
+  }
+}
