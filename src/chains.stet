@@ -27,9 +27,11 @@ pub data Chain {
   length: Length,
   direction: Direction,
   pieces: List<Piece>,
-  // In a chain of twins, the length of the chain that goes the other way.
-  twin_length: Length? = none,
+  twin: TwinChain? = none,
 }
+
+// What a chain of twins knows of the chain that goes the other way.
+pub data TwinChain { length: Length }
 
 pub fn Chain.link(self) -> Link {
   Link { from: @from, to: @to, length: @length, direction: @direction }
@@ -51,7 +53,7 @@ pub fn Chain.first_piece_reaching(self, offset: Length) -> Size {
 
 // The node at this offset inside the chain, if there's one and it's on the chain's twin too.
 pub fn Chain.shared_node(self, offset: Int) -> Size? {
-  if @twin_length is none { return none }
+  if @twin is none { return none }
   next = try @pieces.get(@pieces.partition_point(piece => piece.start < offset))
   if next.start == offset { next.from } else { none }
 }
@@ -237,8 +239,8 @@ fn twin_chains(links: [Link], steps: [Step], passages: ProofOnly<[Passage?]>) ->
   proof lemmas.distinct_steps_fit(links, steps)
   proof lemmas.distinct_steps_fit(links, steps_back)
   var ahead = chain_of(links, steps), back = chain_of(links, steps_back)
-  ahead.twin_length = back.length
-  back.twin_length = ahead.length
+  ahead.twin = TwinChain { length: back.length }
+  back.twin = TwinChain { length: ahead.length }
   (ahead, back)
 }
 
@@ -258,7 +260,7 @@ fn chain_of(links: [Link], steps: [Step]) -> Chain {
     and result.from == source(links, steps[0])
     and result.to == target(links, steps[steps.size - 1])
     and result.direction == links[steps[0].edge].direction
-    and result.twin_length is none
+    and result.twin is none
   claim every edge: Int {
     rules.uses_in_chain(result, edge) == invariants.uses_in_steps(steps, edge)
   }

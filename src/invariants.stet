@@ -83,7 +83,7 @@ pub spec fn only_join_twins_with_length(links: [Link], passages: [Passage?]) -> 
 // Where a chain has two pieces of twins in a row, all four edges have some length.
 pub spec fn only_fuse_twins_with_length(links: [Link], chains: [Chain]) -> Bool {
   every chain in chains {
-    if chain.twin_length is not none and chain.pieces.size > 1 {
+    if chain.twin is not none and chain.pieces.size > 1 {
       every piece in chain.pieces { is_pair_with_length(links, piece.step.edge) }
     }
   }
@@ -279,8 +279,8 @@ pub spec fn mirrors(links: [Link], a: Chain, b: Chain) -> Bool {
   a.pieces.size == b.pieces.size
     and a.from == b.to
     and a.to == b.from
-    and a.twin_length == b.length
-    and b.twin_length == a.length
+    and a.twin?.length == b.length
+    and b.twin?.length == a.length
     and every i, piece in a.pieces {
       partner(links, piece.step.edge) == b.pieces[a.pieces.size - 1 - i].step.edge
     }
@@ -293,9 +293,7 @@ pub spec fn has_mirror(links: [Link], chains: [Chain], chain: Chain) -> Bool {
 // Each chain of twins is there with its mirror image.
 pub spec fn chains_are_paired(links: [Link], chains: [Chain]) -> Bool {
   opaque
-  every chain in chains {
-    chain.twin_length is none or has_mirror(links, chains, chain)
-  }
+  every chain in chains { chain.twin is none or has_mirror(links, chains, chain) }
 }
 
 pub spec fn has_mirror_spur(links: [Link], spurs: [SpurChain], spur: SpurChain) -> Bool {
@@ -308,7 +306,7 @@ pub spec fn has_mirror_spur(links: [Link], spurs: [SpurChain], spur: SpurChain) 
 pub spec fn spurs_are_paired(links: [Link], spurs: [SpurChain]) -> Bool {
   opaque
   every spur in spurs {
-    spur.chain.twin_length is none or has_mirror_spur(links, spurs, spur)
+    spur.chain.twin is none or has_mirror_spur(links, spurs, spur)
   }
 }
 

@@ -46,7 +46,7 @@ fn is_second_twin(links: [Link], chain: Chain) -> Bool {
   claim never panics
   claim result == invariants.has_lower_twin(links, chain)
 
-  if chain.twin_length is none { return false }
+  if chain.twin is none { return false }
   lowest = chain.lowest_edge()
   chain.pieces.any(piece => links[piece.step.edge].twin is some(twin) and twin < lowest)
 }

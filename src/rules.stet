@@ -114,7 +114,7 @@ pub spec fn is_route(links: [Link], chain: Chain) -> Bool {
   pieces.size > 0
     and (every piece in pieces {
       goes(links, piece.step, chain.direction, false)
-        and has_twin(links, piece.step.edge) == (chain.twin_length is not none)
+        and has_twin(links, piece.step.edge) == (chain.twin is not none)
         and piece.from == tail(links, piece.step)
         and piece.end == piece.start + links[piece.step.edge].length
     })

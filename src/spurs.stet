@@ -73,7 +73,7 @@ fn as_spur(
   shorter_than: Int,
 ) -> SpurChain? {
   if chain.length >= shorter_than { return none }
-  if chain.twin_length is some(length) and length >= shorter_than { return none }
+  if chain.twin is some(twin) and twin.length >= shorter_than { return none }
   if is_protected[chain.from] or is_protected[chain.to] { return none }
   match (meetings[chain.from], meetings[chain.to]) {
     (:junction, :dead_end(_)) => SpurChain { chain, starts_at_root: true }

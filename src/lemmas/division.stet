@@ -82,7 +82,7 @@ pub proof fn traced_twins_have_length(
 
   prove every chain in chains {
     every i, piece in chain.pieces {
-      chain.twin_length is none
+      chain.twin is none
         or chain.pieces.size == 1
         or invariants.is_pair_with_length(links, piece.step.edge)
     }

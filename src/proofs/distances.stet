@@ -163,7 +163,7 @@ spec fn reaches_place<Data: Owned>(
   chain = map.chains.get(number) else return false
   twin = twin_of(map, chain)
   reaches_offset(edges, from, number, invariants.offset_at(chain, at), limit)
-    or (chain.twin_length is not none
+    or (chain.twin is not none
       and map.chains.get(twin) is some(back)
       and reaches_offset(
         edges,
@@ -360,7 +360,7 @@ proof fn move_one_piece<Data: Owned>(
 
   claim reaches_place(map, small.edges, from, number, end, further)
 
-  if chain.twin_length is not none {
+  if chain.twin is not none {
     twin_chain(map, number)
     twin = twin_of(map, chain)
     back = map.chains[twin]

@@ -146,7 +146,7 @@ proof fn spur_has_its_nodes(
 
   claim homes[step.edge].fate is :trimmed(found)
     and (found == number
-      or (spur.chain.twin_length is not none and found == twin_number(links, homes, spur.chain)))
+      or (spur.chain.twin is not none and found == twin_number(links, homes, spur.chain)))
 
   spur_has_its_twin(links, division.chains, division.spurs, homes, number)
   prove any piece in spur.chain.pieces { rules.same_road(links, piece.step.edge, step.edge) }
@@ -172,7 +172,7 @@ proof fn chain_has_its_node(
   require invariants.node_at(found, at) == chain.pieces[i].from
 
   claim (other == number and at == i)
-    or (chain.twin_length is not none
+    or (chain.twin is not none
       and other == twin_number(links, homes, chain)
       and at == chain.pieces.size - i)
 
@@ -231,7 +231,7 @@ proof fn exit_from_chain(
   } by {
     chain_has_its_node(links, division, homes, other, i, number, at)
     chain_has_its_twin(links, division.chains, division.spurs, homes, other)
-    if through.twin_length is not none {
+    if through.twin is not none {
       twin = twin_number(links, homes, through)
       prove other < twin
     }
@@ -314,7 +314,7 @@ proof fn exit_from_spur(
   } by {
     spur_has_its_nodes(links, division, homes, other, node, step)
     spur_has_its_twin(links, division.chains, division.spurs, homes, other)
-    if chain.twin_length is not none {
+    if chain.twin is not none {
       twin = twin_number(links, homes, chain)
       prove other == number or other == twin
       prove invariants.node_at(division.spurs[twin].chain, chain.pieces.size - at) == node

@@ -18,14 +18,14 @@ spec fn twin_number(links: [Link], homes: [EdgeHome], chain: Chain) -> Int {
 
 // The chain has no twin, or a higher-numbered one.
 spec fn comes_first(links: [Link], homes: [EdgeHome], chain: Chain, number: Int) -> Bool {
-  chain.twin_length is none or number < twin_number(links, homes, chain)
+  chain.twin is none or number < twin_number(links, homes, chain)
 }
 
 // Chains that mirror each other have the same nodes, in opposite order.
 spec fn runs_back(links: [Link], a: Chain, b: Chain) -> Bool {
   size = a.pieces.size
   b.pieces.size == size
-    and b.twin_length is not none
+    and b.twin is not none
     and a.from == b.to
     and a.to == b.from
     and (every i in 0..size {
@@ -86,10 +86,10 @@ proof fn chain_has_its_twin(
   require is_laid_out(links, chains, spurs, homes), 0 <= number < chains.size
 
   spec chain = chains[number]
-  claim chain.twin_length is none
+  claim chain.twin is none
     or are_twin_chains(links, homes, chains, number, twin_number(links, homes, chain))
 
-  prove chain.twin_length is none or invariants.has_mirror(links, chains, chain)
+  prove chain.twin is none or invariants.has_mirror(links, chains, chain)
 
   prove every other, found in chains {
     if invariants.mirrors(links, chain, found) {
@@ -111,10 +111,10 @@ proof fn spur_has_its_twin(
 
   spec spur = spurs[number]
   spec chain = spur.chain
-  claim chain.twin_length is none
+  claim chain.twin is none
     or are_twin_spurs(links, homes, spurs, number, twin_number(links, homes, chain))
 
-  prove chain.twin_length is none or invariants.has_mirror_spur(links, spurs, spur)
+  prove chain.twin is none or invariants.has_mirror_spur(links, spurs, spur)
 
   prove every other, found in spurs {
     if invariants.mirrors(links, chain, found.chain)
@@ -132,7 +132,7 @@ proof fn twin_chain(map: Mapping, number: Int) {
   require 0 <= number < map.chains.size
 
   spec chain = map.chains[number]
-  claim chain.twin_length is none
+  claim chain.twin is none
     or are_twin_chains(map.links, map.edge_homes, map.chains, number, twin_of(map, chain))
 
   chain_has_its_twin(map.links, map.chains, map.spur_chains, map.edge_homes, number)
@@ -142,7 +142,7 @@ proof fn twin_spur(map: Mapping, number: Int) {
   require 0 <= number < map.spur_chains.size
 
   spec chain = map.spur_chains[number].chain
-  claim chain.twin_length is none
+  claim chain.twin is none
     or are_twin_spurs(map.links, map.edge_homes, map.spur_chains, number, twin_of(map, chain))
 
   spur_has_its_twin(map.links, map.chains, map.spur_chains, map.edge_homes, number)
@@ -160,8 +160,7 @@ proof fn inner_node_exit(map: Mapping, number: Int, at: Int) {
   spec is_first = comes_first(map.links, map.edge_homes, chain, number)
   spec first = if is_first { number } else { twin }
   spec index = if is_first { at } else { chain.pieces.size - at }
-  claim chain.twin_length is none
-    or are_twin_chains(map.links, map.edge_homes, map.chains, number, twin)
+  claim chain.twin is none or are_twin_chains(map.links, map.edge_homes, map.chains, number, twin)
   claim is_removed(map.node_homes, chain.pieces[at].from, map.chains[first].pieces[index].step)
   claim map.edge_homes[map.chains[first].pieces[index].step.edge].fate == :fused(first)
   claim map.edge_homes[map.chains[first].pieces[index].step.edge].index == index
@@ -203,10 +202,10 @@ proof fn inner_node_places(map: Mapping, number: Int, at: Int) {
 
   spec places = map.simplified_places(chain.pieces[at].from)
   spec is_first = comes_first(map.links, map.edge_homes, chain, number)
-  claim map.twin_edge(number) == if chain.twin_length is none { none } else { twin_of(map, chain) }
-  claim places.size == if chain.twin_length is none { 1 } else { 2 }
+  claim map.twin_edge(number) == if chain.twin is none { none } else { twin_of(map, chain) }
+  claim places.size == if chain.twin is none { 1 } else { 2 }
   claim places[Int(not is_first)] == :kept(:edge(number, chain.pieces[at].start))
-  claim twin_of(map, chain) != number or chain.twin_length is none
+  claim twin_of(map, chain) != number or chain.twin is none
 
   inner_node_exit(map, number, at)
 }
@@ -222,7 +221,7 @@ proof fn spur_node_places(map: Mapping, number: Int, at: Int) {
 
   spec places = map.simplified_places(invariants.node_at(chain, at))
   spec along = invariants.offset_at(chain, at)
-  claim places.size == if chain.twin_length is none { 1 } else { 2 }
+  claim places.size == if chain.twin is none { 1 } else { 2 }
   claim is_on_spur(
     places[Int(not comes_first(map.links, map.edge_homes, chain, number))],
     number,
