@@ -345,14 +345,15 @@ pub spec fn is_parted_both_ways(
   }
 }
 
-// How long the way back is along the chain's first few pieces, which is by their twins if any.
+// How long the twins of the chain's first few pieces are, which is 0 if they have none.
 pub spec fn length_back(links: [Link], chain: Chain, count: Int) -> Int {
-  claim every fewer in 0..count { length_back(links, chain, fewer) <= result }
+  claim result >= 0 and every fewer in 0..count { length_back(links, chain, fewer) <= result }
 
   if count <= 0 { return 0 }
   before = length_back(links, chain, count - 1)
   piece = chain.pieces.get(count - 1) else return before
-  link = links.get(partner(links, piece.step.edge)) else return before
+  twin = links.get(piece.step.edge)?.twin else return before
+  link = links.get(twin) else return before
   before + link.length
 }
 

@@ -3,8 +3,8 @@
 import ./chains { Chain }
 import ./invariants
 import ./lemmas
-import ./network { Link }
-import ./passages { Passage, way_back }
+import ./network { Length, Link }
+import ./passages { Passage }
 import ./rules
 
 // Closes the passages of the nodes that the limit keeps, so that the edges can be traced again. Of
@@ -26,6 +26,7 @@ pub fn keep_within_limit(links: [Link], chains: [Chain], limit: Int, edit passag
 
     if is_second_twin(links, chain) { continue }
     spec before = passages
+    proof lemmas.way_back_fits(links, chains, chain)
     keep_along(links, chain, limit, edit passages)
     prove every done in chains[..at] {
       invariants.has_lower_twin(links, done)
@@ -40,7 +41,9 @@ pub fn keep_within_limit(links: [Link], chains: [Chain], limit: Int, edit passag
   }
 }
 
-// The chain has a twin, and is the higher-numbered of the two.
+// The chain has a twin, and is the higher-numbered of the two. Chains are numbered in the order of
+// their lowest edges, and the other chain is made of the twins of this one's edges. So that chain
+// comes first just if one of those twins is lower than all of this one's edges.
 fn is_second_twin(links: [Link], chain: Chain) -> Bool {
   proved require rules.is_route(links, chain)
   claim never panics
@@ -52,10 +55,11 @@ fn is_second_twin(links: [Link], chain: Chain) -> Bool {
 }
 
 // Keeps each node where the next piece would take the length since the last survivor past the
-// limit, in either direction.
+// limit, either along the chain or back along its twin.
 fn keep_along(links: [Link], chain: Chain, limit: Int, edit passages: [Passage?]) {
   proved require invariants.ends_within(links, passages.size) and invariants.twins_match(links)
   proved require rules.is_route(links, chain)
+  proved require invariants.length_back(links, chain, chain.pieces.size) <= Int.max_value()
   claim never panics
   claim invariants.only_closes(old passages, passages)
   claim invariants.is_parted_both_ways(links, passages, chain, limit)
@@ -67,11 +71,14 @@ fn keep_along(links: [Link], chain: Chain, limit: Int, edit passages: [Passage?]
   proof lemmas.offsets_grow(links, chain)
   pieces = chain.pieces
 
-  // The piece that leaves the last survivor, and the length of the way back to that node.
-  var last: Size = 0, back: i128 = 0
+  // The two lengths since the last survivor, which piece `last` leaves. If the chain has no twin,
+  // `back` stays 0.
+  var ahead: Length = 0, back: Length = 0
+  spec var last = 0
   for index, piece in pieces {
     invariant passages[chain.from] is none and passages[chain.to] is none
-    invariant last <= index and last < pieces.size and passages[pieces[last].from] is none
+    invariant 0 <= last <= index and last < pieces.size and passages[pieces[last].from] is none
+    invariant ahead == invariants.offset_at(chain, index) - pieces[last].start
     invariant back
       == invariants.length_back(links, chain, index) - invariants.length_back(links, chain, last)
     invariant every done in 1..index {
@@ -89,13 +96,17 @@ fn keep_along(links: [Link], chain: Chain, limit: Int, edit passages: [Passage?]
       }
     }
 
-    piece_back = links[way_back(links, piece.step).edge].length
-    if piece.end - pieces[last].start > limit or back + piece_back > limit {
+    link = links[piece.step.edge]
+    next_ahead = link.length
+    next_back = if link.twin is some(twin) { links[twin].length } else { 0 }
+    if ahead + next_ahead > limit or back + next_back > limit {
       passages[piece.from] = none
-      last = index
+      ahead = 0
       back = 0
+      spec last = index
     }
 
-    back += piece_back
+    ahead += next_ahead
+    back += next_back
   }
 }

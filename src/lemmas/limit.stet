@@ -64,11 +64,31 @@ proof fn mirror_is_parted(links: [Link], passages: [Passage?], a: Chain, b: Chai
 
 // The way back along a chain's first few pieces is the end of its mirror image.
 proof fn way_back_is_the_mirror(links: [Link], a: Chain, b: Chain, count: Int) {
-  require is_route(links, b), invariants.mirrors(links, a, b), 0 <= count <= a.pieces.size
+  require is_route(links, a), is_route(links, b)
+  require invariants.mirrors(links, a, b), 0 <= count <= a.pieces.size
   decreases count
   claim invariants.length_back(links, a, count) == b.length - offset_at(b, b.pieces.size - count)
 
   if count > 0 { way_back_is_the_mirror(links, a, b, count - 1) }
+}
+
+// The whole way back is as long as the chain's twin, so its length fits in an Int.
+pub proof fn way_back_fits(links: [Link], chains: [Chain], chain: Chain) {
+  require invariants.chains_are_paired(links, chains), chains.has(chain)
+  require every other in chains { is_route(links, other) }
+
+  spec length = invariants.length_back(links, chain, chain.pieces.size)
+  claim length <= Int.max_value()
+
+  if chain.twin is none {
+    prove every count in 0..=chain.pieces.size { invariants.length_back(links, chain, count) == 0 }
+  } else {
+    prove every other in chains {
+      if invariants.mirrors(links, chain, other) { length == other.length }
+    } by {
+      way_back_is_the_mirror(links, chain, other, chain.pieces.size)
+    }
+  }
 }
 
 // Once some passages are closed, a chain that sets out along a piece of an earlier one has to go on
