@@ -62,10 +62,7 @@ pub fn Chain.shared_node(self, offset: Int) -> Size? {
 // lowest-numbered edges, and each points the same way as that edge.
 pub fn trace_chains(links: [Link], passages: [Passage?], is_trimmed: [Bool]) -> List<Chain> {
   require is_trimmed.size == links.size
-  proved require invariants.ends_within(links, passages.size)
-  proved require invariants.total_length(links) <= Int.max_value()
-  proved require invariants.are_passages(links, is_trimmed, passages)
-  proved require invariants.twins_match(links) and invariants.flags_whole_roads(links, is_trimmed)
+  proved require invariants.can_be_traced(links, passages, is_trimmed)
   claim never panics
   claim terminates
   claim invariants.is_tracing(links, passages, is_trimmed, result)

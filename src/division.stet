@@ -4,11 +4,12 @@ import ./chains { Chain, trace_chains }
 import ./ends { keep_nodes_at_ends }
 import ./invariants
 import ./lemmas
-import ./limit { keep_within_limit }
+import ./limit { keep_nodes_for_limit }
 import ./network { Link, NetworkError, protection_flags }
-import ./passages { Passage, Step, meetings, passages }
+import ./passages { Step, meetings, passages }
 import ./rules
 import ./spurs { SpurChain, find_spurs, trimmed_flags }
+import ./tracing { Tracing }
 
 pub data Options {
   // Nodes that have to stay, and that no edge may be trimmed from.
@@ -109,55 +110,24 @@ pub fn divide<E>(
     if found is some(way) { invariants.is_approved(links, way, can_fuse) }
   }
 
-  spec open_ways = ways_through
-  keep_more_nodes(links, is_trimmed, options, edit ways_through, edit chains)
+  spec left_out = is_left_out
+  var tracing = Tracing { passages: ways_through, is_trimmed, chains }
+  spec whole = tracing
+  if options.max_fused_length is some(limit) { keep_nodes_for_limit(links, limit, edit tracing) }
+  spec limited = tracing
+  keep_nodes_at_ends(links, edit tracing)
+
+  proof lemmas.parted_chains_are_short(links, options, whole, limited, tracing)
   proof lemmas.closing_keeps_the_rest(
-    links, options, is_left_out, open_ways, ways_through, can_fuse,
+    links, options, left_out, whole.passages, tracing.passages, can_fuse,
   )
-  proof lemmas.traced_chains_may_be_fused(links, options, spurs, is_left_out, ways_through, chains)
-  prove every chain in chains { rules.is_of_one_kind(chain, can_fuse) } by {
-    lemmas.approved_chain_is_of_one_kind(links, ways_through, chain, can_fuse)
+  proof lemmas.traced_chains_may_be_fused(
+    links, options, spurs, left_out, tracing.passages, tracing.chains,
+  )
+  prove every chain in tracing.chains { rules.is_of_one_kind(chain, can_fuse) } by {
+    lemmas.approved_chain_is_of_one_kind(links, tracing.passages, chain, can_fuse)
   }
 
-  proof lemmas.traced_twins_have_length(links, open_ways, ways_through, chains)
-  Division { chains, spurs }
-}
-
-// Parts the chains where the length limit asks, and then at the very ends of what that leaves.
-fn keep_more_nodes(
-  links: [Link],
-  is_trimmed: [Bool],
-  options: Options,
-  edit ways_through: [Passage?],
-  edit chains: List<Chain>,
-) {
-  proved require invariants.ends_within(links, ways_through.size)
-  proved require invariants.total_length(links) <= Int.max_value()
-  proved require invariants.twins_match(links) and invariants.flags_whole_roads(links, is_trimmed)
-  proved require invariants.are_passages(links, is_trimmed, ways_through)
-  proved require invariants.is_tracing(links, ways_through, is_trimmed, chains)
-  claim never panics
-  claim terminates
-  claim invariants.only_closes(old ways_through, ways_through)
-  claim invariants.is_tracing(links, ways_through, is_trimmed, chains)
-  claim every chain in chains { rules.is_short_enough(options, chain) }
-  claim every chain in chains { rules.has_clear_ends(chain) }
-
-  if options.max_fused_length is some(limit) {
-    keep_within_limit(links, chains, limit, edit ways_through)
-    chains = trace_chains(links, ways_through, is_trimmed)
-  }
-
-  spec limited_ways = ways_through
-  keep_nodes_at_ends(links, is_trimmed, edit ways_through, edit chains)
-  prove every chain in chains { rules.is_short_enough(options, chain) } by {
-    if options.max_fused_length is some(limit) {
-      prove every whole in old chains { invariants.is_parted(ways_through, whole, limit) } by {
-        lemmas.stays_parted(limited_ways, ways_through, whole, limit)
-      }
-
-      prove rules.uses_in_chains(chains, chain.pieces[0].step.edge) > 0
-      lemmas.stretch_is_short(links, old ways_through, ways_through, old chains, chain, limit)
-    }
-  }
+  proof lemmas.traced_twins_have_length(links, whole.passages, tracing.passages, tracing.chains)
+  Division { chains: take tracing.chains, spurs }
 }

@@ -1,45 +1,36 @@
 // Keeps the nodes that edges of no length would put at the very end of a fused edge. An offset
 // couldn't tell such a node from the surviving one there.
 
-import ./chains { Chain, Piece, trace_chains }
+import ./chains { Chain, Piece }
 import ./invariants
 import ./lemmas
 import ./network { Link }
 import ./passages { Passage }
 import ./rules
+import ./tracing { Tracing }
 
-// Closes the passages of those nodes, and traces the edges again. The first round finds them all,
-// since what it leaves of a chain begins and ends with some length, or is a single edge.
-pub fn keep_nodes_at_ends(
-  links: [Link],
-  is_trimmed: [Bool],
-  edit passages: [Passage?],
-  edit chains: List<Chain>,
-) {
-  proved require invariants.ends_within(links, passages.size)
-  proved require invariants.total_length(links) <= Int.max_value()
-  proved require invariants.twins_match(links) and invariants.flags_whole_roads(links, is_trimmed)
-  proved require invariants.are_passages(links, is_trimmed, passages)
-  proved require invariants.is_tracing(links, passages, is_trimmed, chains)
+// The first round finds them all, since what it leaves of a chain begins and ends with some length,
+// or is a single edge. The loop is there for the proof. That argument needs each chain to go as far
+// as it can, which `trace_chains` doesn't claim, so the loop's own test shows that none is left.
+pub fn keep_nodes_at_ends(links: [Link], edit tracing: Tracing) {
+  proved require invariants.is_up_to_date(links, tracing)
   claim never panics
   claim terminates
-  claim invariants.only_closes(old passages, passages)
-  claim invariants.is_tracing(links, passages, is_trimmed, chains)
-  claim every chain in chains { rules.has_clear_ends(chain) }
+  claim invariants.only_keeps_more(links, old tracing, tracing)
+  claim every chain in tracing.chains { rules.has_clear_ends(chain) }
 
-  while chains.any(has_node_at_end) {
-    invariant invariants.only_closes(old passages, passages)
-    invariant invariants.is_tracing(links, passages, is_trimmed, chains)
+  while tracing.chains.any(has_node_at_end) {
+    invariant invariants.only_keeps_more(links, old tracing, tracing)
 
-    decreases passages.count(found => found is not none)
+    decreases tracing.passages.count(found => found is not none)
 
-    spec before = passages
-    close_ends(chains, edit passages, proof_only(links))
-    proof lemmas.fewer_are_open(before, passages)
-    chains = trace_chains(links, passages, is_trimmed)
+    spec before = tracing.passages
+    close_ends(tracing.chains, edit tracing.passages, proof_only(links))
+    proof lemmas.fewer_are_open(before, tracing.passages)
+    tracing.retrace(links)
   }
 
-  prove every chain in chains { rules.has_clear_ends(chain) } by {
+  prove every chain in tracing.chains { rules.has_clear_ends(chain) } by {
     lemmas.offsets_grow(links, chain)
   }
 }

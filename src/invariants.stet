@@ -9,6 +9,7 @@ import ./rules {
   same_road, tail, tip_of, undone, uses_in_chains,
 }
 import ./spurs { SpurChain }
+import ./tracing { Tracing }
 
 // ## Links and steps
 
@@ -214,6 +215,28 @@ pub spec fn only_closes(before: [Passage?], after: [Passage?]) -> Bool {
 }
 
 // ## Tracing
+
+// All that it takes for `trace_chains` to succeed.
+pub spec fn can_be_traced(links: [Link], passages: [Passage?], is_trimmed: [Bool]) -> Bool {
+  ends_within(links, passages.size)
+    and total_length(links) <= Int.max_value()
+    and twins_match(links)
+    and flags_whole_roads(links, is_trimmed)
+    and are_passages(links, is_trimmed, passages)
+}
+
+// The chains have been traced since the passages last changed, and could be again.
+pub spec fn is_up_to_date(links: [Link], tracing: Tracing) -> Bool {
+  can_be_traced(links, tracing.passages, tracing.is_trimmed)
+    and is_tracing(links, tracing.passages, tracing.is_trimmed, tracing.chains)
+}
+
+// `after` is the same edges traced again, perhaps with some passages closed.
+pub spec fn only_keeps_more(links: [Link], before: Tracing, after: Tracing) -> Bool {
+  is_up_to_date(links, after)
+    and after.is_trimmed == before.is_trimmed
+    and only_closes(before.passages, after.passages)
+}
 
 // The chains are routes through these passages, and have each edge that isn't trimmed just once.
 pub spec fn is_tracing(

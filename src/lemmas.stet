@@ -19,4 +19,5 @@ import ./rules {
   is_route, is_unbranched, may_be_trimmed, may_go, uses_in_chain, uses_in_spurs,
 }
 import ./spurs { SpurChain }
+import ./tracing { Tracing }
 import ./walks { is_walk, length_of }

@@ -6,10 +6,22 @@ import ./lemmas
 import ./network { Length, Link }
 import ./passages { Passage }
 import ./rules
+import ./tracing { Tracing }
 
-// Closes the passages of the nodes that the limit keeps, so that the edges can be traced again. Of
-// two twins, just the lower-numbered is followed, and it keeps nodes for both.
-pub fn keep_within_limit(links: [Link], chains: [Chain], limit: Int, edit passages: [Passage?]) {
+pub fn keep_nodes_for_limit(links: [Link], limit: Int, edit tracing: Tracing) {
+  proved require invariants.is_up_to_date(links, tracing)
+  claim never panics
+  claim terminates
+  claim invariants.only_keeps_more(links, old tracing, tracing)
+  claim every chain in (old tracing).chains { invariants.is_parted(tracing.passages, chain, limit) }
+
+  part_chains(links, tracing.chains, limit, edit tracing.passages)
+  tracing.retrace(links)
+}
+
+// Closes the passages of the nodes that the limit keeps. Of two twins, just the lower-numbered is
+// followed, and it keeps nodes for both.
+fn part_chains(links: [Link], chains: [Chain], limit: Int, edit passages: [Passage?]) {
   proved require invariants.ends_within(links, passages.size) and invariants.twins_match(links)
   proved require every chain in chains { rules.is_route(links, chain) }
   proved require invariants.chains_are_paired(links, chains)

@@ -37,7 +37,7 @@ pub proof fn fewer_are_open(before: [Passage?], after: [Passage?]) {
 }
 
 // Closing more passages does no harm to a chain that's been parted.
-pub proof fn stays_parted(before: [Passage?], after: [Passage?], chain: Chain, limit: Int) {
+proof fn stays_parted(before: [Passage?], after: [Passage?], chain: Chain, limit: Int) {
   require invariants.only_closes(before, after), invariants.is_parted(before, chain, limit)
   claim invariants.is_parted(after, chain, limit)
 }

@@ -136,7 +136,7 @@ proof fn stretch_follows(
 }
 
 // So a chain that's traced after the others have been parted is within the limit.
-pub proof fn stretch_is_short(
+proof fn stretch_is_short(
   links: [Link],
   before: [Passage?],
   after: [Passage?],
@@ -164,6 +164,33 @@ pub proof fn stretch_is_short(
   } by {
     if piece.step.edge == edge {
       stretch_follows(links, before, after, whole, stretch, start, stretch.pieces.size - 1)
+    }
+  }
+}
+
+// That's still so if more nodes are kept after those that the limit asks for.
+pub proof fn parted_chains_are_short(
+  links: [Link],
+  options: Options,
+  whole: Tracing,
+  limited: Tracing,
+  last: Tracing,
+) {
+  require invariants.is_up_to_date(links, whole)
+  require invariants.only_keeps_more(links, whole, limited),
+    invariants.only_keeps_more(links, limited, last)
+  require if options.max_fused_length is some(limit) {
+    every chain in whole.chains { invariants.is_parted(limited.passages, chain, limit) }
+  }
+
+  claim every chain in last.chains { rules.is_short_enough(options, chain) } by {
+    if options.max_fused_length is some(limit) {
+      prove every parted in whole.chains { invariants.is_parted(last.passages, parted, limit) } by {
+        stays_parted(limited.passages, last.passages, parted, limit)
+      }
+
+      prove rules.uses_in_chains(last.chains, chain.pieces[0].step.edge) > 0
+      stretch_is_short(links, whole.passages, last.passages, whole.chains, chain, limit)
     }
   }
 }
