@@ -1,4 +1,4 @@
-import ./passages { passages }
+import ./passages { find_passages }
 
 // Traces two-way edges, where edge n has the length 10 + n.
 fn traced(ends: [(Size, Size)], protected: [Int] = []) -> List<Chain> {
@@ -8,7 +8,7 @@ fn traced(ends: [(Size, Size)], protected: [Int] = []) -> List<Chain> {
 
   is_trimmed = links.map(_ => false)
   is_protected = List.filled_by(9, node => protected.has(node))
-  found = passages(links, is_trimmed, is_protected, (_, _) => true)
+  found = find_passages(links, is_trimmed, is_protected, (_, _) => true)
   trace_chains(links, found, is_trimmed)
 }
 

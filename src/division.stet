@@ -6,10 +6,11 @@ import ./invariants
 import ./lemmas
 import ./limit { keep_nodes_for_limit }
 import ./network { Link, NetworkError, protection_flags }
-import ./passages { Step, meetings, passages }
+import ./passages { Step, find_passages, meetings }
 import ./rules
 import ./spurs { SpurChain, find_spurs, trimmed_flags }
 import ./tracing { Tracing }
+import ./twins { is_twin_of_no_length, pin_twins_of_no_length }
 
 pub data Options {
   // Nodes that have to stay, and that no edge may be trimmed from.
@@ -73,10 +74,11 @@ pub fn divide<E>(
 
   // Twins of no length don't stop a spur, but do stop a fused edge. So if there are any, the
   // passages that spurs are judged by are no good for what's left.
-  is_for_spurs =
-    options.trim_shorter_than > 0 and links.any(link => link.twin is not none and link.length == 0)
-  var ways_through = passages(links, none_trimmed, is_protected, can_fuse, is_for_spurs)
-  var chains = trace_chains(links, ways_through, none_trimmed)
+  needs_pins = options.trim_shorter_than > 0 and links.any(is_twin_of_no_length)
+  var must_stay = copy is_protected
+  if not needs_pins { pin_twins_of_no_length(links, none_trimmed, edit must_stay) }
+  var passages = find_passages(links, none_trimmed, must_stay, can_fuse)
+  var chains = trace_chains(links, passages, none_trimmed)
   at_nodes = meetings(node_count, links, none_trimmed)
   spurs = find_spurs(chains, at_nodes, is_protected, options.trim_shorter_than, proof_only(links))
   prove every node, meeting in at_nodes {
@@ -85,10 +87,10 @@ pub fn divide<E>(
     if meeting is :dead_end(step) { prove rules.only_touches(links, node, step.edge) }
   }
 
-  proof lemmas.traced_chains_may_be_fused(links, options, [], none_trimmed, ways_through, chains)
+  proof lemmas.traced_chains_may_be_fused(links, options, [], none_trimmed, passages, chains)
   prove every spur in spurs { rules.may_be_trimmed(links, options, spur) }
   prove every chain in chains { rules.is_of_one_kind(chain, can_fuse) } by {
-    lemmas.approved_chain_is_of_one_kind(links, ways_through, chain, can_fuse)
+    lemmas.approved_chain_is_of_one_kind(links, passages, chain, can_fuse)
   }
 
   prove every spur in spurs { rules.is_of_one_kind(spur.chain, can_fuse) }
@@ -97,21 +99,22 @@ pub fn divide<E>(
   proof lemmas.twins_are_flagged_together(links, spurs, is_trimmed)
   frees_roots = options.fuse_after_trimming and not spurs.is_empty()
   is_left_out = if frees_roots { is_trimmed[..] } else { none_trimmed[..] }
-  if frees_roots or is_for_spurs {
-    ways_through = passages(links, is_left_out, is_protected, can_fuse)
+  if frees_roots or needs_pins {
+    pin_twins_of_no_length(links, is_left_out, edit must_stay)
+    passages = find_passages(links, is_left_out, must_stay, can_fuse)
   }
 
-  if not spurs.is_empty() or is_for_spurs { chains = trace_chains(links, ways_through, is_trimmed) }
+  if not spurs.is_empty() or needs_pins { chains = trace_chains(links, passages, is_trimmed) }
 
-  prove invariants.only_join_twins_with_length(links, ways_through)
-  prove invariants.are_passages(links, is_left_out, ways_through)
-  prove every node in options.protected { not invariants.has_passage(ways_through, node) }
-  prove every found in ways_through {
+  prove invariants.only_join_twins_with_length(links, passages)
+  prove invariants.are_passages(links, is_left_out, passages)
+  prove every node in options.protected { not invariants.has_passage(passages, node) }
+  prove every found in passages {
     if found is some(way) { invariants.is_approved(links, way, can_fuse) }
   }
 
   spec left_out = is_left_out
-  var tracing = Tracing { passages: ways_through, is_trimmed, chains }
+  var tracing = Tracing { passages, is_trimmed, chains }
   spec whole = tracing
   if options.max_fused_length is some(limit) { keep_nodes_for_limit(links, limit, edit tracing) }
   spec limited = tracing

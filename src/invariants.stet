@@ -90,6 +90,15 @@ pub spec fn only_fuse_twins_with_length(links: [Link], chains: [Chain]) -> Bool 
   }
 }
 
+// Both ends of each twin of no length are flagged in `must_stay`, unless that edge is ignored.
+pub spec fn pins_twins_of_no_length(links: [Link], is_ignored: [Bool], must_stay: [Bool]) -> Bool {
+  every edge, link in links {
+    if link.twin is not none and link.length == 0 and is_ignored.get(edge) == false {
+      must_stay.get(link.from) == true and must_stay.get(link.to) == true
+    }
+  }
+}
+
 // ## Meetings
 
 pub spec fn lists_only_exits(links: [Link], is_trimmed: [Bool], meetings: [Meeting]) -> Bool {
@@ -206,6 +215,25 @@ pub spec fn is_approved<E>(
     } else {
       are_alike(links[a.edge].direction, undone(b), a, judge)
     }
+}
+
+pub spec fn are_approved<E>(
+  links: [Link],
+  passages: [Passage?],
+  judge: fn(Step, Step) -> Bool fails E,
+) -> Bool {
+  every found in passages {
+    if found is some(way) { is_approved(links, way, judge) }
+  }
+}
+
+// No passage leads onto an edge that's flagged.
+pub spec fn leave_out(flags: [Bool], passages: [Passage?]) -> Bool {
+  every found in passages {
+    if found is some(way) {
+      flags.get(way.first.edge) == false and flags.get(way.second.edge) == false
+    }
+  }
 }
 
 // The passages are the same, except that some may have been closed.

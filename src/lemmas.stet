@@ -9,8 +9,8 @@ part lemmas/limit
 import ./chains { Chain }
 import ./division { Division, Options }
 import ./invariants {
-  is_approved, is_inside, is_swallowed, node_at, offset_at, only_passes, steps_length, steps_of,
-  total_length, uses_in_steps,
+  is_inside, is_swallowed, node_at, offset_at, only_passes, steps_length, steps_of, total_length,
+  uses_in_steps,
 }
 import ./network { Edge, Link }
 import ./passages { Passage, Step }

@@ -1,8 +1,8 @@
 // Decides which nodes only pass traffic through, from one edge to the next.
 
 import ./invariants {
-  are_passages, ends_within, fewest_roads, flags_whole_roads, has_passage, is_approved,
-  lists_both_ends, lists_only_exits, only_join_twins_with_length, twins_match,
+  are_approved, are_passages, ends_within, fewest_roads, flags_whole_roads, has_passage, leave_out,
+  lists_both_ends, lists_only_exits, twins_match,
 }
 import ./network { Link }
 import ./rules { degree }
@@ -67,48 +67,37 @@ pub fn Passage.after(self, links: [Link], arriving: Step) -> Step {
 }
 
 // Returns each node's passage, or none if the node has to stay. `can_fuse` is given a step into a
-// node and the step out of it. Twins of no length only have passages if they're for judging spurs.
-pub fn passages<E>(
+// node and the step out of it, and isn't asked about a node that's flagged in `must_stay`.
+pub fn find_passages<E>(
   links: [Link],
-  is_trimmed: [Bool],
-  is_protected: [Bool],
+  is_ignored: [Bool],
+  must_stay: [Bool],
   can_fuse: fn(Step, Step) -> Bool fails E,
-  is_for_spurs: Bool = false,
 ) -> List<Passage?> fails E {
-  proved require ends_within(links, is_protected.size)
-  proved require twins_match(links) and flags_whole_roads(links, is_trimmed)
-  claim if succeeds { result.size == is_protected.size }
-  claim if succeeds { are_passages(links, is_trimmed, result) }
-  claim if succeeds { is_for_spurs or only_join_twins_with_length(links, result) }
+  proved require ends_within(links, must_stay.size)
+  proved require twins_match(links) and flags_whole_roads(links, is_ignored)
+  claim if succeeds { result.size == must_stay.size }
   claim if succeeds {
-    every node, protected in is_protected { not (protected and has_passage(result, node)) }
+    are_passages(links, is_ignored, result) and leave_out(is_ignored, result)
   }
 
   claim if succeeds {
-    every found in result {
-      if found is some(way) { is_approved(links, way, can_fuse) }
-    }
+    every node, stays in must_stay { not (stays and has_passage(result, node)) }
   }
 
-  at_nodes = meetings(is_protected.size, links, is_trimmed)
+  claim if succeeds { are_approved(links, result, can_fuse) }
+
+  at_nodes = meetings(must_stay.size, links, is_ignored)
   var passages = List<Passage?>()
   for node, meeting in at_nodes {
-    invariant is_for_spurs or only_join_twins_with_length(links, passages)
-
-    passages.push(
-      if is_protected[node] { none } else { passage(links, meeting, can_fuse, is_for_spurs) }
-    )
+    passages.push(if must_stay[node] { none } else { passage(links, meeting, can_fuse) })
   }
 
   passages
 }
 
-fn passage<E>(
-  links: [Link],
-  meeting: Meeting,
-  can_fuse: fn(Step, Step) -> Bool fails E,
-  is_for_spurs: Bool = false,
-) -> Passage? fails E {
+fn passage<E>(links: [Link], meeting: Meeting, can_fuse: fn(Step, Step) -> Bool fails E) -> Passage?
+    fails E {
   :pair(first, second) = meeting else return none
 
   // A lone loop is a ring that can't get any smaller.
@@ -116,10 +105,7 @@ fn passage<E>(
 
   // The caller is asked about each way that the node can be passed. Asking about only one way
   // would make the result depend on the order of the edges.
-  passes = match (
-    form_of(links, first.edge, is_for_spurs),
-    form_of(links, second.edge, is_for_spurs),
-  ) {
+  passes = match (form_of(links[first.edge]), form_of(links[second.edge])) {
     (:two_way, :two_way) | (:twins, :twins) =>
       can_fuse(way_back(links, first), second) and can_fuse(way_back(links, second), first)
     (:one_way, :one_way) => match (first.is_reversed, second.is_reversed) {
@@ -133,14 +119,10 @@ fn passage<E>(
   if passes { Passage { first, second } } else { none }
 }
 
-// How a road is given. Twins aren't fused if either has no length, so that no two nodes share an
-// offset at which a path may turn around. That doesn't matter on a spur, which no simplified path
-// uses.
-type Form = two_way | one_way | twins | twins_without_length
+// How a road is given.
+type Form = two_way | one_way | twins
 
-fn form_of(links: [Link], edge: Size, is_for_spurs: Bool) -> Form {
-  link = links[edge]
-  twin = link.twin else return if link.direction == :two_way { :two_way } else { :one_way }
-  has_length = link.length > 0 and links[twin].length > 0
-  if has_length or is_for_spurs { :twins } else { :twins_without_length }
+fn form_of(link: Link) -> Form {
+  if link.twin is not none { return :twins }
+  if link.direction == :two_way { :two_way } else { :one_way }
 }

@@ -34,7 +34,7 @@ test "isolated nodes, dead ends, junctions and nodes with loops stay" {
 
 test "a protected node stays" {
   links = [two_way_link(0, 1), two_way_link(1, 2), two_way_link(2, 3)]
-  found = passages(links, [false, false, false], [false, true, false, false], (_, _) => true)
+  found = find_passages(links, [false, false, false], [false, true, false, false], (_, _) => true)
   expect found.map(passage => passage is not none) == [false, false, true, false]
 }
 

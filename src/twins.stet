@@ -1,4 +1,5 @@
-// Finds the pairs of one-way edges that are the two directions of one road.
+// Finds the pairs of one-way edges that are the two directions of one road, and the nodes that such
+// a pair keeps if it has no length.
 
 import ./invariants
 import ./network { Link }
@@ -23,6 +24,23 @@ pub fn pair_twins(edit links: [Link]) {
     (from, to) = (links[edge].from, links[edge].to)
     is_lone = from != to and lone.get((from, to)) is some(some(_))
     links[edge].twin = if is_lone { lone.get((to, from)) else none } else { none }
+  }
+}
+
+pub fn is_twin_of_no_length(link: Link) -> Bool { link.twin is not none and link.length == 0 }
+
+// Flags the nodes at both ends of twins of no length. If those were fused, two nodes would share an
+// offset at which a path may turn around.
+pub fn pin_twins_of_no_length(links: [Link], is_ignored: [Bool], edit must_stay: [Bool]) {
+  proved require invariants.ends_within(links, must_stay.size) and is_ignored.size == links.size
+  claim never panics
+  claim invariants.pins_twins_of_no_length(links, is_ignored, must_stay)
+  claim every node, stayed in old must_stay { must_stay[node] or not stayed }
+
+  for edge, link in links {
+    if is_ignored[edge] or not is_twin_of_no_length(link) { continue }
+    must_stay[link.from] = true
+    must_stay[link.to] = true
   }
 }
 

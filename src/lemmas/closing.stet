@@ -13,15 +13,11 @@ pub proof fn closing_keeps_the_rest<E>(
 ) {
   require invariants.only_closes(before, after), invariants.are_passages(links, is_left_out, before)
   require every node in options.protected { not invariants.has_passage(before, node) }
-  require every found in before {
-    if found is some(way) { is_approved(links, way, judge) }
-  }
+  require invariants.are_approved(links, before, judge)
 
   claim invariants.are_passages(links, is_left_out, after)
   claim every node in options.protected { not invariants.has_passage(after, node) }
-  claim every found in after {
-    if found is some(way) { is_approved(links, way, judge) }
-  }
+  claim invariants.are_approved(links, after, judge)
 }
 
 // Passages can't go on being closed forever.

@@ -62,9 +62,7 @@ pub proof fn approved_chain_is_of_one_kind<E>(
   judge: fn(Step, Step) -> Bool fails E,
 ) {
   require is_route(links, chain), only_passes(links, passages, chain), invariants.twins_match(links)
-  require every found in passages {
-    if found is some(way) { is_approved(links, way, judge) }
-  }
+  require invariants.are_approved(links, passages, judge)
 
   claim is_of_one_kind(chain, judge)
 }
