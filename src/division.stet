@@ -1,16 +1,17 @@
 // Divides a network's edges between the chains that are fused and the spurs that are trimmed.
 
-import ./chains { Chain, trace_chains }
+import ./chains { Chain }
 import ./ends { keep_nodes_at_ends }
 import ./invariants
 import ./lemmas
 import ./limit { keep_nodes_for_limit }
 import ./network { Link, NetworkError, protection_flags }
-import ./passages { Step, find_passages, meetings }
+import ./passages { Step, find_passages }
 import ./rules
-import ./spurs { SpurChain, find_spurs, trimmed_flags }
+import ./spurs { SpurChain, trimmed_flags }
 import ./tracing { Tracing }
-import ./twins { is_twin_of_no_length, pin_twins_of_no_length }
+import ./trimming { Trimming, trim_spurs }
+import ./twins { pin_twins_of_no_length }
 
 pub data Options {
   // Nodes that have to stay, and that no edge may be trimmed from.
@@ -27,7 +28,8 @@ pub data Options {
 
 pub data Division { chains: List<Chain>, spurs: List<SpurChain> }
 
-// There's just one round of trimming, since a second would eat into longer dead ends.
+// Trims the spurs, and traces the rest into chains. Those are then parted where the length limit
+// asks, and last of all at the very ends of what that leaves.
 pub fn divide<E>(
   node_count: Size,
   links: [Link],
@@ -70,67 +72,41 @@ pub fn divide<E>(
   }
 
   is_protected = protection_flags(node_count, options.protected)
-  none_trimmed = List.filled(links.size, false)
-
-  // Twins of no length don't stop a spur, but do stop a fused edge. So if there are any, the
-  // passages that spurs are judged by are no good for what's left.
-  needs_pins = options.trim_shorter_than > 0 and links.any(is_twin_of_no_length)
-  var must_stay = copy is_protected
-  if not needs_pins { pin_twins_of_no_length(links, none_trimmed, edit must_stay) }
-  var passages = find_passages(links, none_trimmed, must_stay, can_fuse)
-  var chains = trace_chains(links, passages, none_trimmed)
-  at_nodes = meetings(node_count, links, none_trimmed)
-  spurs = find_spurs(chains, at_nodes, is_protected, options.trim_shorter_than, proof_only(links))
-  prove every node, meeting in at_nodes {
-    if meeting is :dead_end(_) { rules.is_dead_end(links, node) }
-  } by {
-    if meeting is :dead_end(step) { prove rules.only_touches(links, node, step.edge) }
-  }
-
-  proof lemmas.traced_chains_may_be_fused(links, options, [], none_trimmed, passages, chains)
-  prove every spur in spurs { rules.may_be_trimmed(links, options, spur) }
-  prove every chain in chains { rules.is_of_one_kind(chain, can_fuse) } by {
-    lemmas.approved_chain_is_of_one_kind(links, passages, chain, can_fuse)
-  }
-
-  prove every spur in spurs { rules.is_of_one_kind(spur.chain, can_fuse) }
-
-  is_trimmed = trimmed_flags(links.size, spurs)
-  proof lemmas.twins_are_flagged_together(links, spurs, is_trimmed)
-  frees_roots = options.fuse_after_trimming and not spurs.is_empty()
-  is_left_out = if frees_roots { is_trimmed[..] } else { none_trimmed[..] }
-  if frees_roots or needs_pins {
-    pin_twins_of_no_length(links, is_left_out, edit must_stay)
-    passages = find_passages(links, is_left_out, must_stay, can_fuse)
-  }
-
-  if not spurs.is_empty() or needs_pins { chains = trace_chains(links, passages, is_trimmed) }
-
-  prove invariants.only_join_twins_with_length(links, passages)
-  prove invariants.are_passages(links, is_left_out, passages)
-  prove every node in options.protected { not invariants.has_passage(passages, node) }
-  prove every found in passages {
-    if found is some(way) { invariants.is_approved(links, way, can_fuse) }
-  }
-
-  spec left_out = is_left_out
-  var tracing = Tracing { passages, is_trimmed, chains }
+  Trimming { spurs, rest } = trim_spurs(links, is_protected, options, can_fuse)
+  var tracing = rest else trace_for_fusing(links, is_protected, options, spurs, can_fuse)
   spec whole = tracing
   if options.max_fused_length is some(limit) { keep_nodes_for_limit(links, limit, edit tracing) }
   spec limited = tracing
   keep_nodes_at_ends(links, edit tracing)
 
   proof lemmas.parted_chains_are_short(links, options, whole, limited, tracing)
-  proof lemmas.closing_keeps_the_rest(
-    links, options, left_out, whole.passages, tracing.passages, can_fuse,
-  )
-  proof lemmas.traced_chains_may_be_fused(
-    links, options, spurs, left_out, tracing.passages, tracing.chains,
-  )
-  prove every chain in tracing.chains { rules.is_of_one_kind(chain, can_fuse) } by {
-    lemmas.approved_chain_is_of_one_kind(links, tracing.passages, chain, can_fuse)
+  proof lemmas.parted_chains_keep_the_rules(links, options, spurs, whole, tracing, can_fuse)
+  Division { chains: take tracing.chains, spurs }
+}
+
+// Traces what the spurs leave, through each node that may be fused away.
+fn trace_for_fusing<E>(
+  links: [Link],
+  is_protected: [Bool],
+  options: Options,
+  spurs: [SpurChain],
+  can_fuse: fn(Step, Step) -> Bool fails E,
+) -> Tracing fails E {
+  proved require invariants.can_be_divided(links, is_protected, options)
+  proved require invariants.spurs_are_paired(links, spurs)
+  proved require every spur in spurs { rules.is_route(links, spur.chain) }
+  claim if succeeds {
+    invariants.is_ready_to_fuse(links, options, spurs, result, can_fuse)
   }
 
-  proof lemmas.traced_twins_have_length(links, whole.passages, tracing.passages, tracing.chains)
-  Division { chains: take tracing.chains, spurs }
+  is_trimmed = trimmed_flags(links.size, spurs)
+  proof lemmas.twins_are_flagged_together(links, spurs, is_trimmed)
+
+  // A spur still counts at its root, unless the caller asks for fusing after trimming.
+  is_ignored = is_trimmed.map(flag => flag and options.fuse_after_trimming)
+  var must_stay = copy is_protected
+  pin_twins_of_no_length(links, is_ignored, edit must_stay)
+  passages = find_passages(links, is_ignored, must_stay, can_fuse)
+  proof lemmas.pinned_twins_are_not_joined(links, is_ignored, must_stay, passages)
+  Tracing(links, passages, is_trimmed)
 }

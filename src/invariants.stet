@@ -2,11 +2,13 @@
 // stated in them, so they can change along with the code. None of this is compiled.
 
 import ./chains { Chain }
+import ./division { Options }
 import ./network { Link }
 import ./passages { Meeting, Passage, Step }
 import ./rules {
-  are_alike, are_opposite, goes, has_twin, head, is_dead_end, is_route, is_unbranched, partner,
-  same_road, tail, tip_of, undone, uses_in_chains,
+  are_alike, are_opposite, goes, has_twin, head, is_dead_end, is_of_one_kind, is_route,
+  is_unbranched, may_be_trimmed, partner, same_road, tail, tip_of, undone, uses_in_chains,
+  uses_in_spurs,
 }
 import ./spurs { SpurChain }
 import ./tracing { Tracing }
@@ -227,6 +229,10 @@ pub spec fn are_approved<E>(
   }
 }
 
+pub spec fn spares_protected(options: Options, passages: [Passage?]) -> Bool {
+  every node in options.protected { not has_passage(passages, node) }
+}
+
 // No passage leads onto an edge that's flagged.
 pub spec fn leave_out(flags: [Bool], passages: [Passage?]) -> Bool {
   every found in passages {
@@ -301,6 +307,53 @@ pub spec fn is_run(links: [Link], passages: [Passage?], steps: [Step], is_backwa
       head(links, steps[i - 1]) == tail(links, steps[i])
         and leads_on(links, passages, tail(links, steps[i]), steps[i - 1], steps[i])
     }
+}
+
+// ## Between the stages of `divide`
+
+// The network has been checked, and `is_protected` flags the nodes that the options list.
+pub spec fn can_be_divided(links: [Link], is_protected: [Bool], options: Options) -> Bool {
+  ends_within(links, is_protected.size)
+    and total_length(links) <= Int.max_value()
+    and twins_match(links)
+    and every node, flag in is_protected { flag == options.protected.has(node) }
+}
+
+// Each spur keeps the rules, and no two share an edge.
+pub spec fn are_trimmable<E>(
+  links: [Link],
+  options: Options,
+  spurs: [SpurChain],
+  judge: fn(Step, Step) -> Bool fails E,
+) -> Bool {
+  spurs_are_paired(links, spurs)
+    and (every edge in 0..links.size { uses_in_spurs(spurs, edge) <= 1 })
+    and every spur in spurs {
+      is_route(links, spur.chain)
+        and may_be_trimmed(links, options, spur)
+        and is_of_one_kind(spur.chain, judge)
+    }
+}
+
+// The tracing is of just what the spurs leave, and each node with a passage may be fused away.
+pub spec fn is_ready_to_fuse<E>(
+  links: [Link],
+  options: Options,
+  spurs: [SpurChain],
+  tracing: Tracing,
+  judge: fn(Step, Step) -> Bool fails E,
+) -> Bool {
+  is_up_to_date(links, tracing)
+    and (every edge, flag in tracing.is_trimmed { flag == (uses_in_spurs(spurs, edge) > 0) })
+    and are_passages(links, ignored_edges(options, tracing.is_trimmed), tracing.passages)
+    and spares_protected(options, tracing.passages)
+    and are_approved(links, tracing.passages, judge)
+    and only_join_twins_with_length(links, tracing.passages)
+}
+
+// Flags the edges that don't count when a node is judged.
+pub spec fn ignored_edges(options: Options, is_trimmed: [Bool]) -> [Bool] {
+  is_trimmed.map(flag => flag and options.fuse_after_trimming)
 }
 
 // ## Places along a chain

@@ -9,6 +9,21 @@ import ./passages { Passage }
 // keeps a node by closing its passage and tracing again.
 pub data Tracing { passages: List<Passage?>, is_trimmed: List<Bool>, chains: List<Chain> }
 
+pub fn Tracing.new(
+  links: [Link],
+  take passages: List<Passage?>,
+  take is_trimmed: List<Bool>,
+) -> Tracing {
+  proved require invariants.can_be_traced(links, passages, is_trimmed)
+  claim never panics
+  claim terminates
+  claim result.passages == old passages and result.is_trimmed == old is_trimmed
+  claim invariants.is_up_to_date(links, result)
+
+  chains = trace_chains(links, passages, is_trimmed)
+  Tracing { passages, is_trimmed, chains }
+}
+
 pub fn Tracing.retrace(edit self, links: [Link]) {
   proved require invariants.can_be_traced(links, @passages, @is_trimmed)
   claim never panics

@@ -3,20 +3,20 @@
 part of lemmas
 
 // What's known of all passages is still so once some are closed.
-pub proof fn closing_keeps_the_rest<E>(
+proof fn closing_keeps_the_rest<E>(
   links: [Link],
   options: Options,
-  is_left_out: [Bool],
+  is_ignored: [Bool],
   before: [Passage?],
   after: [Passage?],
   judge: fn(Step, Step) -> Bool fails E,
 ) {
-  require invariants.only_closes(before, after), invariants.are_passages(links, is_left_out, before)
-  require every node in options.protected { not invariants.has_passage(before, node) }
+  require invariants.only_closes(before, after), invariants.are_passages(links, is_ignored, before)
+  require invariants.spares_protected(options, before)
   require invariants.are_approved(links, before, judge)
 
-  claim invariants.are_passages(links, is_left_out, after)
-  claim every node in options.protected { not invariants.has_passage(after, node) }
+  claim invariants.are_passages(links, is_ignored, after)
+  claim invariants.spares_protected(options, after)
   claim invariants.are_approved(links, after, judge)
 }
 

@@ -2,32 +2,57 @@
 
 part of lemmas
 
-// `is_left_out` flags the edges that didn't count when the passages were found.
+// Once a tracing is ready to fuse, it doesn't matter which further nodes are kept.
+pub proof fn parted_chains_keep_the_rules<E>(
+  links: [Link],
+  options: Options,
+  spurs: [SpurChain],
+  whole: Tracing,
+  parted: Tracing,
+  judge: fn(Step, Step) -> Bool fails E,
+) {
+  require invariants.is_ready_to_fuse(links, options, spurs, whole, judge)
+  require invariants.only_keeps_more(links, whole, parted)
+  claim invariants.only_fuse_twins_with_length(links, parted.chains)
+  claim every chain in parted.chains {
+    is_unbranched(links, spurs, chain)
+      and inner_nodes_may_go(links, options, ignored_spurs(options, spurs), chain)
+      and is_of_one_kind(chain, judge)
+  }
+
+  is_ignored = invariants.ignored_edges(options, whole.is_trimmed)
+  closing_keeps_the_rest(links, options, is_ignored, whole.passages, parted.passages, judge)
+  traced_chains_may_be_fused(links, options, spurs, is_ignored, parted.passages, parted.chains)
+  approved_chains_are_of_one_kind(links, parted.passages, parted.chains, judge)
+  traced_twins_have_length(links, whole.passages, parted.passages, parted.chains)
+}
+
+// `is_ignored` flags the edges that didn't count when the passages were found.
 pub proof fn traced_chains_may_be_fused(
   links: [Link],
   options: Options,
   spurs: [SpurChain],
-  is_left_out: [Bool],
+  is_ignored: [Bool],
   passages: [Passage?],
   chains: [Chain],
 ) {
   spec ignored = ignored_spurs(options, spurs)
 
-  require invariants.twins_match(links), invariants.are_passages(links, is_left_out, passages)
+  require invariants.twins_match(links), invariants.are_passages(links, is_ignored, passages)
   require every chain in chains {
     is_route(links, chain) and only_passes(links, passages, chain)
   }
 
-  require every edge, flag in is_left_out {
+  require every edge, flag in is_ignored {
     if flag { uses_in_spurs(ignored, edge) > 0 }
   }
 
-  require every node in options.protected { not invariants.has_passage(passages, node) }
+  require invariants.spares_protected(options, passages)
 
   claim every chain in chains {
     is_unbranched(links, spurs, chain) and inner_nodes_may_go(links, options, ignored, chain)
   } by {
-    passing_chain_is_unbranched(links, is_left_out, passages, ignored, chain)
+    passing_chain_is_unbranched(links, is_ignored, passages, ignored, chain)
   }
 }
 
@@ -55,7 +80,23 @@ proof fn passing_chain_is_unbranched(
   }
 }
 
-pub proof fn approved_chain_is_of_one_kind<E>(
+pub proof fn approved_chains_are_of_one_kind<E>(
+  links: [Link],
+  passages: [Passage?],
+  chains: [Chain],
+  judge: fn(Step, Step) -> Bool fails E,
+) {
+  require invariants.twins_match(links), invariants.are_approved(links, passages, judge)
+  require every chain in chains {
+    is_route(links, chain) and only_passes(links, passages, chain)
+  }
+
+  claim every chain in chains { is_of_one_kind(chain, judge) } by {
+    approved_chain_is_of_one_kind(links, passages, chain, judge)
+  }
+}
+
+proof fn approved_chain_is_of_one_kind<E>(
   links: [Link],
   passages: [Passage?],
   chain: Chain,
@@ -67,7 +108,21 @@ pub proof fn approved_chain_is_of_one_kind<E>(
   claim is_of_one_kind(chain, judge)
 }
 
-pub proof fn traced_twins_have_length(
+pub proof fn pinned_twins_are_not_joined(
+  links: [Link],
+  is_ignored: [Bool],
+  must_stay: [Bool],
+  passages: [Passage?],
+) {
+  require invariants.twins_match(links), invariants.flags_whole_roads(links, is_ignored)
+  require invariants.are_passages(links, is_ignored, passages),
+    invariants.leave_out(is_ignored, passages)
+  require invariants.pins_twins_of_no_length(links, is_ignored, must_stay)
+  require every node, stays in must_stay { not (stays and invariants.has_passage(passages, node)) }
+  claim invariants.only_join_twins_with_length(links, passages)
+}
+
+proof fn traced_twins_have_length(
   links: [Link],
   before: [Passage?],
   after: [Passage?],
