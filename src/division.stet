@@ -74,6 +74,7 @@ pub fn divide<E>(
   is_protected = protection_flags(node_count, options.protected)
   Trimming { spurs, rest } = trim_spurs(links, is_protected, options, can_fuse)
   var tracing = rest else trace_for_fusing(links, is_protected, options, spurs, can_fuse)
+  prove invariants.is_ready_to_fuse(links, options, spurs, tracing, can_fuse)
   spec whole = tracing
   if options.max_fused_length is some(limit) { keep_nodes_for_limit(links, limit, edit tracing) }
   spec limited = tracing
@@ -107,6 +108,7 @@ fn trace_for_fusing<E>(
   var must_stay = copy is_protected
   pin_twins_of_no_length(links, is_ignored, edit must_stay)
   passages = find_passages(links, is_ignored, must_stay, can_fuse)
+  prove invariants.are_approved(links, passages, can_fuse)
   proof lemmas.pinned_twins_are_not_joined(links, is_ignored, must_stay, passages)
   Tracing(links, passages, is_trimmed)
 }

@@ -77,10 +77,8 @@ pub fn find_passages<E>(
   proved require ends_within(links, must_stay.size)
   proved require twins_match(links) and flags_whole_roads(links, is_ignored)
   claim if succeeds { result.size == must_stay.size }
-  claim if succeeds {
-    are_passages(links, is_ignored, result) and leave_out(is_ignored, result)
-  }
-
+  claim if succeeds { are_passages(links, is_ignored, result) }
+  claim if succeeds { leave_out(is_ignored, result) }
   claim if succeeds {
     every node, stays in must_stay { not (stays and has_passage(result, node)) }
   }
@@ -90,6 +88,10 @@ pub fn find_passages<E>(
   at_nodes = meetings(must_stay.size, links, is_ignored)
   var passages = List<Passage?>()
   for node, meeting in at_nodes {
+    invariant passages.size == node and are_passages(links, is_ignored, passages)
+    invariant leave_out(is_ignored, passages)
+
+    prove if meeting is :pair(a, b) { a.edge < links.size and b.edge < links.size }
     passages.push(if must_stay[node] { none } else { passage(links, meeting, can_fuse) })
   }
 

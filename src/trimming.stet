@@ -35,6 +35,7 @@ pub fn trim_spurs<E>(
   // Twins of no length aren't pinned here, since no simplified path turns around on a spur.
   none_trimmed = List.filled(links.size, false)
   passages = find_passages(links, none_trimmed, is_protected, can_fuse)
+  prove invariants.are_approved(links, passages, can_fuse)
   var tracing = Tracing(links, passages, none_trimmed)
   spurs = short_dead_ends(links, is_protected, options, tracing)
   proof lemmas.approved_chains_are_of_one_kind(links, tracing.passages, tracing.chains, can_fuse)
@@ -46,6 +47,7 @@ pub fn trim_spurs<E>(
     tracing.retrace(links)
   }
 
+  prove invariants.is_ready_to_fuse(links, options, spurs, tracing, can_fuse)
   Trimming { spurs, rest: tracing }
 }
 
