@@ -30,5 +30,4 @@ Simplifying:
 Translating:
 - A simplified position where a node was fused away translates to that node. If edges of no length put several there, it's the first.
 - A spur's root that was fused away has one place if only its spur had twins.
-- `simplified_path` and its lossy form join the legs that run on along one fused edge.
 - `simplified_path` refuses a leg on a spur even if its edge has no length. A path that's also broken is refused as broken.
