@@ -9,9 +9,10 @@ import ./passages { Passage }
 import ./rules
 import ./tracing { Tracing }
 
-// The first round finds them all, since what it leaves of a chain begins and ends with some length,
-// or is a single edge. The loop is there for the proof. That argument needs each chain to go as far
-// as it can, which `trace_chains` doesn't claim, so the loop's own test shows that none is left.
+// The loop is there for the proof. One round keeps all the nodes, since what it leaves of a chain
+// begins and ends with some length, or is a single edge. But that's so only because `trace_chains`
+// makes each chain as long as it can, which is tested and isn't claimed. So the proof that no such
+// node is left rests on the loop's condition.
 pub fn keep_nodes_at_ends(links: [Link], edit tracing: Tracing) {
   proved require invariants.is_up_to_date(links, tracing)
   claim never panics

@@ -76,8 +76,6 @@ fn short_dead_ends(
   at_nodes = meetings(is_protected.size, links, whole.is_trimmed)
   prove every node, meeting in at_nodes {
     if meeting is :dead_end(_) { rules.is_dead_end(links, node) }
-  } by {
-    if meeting is :dead_end(step) { prove rules.only_touches(links, node, step.edge) }
   }
 
   proof lemmas.traced_chains_may_be_fused(

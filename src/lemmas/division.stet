@@ -20,8 +20,8 @@ pub proof fn parted_chains_keep_the_rules<E>(
       and is_of_one_kind(chain, judge)
   }
 
+  // What's known of all the passages is still so once some are closed.
   is_ignored = invariants.ignored_edges(options, whole.is_trimmed)
-  closing_keeps_the_rest(links, options, is_ignored, whole.passages, parted.passages, judge)
   traced_chains_may_be_fused(links, options, spurs, is_ignored, parted.passages, parted.chains)
   approved_chains_are_of_one_kind(links, parted.passages, parted.chains, judge)
   traced_twins_have_length(links, whole.passages, parted.passages, parted.chains)

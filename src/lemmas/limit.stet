@@ -80,9 +80,7 @@ pub proof fn way_back_fits(links: [Link], chains: [Chain], chain: Chain) {
   spec length = invariants.length_back(links, chain, chain.pieces.size)
   claim length <= Int.max_value()
 
-  if chain.twin is none {
-    prove every count in 0..=chain.pieces.size { invariants.length_back(links, chain, count) == 0 }
-  } else {
+  if chain.twin is not none {
     prove every other in chains {
       if invariants.mirrors(links, chain, other) { length == other.length }
     } by {
@@ -185,9 +183,7 @@ pub proof fn parted_chains_are_short(
 
   claim every chain in last.chains { rules.is_short_enough(options, chain) } by {
     if options.max_fused_length is some(limit) {
-      prove every parted in whole.chains { invariants.is_parted(last.passages, parted, limit) } by {
-        stays_parted(limited.passages, last.passages, parted, limit)
-      }
+      prove every parted in whole.chains { invariants.is_parted(last.passages, parted, limit) }
 
       prove rules.uses_in_chains(last.chains, chain.pieces[0].step.edge) > 0
       stretch_is_short(links, whole.passages, last.passages, whole.chains, chain, limit)
